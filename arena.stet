@@ -1,0 +1,53 @@
+// Keeps the objects' values in reusable slots, and tells a live handle from a stale one.
+
+// The highest u32 is never a slot, so the graph can use it to mean "nowhere".
+const max_slots = 0xffff_ffff
+
+// A slot that gets this far is retired, because starting again at 0 would revive old handles.
+const retired: u32 = 0xffff_ffff
+
+pub type Slot = u32
+
+pub type Handle<T> { internal slot: Slot, generation: u32 }
+
+// The generation is the number of values that have been freed from this slot.
+type Entry<T: Owned> { generation: u32 = 0, value: T? = none }
+
+pub type Arena<T: Owned> { entries: List<Entry<T>>, vacant: List<Slot>, pub readonly size: Size }
+
+pub fn Arena.new() -> Arena<T> { Arena { entries: [], vacant: [], size: 0 } }
+
+// Returns none if there's no slot left. A slot that's new is always the next in order.
+pub fn Arena.insert(edit self, take value: T) -> Handle<T>? {
+  slot = @vacant.pop() else {
+    if @entries.size >= max_slots { return none }
+    @entries.push(Entry {})
+    Slot(@entries.size - 1)
+  }
+
+  @entries[slot].value = value
+  @size += 1
+  @handle(slot)
+}
+
+// The handle of the value that's in a slot now.
+pub fn Arena.handle(self, slot: Slot) -> Handle<T> {
+  Handle { slot, generation: @entries[slot].generation }
+}
+
+pub fn Arena.get(self, handle: Handle<T>) -> edit T? {
+  edit entry = try @entries.get(handle.slot)
+  if entry.generation != handle.generation { return none }
+  try entry.value
+}
+
+// Drops a slot's value, and makes its handle stale.
+pub fn Arena.free(edit self, slot: Slot) {
+  require @entries[slot].value is not none
+
+  edit entry = @entries[slot]
+  entry.value = none
+  entry.generation += 1
+  if entry.generation != retired { @vacant.push(slot) }
+  @size -= 1
+}
