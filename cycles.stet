@@ -10,20 +10,22 @@ import ./graph { Graph }
 pub type Handle<T> = arena.Handle<T>
 
 // Why a call was refused. A refused call changes nothing.
-pub type Refusal = freed | not_held | too_many_objects | too_many_references
+pub type Refusal = freed | not_held | not_linked | too_many_objects | too_many_references
 
 Refusal is Shown {
   fn text(self) -> Text {
     match self {
       :freed => "the object has been freed"
       :not_held => "the object has no hold to release"
+      :not_linked => "there is no link from the source to the target"
       :too_many_objects => "the store has used all of its 2^32 - 1 slots"
       :too_many_references => "the object already has 2^32 - 1 references"
     }
   }
 }
 
-// The arena has each object's value, and the graph has its counts, under the same slot number.
+// The arena has each object's value, and the graph has its counts and links, under the same slot
+// number.
 pub type Store<T: Owned> { arena: Arena<T>, graph: Graph }
 
 pub fn Store.new() -> Store<T> { Store { arena: Arena.new(), graph: Graph.new() } }
@@ -44,7 +46,7 @@ pub fn Store.get(self, handle: Handle<T>) -> edit T? { @arena.get(handle) }
 
 pub fn Store.has(self, handle: Handle<T>) -> Bool { @arena.get(handle) is not none }
 
-// The number of references to an object, or none if it has been freed.
+// The number of holds on an object plus the links to it, or none if it has been freed.
 pub fn Store.count(self, handle: Handle<T>) -> Size? {
   if @has(handle) { @graph.count(handle.slot) } else { none }
 }
@@ -61,4 +63,28 @@ pub fn Store.release(edit self, handle: Handle<T>) -> ignorable Size fails Refus
   if not @has(handle) { fail :freed }
   if @graph.holds(handle.slot) == 0 { fail :not_held }
   @graph.release(handle.slot, slot => @arena.free(slot))
+}
+
+// Makes the source point at the target. An object may point at itself, and at the same target
+// several times. Each link is one reference.
+pub fn Store.link(edit self, source: Handle<T>, target: Handle<T>) fails Refusal {
+  if not @has(source) or not @has(target) { fail :freed }
+  if @graph.is_saturated(target.slot) { fail :too_many_references }
+  @graph.link(source.slot, target.slot)
+}
+
+// Removes one link from the source to the target, and returns the number of objects that this
+// freed.
+pub fn Store.unlink(edit self, source: Handle<T>, target: Handle<T>) -> ignorable Size
+    fails Refusal {
+  if not @has(source) or not @has(target) { fail :freed }
+  @graph.unlink(source.slot, target.slot, slot => @arena.free(slot)) else fail :not_linked
+}
+
+// Returns the target of each of an object's links, in no particular order.
+pub fn Store.targets(self, source: Handle<T>) -> List<Handle<T>> fails Refusal {
+  if not @has(source) { fail :freed }
+  var targets = List<Handle<T>>()
+  @graph.each_target(source.slot, slot => targets.push(@arena.handle(slot)))
+  targets
 }

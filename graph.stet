@@ -2,18 +2,28 @@
 // slots, and its caller checks that those are in use.
 
 import ./arena { Slot }
+import ./links { Links }
 
 // `count` is all of the references to an object, and `holds` is those from outside the store.
 type Node { count: u32 = 0, holds: u32 = 0 }
 
-pub type Graph { nodes: List<Node> }
+pub type Graph {
+  nodes: List<Node>,
+  links: List<Links>,  // These are apart from the nodes so that more counts fit in the cache.
 
-pub fn Graph.new() -> Graph { Graph { nodes: [] } }
+  // The work that a traversal has left, in place of recursion. It's empty between calls, and is
+  // only kept to save allocating it again.
+  pending: List<Slot>,
+}
+
+pub fn Graph.new() -> Graph { Graph { nodes: [], links: [], pending: [] } }
 
 // Makes room for a new object, which the caller then gives its first reference. A slot that's being
 // reused was left blank when it was freed.
 pub fn Graph.add(edit self, slot: Slot) {
-  if slot == @nodes.size { @nodes.push(Node {}) }
+  if slot < @nodes.size { return }
+  @nodes.push(Node {})
+  @links.push(Links.new())
 }
 
 pub fn Graph.count(self, slot: Slot) -> Size { @nodes[slot].count }
@@ -28,11 +38,42 @@ pub fn Graph.hold(edit self, slot: Slot) {
   @nodes[slot].holds += 1
 }
 
+pub fn Graph.link(edit self, source: Slot, target: Slot) {
+  @links[source].add(target)
+  @nodes[target].count += 1
+}
+
+pub fn Graph.each_target<E>(self, source: Slot, visit: fn(Slot) fails E) fails E {
+  @links[source].each(visit)
+}
+
 // Calls `free` for each object that this frees, and returns how many there were.
 pub fn Graph.release(edit self, slot: Slot, free: fn(Slot)) -> Size {
   @nodes[slot].holds -= 1
+  @drop_reference(slot, free)
+}
+
+// This frees as `release` does, but returns none if there's no such link.
+pub fn Graph.unlink(edit self, source: Slot, target: Slot, free: fn(Slot)) -> Size? {
+  if not @links[source].remove(target) { return none }
+  @drop_reference(target, free)
+}
+
+// Takes one from an object's count. If that frees it, its own references are dropped in turn.
+fn Graph.drop_reference(edit self, slot: Slot, free: fn(Slot)) -> Size {
+  var freed: Size = 0
+  @decrement(slot)
+  while @pending.pop() is some(dead) {
+    links = replace(edit @links[dead], Links.new())
+    links.each(target => @decrement(target))
+    free(dead)
+    freed += 1
+  }
+
+  freed
+}
+
+fn Graph.decrement(edit self, slot: Slot) {
   @nodes[slot].count -= 1
-  if @nodes[slot].count > 0 { return 0 }
-  free(slot)
-  1
+  if @nodes[slot].count == 0 { @pending.push(slot) }
 }
