@@ -33,6 +33,10 @@ pub fn Store.new() -> Store<T> { Store { arena: Arena.new(), graph: Graph.new() 
 // The number of objects that haven't been freed.
 pub fn Store.size(self) -> Size { @arena.size }
 
+// The number of objects that have lost a reference since the last collection, and are still there.
+// While it's 0, there's no garbage.
+pub fn Store.suspect_count(self) -> Size { @graph.suspect_count() }
+
 // Adds an object, with one hold that the caller has to release.
 pub fn Store.insert(edit self, take value: T) -> Handle<T> fails Refusal {
   handle = @arena.insert(value) else fail :too_many_objects

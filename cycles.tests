@@ -65,3 +65,23 @@ test "a caller can't give up a reference that it doesn't have" {
   expect store.unlink(box, group) fails :not_linked
   expect store.count(box) == 1 and store.count(group) == 1
 }
+
+test "an object that survives losing a reference is a suspect, once, until it's freed" {
+  var store = Store<Text>.new()
+  group = store.insert("group")
+  boxes = ["a", "b", "c"].map(label => store.insert(label))
+  for box in boxes {
+    for _ in 0..2 { store.link(group, box) }
+  }
+
+  expect store.suspect_count() == 0
+  for box in boxes {
+    store.release(box)
+    store.unlink(group, box)
+  }
+
+  expect store.suspect_count() == 3
+  for gone, box in boxes {
+    expect store.unlink(group, box) == 1 and store.suspect_count() == 2 - gone
+  }
+}

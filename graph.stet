@@ -4,19 +4,32 @@
 import ./arena { Slot }
 import ./links { Links }
 
-// `count` is all of the references to an object, and `holds` is those from outside the store.
-type Node { count: u32 = 0, holds: u32 = 0 }
+// There are too few slots for this to be a position among the suspects.
+const nowhere: u32 = 0xffff_ffff
+
+type Node {
+  count: u32 = 0,             // All of the references to the object. It's 0 in a vacant slot.
+  holds: u32 = 0,             // Those of them that come from outside the store.
+  suspect_at: u32 = nowhere,  // Its position in `Graph.suspects`.
+}
+
+fn Node.is_suspect(self) -> Bool { @suspect_at != nowhere }
 
 pub type Graph {
   nodes: List<Node>,
   links: List<Links>,  // These are apart from the nodes so that more counts fit in the cache.
+
+  // The objects that have lost a reference since the last collection, and are still there. Whatever
+  // is garbage can be reached from one of them. A new reference doesn't clear a suspect, as it does
+  // in some collectors, because the caller can link to it from an object that's garbage too.
+  suspects: List<Slot>,
 
   // The work that a traversal has left, in place of recursion. It's empty between calls, and is
   // only kept to save allocating it again.
   pending: List<Slot>,
 }
 
-pub fn Graph.new() -> Graph { Graph { nodes: [], links: [], pending: [] } }
+pub fn Graph.new() -> Graph { Graph { nodes: [], links: [], suspects: [], pending: [] } }
 
 // Makes room for a new object, which the caller then gives its first reference. A slot that's being
 // reused was left blank when it was freed.
@@ -29,6 +42,8 @@ pub fn Graph.add(edit self, slot: Slot) {
 pub fn Graph.count(self, slot: Slot) -> Size { @nodes[slot].count }
 
 pub fn Graph.holds(self, slot: Slot) -> Size { @nodes[slot].holds }
+
+pub fn Graph.suspect_count(self) -> Size { @suspects.size }
 
 // Whether one more reference would overflow the object's count.
 pub fn Graph.is_saturated(self, slot: Slot) -> Bool { @nodes[slot].count == u32.max_value() }
@@ -75,5 +90,23 @@ fn Graph.drop_reference(edit self, slot: Slot, free: fn(Slot)) -> Size {
 
 fn Graph.decrement(edit self, slot: Slot) {
   @nodes[slot].count -= 1
-  if @nodes[slot].count == 0 { @pending.push(slot) }
+  if @nodes[slot].count > 0 {
+    @add_suspect(slot)
+  } else {
+    @remove_suspect(slot)
+    @pending.push(slot)
+  }
+}
+
+fn Graph.add_suspect(edit self, slot: Slot) {
+  if @nodes[slot].is_suspect() { return }
+  @nodes[slot].suspect_at = u32(@suspects.size)
+  @suspects.push(slot)
+}
+
+fn Graph.remove_suspect(edit self, slot: Slot) {
+  if not @nodes[slot].is_suspect() { return }
+  at = replace(edit @nodes[slot].suspect_at, nowhere)
+  @suspects.swap_remove(at)
+  if @suspects.get(at) is some(moved) { @nodes[moved].suspect_at = at }
 }
