@@ -9,6 +9,9 @@ import ./graph { Graph }
 // Names an object, but doesn't keep it alive. Use it only with the store that it came from.
 pub type Handle<T> = arena.Handle<T>
 
+// What a collection did: how many objects it `examined`, and how many it `freed`.
+pub type Collection = graph.Collection
+
 // Why a call was refused. A refused call changes nothing.
 pub type Refusal = freed | not_held | not_linked | too_many_objects | too_many_references
 
@@ -91,4 +94,10 @@ pub fn Store.targets(self, source: Handle<T>) -> List<Handle<T>> fails Refusal {
   var targets = List<Handle<T>>()
   @graph.each_target(source.slot, slot => targets.push(@arena.handle(slot)))
   targets
+}
+
+// Frees every object that can't be reached from a held one. This never runs unless it's called, and
+// it only visits what the suspects reach.
+pub fn Store.collect(edit self) -> ignorable Collection {
+  @graph.collect(slot => @arena.free(slot))
 }

@@ -85,3 +85,63 @@ test "an object that survives losing a reference is a suspect, once, until it's 
     expect store.unlink(group, box) == 1 and store.suspect_count() == 2 - gone
   }
 }
+
+// Inserts objects that each point at the next, and the last at the first. Only the first is held.
+fn insert_ring(edit store: Store<Int>, size: Size) -> List<Handle<Int>> {
+  ring = List.filled_by(size, n => store.insert(n))
+  for at, object in ring { store.link(object, ring[(at + 1) % size]) }
+  for object in ring[1..] { store.release(object) }
+  ring
+}
+
+test "a cycle survives while it's held, and the next collection after that frees it" {
+  size = each(1, 2, 10)
+  var store = Store<Int>.new()
+  ring = insert_ring(edit store, size)
+  expect store.collect().freed == 0 and store.suspect_count() == 0
+  expect store.release(ring[0]) == 0 and store.size() == size
+  expect store.collect() == Collection { examined: size, freed: size }
+  expect store.size() == 0 and not ring.any(object => store.has(object))
+}
+
+test "what garbage points at survives if it's reachable, without the garbage's references" {
+  var store = Store<Int>.new()
+  garbage = insert_ring(edit store, 2)
+  kept = insert_ring(edit store, 3)
+  store.link(garbage[1], kept[0])
+  store.link(garbage[1], kept[1])
+  store.release(garbage[0])
+  expect store.collect().freed == 2
+  expect kept.map(object => store.count(object)) == [2, 1, 1]
+}
+
+test "garbage that's held again before a collection survives it" {
+  var store = Store<Int>.new()
+  ring = insert_ring(edit store, 3)
+  store.release(ring[0])
+  store.hold(ring[2])
+  expect store.collect().freed == 0
+}
+
+test "a link from garbage doesn't save a suspect" {
+  var store = Store<Int>.new()
+  ring = insert_ring(edit store, 2)
+  store.collect()
+  store.release(ring[0])
+  store.link(ring[1], ring[0])
+  expect store.collect().freed == 2
+}
+
+test "a collection visits only what the suspects reach, and stops at what's held" {
+  var store = Store<Int>.new()
+  drawing = insert_ring(edit store, 200)
+  group = insert_ring(edit store, 3)
+  store.link(drawing[0], group[0])
+  store.link(group[0], drawing[0])
+  store.release(group[0])
+  store.collect()
+  expect store.collect() == Collection { examined: 0, freed: 0 }
+
+  store.unlink(drawing[0], group[0])
+  expect store.collect() == Collection { examined: 3, freed: 3 }
+}

@@ -1,6 +1,8 @@
 // Counts the references to each object, and decides when it's freed. It knows objects only by their
 // slots, and its caller checks that those are in use.
 
+part trial
+
 import ./arena { Slot }
 import ./links { Links }
 
@@ -91,17 +93,18 @@ fn Graph.drop_reference(edit self, slot: Slot, free: fn(Slot)) -> Size {
 fn Graph.decrement(edit self, slot: Slot) {
   @nodes[slot].count -= 1
   if @nodes[slot].count > 0 {
-    @add_suspect(slot)
+    add_suspect(edit @suspects, edit @nodes[slot], slot)
   } else {
     @remove_suspect(slot)
     @pending.push(slot)
   }
 }
 
-fn Graph.add_suspect(edit self, slot: Slot) {
-  if @nodes[slot].is_suspect() { return }
-  @nodes[slot].suspect_at = u32(@suspects.size)
-  @suspects.push(slot)
+// This takes just the parts that it changes, so that it can be called while links are being read.
+fn add_suspect(edit suspects: List<Slot>, edit node: Node, slot: Slot) {
+  if node.is_suspect() { return }
+  node.suspect_at = u32(suspects.size)
+  suspects.push(slot)
 }
 
 fn Graph.remove_suspect(edit self, slot: Slot) {
