@@ -1,0 +1,178 @@
+// Makes the same calls on a Store and on the plain model, and compares all that a caller can see.
+
+import cycles { Handle, Store }
+import random
+import ./model { Link, Model }
+
+// Objects are numbered in the order that they're inserted, and an object's value is its number.
+type Pair {
+  store: Store<Int> = Store.new(),
+  model: Model = Model {},
+  handles: List<Handle<Int>> = [],  // Every handle so far, including the stale ones.
+}
+
+fn Pair.insert(edit self) {
+  object = @handles.size
+  handle = @store.insert(object)
+  expect not @handles.has(handle)
+  @handles.push(handle)
+  @model.alive.add(object)
+  @model.holds.push(object)
+}
+
+fn Pair.hold(edit self, object: Int) {
+  if not @model.alive.has(object) {
+    expect @store.hold(@handles[object]) fails :freed
+  } else {
+    @store.hold(@handles[object])
+    @model.holds.push(object)
+  }
+}
+
+fn Pair.release(edit self, object: Int) {
+  if not @model.alive.has(object) {
+    expect @store.release(@handles[object]) fails :freed
+  } else if @model.holds.find(object) is some(at) {
+    @model.holds.remove(at)
+    expect @store.release(@handles[object]) == @model.lose_reference(object)
+  } else {
+    expect @store.release(@handles[object]) fails :not_held
+  }
+}
+
+fn Pair.link(edit self, source: Int, target: Int) {
+  if not @model.alive.has(source) or not @model.alive.has(target) {
+    expect @store.link(@handles[source], @handles[target]) fails :freed
+  } else {
+    @store.link(@handles[source], @handles[target])
+    @model.links.push(Link { source, target })
+  }
+}
+
+fn Pair.unlink(edit self, source: Int, target: Int) {
+  if not @model.alive.has(source) or not @model.alive.has(target) {
+    expect @store.unlink(@handles[source], @handles[target]) fails :freed
+  } else if @model.links.find(Link { source, target }) is some(at) {
+    @model.links.remove(at)
+    expect @store.unlink(@handles[source], @handles[target]) == @model.lose_reference(target)
+  } else {
+    expect @store.unlink(@handles[source], @handles[target]) fails :not_linked
+  }
+}
+
+fn Pair.collect(edit self) {
+  collection = @store.collect()
+  expect collection.examined <= @model.reachable_from(@model.suspects.keys()).size
+  expect collection.freed == @model.collect()
+}
+
+fn Pair.expect_agreement(self) {
+  expect @store.size() == @model.alive.size
+  expect @store.suspect_count() == @model.suspects.size
+  for object, handle in @handles {
+    if not @model.alive.has(object) {
+      expect @store.get(handle) is none
+      continue
+    }
+
+    expect @store.get(handle) == object
+    expect @store.count(handle) == @model.count(object)
+    targets = @store.targets(handle).map(target => @store.get(target) else panic("a link dangles"))
+    expect targets.sorted() == @model.targets(object)
+  }
+}
+
+// Each number picks among the things that the step could apply to.
+type Step =
+  | insert
+  | hold(u8)
+  | release(u8)
+  | release_held(u8)
+  | link(u8, u8)
+  | link_both_ways(u8, u8)
+  | link_to_all(u8)
+  | unlink(u8, u8)
+  | unlink_existing(u8)
+  | collect
+
+// Picks a live object more often than not, and otherwise any that there has been.
+fn Pair.pick(self, number: u8) -> Int {
+  alive = @model.alive.keys()
+  if number >= 224 or alive.is_empty() { return Int(number) % @handles.size }
+  alive[Int(number) % alive.size]
+}
+
+fn Pair.take_step(edit self, step: Step) {
+  match step {
+    :insert => @insert()
+    :hold(a) => @hold(@pick(a))
+    :release(a) => @release(@pick(a))
+    :release_held(n) => if not @model.holds.is_empty() {
+      @release(@model.holds[Int(n) % @model.holds.size])
+    }
+    :link(a, b) => @link(@pick(a), @pick(b))
+    :link_both_ways(a, b) => {
+      @link(@pick(a), @pick(b))
+      @link(@pick(b), @pick(a))
+    }
+    :link_to_all(a) => for target in @model.alive.keys() { @link(@pick(a), target) }
+    :unlink(a, b) => @unlink(@pick(a), @pick(b))
+    :unlink_existing(n) => if not @model.links.is_empty() {
+      link = @model.links[Int(n) % @model.links.size]
+      @unlink(link.source, link.target)
+    }
+    :collect => @collect()
+  }
+
+  @expect_agreement()
+}
+
+test "any calls agree with the model" (steps: List<Step>) {
+  var pair = Pair {}
+  for _ in 0..4 { pair.insert() }
+  for step in steps { pair.take_step(step) }
+  pair.take_step(:collect)
+}
+
+// These odds keep a drawing going, with garbage piling up between collections.
+fn random_step(edit rng: random.Rng) -> Step {
+  (a, b) = (u8(rng.below(256)), u8(rng.below(256)))
+  match rng.below(100) {
+    0..=19 => :insert
+    20..=22 => :hold(a)
+    23..=25 => :release(a)
+    26..=46 => :release_held(a)
+    47..=59 => :link(a, b)
+    60..=72 => :link_both_ways(a, b)
+    73 => :link_to_all(a)
+    74..=76 => :unlink(a, b)
+    77..=96 => :unlink_existing(a)
+    else => :collect
+  }
+}
+
+test "a long session agrees with the model, and leaves nothing behind" {
+  var pair = Pair {}, rng = random.new(each(0..20))
+  for _ in 0..12 { pair.insert() }
+  for _ in 0..600 { pair.take_step(random_step(edit rng)) }
+  while not pair.model.holds.is_empty() { pair.take_step(:release_held(0)) }
+  pair.take_step(:collect)
+  expect pair.store.size() == 0
+}
+
+test "every graph of three objects agrees with the model as they're released" {
+  collects_each_time = each(false, true)
+  for edges in 0..1 << 9 {
+    var pair = Pair {}
+    for _ in 0..3 { pair.insert() }
+    for edge in 0..9 {
+      if (edges >> edge) & 1 == 1 { pair.link(edge / 3, edge % 3) }
+    }
+
+    for object in 0..3 {
+      pair.release(object)
+      if collects_each_time or object == 2 { pair.collect() }
+      pair.expect_agreement()
+    }
+  }
+}
