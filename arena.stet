@@ -41,6 +41,12 @@ pub fn Arena.get(self, handle: Handle<T>) -> edit T? {
   try entry.value
 }
 
+pub fn Arena.each<T: Owned, E>(self, visit: fn(Handle<T>, T) fails E) fails E {
+  for slot, entry in @entries {
+    if entry.value is some(value) { visit(@handle(Slot(slot)), value) }
+  }
+}
+
 // Drops a slot's value, and makes its handle stale.
 pub fn Arena.free(edit self, slot: Slot) {
   require @entries[slot].value is not none

@@ -48,6 +48,16 @@ pub fn Store.insert(edit self, take value: T) -> Handle<T> fails Refusal {
   handle
 }
 
+// Adds an object whose only reference is a link from its owner. That's the same as inserting,
+// linking and releasing it, but it doesn't leave a suspect for the next collection to examine.
+pub fn Store.insert_under(edit self, owner: Handle<T>, take value: T) -> Handle<T> fails Refusal {
+  if not @has(owner) { fail :freed }
+  handle = @arena.insert(value) else fail :too_many_objects
+  @graph.add(handle.slot)
+  @graph.link(owner.slot, handle.slot)
+  handle
+}
+
 // Returns the object's value, which can be changed in place, or none if it has been freed.
 pub fn Store.get(self, handle: Handle<T>) -> edit T? { @arena.get(handle) }
 
@@ -95,6 +105,10 @@ pub fn Store.targets(self, source: Handle<T>) -> List<Handle<T>> fails Refusal {
   @graph.each_target(source.slot, slot => targets.push(@arena.handle(slot)))
   targets
 }
+
+// Calls `visit` with every object, in no particular order, and stops if it fails. That includes any
+// garbage that hasn't been collected yet.
+pub fn Store.each<T: Owned, E>(self, visit: fn(Handle<T>, T) fails E) fails E { @arena.each(visit) }
 
 // Frees every object that can't be reached from a held one. This never runs unless it's called, and
 // it only visits what the suspects reach.

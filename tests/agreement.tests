@@ -20,6 +20,19 @@ fn Pair.insert(edit self) {
   @model.holds.push(object)
 }
 
+fn Pair.insert_under(edit self, owner: Int) {
+  object = @handles.size
+  if not @model.alive.has(owner) {
+    expect @store.insert_under(@handles[owner], object) fails :freed
+  } else {
+    handle = @store.insert_under(@handles[owner], object)
+    expect not @handles.has(handle)
+    @handles.push(handle)
+    @model.alive.add(object)
+    @model.links.push(Link { source: owner, target: object })
+  }
+}
+
 fn Pair.hold(edit self, object: Int) {
   if not @model.alive.has(object) {
     expect @store.hold(@handles[object]) fails :freed
@@ -69,6 +82,14 @@ fn Pair.collect(edit self) {
 fn Pair.expect_agreement(self) {
   expect @store.size() == @model.alive.size
   expect @store.suspect_count() == @model.suspects.size
+
+  var visited = List<Int>()
+  @store.each((handle, object) => {
+    expect handle == @handles[object]
+    visited.push(object)
+  })
+
+  expect visited.sorted() == @model.alive.keys().sorted()
   for object, handle in @handles {
     if not @model.alive.has(object) {
       expect @store.get(handle) is none
@@ -85,6 +106,7 @@ fn Pair.expect_agreement(self) {
 // Each number picks among the things that the step could apply to.
 type Step =
   | insert
+  | insert_under(u8)
   | hold(u8)
   | release(u8)
   | release_held(u8)
@@ -105,6 +127,7 @@ fn Pair.pick(self, number: u8) -> Int {
 fn Pair.take_step(edit self, step: Step) {
   match step {
     :insert => @insert()
+    :insert_under(a) => @insert_under(@pick(a))
     :hold(a) => @hold(@pick(a))
     :release(a) => @release(@pick(a))
     :release_held(n) => if not @model.holds.is_empty() {
@@ -138,7 +161,8 @@ test "any calls agree with the model" (steps: List<Step>) {
 fn random_step(edit rng: random.Rng) -> Step {
   (a, b) = (u8(rng.below(256)), u8(rng.below(256)))
   match rng.below(100) {
-    0..=19 => :insert
+    0..=14 => :insert
+    15..=19 => :insert_under(a)
     20..=22 => :hold(a)
     23..=25 => :release(a)
     26..=46 => :release_held(a)
