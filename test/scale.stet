@@ -1,0 +1,145 @@
+// Checks the store at full size, and prints how long each job takes.
+
+import cycles { Collection, Handle, Store }
+import random
+
+const million = 1_000_000
+
+// Each job takes well under a second when it's optimized. One that did work for every object in the
+// drawing at each of its steps would take minutes.
+const time_limit = 30s
+
+fn check(holds: Bool, what: Str) {
+  if not holds { panic("expected that {what}") }
+}
+
+fn timed<E>(job: Str, steps: Int, work: fn() fails E) fails E {
+  start = Clock.monotonic()
+  work()
+  elapsed = Clock.monotonic() - start
+  Console.print("{job}: {elapsed.ms()} ms, or {elapsed.micros() * 1000 / steps} ns each")
+  check(elapsed < time_limit, "it takes less than {time_limit}")
+}
+
+// Returns the first object, which is the only one that's held.
+fn insert_chain(edit store: Store<Int>, length: Size, has_back_links: Bool) -> Handle<Int> {
+  first = store.insert(0)
+  var last = first
+  for n in 1..length {
+    next = store.insert_under(last, n)
+    if has_back_links { store.link(next, last) }
+    last = next
+  }
+
+  first
+}
+
+fn long_chains(length: Size) {
+  var store = Store<Int>.new()
+  one_way = insert_chain(edit store, length, false)
+  timed("Free a chain of {length} by counting", length, () => {
+    check(store.release(one_way) == length, "the whole chain is freed")
+  })
+
+  two_way = insert_chain(edit store, length, true)
+  anchor = store.insert(0)
+  store.link(anchor, two_way)
+  store.release(two_way)
+  timed("Examine and restore a two-way chain of {length}", length, () => {
+    check(store.collect() == Collection { examined: length, freed: 0 }, "the chain survives")
+  })
+
+  store.release(anchor)
+  timed("Collect that chain", length, () => {
+    check(store.collect().freed == length and store.size() == 0, "the whole chain is freed")
+  })
+}
+
+fn insert_member(edit store: Store<Int>, group: Handle<Int>) -> Handle<Int> {
+  member = store.insert_under(group, 0)
+  store.link(member, group)
+  member
+}
+
+// Adds four objects: a group, its two boxes, and a connector between them.
+fn insert_group(edit store: Store<Int>, page: Handle<Int>) -> Handle<Int> {
+  group = insert_member(edit store, page)
+  connector = insert_member(edit store, group)
+  for _ in 0..2 {
+    box = insert_member(edit store, group)
+    store.link(box, connector)
+    store.link(connector, box)
+  }
+
+  group
+}
+
+// Every group is on one page, and points back at it.
+fn replace_groups(objects: Size) {
+  var store = Store<Int>.new(), rng = random.new(1)
+  page = store.insert(0)
+  var groups = List.filled_by(objects / 4, _ => insert_group(edit store, page))
+  rounds = 250_000
+  timed("Discard, collect and redraw a group of 4 among {objects}", rounds, () => {
+    for _ in 0..rounds {
+      at = rng.below(groups.size)
+      store.unlink(page, groups[at])
+      check(store.collect() == Collection { examined: 4, freed: 4 }, "only the group is examined")
+      groups[at] = insert_group(edit store, page)
+    }
+  })
+
+  store.release(page)
+  timed("Collect that whole drawing", objects, () => {
+    check(store.collect().freed == objects + 1, "everything is freed")
+  })
+}
+
+// Returns the count that a full trace finds for each object, which is 0 if it isn't reached.
+fn traced_counts(targets: [List<Int>], held: [Int]) -> List<Int> {
+  var counts = List.filled(targets.size, 0), references = copy held
+  while references.pop() is some(object) {
+    counts[object] += 1
+    if counts[object] == 1 { references.extend(targets[object]) }
+  }
+
+  counts
+}
+
+fn random_tangle(objects: Size) {
+  var store = Store<Int>.new(), rng = random.new(2)
+  handles = List.filled_by(objects, n => store.insert(n))
+
+  // Links between neighbors make many small cycles, and the others join them up.
+  targets = List.filled_by(objects, source => List.filled_by(rng.below(5), _ => {
+    if rng.chance(0.7) {
+      (source + rng.between(-2, 2)).floor_mod(objects)
+    } else {
+      rng.below(objects)
+    }
+  }))
+
+  for source, handle in handles {
+    for target in targets[source] { store.link(handle, handles[target]) }
+  }
+
+  held = List.filled_by(100, _ => rng.below(objects))
+  for object in held { store.hold(handles[object]) }
+  for handle in handles { store.release(handle) }
+  timed("Collect a random tangle of {objects}", objects, () => {
+    check(store.collect().freed > objects / 100, "there's plenty of cyclic garbage")
+  })
+
+  check(store.size() > objects / 10, "there are plenty of survivors")
+  for object, count in traced_counts(targets, held) {
+    expected = if count > 0 { some(count) } else { none }
+    check(store.count(handles[object]) == expected, "each count is what a full trace finds")
+  }
+}
+
+fn main() {
+  long_chains(5 * million)
+  replace_groups(1000)
+  replace_groups(million)
+  random_tangle(million)
+}
