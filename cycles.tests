@@ -145,3 +145,37 @@ test "a collection visits only what the suspects reach, and stops at what's held
   store.unlink(drawing[0], group[0])
   expect store.collect() == Collection { examined: 3, freed: 3 }
 }
+
+port Textures {
+  unload(id: Int)
+}
+
+shared type FakeTextures { unloaded: List<Int> = [] }
+
+FakeTextures is Textures {
+  fn unload(edit self, id: Int) { @unloaded.push(id) }
+}
+
+unique type Picture { texture: Int } cleanup Textures.unload(texture)
+
+test "a value is dropped by the call that frees it" with Textures = FakeTextures {} {
+  var store = Store<Picture>.new()
+  looped = store.insert(Picture { texture: 1 })
+  store.link(looped, looped)
+  store.release(looped)
+  store.release(store.insert(Picture { texture: 2 }))
+  expect Textures.unload.calls.map(call => call.args.id) == [2]
+  store.collect()
+  expect Textures.unload.calls.map(call => call.args.id) == [2, 1]
+  expect store.size() == 0
+}
+
+test "a full count refuses more references, and doesn't wrap" {
+  var store = Store<Text>.new()
+  style = store.insert("style")
+  graph.hold_many(edit store.graph, style.slot, 0xffff_fffd)
+  store.hold(style)
+  expect store.hold(style) fails :too_many_references
+  expect store.link(style, style) fails :too_many_references
+  expect store.count(style) == 0xffff_ffff and store.targets(style).is_empty()
+}
