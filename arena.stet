@@ -57,3 +57,18 @@ pub fn Arena.free(edit self, slot: Slot) {
   if entry.generation != retired { @vacant.push(slot) }
   @size -= 1
 }
+
+// Whether a handle's slot has moved on to a later generation.
+pub spec fn Arena.is_stale(self, handle: Handle<T>) -> Bool {
+  handle.slot < @entries.size and handle.generation < @entries[handle.slot].generation
+}
+
+// Whether time has only run forward since `earlier`: no slot is back at an old generation, and a
+// slot that has lost its value has moved on to a new one.
+pub spec fn Arena.follows(self, earlier: Arena<T>) -> Bool {
+  @entries.size >= earlier.entries.size and every slot, was in earlier.entries {
+    @entries[slot].generation > was.generation
+      or (@entries[slot].generation == was.generation
+        and (was.value is none or @entries[slot].value is not none))
+  }
+}

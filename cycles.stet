@@ -30,6 +30,7 @@ Refusal is Shown {
 // The arena has each object's value, and the graph has its counts and links, under the same slot
 // number.
 pub type Store<T: Owned> { arena: Arena<T>, graph: Graph }
+  claim every pub method except [get] { @arena.follows(old @arena) }
 
 pub fn Store.new() -> Store<T> { Store { arena: Arena.new(), graph: Graph.new() } }
 
@@ -42,6 +43,9 @@ pub fn Store.suspect_count(self) -> Size { @graph.suspect_count() }
 
 // Adds an object, with one hold that the caller has to release.
 pub fn Store.insert(edit self, take value: T) -> Handle<T> fails Refusal {
+  claim if succeeds { identical(@get(result), some(old value)) }
+  claim if fails { identical(self, old self) }
+
   handle = @arena.insert(value) else fail :too_many_objects
   @graph.add(handle.slot)
   @graph.hold(handle.slot)
@@ -51,6 +55,10 @@ pub fn Store.insert(edit self, take value: T) -> Handle<T> fails Refusal {
 // Adds an object whose only reference is a link from its owner. That's the same as inserting,
 // linking and releasing it, but it doesn't leave a suspect for the next collection to examine.
 pub fn Store.insert_under(edit self, owner: Handle<T>, take value: T) -> Handle<T> fails Refusal {
+  claim (fails :freed) == not (old self).has(owner)
+  claim if succeeds { identical(@get(result), some(old value)) }
+  claim if fails { identical(self, old self) }
+
   if not @has(owner) { fail :freed }
   handle = @arena.insert(value) else fail :too_many_objects
   @graph.add(handle.slot)
@@ -70,6 +78,9 @@ pub fn Store.count(self, handle: Handle<T>) -> Size? {
 
 // Adds a reference from outside the store, such as a selection's or an undo step's.
 pub fn Store.hold(edit self, handle: Handle<T>) fails Refusal {
+  claim (fails :freed) == not (old self).has(handle)
+  claim if fails { identical(self, old self) }
+
   if not @has(handle) { fail :freed }
   if @graph.is_saturated(handle.slot) { fail :too_many_references }
   @graph.hold(handle.slot)
@@ -77,6 +88,9 @@ pub fn Store.hold(edit self, handle: Handle<T>) fails Refusal {
 
 // Gives up one hold, and returns the number of objects that this freed.
 pub fn Store.release(edit self, handle: Handle<T>) -> ignorable Size fails Refusal {
+  claim (fails :freed) == not (old self).has(handle)
+  claim if fails { identical(self, old self) }
+
   if not @has(handle) { fail :freed }
   if @graph.holds(handle.slot) == 0 { fail :not_held }
   @graph.release(handle.slot, slot => @arena.free(slot))
@@ -85,6 +99,9 @@ pub fn Store.release(edit self, handle: Handle<T>) -> ignorable Size fails Refus
 // Makes the source point at the target. An object may point at itself, and at the same target
 // several times. Each link is one reference.
 pub fn Store.link(edit self, source: Handle<T>, target: Handle<T>) fails Refusal {
+  claim (fails :freed) == not ((old self).has(source) and (old self).has(target))
+  claim if fails { identical(self, old self) }
+
   if not @has(source) or not @has(target) { fail :freed }
   if @graph.is_saturated(target.slot) { fail :too_many_references }
   @graph.link(source.slot, target.slot)
@@ -94,12 +111,17 @@ pub fn Store.link(edit self, source: Handle<T>, target: Handle<T>) fails Refusal
 // freed.
 pub fn Store.unlink(edit self, source: Handle<T>, target: Handle<T>) -> ignorable Size
     fails Refusal {
+  claim (fails :freed) == not ((old self).has(source) and (old self).has(target))
+  claim if fails { identical(self, old self) }
+
   if not @has(source) or not @has(target) { fail :freed }
   @graph.unlink(source.slot, target.slot, slot => @arena.free(slot)) else fail :not_linked
 }
 
 // Returns the target of each of an object's links, in no particular order.
 pub fn Store.targets(self, source: Handle<T>) -> List<Handle<T>> fails Refusal {
+  claim fails == not @has(source)
+
   if not @has(source) { fail :freed }
   var targets = List<Handle<T>>()
   @graph.each_target(source.slot, slot => targets.push(@arena.handle(slot)))
@@ -115,3 +137,6 @@ pub fn Store.each<T: Owned, E>(self, visit: fn(Handle<T>, T) fails E) fails E { 
 pub fn Store.collect(edit self) -> ignorable Collection {
   @graph.collect(slot => @arena.free(slot))
 }
+
+// Whether a handle's slot has moved on to a later generation. proved.stet needs this.
+internal spec fn Store.is_stale(self, handle: Handle<T>) -> Bool { @arena.is_stale(handle) }
