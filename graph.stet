@@ -1,7 +1,7 @@
 // Counts the references to each object, and decides when it's freed. It knows objects only by their
 // slots, and its caller checks that those are in use.
 
-part trial
+part trial, rules
 
 import ./arena { Slot }
 import ./links { Links }
@@ -66,12 +66,16 @@ pub fn Graph.each_target<E>(self, source: Slot, visit: fn(Slot) fails E) fails E
 
 // Calls `free` for each object that this frees, and returns how many there were.
 pub fn Graph.release(edit self, slot: Slot, free: fn(Slot)) -> Size {
+  tested claim if (old self).is_sound() { @is_sound() }
+
   @nodes[slot].holds -= 1
   @drop_reference(slot, free)
 }
 
 // This frees as `release` does, but returns none if there's no such link.
 pub fn Graph.unlink(edit self, source: Slot, target: Slot, free: fn(Slot)) -> Size? {
+  tested claim if (old self).is_sound() { @is_sound() }
+
   if not @links[source].remove(target) { return none }
   @drop_reference(target, free)
 }

@@ -10,6 +10,9 @@ pub data Collection { examined: Size, freed: Size }
 
 // Calls `free` for each object that no held object can reach.
 pub fn Graph.collect(edit self, free: fn(Slot)) -> Collection {
+  tested claim if (old self).is_sound() { @is_sound() }
+  tested claim if (old self).is_sound() { @slots_in_use() == (old self).reachable() }
+
   @subtract_internal_references()
   @restore_survivors()
   collection = Collection { examined: @suspects.size, freed: @free_garbage(free) }

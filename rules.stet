@@ -1,0 +1,46 @@
+// The slow, plain definitions that the graph's claims use. No build includes them.
+
+part of graph
+
+// Whether the counts are the references really held, and the suspects lead to all of the garbage.
+fn Graph.is_sound(self) -> Bool {
+  if @links.size != @nodes.size or not @pending.is_empty() { return false }
+  @has_exact_counts()
+    and @has_exact_suspects()
+    and @reachable_from(@held_slots() + @suspects) == @slots_in_use()
+}
+
+fn Graph.has_exact_counts(self) -> Bool {
+  var references = Map<Slot, Int>()
+  for links in @links { links.each(target => references.increment(target)) }
+  for slot in @held_slots() { references.get_or_insert(slot, 0) += @holds(slot) }
+  references == Map.of(@slots_in_use().keys(), slot => (slot, Int(@count(slot))))
+}
+
+// Whether the list of suspects and the nodes agree on who is where.
+fn Graph.has_exact_suspects(self) -> Bool {
+  @nodes.count(node => node.is_suspect()) == @suspects.size
+    and every at, slot in @suspects { @nodes.get(slot) is some(node) and node.suspect_at == at }
+}
+
+fn Graph.slots_in_use(self) -> Set<Slot> { Set.of(@slots_where(node => node.count > 0)) }
+
+fn Graph.held_slots(self) -> List<Slot> { @slots_where(node => node.holds > 0) }
+
+fn Graph.slots_where(self, matches: fn(Node) -> Bool) -> List<Slot> {
+  List.filled_by(@nodes.size, slot => Slot(slot)).filter(slot => matches(@nodes[slot]))
+}
+
+// A full trace.
+fn Graph.reachable_from(self, starts: [Slot]) -> Set<Slot> {
+  var found = Set<Slot>(), to_visit = copy starts
+  while to_visit.pop() is some(slot) {
+    if found.has(slot) { continue }
+    found.add(slot)
+    @links[slot].each(target => to_visit.push(target))
+  }
+
+  found
+}
+
+fn Graph.reachable(self) -> Set<Slot> { @reachable_from(@held_slots()) }
