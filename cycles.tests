@@ -179,3 +179,12 @@ test "a full count refuses more references, and doesn't wrap" {
   expect store.link(style, style) fails :too_many_references
   expect store.count(style) == 0xffff_ffff and store.targets(style).is_empty()
 }
+
+test "a suspect that's still held is cleared without a walk of what it reaches" {
+  var store = Store<Int>.new()
+  drawing = insert_ring(edit store, 200)
+  store.collect()
+  store.hold(drawing[0])
+  store.release(drawing[0])
+  expect store.collect() == Collection { examined: 1, freed: 0 }
+}
