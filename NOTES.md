@@ -15,3 +15,10 @@
 5. A call that's refused changes nothing.
 6. A collection costs no more than what its suspects reach, however large the drawing is.
 7. No chain is so long that it overflows the call stack.
+
+## Other rules
+- A held object is buffered as a suspect like any other, and the next collection clears it.
+- A survivor that loses references to a collection's garbage doesn't become a suspect, since that
+  collection has just found it alive.
+- A slot is retired after 2^32 - 1 uses, so that its old handles stay refused.
+- Objects that are freed by the same call are dropped in no promised order.
