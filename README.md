@@ -43,7 +43,7 @@ An object's count is its *holds*, which are your references from outside the sto
 - Use a handle only with the store that made it, or a copy of that store. Another store may take it for one of its own.
 
 ## Speed
-Adding or removing a hold or a link takes constant time on average, plus the work of freeing, even in a group with a million members. Nothing recurses. An object's first five links need no allocation, and an object with an Int value takes about 70 bytes. Freed slots are reused, but the store doesn't shrink.
+Adding or removing a hold or a link takes constant time on average, plus the work of freeing, even on a page that links to 250,000 groups. Nothing recurses. An object's first five links need no allocation, and an object with an Int value takes about 70 bytes. Freed slots are reused, but the store doesn't shrink.
 
 These times are from one run of test/scale.stet, built with `stet build test/scale.stet -o tmp/scale`.
 
