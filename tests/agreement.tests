@@ -76,6 +76,7 @@ fn Pair.unlink(edit self, source: Int, target: Int) {
 fn Pair.collect(edit self) {
   collection = @store.collect()
   expect collection.examined <= @model.reachable_from(@model.suspects.keys()).size
+  expect collection.examined == @model.to_examine().size
   expect collection.freed == @model.collect()
 }
 

@@ -30,6 +30,12 @@ pub fn Model.reachable_from(self, starts: [Int]) -> Set<Int> {
   }
 }
 
+// The suspects, and all that they reach without entering or leaving a held object.
+pub fn Model.to_examine(self) -> Set<Int> {
+  links = @links.filter(link => not @holds.has(link.source) and not @holds.has(link.target))
+  Model { links }.reachable_from(@suspects.keys())
+}
+
 // Follows up the loss of a reference to an object, and returns how many objects were freed.
 pub fn Model.lose_reference(edit self, object: Int) -> Int {
   before = @alive.size
