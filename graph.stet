@@ -4,7 +4,7 @@
 part trial, rules
 
 import ./arena { Slot }
-import ./links { Links }
+import ./links { Links, Overflow }
 
 // There are too few slots for this to be a position among the suspects.
 const nowhere: u32 = 0xffff_ffff
@@ -20,6 +20,7 @@ fn Node.is_suspect(self) -> Bool { @suspect_at != nowhere }
 pub type Graph {
   nodes: List<Node>,
   links: List<Links>,  // These are apart from the nodes so that more counts fit in the cache.
+  overflow: Overflow,
 
   // The objects that have lost a reference since the last collection, and are still there. Whatever
   // is garbage can be reached from one of them. A new reference doesn't clear a suspect, as it does
@@ -31,7 +32,9 @@ pub type Graph {
   pending: List<Slot>,
 }
 
-pub fn Graph.new() -> Graph { Graph { nodes: [], links: [], suspects: [], pending: [] } }
+pub fn Graph.new() -> Graph {
+  Graph { nodes: [], links: [], overflow: Overflow.new(), suspects: [], pending: [] }
+}
 
 // Makes room for a new object, which the caller then gives its first reference. A slot that's being
 // reused was left blank when it was freed.
@@ -56,12 +59,12 @@ pub fn Graph.hold(edit self, slot: Slot) {
 }
 
 pub fn Graph.link(edit self, source: Slot, target: Slot) {
-  @links[source].add(target)
+  @links[source].add(edit @overflow, target)
   @nodes[target].count += 1
 }
 
 pub fn Graph.each_target<E>(self, source: Slot, visit: fn(Slot) fails E) fails E {
-  @links[source].each(visit)
+  @links[source].each(@overflow, visit)
 }
 
 // Calls `free` for each object that this frees, and returns how many there were.
@@ -76,17 +79,20 @@ pub fn Graph.release(edit self, slot: Slot, free: fn(Slot)) -> Size {
 pub fn Graph.unlink(edit self, source: Slot, target: Slot, free: fn(Slot)) -> Size? {
   tested claim if (old self).is_sound() { @is_sound() }
 
-  if not @links[source].remove(target) { return none }
+  if not @links[source].remove(edit @overflow, target) { return none }
   @drop_reference(target, free)
 }
 
 // Takes one from an object's count. If that frees it, its own references are dropped in turn.
 fn Graph.drop_reference(edit self, slot: Slot, free: fn(Slot)) -> Size {
   var freed: Size = 0
-  @decrement(slot)
+  decrement(edit @nodes, edit @suspects, edit @pending, slot)
   while @pending.pop() is some(dead) {
-    links = replace(edit @links[dead], Links.new())
-    links.each(target => @decrement(target))
+    @links[dead].each(@overflow, target => {
+      decrement(edit @nodes, edit @suspects, edit @pending, target)
+    })
+
+    @links[dead].clear(edit @overflow)
     free(dead)
     freed += 1
   }
@@ -94,26 +100,27 @@ fn Graph.drop_reference(edit self, slot: Slot, free: fn(Slot)) -> Size {
   freed
 }
 
-fn Graph.decrement(edit self, slot: Slot) {
-  @nodes[slot].count -= 1
-  if @nodes[slot].count > 0 {
-    add_suspect(edit @suspects, edit @nodes[slot], slot)
+// These take just the parts that they change, so that they can be called while links are being
+// read.
+fn decrement(edit nodes: [Node], edit suspects: List<Slot>, edit pending: List<Slot>, slot: Slot) {
+  nodes[slot].count -= 1
+  if nodes[slot].count > 0 {
+    add_suspect(edit suspects, edit nodes[slot], slot)
   } else {
-    @remove_suspect(slot)
-    @pending.push(slot)
+    remove_suspect(edit suspects, edit nodes, slot)
+    pending.push(slot)
   }
 }
 
-// This takes just the parts that it changes, so that it can be called while links are being read.
 fn add_suspect(edit suspects: List<Slot>, edit node: Node, slot: Slot) {
   if node.is_suspect() { return }
   node.suspect_at = u32(suspects.size)
   suspects.push(slot)
 }
 
-fn Graph.remove_suspect(edit self, slot: Slot) {
-  if not @nodes[slot].is_suspect() { return }
-  at = replace(edit @nodes[slot].suspect_at, nowhere)
-  @suspects.swap_remove(at)
-  if @suspects.get(at) is some(moved) { @nodes[moved].suspect_at = at }
+fn remove_suspect(edit suspects: List<Slot>, edit nodes: [Node], slot: Slot) {
+  if not nodes[slot].is_suspect() { return }
+  at = replace(edit nodes[slot].suspect_at, nowhere)
+  suspects.swap_remove(at)
+  if suspects.get(at) is some(moved) { nodes[moved].suspect_at = at }
 }

@@ -1,38 +1,76 @@
 // There are more targets than fit inline, but few enough that they often repeat.
 type Target = u32 where it < 8
-type Step = add(Target) | add_three(Target) | remove(Target)
 
-fn Links.sorted_targets(self) -> List<Slot> {
+type Step =
+  | add(Target)
+  | add_three(Target)
+  | add_forty
+  | remove(Target)
+  | remove_all(Target)
+  | clear
+
+fn Links.sorted_targets(self, overflow: Overflow) -> List<Slot> {
   var targets = List<Slot>()
-  @each(target => targets.push(target))
+  @each(overflow, target => targets.push(target))
   targets.sorted()
 }
 
-test "links behave like a plain list of targets" (steps: List<Step>) {
-  var links = Links.new(), model = List<Slot>()
-  for step in steps {
-    match step {
-      :add(target) => {
-        links.add(target)
-        model.push(target)
-      }
-      :add_three(target) => for _ in 0..3 {
-        links.add(target)
-        model.push(target)
-      }
-      :remove(target) => {
-        expect links.remove(target) == model.has(target)
-        if model.find(target) is some(at) { model.remove(at) }
-      }
-    }
+type Pair { links: Links = Links.new(), model: List<Slot> = [] }
 
-    expect links.sorted_targets() == model.sorted()
+fn Pair.add(edit self, edit overflow: Overflow, target: Slot) {
+  @links.add(edit overflow, target)
+  @model.push(target)
+}
+
+fn Pair.remove(edit self, edit overflow: Overflow, target: Slot) {
+  expect @links.remove(edit overflow, target) == @model.has(target)
+  if @model.find(target) is some(at) { @model.remove(at) }
+}
+
+fn Pair.take_step(edit self, edit overflow: Overflow, step: Step) {
+  match step {
+    :add(target) => @add(edit overflow, target)
+    :add_three(target) => for _ in 0..3 { @add(edit overflow, target) }
+    :add_forty => for n in 0..40 { @add(edit overflow, Slot(n % 8)) }
+    :remove(target) => @remove(edit overflow, target)
+    :remove_all(target) => while @model.has(target) { @remove(edit overflow, target) }
+    :clear => {
+      @links.clear(edit overflow)
+      @model.clear()
+    }
   }
 }
 
-test "the hash table is given back when it empties" {
+// Two objects share the overflow, so each gets blocks and tables that the other gave back.
+test "links behave like a plain list of targets" (steps: List<(Bool, Step)>) {
+  var overflow = Overflow.new(), pairs = [Pair {}, Pair {}]
+  for (is_second, step) in steps {
+    pairs[Int(is_second)].take_step(edit overflow, step)
+    for pair in pairs {
+      expect pair.links.sorted_targets(overflow) == pair.model.sorted()
+    }
+  }
+}
+
+test "blocks and hash tables are given back when they empty, and are used again" {
+  size = each(6, 8, 9, 64, 65, 100)
+  var overflow = Overflow.new(), pair = Pair {}, pool_sizes = Set<Int>()
+  for _ in 0..3 {
+    for target in 0..size { pair.add(edit overflow, Slot(target)) }
+    for target in 0..size {
+      expect pair.links.sorted_targets(overflow) == pair.model.sorted()
+      pair.remove(edit overflow, Slot(target))
+    }
+
+    expect pair.links.place is :cells and pair.links.sorted_targets(overflow).is_empty()
+    pool_sizes.add(overflow.pool.size)
+  }
+
+  expect pool_sizes.size == 1 and overflow.tables.size == Int(size > max_block)
+}
+
+test "a position past 2^32 isn't cut short" {
   var links = Links.new()
-  for target in 0..100 { links.add(Slot(target)) }
-  for target in 0..100 { expect links.remove(Slot(target)) }
-  expect links.overflow is none and links.sorted_targets().is_empty()
+  links.move_to(:block, 0x7_ffff_fff8)
+  expect links.position() == 0x7_ffff_fff8
 }

@@ -12,7 +12,10 @@ fn Graph.is_sound(self) -> Bool {
 
 fn Graph.has_exact_counts(self) -> Bool {
   var references = Map<Slot, Int>()
-  for links in @links { links.each(target => references.increment(target)) }
+  for links in @links {
+    links.each(@overflow, target => references.increment(target))
+  }
+
   for slot in @held_slots() { references.get_or_insert(slot, 0) += @holds(slot) }
   references == Map.of(@slots_in_use().keys(), slot => (slot, Int(@count(slot))))
 }
@@ -37,7 +40,7 @@ fn Graph.reachable_from(self, starts: [Slot]) -> Set<Slot> {
   while to_visit.pop() is some(slot) {
     if found.has(slot) { continue }
     found.add(slot)
-    @links[slot].each(target => to_visit.push(target))
+    @links[slot].each(@overflow, target => to_visit.push(target))
   }
 
   found

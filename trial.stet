@@ -33,7 +33,7 @@ fn Graph.subtract_internal_references(edit self) {
       continue
     }
 
-    @links[slot].each(target => {
+    @links[slot].each(@overflow, target => {
       edit node = @nodes[target]
       node.count -= 1
       if node.holds == 0 { add_suspect(edit @suspects, edit node, target) }
@@ -49,7 +49,7 @@ fn Graph.restore_survivors(edit self) {
     @nodes[slot].suspect_at = nowhere
     @pending.push(slot)
     while @pending.pop() is some(survivor) {
-      @links[survivor].each(target => {
+      @links[survivor].each(@overflow, target => {
         @nodes[target].count += 1
         if @nodes[target].is_suspect() {
           @nodes[target].suspect_at = nowhere
@@ -66,7 +66,7 @@ fn Graph.free_garbage(edit self, free: fn(Slot)) -> Size {
   for slot in @suspects {
     if not @nodes[slot].is_suspect() { continue }
     @nodes[slot].suspect_at = nowhere
-    @links[slot] = Links.new()
+    @links[slot].clear(edit @overflow)
     free(slot)
     freed += 1
   }
