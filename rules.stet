@@ -4,26 +4,33 @@ part of graph
 
 // Whether the counts are the references really held, and the suspects lead to all of the garbage.
 fn Graph.is_sound(self) -> Bool {
-  if @links.size != @nodes.size or not @pending.is_empty() { return false }
+  if @marks.size != @nodes.size or not @pending.is_empty() or not @on_trial.is_empty() {
+    return false
+  }
+
   @has_exact_counts()
     and @has_exact_suspects()
-    and @reachable_from(@held_slots() + @suspects) == @slots_in_use()
+    and @reachable_from(@held_slots() + @suspect_slots()) == @slots_in_use()
 }
 
 fn Graph.has_exact_counts(self) -> Bool {
   var references = Map<Slot, Int>()
-  for links in @links {
-    links.each(@overflow, target => references.increment(target))
+  for node in @nodes {
+    node.links.each(@overflow, target => references.increment(target))
   }
 
   for slot in @held_slots() { references.get_or_insert(slot, 0) += @holds(slot) }
   references == Map.of(@slots_in_use().keys(), slot => (slot, Int(@count(slot))))
 }
 
-// Whether the list of suspects and the nodes agree on who is where.
+// Whether the buffer and the marks agree on who the suspects are.
 fn Graph.has_exact_suspects(self) -> Bool {
-  @nodes.count(node => node.is_suspect()) == @suspects.size
-    and every at, slot in @suspects { @nodes.get(slot) is some(node) and node.suspect_at == at }
+  @marks.count(mark => mark.is_suspect()) == @suspects.size
+    and Set.of(@suspect_slots()).size == @suspects.size
+}
+
+fn Graph.suspect_slots(self) -> List<Slot> {
+  @suspects.entries.filter(slot => @marks[slot].is_suspect())
 }
 
 fn Graph.slots_in_use(self) -> Set<Slot> { Set.of(@slots_where(node => node.count > 0)) }
@@ -40,7 +47,7 @@ fn Graph.reachable_from(self, starts: [Slot]) -> Set<Slot> {
   while to_visit.pop() is some(slot) {
     if found.has(slot) { continue }
     found.add(slot)
-    @links[slot].each(@overflow, target => to_visit.push(target))
+    @nodes[slot].links.each(@overflow, target => to_visit.push(target))
   }
 
   found

@@ -13,10 +13,12 @@ pub fn Graph.collect(edit self, free: fn(Slot)) -> Collection {
   tested claim if (old self).is_sound() { @is_sound() }
   tested claim if (old self).is_sound() { @slots_in_use() == (old self).reachable() }
 
+  @suspects.drain(edit @marks, slot => @on_trial.push(slot))
+  for slot in @on_trial { @marks[slot].suspect() }
   @subtract_internal_references()
   @restore_survivors()
-  collection = Collection { examined: @suspects.size, freed: @free_garbage(free) }
-  @suspects.clear()
+  collection = Collection { examined: @on_trial.size, freed: @free_garbage(free) }
+  @on_trial.clear()
   collection
 }
 
@@ -26,17 +28,20 @@ pub fn Graph.collect(edit self, free: fn(Slot)) -> Collection {
 // subtracted. That's what keeps a link back to the page from costing a walk of the whole drawing.
 fn Graph.subtract_internal_references(edit self) {
   var next = 0
-  while @suspects.get(next) is some(slot) {
+  while @on_trial.get(next) is some(slot) {
     next += 1
     if @nodes[slot].holds > 0 {
-      @nodes[slot].suspect_at = nowhere
+      @marks[slot].acquit()
       continue
     }
 
-    @links[slot].each(@overflow, target => {
-      edit node = @nodes[target]
-      node.count -= 1
-      if node.holds == 0 { add_suspect(edit @suspects, edit node, target) }
+    links = @nodes[slot].links
+    links.each(@overflow, target => {
+      @nodes[target].count -= 1
+      if @nodes[target].holds == 0 and not @marks[target].is_suspect() {
+        @marks[target].suspect()
+        @on_trial.push(target)
+      }
     })
   }
 }
@@ -44,17 +49,15 @@ fn Graph.subtract_internal_references(edit self) {
 // A suspect that still has a reference is alive. This clears it and the suspects that it reaches,
 // and gives back the references that were subtracted for their links.
 fn Graph.restore_survivors(edit self) {
-  for slot in @suspects {
-    if not @nodes[slot].is_suspect() or @nodes[slot].count == 0 { continue }
-    @nodes[slot].suspect_at = nowhere
+  for slot in @on_trial {
+    if not @marks[slot].is_suspect() or @nodes[slot].count == 0 { continue }
+    @marks[slot].acquit()
     @pending.push(slot)
     while @pending.pop() is some(survivor) {
-      @links[survivor].each(@overflow, target => {
+      links = @nodes[survivor].links
+      links.each(@overflow, target => {
         @nodes[target].count += 1
-        if @nodes[target].is_suspect() {
-          @nodes[target].suspect_at = nowhere
-          @pending.push(target)
-        }
+        if @marks[target].acquit() { @pending.push(target) }
       })
     }
   }
@@ -63,10 +66,9 @@ fn Graph.restore_survivors(edit self) {
 // The garbage's links were subtracted and never given back, so the counts are already right.
 fn Graph.free_garbage(edit self, free: fn(Slot)) -> Size {
   var freed: Size = 0
-  for slot in @suspects {
-    if not @nodes[slot].is_suspect() { continue }
-    @nodes[slot].suspect_at = nowhere
-    @links[slot].clear(edit @overflow)
+  for slot in @on_trial {
+    if not @marks[slot].acquit() { continue }
+    @nodes[slot].links.clear(edit @overflow)
     free(slot)
     freed += 1
   }
