@@ -2,4 +2,5 @@
 pub fn hold_many(edit graph: Graph, slot: Slot, times: u32) {
   graph.nodes[slot].count += times
   graph.nodes[slot].holds += times
+  graph.marks[slot].hold()
 }

@@ -1,10 +1,11 @@
 // Counts the references to each object, and decides when it's freed. It knows objects only by their
 // slots, and its caller checks that those are in use.
 
-part trial, rules
+part survey, trial, rules
 
+import hint
 import ./arena { Slot }
-import ./links { Links, Overflow }
+import ./links { Links, Overflow, inline_capacity }
 import ./marks { Mark }
 import ./suspects { Suspects }
 
@@ -36,7 +37,7 @@ pub fn Graph.new() -> Graph { Graph {} }
 // reused was left blank when it was freed.
 pub fn Graph.add(edit self, slot: Slot) {
   if slot < @nodes.size { return }
-  @nodes.push(Node { links: Links.new() })
+  @nodes.push(Node { links: Links.new(slot) })
   @marks.push(Mark.new())
 }
 
@@ -52,6 +53,7 @@ pub fn Graph.is_saturated(self, slot: Slot) -> Bool { @nodes[slot].count == u32.
 pub fn Graph.hold(edit self, slot: Slot) {
   @nodes[slot].count += 1
   @nodes[slot].holds += 1
+  @marks[slot].hold()
 }
 
 pub fn Graph.link(edit self, source: Slot, target: Slot) {
@@ -68,6 +70,7 @@ pub fn Graph.release(edit self, slot: Slot, free: fn(Slot)) -> Size {
   tested claim if (old self).is_sound() { @is_sound() }
 
   @nodes[slot].holds -= 1
+  if @nodes[slot].holds == 0 { @marks[slot].release() }
   @drop_reference(slot, free)
 }
 
@@ -75,7 +78,7 @@ pub fn Graph.release(edit self, slot: Slot, free: fn(Slot)) -> Size {
 pub fn Graph.unlink(edit self, source: Slot, target: Slot, free: fn(Slot)) -> Size? {
   tested claim if (old self).is_sound() { @is_sound() }
 
-  if not @nodes[source].links.remove(edit @overflow, target) { return none }
+  if not @nodes[source].links.remove(edit @overflow, source, target) { return none }
   @drop_reference(target, free)
 }
 
@@ -89,7 +92,7 @@ fn Graph.drop_reference(edit self, slot: Slot, free: fn(Slot)) -> Size {
       decrement(edit @nodes, edit @marks, edit @suspects, edit @pending, target)
     })
 
-    @nodes[dead].links.clear(edit @overflow)
+    @nodes[dead].links.clear(edit @overflow, dead)
     free(dead)
     freed += 1
   }

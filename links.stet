@@ -8,7 +8,7 @@ import hint
 import ./arena { Slot }
 
 // With five, a Links takes 24 bytes.
-const inline_capacity = 5
+pub const inline_capacity = 5
 
 const block_step = 8  // A block's capacity is a multiple of this.
 const max_block = 64
@@ -16,12 +16,14 @@ const max_block = 64
 pub type Place = cells | block | table
 
 pub type Links {
-  place: Place = :cells,
-  size: u8 = 0,      // This isn't used with a table.
-  capacity: u8 = 0,  // This is only used with a block.
+  pub readonly place: Place = :cells,
+  pub readonly size: u8 = 0,  // This isn't used with a table.
+  capacity: u8 = 0,           // This is only used with a block.
 
-  // The targets. If they're elsewhere, the first two cells are the halves of their position.
-  cells: [Slot; inline_capacity] = [0; inline_capacity],
+  // The targets, and then the source's own slot in each spare cell, so that a traversal can go
+  // through them all. If the targets are elsewhere, the first two cells are the halves of their
+  // position.
+  pub readonly cells: [Slot; inline_capacity],
 }
 
 // The links that don't fit inline. Every call on a Links has to be given the same one.
@@ -32,7 +34,7 @@ pub type Overflow {
   vacant_tables: List<Size> = [],
 }
 
-pub fn Links.new() -> Links { Links {} }
+pub fn Links.new(source: Slot) -> Links { Links { cells: [source; inline_capacity] } }
 
 pub fn Overflow.new() -> Overflow { Overflow {} }
 
@@ -45,8 +47,15 @@ fn Links.move_to(edit self, place: Place, position: Size) {
   @cells[1] = u32(position >> 32)
 }
 
-fn Links.block(self, overflow: Overflow) -> [Slot] {
+pub fn Links.block(self, overflow: Overflow) -> [Slot] {
+  require @place is :block
+
   overflow.pool[@position()..@position() + @size]
+}
+
+pub fn Links.prefetch(self, overflow: Overflow) {
+  overflow.pool.prefetch(@position())
+  overflow.pool.prefetch(@position() + @size - 1)
 }
 
 pub inline fn Links.add(edit self, edit overflow: Overflow, target: Slot) {
@@ -98,12 +107,13 @@ fn Links.move_to_table(edit self, edit overflow: Overflow) {
 }
 
 // Removes one link to the target, or returns false if there's none.
-pub fn Links.remove(edit self, edit overflow: Overflow, target: Slot) -> Bool {
+pub fn Links.remove(edit self, edit overflow: Overflow, source: Slot, target: Slot) -> Bool {
   match @place {
     :cells => {
       at = @cells[..@size].find(target) else return false
       @size -= 1
       @cells[at] = @cells[@size]
+      @cells[@size] = source
     }
     :block => {
       start = @position()
@@ -111,7 +121,7 @@ pub fn Links.remove(edit self, edit overflow: Overflow, target: Slot) -> Bool {
       @size -= 1
       overflow.pool[start + at] = overflow.pool[start + @size]
       if @size == inline_capacity {
-        @clear(edit overflow)
+        @clear(edit overflow, source)
         @cells.copy_from(overflow.pool[start..start + inline_capacity])
         @size = inline_capacity
       }
@@ -121,16 +131,16 @@ pub fn Links.remove(edit self, edit overflow: Overflow, target: Slot) -> Bool {
       edit times = table.get(target) else return false
       times -= 1
       if times == 0 { table.swap_remove(target) }
-      if table.is_empty() { @clear(edit overflow) }
+      if table.is_empty() { @clear(edit overflow, source) }
     }
   }
 
   true
 }
 
-pub inline fn Links.clear(edit self, edit overflow: Overflow) {
+pub inline fn Links.clear(edit self, edit overflow: Overflow, source: Slot) {
   if @place is not :cells { overflow.give_back(self) }
-  self = Links.new()
+  self = Links.new(source)
 }
 
 // Calls `visit` once for each link.

@@ -1,6 +1,8 @@
 // There are more targets than fit inline, but few enough that they often repeat.
 type Target = u32 where it < 8
 
+const source: Slot = 3  // It links to itself too.
+
 type Step =
   | add(Target)
   | add_three(Target)
@@ -15,7 +17,7 @@ fn Links.sorted_targets(self, overflow: Overflow) -> List<Slot> {
   targets.sorted()
 }
 
-type Pair { links: Links = Links.new(), model: List<Slot> = [] }
+type Pair { links: Links = Links.new(source), model: List<Slot> = [] }
 
 fn Pair.add(edit self, edit overflow: Overflow, target: Slot) {
   @links.add(edit overflow, target)
@@ -23,7 +25,7 @@ fn Pair.add(edit self, edit overflow: Overflow, target: Slot) {
 }
 
 fn Pair.remove(edit self, edit overflow: Overflow, target: Slot) {
-  expect @links.remove(edit overflow, target) == @model.has(target)
+  expect @links.remove(edit overflow, source, target) == @model.has(target)
   if @model.find(target) is some(at) { @model.remove(at) }
 }
 
@@ -35,7 +37,7 @@ fn Pair.take_step(edit self, edit overflow: Overflow, step: Step) {
     :remove(target) => @remove(edit overflow, target)
     :remove_all(target) => while @model.has(target) { @remove(edit overflow, target) }
     :clear => {
-      @links.clear(edit overflow)
+      @links.clear(edit overflow, source)
       @model.clear()
     }
   }
@@ -70,7 +72,7 @@ test "blocks and hash tables are given back when they empty, and are used again"
 }
 
 test "a position past 2^32 isn't cut short" {
-  var links = Links.new()
+  var links = Links.new(source)
   links.move_to(:block, 0x7_ffff_fff8)
   expect links.position() == 0x7_ffff_fff8
 }

@@ -1,7 +1,14 @@
 // What the collector knows about an object. It's one byte, so that a million stay in the cache.
 
 const suspect_bit: u8 = 1
+const reached_bit: u8 = 2
+const alive_bit: u8 = 4
 
+// The other five bits are the survey's balance, which wraps by design. See survey.stet.
+const balance_unit: u8 = 8
+
+// Between collections, a held object is reached and alive, and its balance means nothing. Any other
+// object is neither, and has a balance of 0.
 pub type Mark { bits: u8 }
 
 pub fn Mark.new() -> Mark { Mark { bits: 0 } }
@@ -16,3 +23,23 @@ pub fn Mark.acquit(edit self) -> ignorable Bool {
   @bits &= ~suspect_bit
   was_suspect
 }
+
+// The survey treats a held object as one that it has already dealt with, and so stops there.
+pub fn Mark.hold(edit self) { @bits |= reached_bit | alive_bit }
+
+pub fn Mark.release(edit self) { @bits &= suspect_bit }
+
+pub fn Mark.is_reached(self) -> Bool { @bits & reached_bit != 0 }
+
+pub fn Mark.reach(edit self) { @bits |= reached_bit }
+
+pub fn Mark.is_alive(self) -> Bool { @bits & alive_bit != 0 }
+
+pub fn Mark.set_alive(edit self) { @bits |= alive_bit }
+
+pub fn Mark.add_references(edit self, count: Size) { @bits +%= u8.wrap(count) *% balance_unit }
+
+pub fn Mark.subtract_reference(edit self) { @bits -%= balance_unit }
+
+// If this is true, some references weren't subtracted. If it's false, a multiple of 32 may be left.
+pub fn Mark.has_balance(self) -> Bool { @bits >= balance_unit }

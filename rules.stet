@@ -10,6 +10,7 @@ fn Graph.is_sound(self) -> Bool {
 
   @has_exact_counts()
     and @has_exact_suspects()
+    and every slot, node in @nodes { is_ready_for_survey(Slot(slot), node, @marks[slot]) }
     and @reachable_from(@held_slots() + @suspect_slots()) == @slots_in_use()
 }
 
@@ -33,6 +34,15 @@ fn Graph.suspect_slots(self) -> List<Slot> {
   @suspects.entries.filter(slot => @marks[slot].is_suspect())
 }
 
+fn is_ready_for_survey(slot: Slot, node: Node, mark: Mark) -> Bool {
+  is_held = node.holds > 0
+  mark.is_reached() == is_held
+    and mark.is_alive() == is_held
+    and (is_held or not mark.has_balance())
+    and (node.links.place is not :cells
+      or node.links.cells[node.links.size..].all(cell => cell == slot))
+}
+
 fn Graph.slots_in_use(self) -> Set<Slot> { Set.of(@slots_where(node => node.count > 0)) }
 
 fn Graph.held_slots(self) -> List<Slot> { @slots_where(node => node.holds > 0) }
@@ -54,3 +64,16 @@ fn Graph.reachable_from(self, starts: [Slot]) -> Set<Slot> {
 }
 
 fn Graph.reachable(self) -> Set<Slot> { @reachable_from(@held_slots()) }
+
+// The suspects, and all that they reach without entering or leaving a held object.
+fn Graph.slots_to_examine(self) -> Set<Slot> {
+  var found = Set<Slot>(), to_visit = @suspect_slots()
+  while to_visit.pop() is some(slot) {
+    if found.has(slot) { continue }
+    found.add(slot)
+    if @holds(slot) > 0 { continue }
+    @each_target(slot, target => if @holds(target) == 0 { to_visit.push(target) })
+  }
+
+  found
+}

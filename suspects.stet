@@ -29,9 +29,9 @@ fn Suspects.sweep(edit self, edit marks: [Mark]) {
 }
 
 // Empties the buffer, and calls `visit` once with each suspect, which is then no longer one.
-pub fn Suspects.drain(edit self, edit marks: [Mark], visit: fn(Slot)) {
+pub fn Suspects.drain(edit self, edit marks: [Mark], visit: fn(Slot, edit Mark)) {
   for slot in @entries {
-    if marks[slot].acquit() { visit(slot) }
+    if marks[slot].acquit() { visit(slot, edit marks[slot]) }
   }
 
   @entries.clear()

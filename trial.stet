@@ -1,7 +1,8 @@
 // Trial deletion, which frees the cycles that counting alone would leak.
 //
-// It needs no colors and no queue of its own. Whatever the suspects reach becomes a suspect too,
-// those that turn out to be alive are cleared, and the ones that are left are garbage.
+// After the survey, what's still on trial includes all of the garbage. Those objects become
+// suspects, the ones that turn out to be alive are acquitted, and the ones that are left are
+// garbage.
 
 part of graph
 
@@ -12,46 +13,40 @@ pub data Collection { examined: Size, freed: Size }
 pub fn Graph.collect(edit self, free: fn(Slot)) -> Collection {
   tested claim if (old self).is_sound() { @is_sound() }
   tested claim if (old self).is_sound() { @slots_in_use() == (old self).reachable() }
+  tested claim if (old self).is_sound() { result.examined == (old self).slots_to_examine().size }
 
-  @suspects.drain(edit @marks, slot => @on_trial.push(slot))
-  for slot in @on_trial { @marks[slot].suspect() }
+  suspect_count = @suspects.size
+  if suspect_count == 0 { return Collection { examined: 0, freed: 0 } }
+  @suspects.drain(edit @marks, (slot, edit mark) => {
+    if not mark.is_reached() { @on_trial.push(slot) }
+    mark.reach()
+  })
+
+  not_held = @on_trial.size
+  survey(@nodes, @overflow, edit @marks, edit @on_trial, edit @pending)
+  examined = suspect_count + @on_trial.size - not_held
+  dismiss_survivors(@nodes, @overflow, edit @marks, edit @on_trial, not_held)
+  if @on_trial.is_empty() { return Collection { examined, freed: 0 } }
+
   @subtract_internal_references()
   @restore_survivors()
-  collection = Collection { examined: @on_trial.size, freed: @free_garbage(free) }
-  @on_trial.clear()
-  collection
+  Collection { examined, freed: @free_garbage(free) }
 }
 
 // Afterward, each suspect's count has only the references that don't come from a suspect.
-//
-// A held object is alive, and so is all that it reaches, so its links are neither followed nor
-// subtracted. That's what keeps a link back to the page from costing a walk of the whole drawing.
 fn Graph.subtract_internal_references(edit self) {
-  var next = 0
-  while @on_trial.get(next) is some(slot) {
-    next += 1
-    if @nodes[slot].holds > 0 {
-      @marks[slot].acquit()
-      continue
-    }
-
+  for slot in @on_trial {
+    @marks[slot].suspect()
     links = @nodes[slot].links
-    links.each(@overflow, target => {
-      @nodes[target].count -= 1
-      if @nodes[target].holds == 0 and not @marks[target].is_suspect() {
-        @marks[target].suspect()
-        @on_trial.push(target)
-      }
-    })
+    links.each(@overflow, target => @nodes[target].count -= 1)
   }
 }
 
-// A suspect that still has a reference is alive. This clears it and the suspects that it reaches,
+// A suspect that still has a reference is alive. This acquits it and the suspects that it reaches,
 // and gives back the references that were subtracted for their links.
 fn Graph.restore_survivors(edit self) {
   for slot in @on_trial {
-    if not @marks[slot].is_suspect() or @nodes[slot].count == 0 { continue }
-    @marks[slot].acquit()
+    if @nodes[slot].count == 0 or not @marks[slot].acquit() { continue }
     @pending.push(slot)
     while @pending.pop() is some(survivor) {
       links = @nodes[survivor].links
@@ -68,10 +63,11 @@ fn Graph.free_garbage(edit self, free: fn(Slot)) -> Size {
   var freed: Size = 0
   for slot in @on_trial {
     if not @marks[slot].acquit() { continue }
-    @nodes[slot].links.clear(edit @overflow)
+    @nodes[slot].links.clear(edit @overflow, slot)
     free(slot)
     freed += 1
   }
 
+  @on_trial.clear()
   freed
 }

@@ -201,3 +201,39 @@ test "every graph of three objects agrees with the model as they're released" {
     }
   }
 }
+
+// The survey counts modulo 32, and an object's links move at 5, 8 and 64.
+test "a group lives or dies with its links from outside, however many links there are" {
+  from_outside = each(0, 1, 31, 32, 33, 64, 256)
+  members = each(1, 5, 9, 32, 65)
+  var pair = Pair {}
+  for _ in 0..2 { pair.insert() }
+  (page, group) = (0, 1)
+  for _ in 0..from_outside { pair.link(page, group) }
+  for member in 2..2 + members {
+    pair.insert_under(group)
+    pair.link(member, group)
+  }
+
+  pair.release(group)
+  pair.collect()
+  pair.expect_agreement()
+  expect pair.store.has(pair.handles[group]) == (from_outside > 0)
+}
+
+test "a collection tells garbage from survivors that are far from a link from outside" {
+  var pair = Pair {}
+  pair.insert()
+  for link in 1..=8 {
+    pair.insert_under(link - 1)
+    pair.link(link, link - 1)
+  }
+
+  cut = each(0..8)
+  pair.unlink(cut, cut + 1)
+  pair.hold(cut)
+  pair.release(cut)
+  pair.collect()
+  pair.expect_agreement()
+  expect pair.store.size() == cut + 1
+}
