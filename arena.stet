@@ -18,7 +18,7 @@ pub type Arena<T: Owned> { entries: List<Entry<T>>, vacant: List<Slot>, pub read
 pub fn Arena.new() -> Arena<T> { Arena { entries: [], vacant: [], size: 0 } }
 
 // Returns none if there's no slot left. A slot that's new is always the next in order.
-pub fn Arena.insert(edit self, take value: T) -> Handle<T>? {
+pub inline fn Arena.insert(edit self, take value: T) -> Handle<T>? {
   slot = @vacant.pop() else {
     if @entries.size >= max_slots { return none }
     @entries.push(Entry {})

@@ -5,6 +5,7 @@ pub module
 
 import ./arena { Arena }
 import ./graph { Graph }
+import ./links
 
 // Names an object, but doesn't keep it alive. Use it only with the store that it came from.
 pub type Handle<T> = arena.Handle<T>
@@ -54,7 +55,8 @@ pub fn Store.insert(edit self, take value: T) -> Handle<T> fails Refusal {
 
 // Adds an object whose only reference is a link from its owner. That's the same as inserting,
 // linking and releasing it, but it doesn't leave a suspect for the next collection to examine.
-pub fn Store.insert_under(edit self, owner: Handle<T>, take value: T) -> Handle<T> fails Refusal {
+pub inline fn Store.insert_under(edit self, owner: Handle<T>, take value: T) -> Handle<T>
+    fails Refusal {
   claim (fails :freed) == not (old self).has(owner)
   claim if succeeds { identical(@get(result), some(old value)) }
   claim if fails { identical(self, old self) }
@@ -98,7 +100,7 @@ pub fn Store.release(edit self, handle: Handle<T>) -> ignorable Size fails Refus
 
 // Makes the source point at the target. An object may point at itself, and at the same target
 // several times. Each link is one reference.
-pub fn Store.link(edit self, source: Handle<T>, target: Handle<T>) fails Refusal {
+pub inline fn Store.link(edit self, source: Handle<T>, target: Handle<T>) fails Refusal {
   claim (fails :freed) == not ((old self).has(source) and (old self).has(target))
   claim if fails { identical(self, old self) }
 
@@ -124,6 +126,7 @@ pub fn Store.targets(self, source: Handle<T>) -> List<Handle<T>> fails Refusal {
 
   if not @has(source) { fail :freed }
   var targets = List<Handle<T>>()
+  targets.reserve(links.inline_capacity)
   @graph.each_target(source.slot, slot => targets.push(@arena.handle(slot)))
   targets
 }

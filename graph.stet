@@ -56,7 +56,7 @@ pub fn Graph.hold(edit self, slot: Slot) {
   @marks[slot].hold()
 }
 
-pub fn Graph.link(edit self, source: Slot, target: Slot) {
+pub inline fn Graph.link(edit self, source: Slot, target: Slot) {
   @nodes[source].links.add(edit @overflow, target)
   @nodes[target].count += 1
 }
@@ -69,6 +69,7 @@ pub fn Graph.each_target<E>(self, source: Slot, visit: fn(Slot) fails E) fails E
 pub fn Graph.release(edit self, slot: Slot, free: fn(Slot)) -> Size {
   tested claim if (old self).is_sound() { @is_sound() }
 
+  @prefetch_around(slot)
   @nodes[slot].holds -= 1
   if @nodes[slot].holds == 0 { @marks[slot].release() }
   @drop_reference(slot, free)
@@ -78,8 +79,16 @@ pub fn Graph.release(edit self, slot: Slot, free: fn(Slot)) -> Size {
 pub fn Graph.unlink(edit self, source: Slot, target: Slot, free: fn(Slot)) -> Size? {
   tested claim if (old self).is_sound() { @is_sound() }
 
+  @prefetch_around(target)
   if not @nodes[source].links.remove(edit @overflow, source, target) { return none }
   @drop_reference(target, free)
+}
+
+// Objects that were drawn together are mostly in nearby slots, so a collection from this one is
+// likely to want its neighbors. It's a guess, and is only made while there are no other suspects.
+fn Graph.prefetch_around(self, slot: Slot) {
+  if @suspects.size > 0 { return }
+  for line in -6..=6 { @nodes.prefetch(slot + 2 * line) }
 }
 
 // Takes one from an object's count. If that frees it, its own references are dropped in turn.

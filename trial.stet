@@ -38,7 +38,12 @@ fn Graph.subtract_internal_references(edit self) {
   for slot in @on_trial {
     @marks[slot].suspect()
     links = @nodes[slot].links
-    links.each(@overflow, target => @nodes[target].count -= 1)
+    if links.place is :cells {
+      // As in the survey, it's faster to go through every cell.
+      for k, target in links.cells { @nodes[target].count -= u32(Int(k < links.size)) }
+    } else {
+      links.each(@overflow, target => @nodes[target].count -= 1)
+    }
   }
 }
 
@@ -60,14 +65,12 @@ fn Graph.restore_survivors(edit self) {
 
 // The garbage's links were subtracted and never given back, so the counts are already right.
 fn Graph.free_garbage(edit self, free: fn(Slot)) -> Size {
-  var freed: Size = 0
-  for slot in @on_trial {
-    if not @marks[slot].acquit() { continue }
-    @nodes[slot].links.clear(edit @overflow, slot)
-    free(slot)
-    freed += 1
-  }
+  @on_trial.retain(slot => @marks[slot].acquit())
 
+  // In a loop of their own, the cache misses on the values overlap.
+  for slot in @on_trial { free(slot) }
+  for slot in @on_trial { @nodes[slot].links.clear(edit @overflow, slot) }
+  freed = @on_trial.size
   @on_trial.clear()
   freed
 }
