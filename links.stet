@@ -17,7 +17,7 @@ pub type Place = cells | block | table
 
 pub type Links {
   pub readonly place: Place = :cells,
-  pub readonly size: u8 = 0,  // This isn't used with a table.
+  pub readonly size: u8 = 0,  // With a table, this just stays at `max_block`.
   capacity: u8 = 0,           // This is only used with a block.
 
   // The targets, and then the source's own slot in each spare cell, so that a traversal can go

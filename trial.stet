@@ -1,8 +1,7 @@
 // Trial deletion, which frees the cycles that counting alone would leak.
 //
-// After the survey, what's still on trial includes all of the garbage. Those objects become
-// suspects, the ones that turn out to be alive are acquitted, and the ones that are left are
-// garbage.
+// The survey goes first, and leaves on trial all of the garbage and perhaps some survivors. Those
+// are then told apart on their real counts.
 
 part of graph
 
@@ -28,28 +27,30 @@ pub fn Graph.collect(edit self, free: fn(Slot)) -> Collection {
   dismiss_survivors(@nodes, @overflow, edit @marks, edit @on_trial, not_held)
   if @on_trial.is_empty() { return Collection { examined, freed: 0 } }
 
-  @subtract_internal_references()
-  @restore_survivors()
+  if @subtract_internal_references() < @on_trial.size { @restore_survivors() }
   Collection { examined, freed: @free_garbage(free) }
 }
 
-// Afterward, each suspect's count has only the references that don't come from a suspect.
-fn Graph.subtract_internal_references(edit self) {
+// Afterward, each count has only the references that don't come from an object on trial. Returns
+// how many objects are left with none. Those are all on trial, since the others are known to be
+// alive.
+fn Graph.subtract_internal_references(edit self) -> Size {
+  var unreferenced: Size = 0
   for slot in @on_trial {
-    @marks[slot].suspect()
     links = @nodes[slot].links
-    if links.place is :cells {
-      // As in the survey, it's faster to go through every cell.
-      for k, target in links.cells { @nodes[target].count -= u32(Int(k < links.size)) }
-    } else {
-      links.each(@overflow, target => @nodes[target].count -= 1)
-    }
+    links.each(@overflow, target => {
+      @nodes[target].count -= 1
+      unreferenced += Int(@nodes[target].count == 0)
+    })
   }
+
+  unreferenced
 }
 
-// A suspect that still has a reference is alive. This acquits it and the suspects that it reaches,
+// An object that still has a reference is alive. This takes it and all that it reaches off trial,
 // and gives back the references that were subtracted for their links.
 fn Graph.restore_survivors(edit self) {
+  for slot in @on_trial { @marks[slot].suspect() }
   for slot in @on_trial {
     if @nodes[slot].count == 0 or not @marks[slot].acquit() { continue }
     @pending.push(slot)
@@ -61,12 +62,12 @@ fn Graph.restore_survivors(edit self) {
       })
     }
   }
+
+  @on_trial.retain(slot => @marks[slot].acquit())
 }
 
 // The garbage's links were subtracted and never given back, so the counts are already right.
 fn Graph.free_garbage(edit self, free: fn(Slot)) -> Size {
-  @on_trial.retain(slot => @marks[slot].acquit())
-
   // In a loop of their own, the cache misses on the values overlap.
   for slot in @on_trial { free(slot) }
   for slot in @on_trial { @nodes[slot].links.clear(edit @overflow, slot) }
