@@ -92,9 +92,15 @@ fn Graph.prefetch_around(self, slot: Slot) {
 }
 
 // Takes one from an object's count. If that frees it, its own references are dropped in turn.
-fn Graph.drop_reference(edit self, slot: Slot, free: fn(Slot)) -> Size {
-  var freed: Size = 0
+inline fn Graph.drop_reference(edit self, slot: Slot, free: fn(Slot)) -> Size {
   decrement(edit @nodes, edit @marks, edit @suspects, edit @pending, slot)
+  if @pending.is_empty() { 0 } else { @free_pending(free) }
+}
+
+fn Graph.free_pending(edit self, free: fn(Slot)) -> Size {
+  hint.no_inline()
+
+  var freed: Size = 0
   while @pending.pop() is some(dead) {
     links = @nodes[dead].links
     links.each(@overflow, target => {
