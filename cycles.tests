@@ -1,3 +1,5 @@
+import sim
+
 test "an object lives until its last hold is released" {
   var store = Store<Text>.new()
   box = store.insert("box")
@@ -187,4 +189,26 @@ test "a suspect that's still held is cleared without a walk of what it reaches" 
   store.hold(drawing[0])
   store.release(drawing[0])
   expect store.collect() == Collection { examined: 1, freed: 0 }
+}
+
+test "drawing and discarding a group again and again takes no more memory" {
+  has_back_links = each(false, true)
+  var store = Store<Int>.new()
+  allocated = List.filled_by(
+    2,
+    _ => sim.bytes_allocated(
+      () => for _ in 0..10 {
+        group = store.insert(0)
+        for n in 0..20 {
+          member = store.insert_under(group, n)
+          if has_back_links { store.link(member, group) }
+        }
+
+        store.release(group)
+        store.collect()
+      }
+    ),
+  )
+
+  expect allocated[1] == 0 and store.size() == 0
 }
