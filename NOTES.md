@@ -5,6 +5,9 @@
   it stops at an object that the editor holds, since that and all that it reaches must survive. The
   same objects are freed. Otherwise a discarded group that still points at its page would cost a
   walk of the whole drawing.
+- May a collection also stop at an object that it can cheaply show to be alive, such as one whose
+  owner's owner is held? An edit in a large flowchart would then not cost a walk of the flowchart.
+  For now it doesn't, since that's further from SPEC.md's method, and would change `examined`.
 
 ## Rules that must always hold
 1. Nothing that I can still reach, from an object that I hold, is ever freed.

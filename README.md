@@ -43,17 +43,29 @@ An object's count is its *holds*, which are your references from outside the sto
 - Use a handle only with the store that made it, or a copy of that store. Another store may take it for one of its own.
 
 ## Speed
-Adding or removing a hold or a link takes constant time on average, plus the work of freeing, even on a page that links to 250,000 groups. Nothing recurses. An object's first five links need no allocation, and an object with an Int value takes about 70 bytes. Freed slots are reused, but the store doesn't shrink.
+Adding or removing a hold or a link takes constant time on average, plus the work of freeing, even on a page that links to 250,000 groups. Nothing recurses. An object's first five links need no allocation, and an object with an Int value takes about 57 bytes. Freed slots are reused, but the store doesn't shrink.
+
+A collection has two rounds. The survey (survey.stet) visits all that the suspects reach, subtracts in one byte for each object, and usually shows that it's all alive. Only what it leaves in doubt has its real counts subtracted and restored (trial.stet). So survivors are usually visited once, and garbage twice.
+
+bench/ is an editing session in a drawing of a million objects. It takes about 1.4 s and 98 MB, including the editor's own work and lists. Build it with `stet build bench/main.stet -o tmp/bench`. Most of its time is spent on cache misses, so it varies by a fifth with the machine's load.
+
+| Part of the session | Time |
+|-|-|
+| Draw ten pages | 75 ms |
+| Make 1,000,000 edits among groups of 4 to 40, and collect after each | 1,100 ms |
+| Make 10,000 edits in a connected flowchart of 100,000, and collect after every 100 | 120 ms |
+| Close the pages, and collect after each | 65 ms |
 
 These times are from one run of test/scale.stet, built with `stet build test/scale.stet -o tmp/scale`.
 
 | Job | Time |
 |-|-|
-| Discard, collect and redraw a group of 4, among 1,000 objects | 0.14 µs |
-| The same among 1,000,000, where it also examines 4 objects but misses the cache | 0.65 µs |
-| Collect that whole drawing of 1,000,000 | 80 ms |
-| Free a chain of 5,000,000 by counting | 55 ms |
-| Collect a two-way chain of 5,000,000 | 100 ms |
+| Discard, collect and redraw a group of 4, among 1,000 objects | 0.15 µs |
+| The same among 1,000,000, where it also examines 4 objects but misses the cache | 0.6 µs |
+| Collect that whole drawing of 1,000,000 | 60 ms |
+| Free a chain of 5,000,000 by counting | 50 ms |
+| Examine a two-way chain of 5,000,000 that survives | 50 ms |
+| Collect that chain | 150 ms |
 
 ## What's proved, and what's tested
 **Proved,** for calls that return, with the value types that this package uses:
@@ -62,6 +74,6 @@ These times are from one run of test/scale.stet, built with `stet build test/sca
 - A refused call leaves the store as it was.
 - A new object's handle finds the value that was inserted.
 
-**Only tested:** which objects are freed, and at what cost. That is, that nothing reachable is freed, that a collection's survivors are those of a full trace, that each count equals the references held, that freeing is prompt, and that a collection examines no more than the suspects reach. tests/ compares the store with a plain model on generated calls, long random sessions and every graph of three objects, and `tested claim`s check the counts and survivors inside the store. test/scale.stet checks chains of five million, and a random million-object graph against a full trace.
+**Only tested:** which objects are freed, and at what cost. That is, that nothing reachable is freed, that a collection's survivors are those of a full trace, that each count equals the references held, that freeing is prompt, and that a collection examines no more than the suspects reach. tests/ compares the store with a plain model on generated calls, long random sessions and every graph of three objects, and `tested claim`s check the counts, the survivors and the number examined inside the store. test/scale.stet checks chains of five million, and a random million-object graph against a full trace. test/session.stet checks that the editing session's answers add up to those of the first, plain version of the store.
 
-**Checked at run time:** the store's own indexes and arithmetic, so a bug there panics.
+**Checked at run time:** the store's own indexes and arithmetic, so a bug there panics. The survey's byte is the exception, since it's meant to wrap.
