@@ -3,7 +3,6 @@
 
 part survey, trial, rules
 
-import hint
 import ./arena { Slot }
 import ./links { Links, Overflow, inline_capacity }
 import ./marks { Mark }
@@ -98,8 +97,6 @@ inline fn Graph.drop_reference(edit self, slot: Slot, free: fn(Slot)) -> Size {
 }
 
 fn Graph.free_pending(edit self, free: fn(Slot)) -> Size {
-  hint.no_inline()
-
   var freed: Size = 0
   while @pending.pop() is some(dead) {
     links = @nodes[dead].links

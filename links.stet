@@ -4,7 +4,6 @@
 // pool, which is a cache miss away. More than that go in a hash table, so that taking one member
 // out of a page of a million doesn't mean searching for it.
 
-import hint
 import ./arena { Slot }
 
 // With five, a Links takes 24 bytes.
@@ -71,7 +70,6 @@ pub inline fn Links.add(edit self, edit overflow: Overflow, target: Slot) {
 }
 
 fn Links.grow_and_add(edit self, edit overflow: Overflow, target: Slot) {
-  hint.no_inline()
   if @place is :block and @size == max_block { @move_to_table(edit overflow) }
   if @place is :table {
     overflow.tables[@position()].get_or_insert(target, 0) += 1

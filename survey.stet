@@ -24,8 +24,6 @@ fn survey(
 ) {
   require marks.size == nodes.size
 
-  hint.no_inline()
-
   var next: Size = 0
   loop {
     while on_trial.get(next) is some(slot) {
@@ -94,8 +92,6 @@ fn dismiss_survivors(
   edit on_trial: List<Slot>,
   suspect_count: Size,
 ) {
-  hint.no_inline()
-
   var cleared: Size = 0
   for slot in on_trial {
     if not marks[slot].has_balance() { continue }
