@@ -22,7 +22,7 @@ fn main() {
 demo/main.stet is a longer example, with groups and a clipboard. Build it with `stet build demo/main.stet -o tmp/demo`.
 
 ## Using it
-An object's count is its *holds*, which are your references from outside the store, plus the *links* to it from objects. A `Handle` is only a name, so copying one, or keeping one inside a value, keeps nothing alive.
+An object's count is its *holds*, which are your references from outside the store, plus the *links* to it from objects. A `Handle` is only a name, so copying one, or keeping one inside a value, keeps nothing alive. Handles can be compared with `==`, and be the keys of a `Set` or a `Map`, whatever the values' type is.
 
 | Call | What it does |
 |-|-|

@@ -10,6 +10,9 @@ pub type Slot = u32
 
 pub type Handle<T> { internal slot: Slot, generation: u32 }
 
+// This lets other packages compare handles, and use them as keys.
+Handle is Equal
+
 // The generation is the number of values that have been freed from this slot.
 type Entry<T: Owned> { generation: u32 = 0, value: T? = none }
 

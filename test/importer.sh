@@ -1,0 +1,62 @@
+#!/bin/sh
+# Adds the package to a new program, and runs that. The tests in this folder are inside the package,
+# so they're allowed things that a user isn't, such as comparing a record's private fields.
+set -eu
+
+package=$PWD
+work=$(mktemp -d)
+trap 'rm -rf "$work"' EXIT
+cd "$work"
+stet new editor tool empty > /dev/null
+cd editor
+stet add "$package" diagram/cycles
+
+cat > src/main.stet <<'END'
+import diagram/cycles { Handle, Store }
+
+unique type Shape { stacking_order: List<Handle<Shape>> = [] }
+
+fn check(holds: Bool, what: Str) {
+  if not holds { panic("expected that {what}") }
+}
+
+fn keep_a_selection() {
+  var store = Store<Text>.new()
+  page = store.insert("page")
+  box = store.insert_under(page, "box")
+  check(box != page and store.targets(page) == [box], "handles can be compared")
+  check(store.targets(page).has(box), "a handle can be found in a list")
+
+  var selection = Set<Handle<Text>>()
+  selection.extend([box, page, box])
+  check(selection.size == 2 and selection.has(box), "a Set has each handle once")
+
+  store.unlink(page, box)
+  next = store.insert("box")
+  check(next != box and not selection.has(next), "a reused slot's handle is a different one")
+}
+
+// A Shape is unique, so it can't be compared or be a key, but its handle can.
+fn keep_a_stacking_order() {
+  var store = Store<Shape>.new()
+  page = store.insert(Shape {})
+  (back, front) = (store.insert_under(page, Shape {}), store.insert_under(page, Shape {}))
+  layers = Map.of_pairs([(back, "back"), (front, "front")])
+  if edit store.get(page) is some(shape) {
+    shape.stacking_order = [back, front]
+    shape.stacking_order.retain(box => box != back)
+  }
+
+  shape = store.get(page) else panic("the page is held")
+  check(shape.stacking_order == [front], "a box can be taken out of the stacking order")
+  check(layers.get(front) == "front", "a handle can be a Map's key")
+}
+
+fn main() {
+  keep_a_selection()
+  keep_a_stacking_order()
+  Console.print("ok")
+}
+END
+
+test "$(stet run)" = ok
