@@ -17,11 +17,23 @@ Handle is Equal
 type Entry<T: Owned> { generation: u32 = 0, value: T? = none }
 
 pub type Arena<T: Owned> { entries: List<Entry<T>>, vacant: List<Slot>, pub readonly size: Size }
+  claim @size == @entries.count(entry => entry.value is not none)
+  // A slot is only given out if it's empty, and only once.
+  claim every slot in @vacant { slot < @entries.size and @entries[slot].value is none }
+  claim every j in 0..@vacant.size {
+    every i in 0..j { @vacant[i] != @vacant[j] }
+  }
 
 pub fn Arena.new() -> Arena<T> { Arena { entries: [], vacant: [], size: 0 } }
 
 // Returns none if there's no slot left. A slot that's new is always the next in order.
 pub inline fn Arena.insert(edit self, take value: T) -> Handle<T>? {
+  claim if result is some(handle) {
+    identical(@get(handle), some(old value)) and @only_added(handle.slot, old self)
+  } else {
+    identical(self, old self) and @slot_count() >= max_slots
+  }
+
   slot = @vacant.pop() else {
     if @entries.size >= max_slots { return none }
     @entries.push(Entry {})
@@ -53,12 +65,44 @@ pub fn Arena.each<T: Owned, E>(self, visit: fn(Handle<T>, T) fails E) fails E {
 // Drops a slot's value, and makes its handle stale.
 pub fn Arena.free(edit self, slot: Slot) {
   require @entries[slot].value is not none
+  claim @only_freed(old self) and @size == old @size - 1
+  claim every other in 0..@slot_count() {
+    @is_used(other) == (other != slot and (old self).is_used(other))
+  }
 
   edit entry = @entries[slot]
   entry.value = none
   entry.generation += 1
   if entry.generation != retired { @vacant.push(slot) }
   @size -= 1
+}
+
+pub spec fn Arena.slot_count(self) -> Int { @entries.size }
+
+pub spec fn Arena.is_used(self, slot: Int) -> Bool {
+  0 <= slot < @entries.size and @entries[slot].value is not none
+}
+
+// Whether the only change since `earlier` is that a value was put in this slot, which was empty or
+// is the next in order.
+pub spec fn Arena.only_added(self, slot: Int, earlier: Arena<T>) -> Bool {
+  @is_used(slot)
+    and not earlier.is_used(slot)
+    and slot <= earlier.entries.size
+    and @entries.size == max(earlier.entries.size, slot + 1)
+    and @size == earlier.size + 1
+    and every other, was in earlier.entries {
+      @entries[other].generation == was.generation
+        and (other == slot or identical(@entries[other].value, was.value))
+    }
+}
+
+// Whether the only change since `earlier` is that some values were freed.
+pub spec fn Arena.only_freed(self, earlier: Arena<T>) -> Bool {
+  @entries.size == earlier.entries.size and every slot, was in earlier.entries {
+    identical(@entries[slot], was)
+      or (@entries[slot].value is none and @entries[slot].generation > was.generation)
+  }
 }
 
 // Whether a handle's slot has moved on to a later generation.

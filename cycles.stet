@@ -44,7 +44,10 @@ pub fn Store.suspect_count(self) -> Size { @graph.suspect_count() }
 
 // Adds an object, with one hold that the caller has to release.
 pub fn Store.insert(edit self, take value: T) -> Handle<T> fails Refusal {
-  claim if succeeds { identical(@get(result), some(old value)) }
+  claim if succeeds {
+    identical(@get(result), some(old value)) and @only_added(result, old self)
+  }
+
   claim if fails { identical(self, old self) }
 
   handle = @arena.insert(value) else fail :too_many_objects
@@ -58,7 +61,10 @@ pub fn Store.insert(edit self, take value: T) -> Handle<T> fails Refusal {
 pub inline fn Store.insert_under(edit self, owner: Handle<T>, take value: T) -> Handle<T>
     fails Refusal {
   claim (fails :freed) == not (old self).has(owner)
-  claim if succeeds { identical(@get(result), some(old value)) }
+  claim if succeeds {
+    identical(@get(result), some(old value)) and @only_added(result, old self)
+  }
+
   claim if fails { identical(self, old self) }
 
   if not @has(owner) { fail :freed }
@@ -82,6 +88,7 @@ pub fn Store.count(self, handle: Handle<T>) -> Size? {
 pub fn Store.hold(edit self, handle: Handle<T>) fails Refusal {
   claim (fails :freed) == not (old self).has(handle)
   claim if fails { identical(self, old self) }
+  claim @has_same_objects(old self)
 
   if not @has(handle) { fail :freed }
   if @graph.is_saturated(handle.slot) { fail :too_many_references }
@@ -92,10 +99,11 @@ pub fn Store.hold(edit self, handle: Handle<T>) fails Refusal {
 pub fn Store.release(edit self, handle: Handle<T>) -> ignorable Size fails Refusal {
   claim (fails :freed) == not (old self).has(handle)
   claim if fails { identical(self, old self) }
+  claim if succeeds { @only_freed(result, old self) }
 
   if not @has(handle) { fail :freed }
   if @graph.holds(handle.slot) == 0 { fail :not_held }
-  @graph.release(handle.slot, slot => @arena.free(slot))
+  @graph.release(edit @arena, handle.slot)
 }
 
 // Makes the source point at the target. An object may point at itself, and at the same target
@@ -103,6 +111,7 @@ pub fn Store.release(edit self, handle: Handle<T>) -> ignorable Size fails Refus
 pub inline fn Store.link(edit self, source: Handle<T>, target: Handle<T>) fails Refusal {
   claim (fails :freed) == not ((old self).has(source) and (old self).has(target))
   claim if fails { identical(self, old self) }
+  claim @has_same_objects(old self)
 
   if not @has(source) or not @has(target) { fail :freed }
   if @graph.is_saturated(target.slot) { fail :too_many_references }
@@ -115,9 +124,10 @@ pub fn Store.unlink(edit self, source: Handle<T>, target: Handle<T>) -> ignorabl
     fails Refusal {
   claim (fails :freed) == not ((old self).has(source) and (old self).has(target))
   claim if fails { identical(self, old self) }
+  claim if succeeds { @only_freed(result, old self) }
 
   if not @has(source) or not @has(target) { fail :freed }
-  @graph.unlink(source.slot, target.slot, slot => @arena.free(slot)) else fail :not_linked
+  @graph.unlink(edit @arena, source.slot, target.slot) else fail :not_linked
 }
 
 // Returns the target of each of an object's links, in no particular order.
@@ -138,7 +148,34 @@ pub fn Store.each<T: Owned, E>(self, visit: fn(Handle<T>, T) fails E) fails E { 
 // Frees every object that can't be reached from a held one. This never runs unless it's called, and
 // it only visits what the suspects reach.
 pub fn Store.collect(edit self) -> ignorable Collection {
-  @graph.collect(slot => @arena.free(slot))
+  claim @only_freed(result.freed, old self)
+
+  @graph.collect(edit @arena)
+}
+
+// The claims above are written in these terms, which no build includes.
+
+// Whether every handle finds just what it did in `earlier`.
+spec fn Store.has_same_objects(self, earlier: Store<T>) -> Bool {
+  @size() == earlier.size()
+    and every handle: Handle<T> { identical(@get(handle), earlier.get(handle)) }
+}
+
+// The same, but for one new object, whose handle was never given out before.
+spec fn Store.only_added(self, added: Handle<T>, earlier: Store<T>) -> Bool {
+  @size() == earlier.size() + 1
+    and not earlier.has(added)
+    and not earlier.is_stale(added)
+    and every handle: Handle<T> {
+      handle == added or identical(@get(handle), earlier.get(handle))
+    }
+}
+
+// The same, but for this many objects that are gone.
+spec fn Store.only_freed(self, freed: Int, earlier: Store<T>) -> Bool {
+  @size() == earlier.size() - freed and every handle: Handle<T> {
+    not @has(handle) or identical(@get(handle), earlier.get(handle))
+  }
 }
 
 // Whether a handle's slot has moved on to a later generation. proved.stet needs this.

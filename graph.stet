@@ -3,7 +3,7 @@
 
 part survey, trial, rules
 
-import ./arena { Slot }
+import ./arena { Arena, Slot }
 import ./links { Links, Overflow, inline_capacity }
 import ./marks { Mark }
 import ./suspects { Suspects }
@@ -64,23 +64,35 @@ pub fn Graph.each_target<E>(self, source: Slot, visit: fn(Slot) fails E) fails E
   @nodes[source].links.each(@overflow, visit)
 }
 
-// Calls `free` for each object that this frees, and returns how many there were.
-pub fn Graph.release(edit self, slot: Slot, free: fn(Slot)) -> Size {
+// Takes each object that this frees out of the arena too, and returns how many there were.
+pub fn Graph.release<T: Owned>(edit self, edit arena: Arena<T>, slot: Slot) -> Size {
+  claim arena.only_freed(old arena) and result == old arena.size - arena.size
   tested claim if (old self).is_sound() { @is_sound() }
 
   @prefetch_around(slot)
   @nodes[slot].holds -= 1
   if @nodes[slot].holds == 0 { @marks[slot].release() }
-  @drop_reference(slot, free)
+  @drop_reference(edit arena, slot)
 }
 
 // This frees as `release` does, but returns none if there's no such link.
-pub fn Graph.unlink(edit self, source: Slot, target: Slot, free: fn(Slot)) -> Size? {
+pub fn Graph.unlink<T: Owned>(
+  edit self,
+  edit arena: Arena<T>,
+  source: Slot,
+  target: Slot,
+) -> Size? {
+  claim if result is some(freed) {
+    arena.only_freed(old arena) and freed == old arena.size - arena.size
+  } else {
+    identical(self, old self) and identical(arena, old arena)
+  }
+
   tested claim if (old self).is_sound() { @is_sound() }
 
   @prefetch_around(target)
   if not @nodes[source].links.remove(edit @overflow, source, target) { return none }
-  @drop_reference(target, free)
+  @drop_reference(edit arena, target)
 }
 
 // Objects that were drawn together are mostly in nearby slots, so a collection from this one is
@@ -91,21 +103,25 @@ fn Graph.prefetch_around(self, slot: Slot) {
 }
 
 // Takes one from an object's count. If that frees it, its own references are dropped in turn.
-inline fn Graph.drop_reference(edit self, slot: Slot, free: fn(Slot)) -> Size {
+inline fn Graph.drop_reference<T: Owned>(edit self, edit arena: Arena<T>, slot: Slot) -> Size {
   decrement(edit @nodes, edit @marks, edit @suspects, edit @pending, slot)
-  if @pending.is_empty() { 0 } else { @free_pending(free) }
+  if @pending.is_empty() { 0 } else { @free_pending(edit arena) }
 }
 
-fn Graph.free_pending(edit self, free: fn(Slot)) -> Size {
+fn Graph.free_pending<T: Owned>(edit self, edit arena: Arena<T>) -> Size {
+  claim arena.only_freed(old arena) and result == old arena.size - arena.size
+
   var freed: Size = 0
   while @pending.pop() is some(dead) {
+    invariant arena.only_freed(old arena) and freed == old arena.size - arena.size
+
     links = @nodes[dead].links
     links.each(@overflow, target => {
       decrement(edit @nodes, edit @marks, edit @suspects, edit @pending, target)
     })
 
     @nodes[dead].links.clear(edit @overflow, dead)
-    free(dead)
+    arena.free(dead)
     freed += 1
   }
 

@@ -8,8 +8,9 @@ part of graph
 // What a collection did. `examined` is the suspects and the objects that it followed links into.
 pub data Collection { examined: Size, freed: Size }
 
-// Calls `free` for each object that no held object can reach.
-pub fn Graph.collect(edit self, free: fn(Slot)) -> Collection {
+// Frees each object that no held object can reach, here and in the arena.
+pub fn Graph.collect<T: Owned>(edit self, edit arena: Arena<T>) -> Collection {
+  claim arena.only_freed(old arena) and result.freed == old arena.size - arena.size
   tested claim if (old self).is_sound() { @is_sound() }
   tested claim if (old self).is_sound() { @slots_in_use() == (old self).reachable() }
   tested claim if (old self).is_sound() { result.examined == (old self).slots_to_examine().size }
@@ -28,7 +29,7 @@ pub fn Graph.collect(edit self, free: fn(Slot)) -> Collection {
   if @on_trial.is_empty() { return Collection { examined, freed: 0 } }
 
   if @subtract_internal_references() < @on_trial.size { @restore_survivors() }
-  Collection { examined, freed: @free_garbage(free) }
+  Collection { examined, freed: @free_garbage(edit arena) }
 }
 
 // Afterward, each count has only the references that don't come from an object on trial. Returns
@@ -67,9 +68,16 @@ fn Graph.restore_survivors(edit self) {
 }
 
 // The garbage's links were subtracted and never given back, so the counts are already right.
-fn Graph.free_garbage(edit self, free: fn(Slot)) -> Size {
+fn Graph.free_garbage<T: Owned>(edit self, edit arena: Arena<T>) -> Size {
+  claim arena.only_freed(old arena) and result == old arena.size - arena.size
+
   // In a loop of their own, the cache misses on the values overlap.
-  for slot in @on_trial { free(slot) }
+  for done, slot in @on_trial {
+    invariant arena.only_freed(old arena) and done == old arena.size - arena.size
+
+    arena.free(slot)
+  }
+
   for slot in @on_trial { @nodes[slot].links.clear(edit @overflow, slot) }
   freed = @on_trial.size
   @on_trial.clear()
