@@ -24,6 +24,12 @@ pub type Links {
   // position.
   pub readonly cells: [Slot; inline_capacity],
 }
+  // The links fit in the place where they are, and are only in a block if they don't fit inline.
+  claim match @place {
+    :cells => @size <= inline_capacity and @capacity == 0
+    :block => inline_capacity < @size <= @capacity <= max_block and @capacity % block_step == 0
+    :table => @size == max_block
+  }
 
 // The links that don't fit inline. Every call on a Links has to be given the same one.
 pub type Overflow {
@@ -40,8 +46,9 @@ pub fn Overflow.new() -> Overflow { Overflow {} }
 // Where the block starts in the pool, or which table it is.
 fn Links.position(self) -> Int { Int(@cells[0]) | Int(@cells[1]) << 32 }
 
-fn Links.move_to(edit self, place: Place, position: Size) {
-  @place = place
+fn Links.set_position(edit self, position: Size) {
+  claim @position() == position
+
   @cells[0] = u32(position & 0xffff_ffff)
   @cells[1] = u32(position >> 32)
 }
@@ -70,6 +77,8 @@ pub inline fn Links.add(edit self, edit overflow: Overflow, target: Slot) {
 }
 
 fn Links.grow_and_add(edit self, edit overflow: Overflow, target: Slot) {
+  proved require @place is :table or @size == max(@capacity, inline_capacity)
+
   if @place is :block and @size == max_block { @move_to_table(edit overflow) }
   if @place is :table {
     overflow.tables[@position()].get_or_insert(target, 0) += 1
@@ -86,12 +95,15 @@ fn Links.grow_and_add(edit self, edit overflow: Overflow, target: Slot) {
   }
 
   overflow.pool[start + @size] = target
-  @move_to(:block, start)
+  @set_position(start)
+  @place = :block
   @capacity = capacity
   @size += 1
 }
 
 fn Links.move_to_table(edit self, edit overflow: Overflow) {
+  proved require @place is :block and @size == max_block
+
   var table = Map<Slot, u32>()
   for target in @block(overflow) { table.get_or_insert(target, 0) += 1 }
   overflow.give_back(self)
@@ -101,7 +113,8 @@ fn Links.move_to_table(edit self, edit overflow: Overflow) {
   }
 
   overflow.tables[position] = table
-  @move_to(:table, position)
+  @set_position(position)
+  @place = :table
 }
 
 // Removes one link to the target, or returns false if there's none.
@@ -116,9 +129,10 @@ pub fn Links.remove(edit self, edit overflow: Overflow, source: Slot, target: Sl
     :block => {
       start = @position()
       at = @block(overflow).find(target) else return false
-      @size -= 1
-      overflow.pool[start + at] = overflow.pool[start + @size]
-      if @size == inline_capacity {
+      overflow.pool[start + at] = overflow.pool[start + @size - 1]
+      if @size - 1 > inline_capacity {
+        @size -= 1
+      } else {
         @clear(edit overflow, source)
         @cells.copy_from(overflow.pool[start..start + inline_capacity])
         @size = inline_capacity

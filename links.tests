@@ -73,6 +73,6 @@ test "blocks and hash tables are given back when they empty, and are used again"
 
 test "a position past 2^32 isn't cut short" {
   var links = Links.new(source)
-  links.move_to(:block, 0x7_ffff_fff8)
+  links.set_position(0x7_ffff_fff8)
   expect links.position() == 0x7_ffff_fff8
 }
