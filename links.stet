@@ -4,6 +4,8 @@
 // pool, which is a cache miss away. More than that go in a hash table, so that taking one member
 // out of a page of a million doesn't mean searching for it.
 
+part proofs/links
+
 import ./arena { Slot }
 
 // With five, a Links takes 24 bytes.
@@ -18,6 +20,7 @@ pub type Links {
   pub readonly place: Place = :cells,
   pub readonly size: u8 = 0,  // With a table, this just stays at `max_block`.
   capacity: u8 = 0,           // This is only used with a block.
+  pub readonly source: ProofOnly<Slot>,
 
   // The targets, and then the source's own slot in each spare cell, so that a traversal can go
   // through them all. If the targets are elsewhere, the first two cells are the halves of their
@@ -37,17 +40,35 @@ pub type Overflow {
   vacant_blocks: List<List<Size>> = [],  // Where they start, with a list for each capacity.
   tables: List<Map<Slot, u32>> = [],     // Each has the number of links to each target.
   vacant_tables: List<Size> = [],
-}
 
-pub fn Links.new(source: Slot) -> Links { Links { cells: [source; inline_capacity] } }
+  // Whose each cell of the pool is, and each table. Nothing can have two owners, which is why a
+  // change to one object's links leaves the others alone.
+  cell_owners: ProofOnly<List<Owner>> = proof_only([]),
+  table_owners: ProofOnly<List<Owner>> = proof_only([]),
+}
+  claim @cell_owners.size == @pool.size and @table_owners.size == @tables.size
+  claim every steps, starts in @vacant_blocks {
+    every at, start in starts {
+      owns(@cell_owners, start, steps * block_step, :vacant(steps, at))
+    }
+  }
+  claim every at, position in @vacant_tables { owns(@table_owners, position, 1, :vacant(0, at)) }
+
+pub fn Links.new(source: Slot) -> Links {
+  Links { source: proof_only(source), cells: [source; inline_capacity] }
+}
 
 pub fn Overflow.new() -> Overflow { Overflow {} }
 
 // Where the block starts in the pool, or which table it is.
-fn Links.position(self) -> Int { Int(@cells[0]) | Int(@cells[1]) << 32 }
+fn Links.position(self) -> Int {
+  claim result == @start()
+
+  Int(@cells[0]) | Int(@cells[1]) << 32
+}
 
 fn Links.set_position(edit self, position: Size) {
-  claim @position() == position
+  claim @start() == position
 
   @cells[0] = u32(position & 0xffff_ffff)
   @cells[1] = u32(position >> 32)
@@ -55,6 +76,7 @@ fn Links.set_position(edit self, position: Size) {
 
 pub fn Links.block(self, overflow: Overflow) -> [Slot] {
   require @place is :block
+  claim result == @targets(overflow)
 
   overflow.pool[@position()..@position() + @size]
 }
@@ -65,6 +87,10 @@ pub fn Links.prefetch(self, overflow: Overflow) {
 }
 
 pub inline fn Links.add(edit self, edit overflow: Overflow, target: Slot) {
+  proved require @is_kept_in(overflow)
+  claim @is_edit_of(old self, overflow, old overflow)
+  claim is_one_more(@targets(overflow), (old self).targets(old overflow), target)
+
   if @place is :cells and @size < inline_capacity {
     @cells[@size] = target
     @size += 1
@@ -77,16 +103,36 @@ pub inline fn Links.add(edit self, edit overflow: Overflow, target: Slot) {
 }
 
 fn Links.grow_and_add(edit self, edit overflow: Overflow, target: Slot) {
+  proved require @is_kept_in(overflow)
   proved require @place is :table or @size == max(@capacity, inline_capacity)
+  claim @is_edit_of(old self, overflow, old overflow)
+  claim is_one_more(@targets(overflow), (old self).targets(old overflow), target)
 
   if @place is :block and @size == max_block { @move_to_table(edit overflow) }
   if @place is :table {
-    overflow.tables[@position()].get_or_insert(target, 0) += 1
-    return
+    add_to_table(edit overflow.tables[@position()], target)
+  } else {
+    @move_to_larger_block(edit overflow, target)
   }
+}
+
+inline fn add_to_table(edit table: Map<Slot, u32>, target: Slot) {
+  claim is_one_more(listed(table), listed(old table), target)
+
+  proof listed_counts(table)
+  table.get_or_insert(target, 0) += 1
+  proof listed_counts(table)
+}
+
+// The new link takes the first of the new cells.
+inline fn Links.move_to_larger_block(edit self, edit overflow: Overflow, target: Slot) {
+  proved require @is_kept_in(overflow)
+  proved require @place is not :table and @size == max(@capacity, inline_capacity) < max_block
+  claim @is_edit_of(old self, overflow, old overflow)
+  claim @targets(overflow) == (old self).targets(old overflow) + [target]
 
   capacity = @capacity + block_step
-  start = overflow.take_block(capacity)
+  start = overflow.take_block(capacity, @source)
   if @place is :cells {
     overflow.pool[start..start + inline_capacity].copy_from(@cells)
   } else {
@@ -102,23 +148,36 @@ fn Links.grow_and_add(edit self, edit overflow: Overflow, target: Slot) {
 }
 
 fn Links.move_to_table(edit self, edit overflow: Overflow) {
-  proved require @place is :block and @size == max_block
-
-  var table = Map<Slot, u32>()
-  for target in @block(overflow) { table.get_or_insert(target, 0) += 1 }
-  overflow.give_back(self)
-  position = overflow.vacant_tables.pop() else {
-    overflow.tables.push(Map())
-    overflow.tables.size - 1
+  proved require @is_kept_in(overflow) and @place is :block and @size == max_block
+  claim @is_edit_of(old self, overflow, old overflow) and @place is :table
+  claim every target: Slot {
+    @targets(overflow).count_of(target) == (old self).targets(old overflow).count_of(target)
   }
 
-  overflow.tables[position] = table
-  @set_position(position)
+  var table = Map<Slot, u32>()
+  block = @block(overflow)
+  for at, target in block {
+    invariant every other: Slot { listed(table).count_of(other) == block[..at].count_of(other) }
+
+    add_to_table(edit table, target)
+  }
+
+  overflow.give_back(self)
+  @set_position(overflow.keep_table(table, @source))
   @place = :table
 }
 
 // Removes one link to the target, or returns false if there's none.
 pub fn Links.remove(edit self, edit overflow: Overflow, source: Slot, target: Slot) -> Bool {
+  proved require @is_kept_in(overflow) and source == @source
+  claim result == (old self).targets(old overflow).has(target)
+  claim if result {
+    @is_edit_of(old self, overflow, old overflow)
+      and is_one_more((old self).targets(old overflow), @targets(overflow), target)
+  } else {
+    identical(self, old self) and identical(overflow, old overflow)
+  }
+
   match @place {
     :cells => {
       at = @cells[..@size].find(target) else return false
@@ -140,9 +199,7 @@ pub fn Links.remove(edit self, edit overflow: Overflow, source: Slot, target: Sl
     }
     :table => {
       edit table = overflow.tables[@position()]
-      edit times = table.get(target) else return false
-      times -= 1
-      if times == 0 { table.swap_remove(target) }
+      if not remove_from_table(edit table, target) { return false }
       if table.is_empty() { @clear(edit overflow, source) }
     }
   }
@@ -150,7 +207,27 @@ pub fn Links.remove(edit self, edit overflow: Overflow, source: Slot, target: Sl
   true
 }
 
+inline fn remove_from_table(edit table: Map<Slot, u32>, target: Slot) -> Bool {
+  claim result == listed(old table).has(target)
+  claim if result {
+    is_one_more(listed(old table), listed(table), target)
+  } else {
+    identical(table, old table)
+  }
+
+  proof listed_counts(table)
+  proof count_of_positive(listed(table), target)
+  edit times = table.get(target) else return false
+  times -= 1
+  if times == 0 { table.swap_remove(target) }
+  proof listed_counts(table)
+  true
+}
+
 pub inline fn Links.clear(edit self, edit overflow: Overflow, source: Slot) {
+  proved require @is_kept_in(overflow) and source == @source
+  claim @is_edit_of(old self, overflow, old overflow) and @targets(overflow).is_empty()
+
   if @place is not :cells { overflow.give_back(self) }
   self = Links.new(source)
 }
@@ -167,20 +244,65 @@ pub inline fn Links.each<E>(self, overflow: Overflow, visit: fn(Slot) fails E) f
 }
 
 // Returns where the block starts.
-fn Overflow.take_block(edit self, capacity: Size) -> Size {
+fn Overflow.take_block(edit self, capacity: Size, source: ProofOnly<Slot>) -> Size {
+  proved require capacity % block_step == 0
+  claim owns(@cell_owners, result, capacity, :object(source))
+  claim @pool.size >= old @pool.size and every cell, owner in old @cell_owners {
+    if owner is :object(_) {
+      not (result <= cell < result + capacity)
+        and @cell_owners[cell] == owner
+        and @pool[cell] == (old @pool)[cell]
+    }
+  }
+
+  claim identical(@tables, old @tables) and @table_owners == old @table_owners
+
   while @vacant_blocks.size <= capacity / block_step { @vacant_blocks.push([]) }
-  if @vacant_blocks[capacity / block_step].pop() is some(start) { return start }
-  @pool.grow_by(capacity, 0)
-  @pool.size - capacity
+  start = @vacant_blocks[capacity / block_step].pop() else {
+    @pool.grow_by(capacity, 0)
+    @pool.size - capacity
+  }
+
+  @cell_owners = proof_only(given_to(@cell_owners, start, capacity, :object(source)))
+  start
+}
+
+// Returns the table's position.
+fn Overflow.keep_table(edit self, take table: Map<Slot, u32>, source: ProofOnly<Slot>) -> Size {
+  claim owns(@table_owners, result, 1, :object(source)) and identical(@tables[result], table)
+  claim @keeps_all_but(source, old self)
+
+  position = @vacant_tables.pop() else {
+    @tables.push(Map())
+    @tables.size - 1
+  }
+
+  @tables[position] = table
+  @table_owners = proof_only(given_to(@table_owners, position, 1, :object(source)))
+  position
 }
 
 // Takes back the block or the table that some links were in. A block's contents are left as they
 // are.
 fn Overflow.give_back(edit self, links: Links) {
+  proved require links.is_kept_in(self) and links.place is not :cells
+  claim @keeps_all_but(links.source, old self) and @pool == old @pool
+  claim if links.place is :block {
+    every cell, owner in old @cell_owners {
+      links.start() <= cell < links.start() + links.capacity or @cell_owners[cell] == owner
+    }
+  }
+
+  position = links.position()
   if links.place is :block {
-    @vacant_blocks[links.capacity / block_step].push(links.position())
+    steps = links.capacity / block_step
+    spec owner = Owner.vacant(steps, @vacant_blocks.get(steps)?.size else 0)
+    @vacant_blocks[steps].push(position)
+    @cell_owners = proof_only(given_to(@cell_owners, position, links.capacity, owner))
   } else {
-    @tables[links.position()] = Map()
-    @vacant_tables.push(links.position())
+    spec owner = Owner.vacant(0, @vacant_tables.size)
+    @tables[position] = Map()
+    @vacant_tables.push(position)
+    @table_owners = proof_only(given_to(@table_owners, position, 1, owner))
   }
 }

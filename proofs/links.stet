@@ -1,0 +1,133 @@
+// What the claims in links.stet mean, and the lemmas that their proofs use.
+
+part of links
+
+// The target of each link, in the order that `each` visits them.
+pub spec fn Links.targets(self, overflow: Overflow) -> [Slot] {
+  match @place {
+    :cells => @cells[..@size]
+    :block => if @start() + @size <= overflow.pool.size {
+      overflow.pool[@start()..@start() + @size]
+    } else {
+      []
+    }
+    :table => if @start() < overflow.tables.size { listed(overflow.tables[@start()]) } else { [] }
+  }
+}
+
+// Whether `more` has the links that `fewer` has, in any order, and one more to this target.
+pub spec fn is_one_more(more: [Slot], fewer: [Slot], target: Slot) -> Bool {
+  every other: Slot {
+    more.count_of(other) == fewer.count_of(other) + Int(other == target)
+  }
+}
+
+spec fn Links.start(self) -> Int { @cells[0] + @cells[1] * 0x1_0000_0000 }
+
+spec fn listed(table: Map<Slot, u32>) -> [Slot] { spelled_out(table.entry_list()) }
+
+spec fn spelled_out(entries: [MapEntry<Slot, u32>]) -> [Slot] {
+  entries.flat_map(entry => copies(entry.key, entry.value))
+}
+
+spec fn copies(target: Slot, times: Int) -> [Slot] {
+  claim result.size == max(times, 0) and every slot in result { slot == target }
+
+  if times <= 0 { [] } else { copies(target, times - 1) + [target] }
+}
+
+// A vacant block belongs to its entry in `vacant_blocks`, and a vacant table to its own entry.
+spec type Owner = object(Slot) | vacant(Int, Int)
+
+spec fn owns(owners: [Owner], start: Int, size: Int, owner: Owner) -> Bool {
+  0 <= start
+    and start + size <= owners.size
+    and every at in start..start + size { owners[at] == owner }
+}
+
+// The owners after a range has changed hands, or been added at the end.
+spec fn given_to(owners: [Owner], start: Int, size: Int, owner: Owner) -> [Owner] {
+  opaque
+
+  claim result.size == max(owners.size, start + size)
+  claim every at in 0..result.size {
+    result[at]
+      == if at < owners.size and not (start <= at < start + size) { owners[at] } else { owner }
+  }
+
+  range_list(0, max(owners.size, start + size)).map(at => {
+    if at < owners.size and not (start <= at < start + size) { owners[at] } else { owner }
+  })
+}
+
+// Whether the source owns its block or its table, or else is in each of its spare cells.
+pub spec fn Links.is_kept_in(self, overflow: Overflow) -> Bool {
+  match @place {
+    :cells => every at in @size..inline_capacity { @cells[at] == @source }
+    :block => owns(overflow.cell_owners, @start(), @capacity, :object(@source))
+    :table => owns(overflow.table_owners, @start(), 1, :object(@source))
+  }
+}
+
+// Whether every other object still has the cells and tables that it had, with the same contents.
+pub spec fn Overflow.keeps_all_but(self, source: Slot, earlier: Overflow) -> Bool {
+  @pool.size >= earlier.pool.size
+    and @tables.size >= earlier.tables.size
+    and (every at, owner in earlier.cell_owners {
+      if owner is :object(other) and other != source {
+        @cell_owners[at] == owner and @pool[at] == earlier.pool[at]
+      }
+    })
+    and every at, owner in earlier.table_owners {
+      if owner is :object(other) and other != source {
+        @table_owners[at] == owner and identical(@tables[at], earlier.tables[at])
+      }
+    }
+}
+
+// Whether these are still the same object's links, and no other object's were touched.
+pub spec fn Links.is_edit_of(self, was: Links, overflow: Overflow, earlier: Overflow) -> Bool {
+  @source == was.source and @is_kept_in(overflow) and overflow.keeps_all_but(@source, earlier)
+}
+
+pub proof fn others_are_untouched(
+  other: Links,
+  source: Slot,
+  overflow: Overflow,
+  earlier: Overflow,
+) {
+  require other.source != source, other.is_kept_in(earlier), overflow.keeps_all_but(source, earlier)
+  claim other.is_kept_in(overflow) and other.targets(overflow) == other.targets(earlier)
+}
+
+proof fn listed_counts(table: Map<Slot, u32>) {
+  claim every target: Slot { listed(table).count_of(target) == (table.get(target) else 0) }
+
+  prove every target: Slot { listed(table).count_of(target) == (table.get(target) else 0) } by {
+    spelled_out_counts(table.entry_list(), target)
+  }
+}
+
+proof fn spelled_out_counts(entries: [MapEntry<Slot, u32>], target: Slot) {
+  require entries.all_distinct(entry => entry.key)
+  claim every entry in entries {
+    if entry.key == target { spelled_out(entries).count_of(target) == entry.value }
+  }
+
+  claim if every entry in entries { entry.key != target } {
+    spelled_out(entries).count_of(target) == 0
+  }
+
+  decreases entries.size
+
+  if entries.last() is some(last) {
+    rest = entries[..entries.size - 1]
+    spelled_out_counts(rest, target)
+    copies_count(last.key, last.value, target)
+    prove spelled_out(entries) == spelled_out(rest) + copies(last.key, last.value)
+  }
+}
+
+proof fn copies_count(target: Slot, times: Int, other: Slot) {
+  claim copies(target, times).count_of(other) == if other == target { max(times, 0) } else { 0 }
+}
