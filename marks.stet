@@ -11,35 +11,109 @@ const balance_unit: u8 = 8
 // object is neither, and has a balance of 0.
 pub type Mark { bits: u8 }
 
-pub fn Mark.new() -> Mark { Mark { bits: 0 } }
+// What the bits mean. Other modules' proofs use this, and never look at the bits.
+pub spec data Meaning { is_suspect: Bool, is_reached: Bool, is_alive: Bool, balance: Int }
 
-pub fn Mark.is_suspect(self) -> Bool { @bits & suspect_bit != 0 }
+pub spec fn Mark.meaning(self) -> Meaning {
+  opaque
 
-pub fn Mark.suspect(edit self) { @bits |= suspect_bit }
+  claim 0 <= result.balance < 32
+
+  Meaning {
+    is_suspect: @bits & suspect_bit != 0,
+    is_reached: @bits & reached_bit != 0,
+    is_alive: @bits & alive_bit != 0,
+    balance: @bits / balance_unit,
+  }
+}
+
+pub spec fn blank() -> Meaning {
+  Meaning { is_suspect: false, is_reached: false, is_alive: false, balance: 0 }
+}
+
+pub fn Mark.new() -> Mark {
+  claim result.meaning() == blank()
+
+  Mark { bits: 0 }
+}
+
+pub fn Mark.is_suspect(self) -> Bool {
+  claim result == @meaning().is_suspect
+
+  @bits & suspect_bit != 0
+}
+
+pub fn Mark.suspect(edit self) {
+  claim @meaning() == Meaning { ..(old self).meaning(), is_suspect: true }
+
+  @bits |= suspect_bit
+}
 
 // Returns whether it was a suspect.
 pub fn Mark.acquit(edit self) -> ignorable Bool {
+  claim result == (old self).meaning().is_suspect
+  claim @meaning() == Meaning { ..(old self).meaning(), is_suspect: false }
+  claim result or self == old self
+
   was_suspect = @is_suspect()
   @bits &= ~suspect_bit
   was_suspect
 }
 
 // The survey treats a held object as one that it has already dealt with, and so stops there.
-pub fn Mark.hold(edit self) { @bits |= reached_bit | alive_bit }
+pub fn Mark.hold(edit self) {
+  claim @meaning() == Meaning { ..(old self).meaning(), is_reached: true, is_alive: true }
 
-pub fn Mark.release(edit self) { @bits &= suspect_bit }
+  @bits |= reached_bit | alive_bit
+}
 
-pub fn Mark.is_reached(self) -> Bool { @bits & reached_bit != 0 }
+pub fn Mark.release(edit self) {
+  claim @meaning() == Meaning { ..blank(), is_suspect: (old self).meaning().is_suspect }
 
-pub fn Mark.reach(edit self) { @bits |= reached_bit }
+  @bits &= suspect_bit
+}
 
-pub fn Mark.is_alive(self) -> Bool { @bits & alive_bit != 0 }
+pub fn Mark.is_reached(self) -> Bool {
+  claim result == @meaning().is_reached
 
-pub fn Mark.set_alive(edit self) { @bits |= alive_bit }
+  @bits & reached_bit != 0
+}
 
-pub fn Mark.add_references(edit self, count: Size) { @bits +%= u8.wrap(count) *% balance_unit }
+pub fn Mark.reach(edit self) {
+  claim @meaning() == Meaning { ..(old self).meaning(), is_reached: true }
 
-pub fn Mark.subtract_reference(edit self) { @bits -%= balance_unit }
+  @bits |= reached_bit
+}
+
+pub fn Mark.is_alive(self) -> Bool {
+  claim result == @meaning().is_alive
+
+  @bits & alive_bit != 0
+}
+
+pub fn Mark.set_alive(edit self) {
+  claim @meaning() == Meaning { ..(old self).meaning(), is_alive: true }
+
+  @bits |= alive_bit
+}
+
+pub fn Mark.add_references(edit self, count: Size) {
+  spec was = (old self).meaning()
+  claim @meaning() == Meaning { ..was, balance: (was.balance + count).floor_mod(32) }
+
+  @bits +%= u8.wrap(count) *% balance_unit
+}
+
+pub fn Mark.subtract_reference(edit self) {
+  spec was = (old self).meaning()
+  claim @meaning() == Meaning { ..was, balance: (was.balance - 1).floor_mod(32) }
+
+  @bits -%= balance_unit
+}
 
 // If this is true, some references weren't subtracted. If it's false, a multiple of 32 may be left.
-pub fn Mark.has_balance(self) -> Bool { @bits >= balance_unit }
+pub fn Mark.has_balance(self) -> Bool {
+  claim result == (@meaning().balance != 0)
+
+  @bits >= balance_unit
+}
