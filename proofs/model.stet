@@ -1,0 +1,129 @@
+// Lemmas about paths and counts, which hold for any Model.
+
+part of model
+
+pub spec fn Model.is_closed(self, is_inside: fn(Slot) -> Bool) -> Bool {
+  every source: Slot {
+    every target: Slot {
+      if is_inside(source) and @links_between(source, target) > 0 { is_inside(target) }
+    }
+  }
+}
+
+pub proof fn paths_extend(model: Model) {
+  claim every slot: Slot { model.leads(slot, slot) }
+  claim every start: Slot { model.is_closed(slot => model.leads(start, slot)) }
+
+  prove every slot: Slot { model.leads(slot, slot) } by { path_leads(model, [slot], slot, slot) }
+  prove every start: Slot { model.is_closed(slot => model.leads(start, slot)) } by {
+    prove every source: Slot {
+      every target: Slot {
+        if model.leads(start, source) and model.links_between(source, target) > 0 {
+          model.leads(start, target)
+        }
+      }
+    } by {
+      path_extends(model, start, source, target)
+    }
+  }
+}
+
+proof fn path_leads(model: Model, slots: [Slot], start: Slot, end: Slot) {
+  require model.is_path(slots, start, end)
+  claim model.leads(start, end)
+
+  unfold model.leads(start, end)
+  prove model.is_path(Path { slots }.slots, start, end)
+}
+
+proof fn path_extends(model: Model, start: Slot, source: Slot, target: Slot) {
+  require model.leads(start, source), model.links_between(source, target) > 0
+  claim model.leads(start, target)
+
+  unfold model.leads(start, source)
+  prove every path: Path {
+    if model.is_path(path.slots, start, source) { model.leads(start, target) }
+  } by {
+    path_leads(model, path.slots + [target], start, target)
+  }
+}
+
+// If no link leaves a set of objects, then no path does.
+pub proof fn paths_stay_inside(model: Model, is_inside: fn(Slot) -> Bool) {
+  require model.is_closed(is_inside)
+  claim every start: Slot {
+    every end: Slot {
+      if is_inside(start) and model.leads(start, end) { is_inside(end) }
+    }
+  }
+
+  prove every start: Slot {
+    every end: Slot {
+      if is_inside(start) and model.leads(start, end) { is_inside(end) }
+    }
+  } by {
+    unfold model.leads(start, end)
+    prove every path: Path {
+      if model.is_path(path.slots, start, end) { is_inside(end) }
+    } by {
+      prove every at in 0..path.slots.size { is_inside(path.slots[at]) }
+    }
+  }
+}
+
+pub proof fn reachable_is_closed(model: Model) {
+  claim every slot: Slot {
+    if model.is_held(slot) { model.is_reachable(slot) }
+  }
+
+  claim model.is_closed(slot => model.is_reachable(slot))
+
+  paths_extend(model)
+}
+
+pub proof fn reachable_is_inside(model: Model, is_inside: fn(Slot) -> Bool) {
+  require model.is_closed(is_inside),
+    every slot: Slot {
+      if model.is_held(slot) { is_inside(slot) }
+    }
+
+  claim every slot: Slot {
+    if model.is_reachable(slot) { is_inside(slot) }
+  }
+
+  paths_stay_inside(model, is_inside)
+}
+
+// The number of links to the target that come from any of these objects.
+pub spec fn Model.links_from(self, sources: [Slot], target: Slot) -> Int {
+  opaque
+
+  claim 0 <= result <= @links_to(target)
+  claim if sources.is_empty() { result == 0 }
+
+  @links.count(link => link.target == target and sources.count_of(link.source) > 0)
+}
+
+pub proof fn one_more_source(model: Model, more: [Slot], fewer: [Slot], source: Slot) {
+  require fewer.count_of(source) == 0
+  require every slot: Slot {
+    (more.count_of(slot) > 0) == (slot == source or fewer.count_of(slot) > 0)
+  }
+
+  claim every target: Slot {
+    model.links_from(more, target)
+      == model.links_from(fewer, target) + model.links_between(source, target)
+  }
+}
+
+pub proof fn same_sources(model: Model, a: [Slot], b: [Slot]) {
+  require every slot: Slot { (a.count_of(slot) > 0) == (b.count_of(slot) > 0) }
+  claim every target: Slot { model.links_from(a, target) == model.links_from(b, target) }
+}
+
+// Some links are left over exactly when one comes from outside the sources.
+pub proof fn links_left_over(model: Model, sources: [Slot], target: Slot) {
+  claim (model.links_from(sources, target) < model.links_to(target)) == any source: Slot {
+    sources.count_of(source) == 0 and model.links_between(source, target) > 0
+  }
+}
