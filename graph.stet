@@ -6,7 +6,7 @@ part survey, trial, rules
 import ./arena { Arena, Slot }
 import ./links { Links, Overflow, inline_capacity }
 import ./marks { Mark }
-import ./suspects { Suspects }
+import ./suspects { Suspects, keep_suspects, mark_suspects }
 
 // This takes 32 bytes, so that one cache miss brings in an object's count and its links.
 type Node {

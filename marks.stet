@@ -1,5 +1,7 @@
 // What the collector knows about an object. It's one byte, so that a million stay in the cache.
 
+import ./arena { Slot }
+
 const suspect_bit: u8 = 1
 const reached_bit: u8 = 2
 const alive_bit: u8 = 4
@@ -116,4 +118,16 @@ pub fn Mark.has_balance(self) -> Bool {
   claim result == (@meaning().balance != 0)
 
   @bits >= balance_unit
+}
+
+// The mark of any slot, even one that hasn't been used yet.
+pub spec fn mark_of(marks: [Mark], slot: Slot) -> Meaning {
+  if slot < marks.size { marks[slot].meaning() } else { blank() }
+}
+
+pub spec fn only_suspects_differ(marks: [Mark], earlier: [Mark]) -> Bool {
+  marks.size == earlier.size and every slot: Slot {
+    mark_of(marks, slot)
+      == Meaning { ..mark_of(earlier, slot), is_suspect: mark_of(marks, slot).is_suspect }
+  }
 }

@@ -1,39 +1,161 @@
 // The buffer of suspects.
 
 import ./arena { Slot }
-import ./marks { Mark }
+import ./marks { Mark, Meaning, mark_of, only_suspects_differ }
 
 // An object's mark says whether it's a suspect. Nothing says where it is in the list, so a suspect
 // that's freed leaves its entry behind, and a slot that's reused may be there twice. Those entries
 // are swept out before they outnumber the suspects, so that they don't add to a collection's cost.
-pub type Suspects { pub readonly entries: List<Slot>, pub readonly size: Size }
+pub type Suspects {
+  pub readonly entries: List<Slot>,
+  pub readonly size: Size,
+  pub readonly members: ProofOnly<List<Slot>>,
+}
+  claim @size == @members.size and @entries.size <= 2 * @size
+  claim every slot: Slot {
+    if @members.count_of(slot) > 0 { @entries.count_of(slot) > 0 }
+  }
 
-pub fn Suspects.new() -> Suspects { Suspects { entries: [], size: 0 } }
+pub fn Suspects.new() -> Suspects { Suspects { entries: [], size: 0, members: proof_only([]) } }
+
+pub spec fn Suspects.agrees_with(self, marks: [Mark]) -> Bool {
+  every slot: Slot {
+    @members.count_of(slot) == Int(mark_of(marks, slot).is_suspect)
+  }
+}
 
 pub fn Suspects.add(edit self, edit marks: [Mark], slot: Slot) {
+  proved require @agrees_with(marks)
+  claim @agrees_with(marks) and is_change_of_one(marks, old marks, slot, true)
+
   if marks[slot].is_suspect() { return }
   marks[slot].suspect()
   @entries.push(slot)
   @size += 1
+  @members = proof_only(@members + [slot])
 }
 
 pub fn Suspects.remove(edit self, edit marks: [Mark], slot: Slot) {
+  proved require @agrees_with(marks)
+  claim @agrees_with(marks) and is_change_of_one(marks, old marks, slot, false)
+
   if not marks[slot].acquit() { return }
   @size -= 1
-  if @entries.size > 2 * @size { @sweep(edit marks) }
+  proof count_of_positive(@members, slot)
+  @members = proof_only(@members.without(@members.find(slot) else 0))
+  if @entries.size > 2 * @size {
+    sweep(edit @entries, edit marks)
+    prove is_permutation(@entries, @members)
+  }
 }
 
-fn Suspects.sweep(edit self, edit marks: [Mark]) {
-  @entries.retain(slot => marks[slot].acquit())
-  for slot in @entries { marks[slot].suspect() }
+pub spec fn is_change_of_one(marks: [Mark], earlier: [Mark], slot: Slot, is_suspect: Bool) -> Bool {
+  marks.size == earlier.size and every other: Slot {
+    was = mark_of(earlier, other)
+    mark_of(marks, other) == if other == slot { Meaning { ..was, is_suspect } } else { was }
+  }
 }
 
-// Empties the buffer, and calls `visit` once with each suspect, which is then no longer one.
-pub fn Suspects.drain(edit self, edit marks: [Mark], visit: fn(Slot, edit Mark)) {
-  for slot in @entries {
-    if marks[slot].acquit() { visit(slot, edit marks[slot]) }
+fn sweep(edit entries: List<Slot>, edit marks: [Mark]) {
+  claim marks.size == old marks.size
+  claim every slot: Slot {
+    was = mark_of(old marks, slot)
+    mark_of(marks, slot) == was
+      and entries.count_of(slot) == Int(was.is_suspect and (old entries).count_of(slot) > 0)
+  }
+
+  keep_suspects(edit entries, edit marks)
+  mark_suspects(entries, edit marks)
+}
+
+pub inline fn mark_suspects(slots: [Slot], edit marks: [Mark]) {
+  claim only_suspects_differ(marks, old marks)
+  claim every slot: Slot {
+    mark_of(marks, slot).is_suspect
+      == (mark_of(old marks, slot).is_suspect or slots.count_of(slot) > 0)
+  }
+
+  for at, next in slots {
+    invariant only_suspects_differ(marks, old marks)
+    invariant every slot: Slot {
+      mark_of(marks, slot).is_suspect
+        == (mark_of(old marks, slot).is_suspect or slots[..at].count_of(slot) > 0)
+    }
+
+    marks[next].suspect()
+  }
+}
+
+// Keeps each slot that's marked as a suspect, once, and takes that mark off.
+pub inline fn keep_suspects(edit slots: List<Slot>, edit marks: [Mark]) {
+  claim only_suspects_differ(marks, old marks)
+  claim has_acquitted(marks, old marks, old slots, slots)
+
+  var kept: Size = 0
+  for at in 0..slots.size {
+    invariant kept <= at and slots.size == old slots.size and slots[at..] == (old slots)[at..]
+    invariant only_suspects_differ(marks, old marks)
+    invariant has_acquitted(marks, old marks, (old slots)[..at], slots[..kept])
+
+    slot = slots[at]
+    if not marks[slot].acquit() { continue }
+    spec before = slots[..kept]
+    slots[kept] = slot
+    kept += 1
+    prove slots[..kept] == before + [slot]
+  }
+
+  slots.truncate(kept)
+}
+
+// Whether the suspects among these slots are no longer marked, and `acquitted` has each once.
+pub spec fn has_acquitted(
+  marks: [Mark],
+  earlier: [Mark],
+  slots: [Slot],
+  acquitted: [Slot],
+) -> Bool {
+  every slot: Slot {
+    was_suspect = mark_of(earlier, slot).is_suspect
+    is_listed = slots.count_of(slot) > 0
+    acquitted.count_of(slot) == Int(was_suspect and is_listed)
+      and mark_of(marks, slot).is_suspect == (was_suspect and not is_listed)
+  }
+}
+
+// Empties the buffer, and marks each suspect as reached. Those that weren't already are added to
+// `reached`.
+pub fn Suspects.drain(edit self, edit marks: [Mark], edit reached: List<Slot>) {
+  proved require @agrees_with(marks)
+  claim @size == 0 and @agrees_with(marks)
+  claim has_drained(marks, old marks, reached, old reached, old @members)
+
+  for at, slot in @entries {
+    invariant has_drained(marks, old marks, reached, old reached, @entries[..at])
+
+    if not marks[slot].acquit() { continue }
+    if not marks[slot].is_reached() { reached.push(slot) }
+    marks[slot].reach()
   }
 
   @entries.clear()
   @size = 0
+  @members = proof_only([])
+}
+
+pub spec fn has_drained(
+  marks: [Mark],
+  earlier: [Mark],
+  reached: [Slot],
+  was_reached: [Slot],
+  slots: [Slot],
+) -> Bool {
+  marks.size == earlier.size and every slot: Slot {
+    was = mark_of(earlier, slot)
+    is_drained = was.is_suspect and slots.count_of(slot) > 0
+    mark_of(marks, slot)
+        == (if is_drained { Meaning { ..was, is_suspect: false, is_reached: true } } else { was })
+      and reached.count_of(slot)
+        == was_reached.count_of(slot) + Int(is_drained and not was.is_reached)
+  }
 }

@@ -17,7 +17,7 @@ test "suspects behave like a set, and stale entries never outnumber them" (
   }
 
   var drained = List<Slot>()
-  suspects.drain(edit marks, (slot, edit _mark) => drained.push(slot))
+  suspects.drain(edit marks, edit drained)
   expect drained.sorted() == model.keys().sorted()
   expect suspects.size == 0 and not marks.any(mark => mark.is_suspect())
 }

@@ -17,11 +17,7 @@ pub fn Graph.collect<T: Owned>(edit self, edit arena: Arena<T>) -> Collection {
 
   suspect_count = @suspects.size
   if suspect_count == 0 { return Collection { examined: 0, freed: 0 } }
-  @suspects.drain(edit @marks, (slot, edit mark) => {
-    if not mark.is_reached() { @on_trial.push(slot) }
-    mark.reach()
-  })
-
+  @suspects.drain(edit @marks, edit @on_trial)
   not_held = @on_trial.size
   survey(@nodes, @overflow, edit @marks, edit @on_trial, edit @pending)
   examined = suspect_count + @on_trial.size - not_held
@@ -51,7 +47,7 @@ fn Graph.subtract_internal_references(edit self) -> Size {
 // An object that still has a reference is alive. This takes it and all that it reaches off trial,
 // and gives back the references that were subtracted for their links.
 fn Graph.restore_survivors(edit self) {
-  for slot in @on_trial { @marks[slot].suspect() }
+  mark_suspects(@on_trial, edit @marks)
   for slot in @on_trial {
     if @nodes[slot].count == 0 or not @marks[slot].acquit() { continue }
     @pending.push(slot)
@@ -64,7 +60,7 @@ fn Graph.restore_survivors(edit self) {
     }
   }
 
-  @on_trial.retain(slot => @marks[slot].acquit())
+  keep_suspects(edit @on_trial, edit @marks)
 }
 
 // The garbage's links were subtracted and never given back, so the counts are already right.
