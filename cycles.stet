@@ -137,7 +137,7 @@ pub fn Store.targets(self, source: Handle<T>) -> List<Handle<T>> fails Refusal {
   if not @has(source) { fail :freed }
   var targets = List<Handle<T>>()
   targets.reserve(links.inline_capacity)
-  @graph.each_target(source.slot, slot => targets.push(@arena.handle(slot)))
+  @graph.each_target(source.slot, (_, slot) => targets.push(@arena.handle(slot)))
   targets
 }
 

@@ -1,12 +1,13 @@
 // Counts the references to each object, and decides when it's freed. It knows objects only by their
 // slots, and its caller checks that those are in use.
 
-part survey, trial, rules
+part survey, trial, rules, proofs/graph
 
 import ./arena { Arena, Slot }
-import ./links { Links, Overflow, inline_capacity }
-import ./marks { Mark }
-import ./suspects { Suspects, keep_suspects, mark_suspects }
+import ./links { Links, Overflow, inline_capacity, others_are_untouched }
+import ./marks { Mark, Meaning, blank, mark_of, only_suspects_differ }
+import ./model { Model, paths_extend, paths_stay_inside }
+import ./suspects { Suspects, is_change_of_one, keep_suspects, mark_suspects }
 
 // This takes 32 bytes, so that one cache miss brings in an object's count and its links.
 type Node {
@@ -28,51 +29,102 @@ pub type Graph {
   // These two are empty between calls, and are only kept to save allocating them again.
   on_trial: List<Slot> = [],  // The objects that a collection is looking at.
   pending: List<Slot> = [],   // The work that a traversal has left, in place of recursion.
-}
 
-pub fn Graph.new() -> Graph { Graph {} }
+  pub readonly model: ProofOnly<Model> = proof_only(Model {}),
+}
+  claim @marks.size == @nodes.size
+  // The model has just the holds and the links that are really stored.
+  claim every slot: Slot { node_holds(@nodes, slot) == @model.holds_on(slot) }
+  claim stores_links(@nodes, @overflow, @model)
+
+pub fn Graph.new() -> Graph {
+  claim result.is_sound() and result.slot_count() == 0
+  claim every slot: Slot { result.model.references(slot) == 0 }
+
+  proof an_empty_graph_is_covered()
+  Graph {}
+}
 
 // Makes room for a new object, which the caller then gives its first reference. A slot that's being
 // reused was left blank when it was freed.
 pub fn Graph.add(edit self, slot: Slot) {
+  proved require @is_sound() and slot <= @slot_count()
+  claim @is_sound()
+    and @model == old @model
+    and @slot_count() == max((old self).slot_count(), slot + 1)
+
   if slot < @nodes.size { return }
   @nodes.push(Node { links: Links.new(slot) })
   @marks.push(Mark.new())
+  proof stays_covered(@model, @marks, @model, old @marks)
 }
 
-pub fn Graph.count(self, slot: Slot) -> Size { @nodes[slot].count }
+pub fn Graph.count(self, slot: Slot) -> Size {
+  claim if @is_sound() { result == @model.references(slot) }
 
-pub fn Graph.holds(self, slot: Slot) -> Size { @nodes[slot].holds }
+  @nodes[slot].count
+}
+
+pub fn Graph.holds(self, slot: Slot) -> Size {
+  claim result == @model.holds_on(slot)
+
+  @nodes[slot].holds
+}
 
 pub fn Graph.suspect_count(self) -> Size { @suspects.size }
 
 // Whether one more reference would overflow the object's count.
-pub fn Graph.is_saturated(self, slot: Slot) -> Bool { @nodes[slot].count == u32.max_value() }
+pub fn Graph.is_saturated(self, slot: Slot) -> Bool {
+  claim if @is_sound() { result == (@model.references(slot) == u32.max_value()) }
+
+  @nodes[slot].count == u32.max_value()
+}
 
 pub fn Graph.hold(edit self, slot: Slot) {
+  proved require @is_sound()
+  claim @is_sound() and @model == (old @model).with_hold(slot)
+  claim @slot_count() == (old self).slot_count()
+
   @nodes[slot].count += 1
   @nodes[slot].holds += 1
   @marks[slot].hold()
+  @model = proof_only(@model.with_hold(slot))
+  proof stays_covered(@model, @marks, old @model, old @marks)
 }
 
 pub inline fn Graph.link(edit self, source: Slot, target: Slot) {
+  proved require @is_sound() and @model.references(source) > 0
+  claim @is_sound() and @model == (old @model).with_link(source, target)
+  claim @slot_count() == (old self).slot_count()
+
   @nodes[source].links.add(edit @overflow, target)
   @nodes[target].count += 1
+  @model = proof_only(@model.with_link(source, target))
+  proof only_one_was_edited(
+    @nodes,
+    @overflow,
+    @model,
+    old @nodes,
+    old @overflow,
+    old @model,
+    source,
+  )
+  proof a_link_stays_covered(old @model, @marks, source, target)
 }
 
-pub fn Graph.each_target<E>(self, source: Slot, visit: fn(Slot) fails E) fails E {
+pub fn Graph.each_target<E>(self, source: Slot, visit: fn(Int, Slot) fails E) fails E {
   @nodes[source].links.each(@overflow, visit)
 }
 
 // Takes each object that this frees out of the arena too, and returns how many there were.
 pub fn Graph.release<T: Owned>(edit self, edit arena: Arena<T>, slot: Slot) -> Size {
+  proved require @is_sound() and @matches(arena) and @model.is_held(slot)
+  claim @is_sound() and @matches(arena) and @model.is_rest_of((old @model).without_hold(slot))
   claim arena.only_freed(old arena) and result == old arena.size - arena.size
-  tested claim if (old self).is_sound() { @is_sound() }
 
   @prefetch_around(slot)
-  @nodes[slot].holds -= 1
-  if @nodes[slot].holds == 0 { @marks[slot].release() }
-  @drop_reference(edit arena, slot)
+  @drop_hold(slot)
+  if @pending.is_empty() { 0 } else { @free_pending(edit arena) }
 }
 
 // This frees as `release` does, but returns none if there's no such link.
@@ -82,17 +134,21 @@ pub fn Graph.unlink<T: Owned>(
   source: Slot,
   target: Slot,
 ) -> Size? {
+  proved require @is_sound() and @matches(arena)
+  claim (result is none) == ((old @model).links_between(source, target) == 0)
   claim if result is some(freed) {
-    arena.only_freed(old arena) and freed == old arena.size - arena.size
+    @is_sound()
+      and @matches(arena)
+      and @model.is_rest_of((old @model).without_link(source, target))
+      and arena.only_freed(old arena)
+      and freed == old arena.size - arena.size
   } else {
     identical(self, old self) and identical(arena, old arena)
   }
 
-  tested claim if (old self).is_sound() { @is_sound() }
-
   @prefetch_around(target)
-  if not @nodes[source].links.remove(edit @overflow, source, target) { return none }
-  @drop_reference(edit arena, target)
+  if not @drop_link(source, target) { return none }
+  if @pending.is_empty() { 0 } else { @free_pending(edit arena) }
 }
 
 // Objects that were drawn together are mostly in nearby slots, so a collection from this one is
@@ -102,30 +158,92 @@ fn Graph.prefetch_around(self, slot: Slot) {
   for line in -6..=6 { @nodes.prefetch(slot + 2 * line) }
 }
 
-// Takes one from an object's count. If that frees it, its own references are dropped in turn.
-inline fn Graph.drop_reference<T: Owned>(edit self, edit arena: Arena<T>, slot: Slot) -> Size {
+inline fn Graph.drop_hold(edit self, slot: Slot) {
+  proved require @is_sound() and @model.is_held(slot)
+  claim @is_consistent() and @model == (old @model).without_hold(slot)
+  claim @has_queued_the_dead(old self, [])
+
+  @nodes[slot].holds -= 1
+  if @nodes[slot].holds == 0 { @marks[slot].release() }
   decrement(edit @nodes, edit @marks, edit @suspects, edit @pending, slot)
-  if @pending.is_empty() { 0 } else { @free_pending(edit arena) }
+  @model = proof_only(@model.without_hold(slot))
+  proof stays_covered(@model, @marks, old @model, old @marks)
 }
 
+// Returns false if there's no such link.
+inline fn Graph.drop_link(edit self, source: Slot, target: Slot) -> Bool {
+  proved require @is_sound()
+  claim result == ((old @model).links_between(source, target) > 0)
+  claim if result {
+    @is_consistent()
+      and @model == (old @model).without_link(source, target)
+      and @has_queued_the_dead(old self, [])
+  } else {
+    identical(self, old self)
+  }
+
+  proof count_of_positive(targets_of(@nodes, @overflow, source), target)
+  if not @nodes[source].links.remove(edit @overflow, source, target) { return false }
+  decrement(edit @nodes, edit @marks, edit @suspects, edit @pending, target)
+  @model = proof_only(@model.without_link(source, target))
+  proof only_one_was_edited(
+    @nodes,
+    @overflow,
+    @model,
+    old @nodes,
+    old @overflow,
+    old @model,
+    source,
+  )
+  proof stays_covered(@model, @marks, old @model, old @marks)
+  true
+}
+
+// Frees the objects that have lost their last reference, and any that this leaves with none.
 fn Graph.free_pending<T: Owned>(edit self, edit arena: Arena<T>) -> Size {
+  proved require @is_consistent() and @matches(arena)
+  claim @is_sound() and @matches(arena) and @model.is_rest_of(old @model)
   claim arena.only_freed(old arena) and result == old arena.size - arena.size
 
   var freed: Size = 0
-  while @pending.pop() is some(dead) {
+  while not @pending.is_empty() {
+    invariant @is_consistent() and @matches(arena) and @model.has_kept_links_in_use(old @model)
     invariant arena.only_freed(old arena) and freed == old arena.size - arena.size
 
-    links = @nodes[dead].links
-    links.each(@overflow, target => {
-      decrement(edit @nodes, edit @marks, edit @suspects, edit @pending, target)
-    })
-
-    @nodes[dead].links.clear(edit @overflow, dead)
-    arena.free(dead)
+    arena.free(@clear_next_pending())
     freed += 1
   }
 
   freed
+}
+
+// Drops the links of one object that has lost its last reference, and returns its slot.
+inline fn Graph.clear_next_pending(edit self) -> Slot {
+  proved require @is_consistent() and not @pending.is_empty()
+  claim @is_consistent() and @model == (old @model).without_links_from(result)
+  claim (old @pending).count_of(result) > 0 and @has_queued_the_dead(old self, [result])
+
+  dead = @pending.pop() else panic("nothing is pending")
+  @decrement_targets(dead)
+  @nodes[dead].links.clear(edit @overflow, dead)
+  @model = proof_only(@model.without_links_from(dead))
+  proof only_one_was_edited(@nodes, @overflow, @model, old @nodes, old @overflow, old @model, dead)
+  proof stays_covered(@model, @marks, old @model, old @marks)
+  dead
+}
+
+inline fn Graph.decrement_targets(edit self, source: Slot) {
+  proved require @suspects.agrees_with(@marks)
+  claim @has_decremented(old self, targets_of(old @nodes, @overflow, source))
+
+  links = @nodes[source].links
+  spec targets = links.targets(@overflow)
+  links.each(@overflow, (_done, target) => {
+    invariant 0 <= _done <= targets.size and @has_decremented(old self, targets[.._done])
+
+    prove _done < targets.size and targets[.._done + 1] == targets[.._done] + [target]
+    decrement(edit @nodes, edit @marks, edit @suspects, edit @pending, target)
+  })
 }
 
 // This takes just the parts that it changes, so that it can be called while links are being read.
@@ -136,6 +254,19 @@ inline fn decrement(
   edit dead: List<Slot>,
   slot: Slot,
 ) {
+  proved require suspects.agrees_with(marks)
+  claim only_counts_differ(nodes, old nodes)
+  claim every other: Slot {
+    node_count(nodes, other) == node_count(old nodes, other) - Int(other == slot)
+  }
+
+  claim suspects.agrees_with(marks)
+    and is_change_of_one(marks, old marks, slot, node_count(nodes, slot) > 0)
+  claim every other: Slot {
+    dead.count_of(other)
+      == (old dead).count_of(other) + Int(other == slot and node_count(nodes, slot) == 0)
+  }
+
   nodes[slot].count -= 1
   if nodes[slot].count > 0 {
     suspects.add(edit marks, slot)

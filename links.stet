@@ -232,13 +232,31 @@ pub inline fn Links.clear(edit self, edit overflow: Overflow, source: Slot) {
   self = Links.new(source)
 }
 
-// Calls `visit` once for each link.
-pub inline fn Links.each<E>(self, overflow: Overflow, visit: fn(Slot) fails E) fails E {
+// Calls `visit` once for each link. It's also given the number of links so far, so that its
+// invariant can say which are done.
+pub inline fn Links.each<E>(self, overflow: Overflow, visit: fn(Int, Slot) fails E) fails E {
   match @place {
-    :cells => for target in @cells[..@size] { visit(target) }
-    :block => for target in @block(overflow) { visit(target) }
-    :table => for target, times in overflow.tables[@position()] {
-      for _ in 0..times { visit(target) }
+    :cells => for done, target in @cells[..@size] { visit(done, target) }
+    :block => for done, target in @block(overflow) { visit(done, target) }
+    :table => {
+      table = overflow.tables[@position()]
+      spec entries = table.entry_list()
+      var done = 0
+      for at in 0..table.size {
+        invariant done == spelled_out(entries[..at]).size
+
+        target = table.key_at(at)
+        proof entry_is_spelled_out(entries, at)
+        for repeat in 0..table.value_at(at) {
+          invariant done == spelled_out(entries[..at]).size + repeat
+
+          prove done < @targets(overflow).size and @targets(overflow)[done] == target
+          visit(done, target)
+          done += 1
+        }
+      }
+
+      prove done == @targets(overflow).size
     }
   }
 }

@@ -13,7 +13,7 @@ type Step =
 
 fn Links.sorted_targets(self, overflow: Overflow) -> List<Slot> {
   var targets = List<Slot>()
-  @each(overflow, target => targets.push(target))
+  @each(overflow, (_, target) => targets.push(target))
   targets.sorted()
 }
 

@@ -56,6 +56,54 @@ pub spec fn Model.is_reachable(self, slot: Slot) -> Bool {
   any held: Slot { @is_held(held) and @leads(held, slot) }
 }
 
+// Whether this is a suspect, or one reaches it without entering or leaving a held object.
+pub spec fn Model.is_examined(self, suspects: [Slot], slot: Slot) -> Bool {
+  opaque
+
+  any suspect: Slot {
+    suspects.count_of(suspect) > 0 and @among_unheld().leads(suspect, slot)
+  }
+}
+
+pub spec fn Model.number_examined(self, suspects: [Slot]) -> Int {
+  every_slot().count(slot => @is_examined(suspects, slot))
+}
+
+pub spec fn every_slot() -> [Slot] {
+  opaque
+
+  claim every slot: Slot { result.count_of(slot) == 1 }
+
+  slots_below(1 << 32)
+}
+
+spec fn slots_below(end: Int) -> [Slot] {
+  require 0 <= end <= 1 << 32
+  claim every slot: Slot { result.count_of(slot) == Int(slot < end) }
+
+  if end == 0 { [] } else { slots_below(end - 1) + [Slot(end - 1)] }
+}
+
+// Whether this has all the references that `earlier` did, but for the links of the objects that now
+// have no references.
+pub spec fn Model.is_rest_of(self, earlier: Model) -> Bool {
+  @has_kept_links_in_use(earlier) and every source: Slot {
+    every target: Slot {
+      if @links_between(source, target) > 0 { @references(source) > 0 }
+    }
+  }
+}
+
+// The same, but some of those objects may still have their links.
+pub spec fn Model.has_kept_links_in_use(self, earlier: Model) -> Bool {
+  @holds == earlier.holds and every source: Slot {
+    every target: Slot {
+      @links_between(source, target) == earlier.links_between(source, target)
+        or (@links_between(source, target) == 0 and @references(source) == 0)
+    }
+  }
+}
+
 pub spec fn Model.with_hold(self, slot: Slot) -> Model {
   opaque
 

@@ -1,79 +1,116 @@
-// The slow, plain definitions that the graph's claims use. No build includes them.
+// What the graph's claims mean. No build includes this.
 
 part of graph
 
-// Whether the counts are the references really held, and the suspects lead to all of the garbage.
-fn Graph.is_sound(self) -> Bool {
-  if @marks.size != @nodes.size or not @pending.is_empty() or not @on_trial.is_empty() {
-    return false
+// What's true between calls.
+pub spec fn Graph.is_sound(self) -> Bool { @is_consistent() and @pending.is_empty() }
+
+// This also holds while the objects in `pending`, which have lost their last reference, wait to
+// have their own links dropped.
+spec fn Graph.is_consistent(self) -> Bool {
+  @on_trial.is_empty()
+    and @suspects.agrees_with(@marks)
+    and is_all_covered(@model, @marks)
+    and every slot: Slot {
+      is_in_use = @model.references(slot) > 0
+      node_count(@nodes, slot) == @model.references(slot)
+        and is_ready_for_survey(mark_of(@marks, slot), @model.is_held(slot))
+        and (if is_in_use {
+          @pending.count_of(slot) == 0
+        } else {
+          not mark_of(@marks, slot).is_suspect
+        })
+        and every target: Slot {
+          if @model.links_between(slot, target) > 0 { is_in_use or @pending.count_of(slot) > 0 }
+        }
+    }
+}
+
+// Whether the arena has a value for just the objects that have a reference, or are about to be
+// freed.
+pub spec fn Graph.matches<T: Owned>(self, arena: Arena<T>) -> Bool {
+  @slot_count() == arena.slot_count() and every slot: Slot {
+    Int(arena.is_used(slot)) == Int(@model.references(slot) > 0) + @pending.count_of(slot)
   }
-
-  @has_exact_counts()
-    and @has_exact_suspects()
-    and every slot, node in @nodes { is_ready_for_survey(Slot(slot), node, @marks[slot]) }
-    and @reachable_from(@held_slots() + @suspect_slots()) == @slots_in_use()
 }
 
-fn Graph.has_exact_counts(self) -> Bool {
-  var references = Map<Slot, Int>()
-  for node in @nodes {
-    node.links.each(@overflow, target => references.increment(target))
+pub spec fn Graph.slot_count(self) -> Int { @nodes.size }
+
+spec fn is_ready_for_survey(mark: Meaning, is_held: Bool) -> Bool {
+  mark.is_reached == is_held and mark.is_alive == is_held and (is_held or mark.balance == 0)
+}
+
+// Whether the suspects lead to all of the garbage.
+spec fn is_all_covered(model: Model, marks: [Mark]) -> Bool {
+  opaque
+
+  every slot: Slot { is_covered(model, marks, slot) }
+}
+
+spec fn is_covered(model: Model, marks: [Mark], slot: Slot) -> Bool {
+  opaque
+
+  any root: Slot { is_root(model, marks, root) and model.leads(root, slot) }
+}
+
+// An object with no references is a root too, since its targets become suspects as it's freed.
+spec fn is_root(model: Model, marks: [Mark], slot: Slot) -> Bool {
+  model.is_held(slot) or mark_of(marks, slot).is_suspect or model.references(slot) == 0
+}
+
+spec fn stores_links(nodes: [Node], overflow: Overflow, model: Model) -> Bool {
+  every source: Slot {
+    (if source < nodes.size {
+      nodes[source].links.source == source and nodes[source].links.is_kept_in(overflow)
+    })
+      and every target: Slot {
+        targets_of(nodes, overflow, source).count_of(target) == model.links_between(source, target)
+      }
   }
-
-  for slot in @held_slots() { references.get_or_insert(slot, 0) += @holds(slot) }
-  references == Map.of(@slots_in_use().keys(), slot => (slot, Int(@count(slot))))
 }
 
-// Whether the buffer and the marks agree on who the suspects are.
-fn Graph.has_exact_suspects(self) -> Bool {
-  @marks.count(mark => mark.is_suspect()) == @suspects.size
-    and Set.of(@suspect_slots()).size == @suspects.size
+// These three also cover the slots that haven't been used yet.
+
+spec fn node_count(nodes: [Node], slot: Slot) -> Int {
+  if slot < nodes.size { nodes[slot].count } else { 0 }
 }
 
-fn Graph.suspect_slots(self) -> List<Slot> {
-  @suspects.entries.filter(slot => @marks[slot].is_suspect())
+spec fn node_holds(nodes: [Node], slot: Slot) -> Int {
+  if slot < nodes.size { nodes[slot].holds } else { 0 }
 }
 
-fn is_ready_for_survey(slot: Slot, node: Node, mark: Mark) -> Bool {
-  is_held = node.holds > 0
-  mark.is_reached() == is_held
-    and mark.is_alive() == is_held
-    and (is_held or not mark.has_balance())
-    and (node.links.place is not :cells
-      or node.links.cells[node.links.size..].all(cell => cell == slot))
+spec fn targets_of(nodes: [Node], overflow: Overflow, slot: Slot) -> [Slot] {
+  if slot < nodes.size { nodes[slot].links.targets(overflow) } else { [] }
 }
 
-fn Graph.slots_in_use(self) -> Set<Slot> { Set.of(@slots_where(node => node.count > 0)) }
-
-fn Graph.held_slots(self) -> List<Slot> { @slots_where(node => node.holds > 0) }
-
-fn Graph.slots_where(self, matches: fn(Node) -> Bool) -> List<Slot> {
-  List.filled_by(@nodes.size, slot => Slot(slot)).filter(slot => matches(@nodes[slot]))
-}
-
-// A full trace.
-fn Graph.reachable_from(self, starts: [Slot]) -> Set<Slot> {
-  var found = Set<Slot>(), to_visit = copy starts
-  while to_visit.pop() is some(slot) {
-    if found.has(slot) { continue }
-    found.add(slot)
-    @nodes[slot].links.each(@overflow, target => to_visit.push(target))
+spec fn only_counts_differ(nodes: [Node], earlier: [Node]) -> Bool {
+  nodes.size == earlier.size and every slot in 0..nodes.size {
+    nodes[slot].holds == earlier[slot].holds and identical(nodes[slot].links, earlier[slot].links)
   }
-
-  found
 }
 
-fn Graph.reachable(self) -> Set<Slot> { @reachable_from(@held_slots()) }
-
-// The suspects, and all that they reach without entering or leaving a held object.
-fn Graph.slots_to_examine(self) -> Set<Slot> {
-  var found = Set<Slot>(), to_visit = @suspect_slots()
-  while to_visit.pop() is some(slot) {
-    if found.has(slot) { continue }
-    found.add(slot)
-    if @holds(slot) > 0 { continue }
-    @each_target(slot, target => if @holds(target) == 0 { to_visit.push(target) })
+// Whether each object that has lost its last reference since `earlier` was added to `pending`, and
+// just the `cleared` ones were taken out.
+spec fn Graph.has_queued_the_dead(self, earlier: Graph, cleared: [Slot]) -> Bool {
+  @nodes.size == earlier.nodes.size and every slot: Slot {
+    has_died = earlier.model.references(slot) > 0 and @model.references(slot) == 0
+    @pending.count_of(slot)
+      == earlier.pending.count_of(slot) + Int(has_died) - cleared.count_of(slot)
   }
+}
 
-  found
+// Whether `decrement` has been called once for each of these slots since `earlier`.
+spec fn Graph.has_decremented(self, earlier: Graph, slots: [Slot]) -> Bool {
+  only_counts_differ(@nodes, earlier.nodes)
+    and only_suspects_differ(@marks, earlier.marks)
+    and @suspects.agrees_with(@marks)
+    and every slot: Slot {
+      times = slots.count_of(slot)
+      count = node_count(@nodes, slot)
+      count == node_count(earlier.nodes, slot) - times
+        and mark_of(@marks, slot).is_suspect
+          == (if times > 0 { count > 0 } else { mark_of(earlier.marks, slot).is_suspect })
+        and @pending.count_of(slot)
+          == earlier.pending.count_of(slot) + Int(times > 0 and count == 0)
+    }
 }

@@ -50,7 +50,7 @@ fn survey(
     if node.links.place is :block {
       follow_all(nodes, edit marks, edit on_trial, node.links.block(overflow))
     } else {
-      node.links.each(overflow, target => follow(nodes, edit marks, edit on_trial, target))
+      node.links.each(overflow, (_, target) => follow(nodes, edit marks, edit on_trial, target))
     }
   }
 }
@@ -96,7 +96,7 @@ fn dismiss_survivors(
   for slot in on_trial {
     if not marks[slot].has_balance() { continue }
     marks[slot].set_alive()
-    nodes[slot].links.each(overflow, target => marks[target].set_alive())
+    nodes[slot].links.each(overflow, (_, target) => marks[target].set_alive())
     while cleared < suspect_count and marks[on_trial[cleared]].is_alive() { cleared += 1 }
     if cleared == suspect_count { break }
   }

@@ -10,10 +10,14 @@ pub data Collection { examined: Size, freed: Size }
 
 // Frees each object that no held object can reach, here and in the arena.
 pub fn Graph.collect<T: Owned>(edit self, edit arena: Arena<T>) -> Collection {
+  proved require @is_sound() and @matches(arena)
+  claim @is_sound() and @matches(arena) and @model.is_rest_of(old @model) and @suspect_count() == 0
+  claim every slot: Slot {
+    (@model.references(slot) > 0) == (old @model).is_reachable(slot)
+  }
+
+  claim result.examined == (old @model).number_examined(old @suspects.members)
   claim arena.only_freed(old arena) and result.freed == old arena.size - arena.size
-  tested claim if (old self).is_sound() { @is_sound() }
-  tested claim if (old self).is_sound() { @slots_in_use() == (old self).reachable() }
-  tested claim if (old self).is_sound() { result.examined == (old self).slots_to_examine().size }
 
   suspect_count = @suspects.size
   if suspect_count == 0 { return Collection { examined: 0, freed: 0 } }
@@ -35,7 +39,7 @@ fn Graph.subtract_internal_references(edit self) -> Size {
   var unreferenced: Size = 0
   for slot in @on_trial {
     links = @nodes[slot].links
-    links.each(@overflow, target => {
+    links.each(@overflow, (_, target) => {
       @nodes[target].count -= 1
       unreferenced += Int(@nodes[target].count == 0)
     })
@@ -53,7 +57,7 @@ fn Graph.restore_survivors(edit self) {
     @pending.push(slot)
     while @pending.pop() is some(survivor) {
       links = @nodes[survivor].links
-      links.each(@overflow, target => {
+      links.each(@overflow, (_, target) => {
         @nodes[target].count += 1
         if @marks[target].acquit() { @pending.push(target) }
       })

@@ -128,6 +128,20 @@ proof fn spelled_out_counts(entries: [MapEntry<Slot, u32>], target: Slot) {
   }
 }
 
+proof fn entry_is_spelled_out(entries: [MapEntry<Slot, u32>], at: Int) {
+  require 0 <= at < entries.size
+
+  spec start = spelled_out(entries[..at]).size
+  spec end = start + entries[at].value
+  claim spelled_out(entries[..at + 1]).size == end <= spelled_out(entries).size
+  claim every k in start..end { spelled_out(entries)[k] == entries[at].key }
+
+  through = spelled_out(entries[..at]) + copies(entries[at].key, entries[at].value)
+  prove spelled_out(entries[..at + 1]) == through
+  prove entries == entries[..at + 1] + entries[at + 1..]
+  prove spelled_out(entries) == through + spelled_out(entries[at + 1..])
+}
+
 proof fn copies_count(target: Slot, times: Int, other: Slot) {
   claim copies(target, times).count_of(other) == if other == target { max(times, 0) } else { 0 }
 }
