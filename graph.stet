@@ -1,12 +1,18 @@
 // Counts the references to each object, and decides when it's freed. It knows objects only by their
 // slots, and its caller checks that those are in use.
 
-part survey, trial, rules, proofs/graph
+part survey, trial, rules, proofs/graph, proofs/survey
 
 import ./arena { Arena, Slot }
-import ./links { Links, Overflow, inline_capacity, others_are_untouched }
+import ./links {
+  Links, Overflow, inline_capacity, others_are_untouched, spare_cells_are_the_source,
+}
 import ./marks { Mark, Meaning, blank, mark_of, only_suspects_differ }
-import ./model { Model, paths_extend, paths_stay_inside }
+import ./model {
+  Model, counts_split, examined_is_closed, examined_is_inside, is_not_yet_done, links_left_over,
+  one_more_source, reachable_is_closed, same_sources, size_is_number_of, paths_extend,
+  paths_stay_inside,
+}
 import ./suspects { Suspects, is_change_of_one, keep_suspects, mark_suspects }
 
 // This takes 32 bytes, so that one cache miss brings in an object's count and its links.

@@ -114,3 +114,47 @@ spec fn Graph.has_decremented(self, earlier: Graph, slots: [Slot]) -> Bool {
           == earlier.pending.count_of(slot) + Int(times > 0 and count == 0)
     }
 }
+
+spec fn has_exact_counts(nodes: [Node], model: Model) -> Bool {
+  every slot: Slot { node_count(nodes, slot) == model.references(slot) }
+}
+
+// Whether only the objects that have a reference have links.
+spec fn has_no_stray_links(model: Model) -> Bool {
+  every source: Slot {
+    every target: Slot {
+      if model.links_between(source, target) > 0 { model.references(source) > 0 }
+    }
+  }
+}
+
+spec fn are_at_rest(model: Model, marks: [Mark]) -> Bool {
+  every slot: Slot {
+    not mark_of(marks, slot).is_suspect
+      and is_ready_for_survey(mark_of(marks, slot), model.is_held(slot))
+  }
+}
+
+spec fn Graph.has_no_suspects(self) -> Bool {
+  @suspects.size == 0
+    and @suspects.agrees_with(@marks)
+    and are_at_rest(@model, @marks)
+    and @pending.is_empty()
+}
+
+// Whether these objects are in use, are listed once, and include all of the garbage.
+spec fn is_reachable_but_for(model: Model, slots: [Slot]) -> Bool {
+  every slot: Slot {
+    slots.count_of(slot) <= Int(model.references(slot) > 0)
+      and if model.references(slot) > 0 and slots.count_of(slot) == 0 { model.is_reachable(slot) }
+  }
+}
+
+// The same, and subtracting their links won't take any other object's count to 0.
+spec fn is_left_in_doubt(model: Model, slots: [Slot]) -> Bool {
+  is_reachable_but_for(model, slots) and every slot: Slot {
+    if model.references(slot) > 0 and slots.count_of(slot) == 0 {
+      model.links_from(slots, slot) < model.references(slot)
+    }
+  }
+}

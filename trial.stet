@@ -19,13 +19,8 @@ pub fn Graph.collect<T: Owned>(edit self, edit arena: Arena<T>) -> Collection {
   claim result.examined == (old @model).number_examined(old @suspects.members)
   claim arena.only_freed(old arena) and result.freed == old arena.size - arena.size
 
-  suspect_count = @suspects.size
-  if suspect_count == 0 { return Collection { examined: 0, freed: 0 } }
-  @suspects.drain(edit @marks, edit @on_trial)
-  not_held = @on_trial.size
-  survey(@nodes, @overflow, edit @marks, edit @on_trial, edit @pending)
-  examined = suspect_count + @on_trial.size - not_held
-  dismiss_survivors(@nodes, @overflow, edit @marks, edit @on_trial, not_held)
+  if @suspects.size == 0 { return Collection { examined: 0, freed: 0 } }
+  examined = @survey_suspects()
   if @on_trial.is_empty() { return Collection { examined, freed: 0 } }
 
   if @subtract_internal_references() < @on_trial.size { @restore_survivors() }

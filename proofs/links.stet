@@ -145,3 +145,20 @@ proof fn entry_is_spelled_out(entries: [MapEntry<Slot, u32>], at: Int) {
 proof fn copies_count(target: Slot, times: Int, other: Slot) {
   claim copies(target, times).count_of(other) == if other == target { max(times, 0) } else { 0 }
 }
+
+pub proof fn spare_cells_are_the_source(links: Links, overflow: Overflow) {
+  require links.place is :cells, links.is_kept_in(overflow)
+  claim every slot: Slot {
+    spare = if slot == links.source { inline_capacity - links.size } else { 0 }
+    links.cells[..].count_of(slot) == links.targets(overflow).count_of(slot) + spare
+  }
+
+  prove links.cells[..]
+    == links.targets(overflow) + copies(links.source, inline_capacity - links.size)
+  prove every slot: Slot {
+    copies(links.source, inline_capacity - links.size).count_of(slot)
+      == if slot == links.source { inline_capacity - links.size } else { 0 }
+  } by {
+    copies_count(links.source, inline_capacity - links.size, slot)
+  }
+}

@@ -127,3 +127,65 @@ pub proof fn links_left_over(model: Model, sources: [Slot], target: Slot) {
     sources.count_of(source) == 0 and model.links_between(source, target) > 0
   }
 }
+
+pub proof fn examined_is_closed(model: Model, suspects: [Slot]) {
+  claim every slot: Slot {
+    if suspects.count_of(slot) > 0 { model.is_examined(suspects, slot) }
+  }
+
+  claim model.among_unheld().is_closed(slot => model.is_examined(suspects, slot))
+
+  paths_extend(model.among_unheld())
+}
+
+pub proof fn examined_is_inside(model: Model, suspects: [Slot], is_inside: fn(Slot) -> Bool) {
+  require model.among_unheld().is_closed(is_inside)
+  require every slot: Slot {
+    if suspects.count_of(slot) > 0 { is_inside(slot) }
+  }
+
+  claim every slot: Slot {
+    if model.is_examined(suspects, slot) { is_inside(slot) }
+  }
+
+  paths_stay_inside(model.among_unheld(), is_inside)
+}
+
+pub proof fn counts_split(slots: [Slot], at: Int) {
+  require 0 <= at <= slots.size
+  claim every slot: Slot {
+    slots.count_of(slot) == slots[..at].count_of(slot) + slots[at..].count_of(slot)
+  }
+
+  prove slots == slots[..at] + slots[at..]
+}
+
+// In a list with no repeats, the next item isn't among those before it.
+pub proof fn is_not_yet_done(slots: [Slot], at: Int) {
+  require 0 <= at < slots.size, slots.count_of(slots[at]) <= 1
+  claim slots[..at].count_of(slots[at]) == 0 and slots[..at + 1] == slots[..at] + [slots[at]]
+
+  counts_split(slots, at + 1)
+  prove slots[..at + 1] == slots[..at] + [slots[at]]
+}
+
+pub proof fn fewer_is_shorter(fewer: [Slot], more: [Slot]) {
+  require every slot: Slot { fewer.count_of(slot) <= more.count_of(slot) }
+  claim fewer.size <= more.size
+  decreases fewer.size
+
+  if fewer.last() is some(last) {
+    count_of_positive(fewer, last)
+    count_of_positive(more, last)
+    prove fewer == fewer[..fewer.size - 1] + [last]
+    fewer_is_shorter(fewer[..fewer.size - 1], more.without(more.find(last) else 0))
+  }
+}
+
+pub proof fn size_is_number_of(slots: [Slot], is_listed: fn(Slot) -> Bool) {
+  require every slot: Slot { slots.count_of(slot) == Int(is_listed(slot)) }
+  claim slots.size == every_slot().count(is_listed)
+
+  fewer_is_shorter(slots, every_slot().filter(is_listed))
+  fewer_is_shorter(every_slot().filter(is_listed), slots)
+}
