@@ -1,7 +1,7 @@
 // Counts the references to each object, and decides when it's freed. It knows objects only by their
 // slots, and its caller checks that those are in use.
 
-part survey, trial, rules, proofs/graph, proofs/survey
+part survey, trial, rules, proofs/graph, proofs/survey, proofs/trial
 
 import ./arena { Arena, Slot }
 import ./links {
@@ -9,9 +9,9 @@ import ./links {
 }
 import ./marks { Mark, Meaning, blank, mark_of, only_suspects_differ }
 import ./model {
-  Model, counts_split, examined_is_closed, examined_is_inside, is_not_yet_done, links_left_over,
-  one_more_source, reachable_is_closed, same_sources, size_is_number_of, paths_extend,
-  paths_stay_inside,
+  Model, as_many_is_all, counts_split, every_slot, examined_is_closed, examined_is_inside,
+  is_not_yet_done, links_left_over, one_more_source, paths_extend, paths_stay_inside,
+  reachable_is_closed, reachable_is_inside, same_sources, size_is_number_of,
 }
 import ./suspects { Suspects, is_change_of_one, keep_suspects, mark_suspects }
 

@@ -19,9 +19,19 @@ pub fn Graph.collect<T: Owned>(edit self, edit arena: Arena<T>) -> Collection {
   claim result.examined == (old @model).number_examined(old @suspects.members)
   claim arena.only_freed(old arena) and result.freed == old arena.size - arena.size
 
-  if @suspects.size == 0 { return Collection { examined: 0, freed: 0 } }
+  if @suspects.size == 0 {
+    proof live_suspects_mean_no_garbage(@model, @marks)
+    proof reachable_is_in_use(@model)
+    proof no_suspects_cost_nothing(@model, @suspects.members)
+    return Collection { examined: 0, freed: 0 }
+  }
+
   examined = @survey_suspects()
-  if @on_trial.is_empty() { return Collection { examined, freed: 0 } }
+  if @on_trial.is_empty() {
+    proof reachable_is_in_use(@model)
+    proof survivors_are_covered(@model, @marks, @model)
+    return Collection { examined, freed: 0 }
+  }
 
   if @subtract_internal_references() < @on_trial.size { @restore_survivors() }
   Collection { examined, freed: @free_garbage(edit arena) }
@@ -31,50 +41,172 @@ pub fn Graph.collect<T: Owned>(edit self, edit arena: Arena<T>) -> Collection {
 // how many objects are left with none. Those are all on trial, since the others are known to be
 // alive.
 fn Graph.subtract_internal_references(edit self) -> Size {
+  proved require has_exact_counts(@nodes, @model) and is_left_in_doubt(@model, @on_trial)
+  claim has_subtracted(@nodes, @model, @on_trial)
+  claim if result >= @on_trial.size { have_no_count(@nodes, @on_trial) }
+
   var unreferenced: Size = 0
-  for slot in @on_trial {
-    links = @nodes[slot].links
-    links.each(@overflow, (_, target) => {
+  spec var emptied: List<Slot> = []
+  for at, source in @on_trial {
+    invariant only_counts_differ(@nodes, old @nodes)
+      and has_subtracted(@nodes, @model, @on_trial[..at])
+    invariant unreferenced == emptied.size and lists_the_emptied(emptied, @nodes, @model)
+
+    spec before = @nodes
+    links = @nodes[source].links
+    spec targets = links.targets(@overflow)
+    links.each(@overflow, (_done, target) => {
+      invariant 0 <= _done <= targets.size and has_added(@nodes, before, -1, targets[.._done])
+      invariant unreferenced == emptied.size and lists_the_emptied(emptied, @nodes, @model)
+
+      prove _done < targets.size and targets[.._done + 1] == targets[.._done] + [target]
+      prove node_count(@nodes, target) <= @model.references(target)
       @nodes[target].count -= 1
       unreferenced += Int(@nodes[target].count == 0)
+      spec emptied = if @nodes[target].count == 0 { emptied + [target] } else { emptied }
     })
+
+    prove has_added(@nodes, before, -1, targets)
+    proof is_not_yet_done(@on_trial, at)
+    proof one_more_source(@model, @on_trial[..at + 1], @on_trial[..at], source)
   }
 
+  proof if unreferenced >= @on_trial.size { as_many_is_all(emptied, @on_trial) }
   unreferenced
 }
 
 // An object that still has a reference is alive. This takes it and all that it reaches off trial,
 // and gives back the references that were subtracted for their links.
 fn Graph.restore_survivors(edit self) {
+  proved require @has_no_suspects() and has_no_stray_links(@model)
+  proved require has_subtracted(@nodes, @model, @on_trial)
+    and is_reachable_but_for(@model, @on_trial)
+  claim @has_no_suspects()
+  claim has_subtracted(@nodes, @model, @on_trial) and is_reachable_but_for(@model, @on_trial)
+  claim have_no_count(@nodes, @on_trial)
+
   mark_suspects(@on_trial, edit @marks)
-  for slot in @on_trial {
+  proof same_sources(@model, @on_trial, marked(@marks) + @pending)
+  for at, slot in @on_trial {
+    invariant only_counts_differ(@nodes, old @nodes) and only_suspects_differ(@marks, old @marks)
+    invariant is_restoring(@nodes, @marks, @model, @on_trial, @pending) and @pending.is_empty()
+    invariant marked_have_no_count(@nodes, @marks, @on_trial[..at])
+
+    prove @on_trial[..at + 1] == @on_trial[..at] + [slot]
+    spec before = @marks
     if @nodes[slot].count == 0 or not @marks[slot].acquit() { continue }
     @pending.push(slot)
-    while @pending.pop() is some(survivor) {
-      links = @nodes[survivor].links
-      links.each(@overflow, (_, target) => {
-        @nodes[target].count += 1
-        if @marks[target].acquit() { @pending.push(target) }
-      })
+    proof a_count_means_alive(@nodes, @marks, before, @model, @on_trial, slot)
+    loop {
+      invariant only_counts_differ(@nodes, old @nodes) and only_suspects_differ(@marks, old @marks)
+      invariant is_restoring(@nodes, @marks, @model, @on_trial, @pending)
+      invariant marked_have_no_count(@nodes, @marks, @on_trial[..at + 1])
+
+      spec (was_nodes, was_marks, was_pending) = (@nodes, @marks, @pending)
+      survivor = @pending.pop() else break
+      spec rest = @pending
+      prove was_pending == rest + [survivor]
+      restore_links(edit @nodes, @overflow, edit @marks, edit @pending, survivor, @model)
+      proof restoring_goes_on(
+        @nodes, @marks, @pending, was_nodes, was_marks, rest, @model, @on_trial, survivor,
+      )
     }
   }
 
+  spec restored = @marks
+  prove marked_have_no_count(@nodes, @marks, @on_trial)
   keep_suspects(edit @on_trial, edit @marks)
+  proof same_sources(@model, @on_trial, marked(restored) + @pending)
+}
+
+// Gives back a survivor's references, and queues each target that's still on trial.
+inline fn restore_links(
+  edit nodes: [Node],
+  overflow: Overflow,
+  edit marks: [Mark],
+  edit pending: List<Slot>,
+  survivor: Slot,
+  model: ProofOnly<Model>,
+) {
+  proved require stores_links(nodes, overflow, model)
+  claim only_counts_differ(nodes, old nodes) and only_suspects_differ(marks, old marks)
+  claim has_restored(nodes, marks, pending, old nodes, old marks, old pending, model, survivor)
+
+  links = nodes[survivor].links
+  spec targets = links.targets(overflow)
+  links.each(overflow, (_done, target) => {
+    invariant 0 <= _done <= targets.size and has_added(nodes, old nodes, 1, targets[.._done])
+    invariant only_suspects_differ(marks, old marks)
+    invariant every slot: Slot {
+      was_marked = mark_of(old marks, slot).is_suspect
+      is_found = was_marked and targets[.._done].count_of(slot) > 0
+      mark_of(marks, slot).is_suspect == (was_marked and not is_found)
+        and pending.count_of(slot) == (old pending).count_of(slot) + Int(is_found)
+    }
+
+    prove _done < targets.size and targets[.._done + 1] == targets[.._done] + [target]
+    nodes[target].count += 1
+    if marks[target].acquit() { pending.push(target) }
+  })
 }
 
 // The garbage's links were subtracted and never given back, so the counts are already right.
 fn Graph.free_garbage<T: Owned>(edit self, edit arena: Arena<T>) -> Size {
+  proved require @has_no_suspects() and has_no_stray_links(@model) and @matches(arena)
+  proved require has_subtracted(@nodes, @model, @on_trial)
+    and is_reachable_but_for(@model, @on_trial)
+  proved require have_no_count(@nodes, @on_trial)
+  claim @is_sound() and @matches(arena) and @model.is_rest_of(old @model) and @suspect_count() == 0
+  claim every slot: Slot {
+    (@model.references(slot) > 0) == (old @model).is_reachable(slot)
+  }
+
   claim arena.only_freed(old arena) and result == old arena.size - arena.size
 
   // In a loop of their own, the cache misses on the values overlap.
-  for done, slot in @on_trial {
+  for done, dead in @on_trial {
     invariant arena.only_freed(old arena) and done == old arena.size - arena.size
+    invariant every slot: Slot {
+      arena.is_used(slot) == ((old arena).is_used(slot) and @on_trial[..done].count_of(slot) == 0)
+    }
 
-    arena.free(slot)
+    arena.free(dead)
   }
 
-  for slot in @on_trial { @nodes[slot].links.clear(edit @overflow, slot) }
   freed = @on_trial.size
-  @on_trial.clear()
+  @clear_garbage()
   freed
+}
+
+inline fn Graph.clear_garbage(edit self) {
+  proved require @has_no_suspects() and has_no_stray_links(@model)
+  proved require has_subtracted(@nodes, @model, @on_trial)
+    and is_reachable_but_for(@model, @on_trial)
+  proved require have_no_count(@nodes, @on_trial)
+  claim @is_sound() and @model.is_rest_of(old @model) and @slot_count() == (old self).slot_count()
+  claim every slot: Slot {
+    is_kept = (old @model).references(slot) > 0 and (old @on_trial).count_of(slot) == 0
+    (@model.references(slot) > 0) == is_kept and (old @model).is_reachable(slot) == is_kept
+  }
+
+  for at, dead in @on_trial {
+    invariant @nodes.size == old @nodes.size and every slot in 0..@nodes.size {
+      @nodes[slot].count == (old @nodes)[slot].count
+        and @nodes[slot].holds == (old @nodes)[slot].holds
+    }
+
+    invariant stores_links(@nodes, @overflow, @model)
+      and has_cleared(@model, old @model, @on_trial[..at])
+
+    spec (was_nodes, was_overflow, was_model) = (@nodes, @overflow, @model)
+    @nodes[dead].links.clear(edit @overflow, dead)
+    @model = proof_only(@model.without_links_from(dead))
+    proof only_one_was_edited(@nodes, @overflow, @model, was_nodes, was_overflow, was_model, dead)
+    proof is_not_yet_done(@on_trial, at)
+    proof one_more_source(old @model, @on_trial[..at + 1], @on_trial[..at], dead)
+  }
+
+  proof no_count_means_garbage(old @nodes, old @model, @on_trial)
+  proof survivors_are_covered(@model, @marks, old @model)
+  @on_trial.clear()
 }

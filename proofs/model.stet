@@ -189,3 +189,12 @@ pub proof fn size_is_number_of(slots: [Slot], is_listed: fn(Slot) -> Bool) {
   fewer_is_shorter(slots, every_slot().filter(is_listed))
   fewer_is_shorter(every_slot().filter(is_listed), slots)
 }
+
+pub proof fn as_many_is_all(part: [Slot], whole: [Slot]) {
+  require part.size >= whole.size, every slot: Slot { part.count_of(slot) <= whole.count_of(slot) }
+  claim every slot: Slot { part.count_of(slot) == whole.count_of(slot) }
+
+  prove every slot: Slot { part.count_of(slot) == whole.count_of(slot) } by {
+    fewer_is_shorter(part + [slot], whole)
+  }
+}
