@@ -23,6 +23,10 @@ pub type Arena<T: Owned> { entries: List<Entry<T>>, vacant: List<Slot>, pub read
   claim every j in 0..@vacant.size {
     every i in 0..j { @vacant[i] != @vacant[j] }
   }
+  // No slot is lost.
+  claim every slot, entry in @entries {
+    entry.value is not none or entry.generation == retired or @vacant.has(slot)
+  }
 
 pub fn Arena.new() -> Arena<T> { Arena { entries: [], vacant: [], size: 0 } }
 
@@ -31,7 +35,7 @@ pub inline fn Arena.insert(edit self, take value: T) -> Handle<T>? {
   claim if result is some(handle) {
     identical(@get(handle), some(old value)) and @only_added(handle.slot, old self)
   } else {
-    identical(self, old self) and @slot_count() >= max_slots
+    identical(self, old self) and @is_full()
   }
 
   slot = @vacant.pop() else {
@@ -78,6 +82,12 @@ pub fn Arena.free(edit self, slot: Slot) {
 }
 
 pub spec fn Arena.slot_count(self) -> Int { @entries.size }
+
+// Whether all 2^32 - 1 slots are in use or retired.
+pub spec fn Arena.is_full(self) -> Bool {
+  @entries.size >= 0xffff_ffff
+    and every entry in @entries { entry.value is not none or entry.generation == retired }
+}
 
 pub spec fn Arena.is_used(self, slot: Int) -> Bool {
   0 <= slot < @entries.size and @entries[slot].value is not none

@@ -4,8 +4,9 @@
 pub module
 
 import ./arena { Arena }
-import ./graph { Graph }
+import ./graph { Graph, no_suspects_mean_no_garbage }
 import ./links
+import ./model { Model, the_rest_has_all_reachable }
 
 // Names an object, but doesn't keep it alive. Use it only with the store that it came from.
 pub type Handle<T> = arena.Handle<T>
@@ -31,16 +32,29 @@ Refusal is Shown {
 // The arena has each object's value, and the graph has its counts and links, under the same slot
 // number.
 pub type Store<T: Owned> { arena: Arena<T>, graph: Graph }
+  // Each count equals the references held, and the objects that are there are just those with one.
+  claim @graph.is_sound() and @graph.matches(@arena)
   claim every pub method except [get] { @arena.follows(old @arena) }
 
-pub fn Store.new() -> Store<T> { Store { arena: Arena.new(), graph: Graph.new() } }
+pub fn Store.new() -> Store<T> {
+  claim result.size() == 0 and result.model() == Model {}
+
+  Store { arena: Arena.new(), graph: Graph.new() }
+}
 
 // The number of objects that haven't been freed.
 pub fn Store.size(self) -> Size { @arena.size }
 
 // The number of objects that have lost a reference since the last collection, and are still there.
 // While it's 0, there's no garbage.
-pub fn Store.suspect_count(self) -> Size { @graph.suspect_count() }
+pub fn Store.suspect_count(self) -> Size {
+  claim if result == 0 {
+    every handle: Handle<T> { @has(handle) == @is_reachable(handle) }
+  }
+
+  proof if @graph.suspect_count() == 0 { no_suspects_mean_no_garbage(@graph) }
+  @graph.suspect_count()
+}
 
 // Adds an object, with one hold that the caller has to release.
 pub fn Store.insert(edit self, take value: T) -> Handle<T> fails Refusal {
@@ -48,7 +62,11 @@ pub fn Store.insert(edit self, take value: T) -> Handle<T> fails Refusal {
     identical(@get(result), some(old value)) and @only_added(result, old self)
   }
 
-  claim if fails { identical(self, old self) }
+  claim if succeeds {
+    @model() == (old self).model().with_hold(result.slot) and @count(result) == 1
+  }
+
+  claim if fails { identical(self, old self) and @has_used_every_slot() }
 
   handle = @arena.insert(value) else fail :too_many_objects
   @graph.add(handle.slot)
@@ -65,7 +83,13 @@ pub inline fn Store.insert_under(edit self, owner: Handle<T>, take value: T) -> 
     identical(@get(result), some(old value)) and @only_added(result, old self)
   }
 
-  claim if fails { identical(self, old self) }
+  claim if succeeds {
+    @model() == (old self).model().with_link(owner.slot, result.slot) and @count(result) == 1
+  }
+
+  claim if fails {
+    identical(self, old self) and (not @has(owner) or @has_used_every_slot())
+  }
 
   if not @has(owner) { fail :freed }
   handle = @arena.insert(value) else fail :too_many_objects
@@ -81,6 +105,9 @@ pub fn Store.has(self, handle: Handle<T>) -> Bool { @arena.get(handle) is not no
 
 // The number of holds on an object plus the links to it, or none if it has been freed.
 pub fn Store.count(self, handle: Handle<T>) -> Size? {
+  claim (result is not none) == @has(handle)
+  claim if result is some(count) { count == @model().references(handle.slot) and count > 0 }
+
   if @has(handle) { @graph.count(handle.slot) } else { none }
 }
 
@@ -88,6 +115,8 @@ pub fn Store.count(self, handle: Handle<T>) -> Size? {
 pub fn Store.hold(edit self, handle: Handle<T>) fails Refusal {
   claim (fails :freed) == not (old self).has(handle)
   claim if fails { identical(self, old self) }
+  claim succeeds == (old self).has_room_for_reference(handle)
+  claim if succeeds { @model() == (old self).model().with_hold(handle.slot) }
   claim @has_same_objects(old self)
 
   if not @has(handle) { fail :freed }
@@ -97,13 +126,18 @@ pub fn Store.hold(edit self, handle: Handle<T>) fails Refusal {
 
 // Gives up one hold, and returns the number of objects that this freed.
 pub fn Store.release(edit self, handle: Handle<T>) -> ignorable Size fails Refusal {
+  spec left = (old self).model().without_hold(handle.slot)
   claim (fails :freed) == not (old self).has(handle)
+  claim succeeds == ((old self).has(handle) and (old self).model().is_held(handle.slot))
   claim if fails { identical(self, old self) }
-  claim if succeeds { @only_freed(result, old self) }
+  claim if succeeds { @only_freed(result, old self) and @model().is_rest_of(left) }
+  claim if succeeds { @keeps_reachable(old self, left) }
 
   if not @has(handle) { fail :freed }
   if @graph.holds(handle.slot) == 0 { fail :not_held }
-  @graph.release(edit @arena, handle.slot)
+  freed = @graph.release(edit @arena, handle.slot)
+  proof the_rest_has_all_reachable(@model(), left)
+  freed
 }
 
 // Makes the source point at the target. An object may point at itself, and at the same target
@@ -111,6 +145,11 @@ pub fn Store.release(edit self, handle: Handle<T>) -> ignorable Size fails Refus
 pub inline fn Store.link(edit self, source: Handle<T>, target: Handle<T>) fails Refusal {
   claim (fails :freed) == not ((old self).has(source) and (old self).has(target))
   claim if fails { identical(self, old self) }
+  claim succeeds == ((old self).has(source) and (old self).has_room_for_reference(target))
+  claim if succeeds {
+    @model() == (old self).model().with_link(source.slot, target.slot)
+  }
+
   claim @has_same_objects(old self)
 
   if not @has(source) or not @has(target) { fail :freed }
@@ -122,22 +161,44 @@ pub inline fn Store.link(edit self, source: Handle<T>, target: Handle<T>) fails 
 // freed.
 pub fn Store.unlink(edit self, source: Handle<T>, target: Handle<T>) -> ignorable Size
     fails Refusal {
+  spec left = (old self).model().without_link(source.slot, target.slot)
   claim (fails :freed) == not ((old self).has(source) and (old self).has(target))
+  claim succeeds == ((old self).links_between(source, target) > 0)
   claim if fails { identical(self, old self) }
-  claim if succeeds { @only_freed(result, old self) }
+  claim if succeeds { @only_freed(result, old self) and @model().is_rest_of(left) }
+  claim if succeeds { @keeps_reachable(old self, left) }
 
   if not @has(source) or not @has(target) { fail :freed }
-  @graph.unlink(edit @arena, source.slot, target.slot) else fail :not_linked
+  freed = @graph.unlink(edit @arena, source.slot, target.slot) else fail :not_linked
+  proof the_rest_has_all_reachable(@model(), left)
+  freed
 }
 
 // Returns the target of each of an object's links, in no particular order.
 pub fn Store.targets(self, source: Handle<T>) -> List<Handle<T>> fails Refusal {
   claim fails == not @has(source)
 
+  // No link dangles, and none is left out.
+  claim if succeeds {
+    every target: Handle<T> { result.count_of(target) == @links_between(source, target) }
+  }
+
   if not @has(source) { fail :freed }
   var targets = List<Handle<T>>()
   targets.reserve(links.inline_capacity)
-  @graph.each_target(source.slot, (_, slot) => targets.push(@arena.handle(slot)))
+  spec slots = @graph.targets(source.slot)
+  @graph.each_target(source.slot, (_done, slot) => {
+    invariant 0 <= _done <= slots.size and every target: Handle<T> {
+      targets.count_of(target)
+        == if @has(target) { slots[.._done].count_of(target.slot) } else { 0 }
+    }
+
+    prove _done < slots.size and slots[.._done + 1] == slots[.._done] + [slot]
+    prove slots.count_of(slot) > 0
+    prove @has(@arena.handle(slot))
+    targets.push(@arena.handle(slot))
+  })
+
   targets
 }
 
@@ -148,12 +209,41 @@ pub fn Store.each<T: Owned, E>(self, visit: fn(Handle<T>, T) fails E) fails E { 
 // Frees every object that can't be reached from a held one. This never runs unless it's called, and
 // it only visits what the suspects reach.
 pub fn Store.collect(edit self) -> ignorable Collection {
-  claim @only_freed(result.freed, old self)
+  // The survivors are exactly those that a full trace would find, with their holds and links.
+  claim every handle: Handle<T> { @has(handle) == (old self).is_reachable(handle) }
+  claim @only_freed(result.freed, old self) and @model().is_rest_of((old self).model())
+  claim @suspect_count() == 0
+  claim result.examined == (old self).model().number_examined((old self).graph.suspect_slots())
 
   @graph.collect(edit @arena)
 }
 
 // The claims above are written in these terms, which no build includes.
+
+// The holds and the links, which model.stet describes.
+spec fn Store.model(self) -> Model { @graph.model }
+
+spec fn Store.links_between(self, source: Handle<T>, target: Handle<T>) -> Int {
+  if @has(source) and @has(target) { @model().links_between(source.slot, target.slot) } else { 0 }
+}
+
+spec fn Store.is_reachable(self, handle: Handle<T>) -> Bool {
+  @has(handle) and @model().is_reachable(handle.slot)
+}
+
+// Whether each of the objects in `earlier` is still here, if the references that are `left` reach
+// it.
+spec fn Store.keeps_reachable(self, earlier: Store<T>, left: Model) -> Bool {
+  every handle: Handle<T> {
+    if earlier.has(handle) and left.is_reachable(handle.slot) { @has(handle) }
+  }
+}
+
+spec fn Store.has_room_for_reference(self, handle: Handle<T>) -> Bool {
+  @has(handle) and @model().references(handle.slot) < 0xffff_ffff
+}
+
+spec fn Store.has_used_every_slot(self) -> Bool { @arena.is_full() }
 
 // Whether every handle finds just what it did in `earlier`.
 spec fn Store.has_same_objects(self, earlier: Store<T>) -> Bool {

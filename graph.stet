@@ -44,7 +44,7 @@ pub type Graph {
   claim stores_links(@nodes, @overflow, @model)
 
 pub fn Graph.new() -> Graph {
-  claim result.is_sound() and result.slot_count() == 0
+  claim result.is_sound() and result.slot_count() == 0 and result.model == Model {}
   claim every slot: Slot { result.model.references(slot) == 0 }
 
   proof an_empty_graph_is_covered()
@@ -118,7 +118,7 @@ pub inline fn Graph.link(edit self, source: Slot, target: Slot) {
   proof a_link_stays_covered(old @model, @marks, source, target)
 }
 
-pub fn Graph.each_target<E>(self, source: Slot, visit: fn(Int, Slot) fails E) fails E {
+pub inline fn Graph.each_target<E>(self, source: Slot, visit: fn(Int, Slot) fails E) fails E {
   @nodes[source].links.each(@overflow, visit)
 }
 
@@ -260,14 +260,13 @@ inline fn decrement(
   edit dead: List<Slot>,
   slot: Slot,
 ) {
-  proved require suspects.agrees_with(marks)
+  claim if (old suspects).agrees_with(old marks) { suspects.agrees_with(marks) }
   claim only_counts_differ(nodes, old nodes)
   claim every other: Slot {
     node_count(nodes, other) == node_count(old nodes, other) - Int(other == slot)
   }
 
-  claim suspects.agrees_with(marks)
-    and is_change_of_one(marks, old marks, slot, node_count(nodes, slot) > 0)
+  claim is_change_of_one(marks, old marks, slot, node_count(nodes, slot) > 0)
   claim every other: Slot {
     dead.count_of(other)
       == (old dead).count_of(other) + Int(other == slot and node_count(nodes, slot) == 0)

@@ -36,6 +36,10 @@ pub spec fn Graph.matches<T: Owned>(self, arena: Arena<T>) -> Bool {
 
 pub spec fn Graph.slot_count(self) -> Int { @nodes.size }
 
+pub spec fn Graph.suspect_slots(self) -> [Slot] { @suspects.members }
+
+pub spec fn Graph.targets(self, source: Slot) -> [Slot] { targets_of(@nodes, @overflow, source) }
+
 spec fn is_ready_for_survey(mark: Meaning, is_held: Bool) -> Bool {
   mark.is_reached == is_held and mark.is_alive == is_held and (is_held or mark.balance == 0)
 }

@@ -7,26 +7,25 @@ import ./marks { Mark, Meaning, mark_of, only_suspects_differ }
 // that's freed leaves its entry behind, and a slot that's reused may be there twice. Those entries
 // are swept out before they outnumber the suspects, so that they don't add to a collection's cost.
 pub type Suspects {
-  pub readonly entries: List<Slot>,
+  entries: List<Slot>,
   pub readonly size: Size,
   pub readonly members: ProofOnly<List<Slot>>,
 }
-  claim @size == @members.size and @entries.size <= 2 * @size
-  claim every slot: Slot {
-    if @members.count_of(slot) > 0 { @entries.count_of(slot) > 0 }
-  }
+  claim @size == @members.size
 
 pub fn Suspects.new() -> Suspects { Suspects { entries: [], size: 0, members: proof_only([]) } }
 
+// Whether the members are the objects that are marked as suspects, and each has an entry.
 pub spec fn Suspects.agrees_with(self, marks: [Mark]) -> Bool {
-  every slot: Slot {
+  @entries.size <= 2 * @size and every slot: Slot {
     @members.count_of(slot) == Int(mark_of(marks, slot).is_suspect)
+      and @members.count_of(slot) <= @entries.count_of(slot)
   }
 }
 
 pub fn Suspects.add(edit self, edit marks: [Mark], slot: Slot) {
-  proved require @agrees_with(marks)
-  claim @agrees_with(marks) and is_change_of_one(marks, old marks, slot, true)
+  claim if (old self).agrees_with(old marks) { @agrees_with(marks) }
+  claim is_change_of_one(marks, old marks, slot, true)
 
   if marks[slot].is_suspect() { return }
   marks[slot].suspect()
@@ -36,8 +35,8 @@ pub fn Suspects.add(edit self, edit marks: [Mark], slot: Slot) {
 }
 
 pub fn Suspects.remove(edit self, edit marks: [Mark], slot: Slot) {
-  proved require @agrees_with(marks)
-  claim @agrees_with(marks) and is_change_of_one(marks, old marks, slot, false)
+  claim if (old self).agrees_with(old marks) { @agrees_with(marks) }
+  claim is_change_of_one(marks, old marks, slot, false)
 
   if not marks[slot].acquit() { return }
   @size -= 1
@@ -45,7 +44,7 @@ pub fn Suspects.remove(edit self, edit marks: [Mark], slot: Slot) {
   @members = proof_only(@members.without(@members.find(slot) else 0))
   if @entries.size > 2 * @size {
     sweep(edit @entries, edit marks)
-    prove is_permutation(@entries, @members)
+    prove if (old self).agrees_with(old marks) { is_permutation(@entries, @members) }
   }
 }
 

@@ -16,7 +16,7 @@ pub fn Graph.collect<T: Owned>(edit self, edit arena: Arena<T>) -> Collection {
     (@model.references(slot) > 0) == (old @model).is_reachable(slot)
   }
 
-  claim result.examined == (old @model).number_examined(old @suspects.members)
+  claim result.examined == (old @model).number_examined((old self).suspect_slots())
   claim arena.only_freed(old arena) and result.freed == old arena.size - arena.size
 
   if @suspects.size == 0 {

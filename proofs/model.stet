@@ -198,3 +198,13 @@ pub proof fn as_many_is_all(part: [Slot], whole: [Slot]) {
     fewer_is_shorter(part + [slot], whole)
   }
 }
+
+// Taking away only the links of unreferenced objects leaves each reachable one with a reference.
+pub proof fn the_rest_has_all_reachable(model: Model, earlier: Model) {
+  require model.is_rest_of(earlier)
+  claim every slot: Slot {
+    if earlier.is_reachable(slot) { model.references(slot) > 0 }
+  }
+
+  reachable_is_inside(earlier, slot => model.references(slot) > 0)
+}

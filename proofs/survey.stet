@@ -311,3 +311,12 @@ proof fn dismissing_ends(
     prove is_anchored(model, marks, slot)
   }
 }
+
+pub proof fn no_suspects_mean_no_garbage(graph: Graph) {
+  require graph.is_sound(), graph.suspect_count() == 0
+  claim every slot: Slot {
+    if graph.model.references(slot) > 0 { graph.model.is_reachable(slot) }
+  }
+
+  live_suspects_mean_no_garbage(graph.model, graph.marks)
+}
