@@ -4,9 +4,9 @@
 pub module
 
 import ./arena { Arena }
-import ./graph { Graph, no_suspects_mean_no_garbage }
+import ./graph { Graph, no_suspects_mean_no_garbage, suspects_are_counted }
 import ./links
-import ./model { Model, the_rest_has_all_reachable }
+import ./model { Model, every_slot, the_rest_has_all_reachable }
 
 // Names an object, but doesn't keep it alive. Use it only with the store that it came from.
 pub type Handle<T> = arena.Handle<T>
@@ -35,9 +35,10 @@ pub type Store<T: Owned> { arena: Arena<T>, graph: Graph }
   // Each count equals the references held, and the objects that are there are just those with one.
   claim @graph.is_sound() and @graph.matches(@arena)
   claim every pub method except [get] { @arena.follows(old @arena) }
+  claim every pub method except [get, collect] { @graph.has_noted_suspects(old @graph) }
 
 pub fn Store.new() -> Store<T> {
-  claim result.size() == 0 and result.model() == Model {}
+  claim result.size() == 0 and result.model() == Model {} and result.suspect_count() == 0
 
   Store { arena: Arena.new(), graph: Graph.new() }
 }
@@ -48,10 +49,12 @@ pub fn Store.size(self) -> Size { @arena.size }
 // The number of objects that have lost a reference since the last collection, and are still there.
 // While it's 0, there's no garbage.
 pub fn Store.suspect_count(self) -> Size {
+  claim result == every_slot().count(slot => @graph.is_suspect(slot))
   claim if result == 0 {
     every handle: Handle<T> { @has(handle) == @is_reachable(handle) }
   }
 
+  proof suspects_are_counted(@graph)
   proof if @graph.suspect_count() == 0 { no_suspects_mean_no_garbage(@graph) }
   @graph.suspect_count()
 }

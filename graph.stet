@@ -44,7 +44,10 @@ pub type Graph {
   claim stores_links(@nodes, @overflow, @model)
 
 pub fn Graph.new() -> Graph {
-  claim result.is_sound() and result.slot_count() == 0 and result.model == Model {}
+  claim result.is_sound()
+    and result.slot_count() == 0
+    and result.model == Model {}
+    and result.suspect_count() == 0
   claim every slot: Slot { result.model.references(slot) == 0 }
 
   proof an_empty_graph_is_covered()
@@ -55,6 +58,7 @@ pub fn Graph.new() -> Graph {
 // reused was left blank when it was freed.
 pub fn Graph.add(edit self, slot: Slot) {
   proved require @is_sound() and slot <= @slot_count()
+  claim @has_noted_suspects(old self)
   claim @is_sound()
     and @model == old @model
     and @slot_count() == max((old self).slot_count(), slot + 1)
@@ -88,6 +92,7 @@ pub fn Graph.is_saturated(self, slot: Slot) -> Bool {
 
 pub fn Graph.hold(edit self, slot: Slot) {
   proved require @is_sound()
+  claim @has_noted_suspects(old self)
   claim @is_sound() and @model == (old @model).with_hold(slot)
   claim @slot_count() == (old self).slot_count()
 
@@ -100,6 +105,7 @@ pub fn Graph.hold(edit self, slot: Slot) {
 
 pub inline fn Graph.link(edit self, source: Slot, target: Slot) {
   proved require @is_sound() and @model.references(source) > 0
+  claim @has_noted_suspects(old self)
   claim @is_sound() and @model == (old @model).with_link(source, target)
   claim @slot_count() == (old self).slot_count()
 
@@ -125,6 +131,7 @@ pub inline fn Graph.each_target<E>(self, source: Slot, visit: fn(Int, Slot) fail
 // Takes each object that this frees out of the arena too, and returns how many there were.
 pub fn Graph.release<T: Owned>(edit self, edit arena: Arena<T>, slot: Slot) -> Size {
   proved require @is_sound() and @matches(arena) and @model.is_held(slot)
+  claim @has_noted_suspects(old self)
   claim @is_sound() and @matches(arena) and @model.is_rest_of((old @model).without_hold(slot))
   claim arena.only_freed(old arena) and result == old arena.size - arena.size
 
@@ -141,6 +148,7 @@ pub fn Graph.unlink<T: Owned>(
   target: Slot,
 ) -> Size? {
   proved require @is_sound() and @matches(arena)
+  claim @has_noted_suspects(old self)
   claim (result is none) == ((old @model).links_between(source, target) == 0)
   claim if result is some(freed) {
     @is_sound()
@@ -166,6 +174,7 @@ fn Graph.prefetch_around(self, slot: Slot) {
 
 inline fn Graph.drop_hold(edit self, slot: Slot) {
   proved require @is_sound() and @model.is_held(slot)
+  claim @has_noted_suspects(old self)
   claim @is_consistent() and @model == (old @model).without_hold(slot)
   claim @has_queued_the_dead(old self, [])
 
@@ -179,6 +188,7 @@ inline fn Graph.drop_hold(edit self, slot: Slot) {
 // Returns false if there's no such link.
 inline fn Graph.drop_link(edit self, source: Slot, target: Slot) -> Bool {
   proved require @is_sound()
+  claim @has_noted_suspects(old self)
   claim result == ((old @model).links_between(source, target) > 0)
   claim if result {
     @is_consistent()
@@ -208,12 +218,14 @@ inline fn Graph.drop_link(edit self, source: Slot, target: Slot) -> Bool {
 // Frees the objects that have lost their last reference, and any that this leaves with none.
 fn Graph.free_pending<T: Owned>(edit self, edit arena: Arena<T>) -> Size {
   proved require @is_consistent() and @matches(arena)
+  claim @has_noted_suspects(old self) and @model.has_no_more_references(old @model)
   claim @is_sound() and @matches(arena) and @model.is_rest_of(old @model)
   claim arena.only_freed(old arena) and result == old arena.size - arena.size
 
   var freed: Size = 0
   while not @pending.is_empty() {
     invariant @is_consistent() and @matches(arena) and @model.has_kept_links_in_use(old @model)
+    invariant @has_noted_suspects(old self) and @model.has_no_more_references(old @model)
     invariant arena.only_freed(old arena) and freed == old arena.size - arena.size
 
     arena.free(@clear_next_pending())
@@ -226,6 +238,7 @@ fn Graph.free_pending<T: Owned>(edit self, edit arena: Arena<T>) -> Size {
 // Drops the links of one object that has lost its last reference, and returns its slot.
 inline fn Graph.clear_next_pending(edit self) -> Slot {
   proved require @is_consistent() and not @pending.is_empty()
+  claim @has_noted_suspects(old self)
   claim @is_consistent() and @model == (old @model).without_links_from(result)
   claim (old @pending).count_of(result) > 0 and @has_queued_the_dead(old self, [result])
 

@@ -304,6 +304,7 @@ fn Overflow.keep_table(edit self, take table: Map<Slot, u32>, source: ProofOnly<
 // are.
 fn Overflow.give_back(edit self, links: Links) {
   proved require links.is_kept_in(self) and links.place is not :cells
+  claim not links.is_kept_in(self)
   claim @keeps_all_but(links.source, old self) and @pool == old @pool
   claim if links.place is :block {
     every cell, owner in old @cell_owners {

@@ -104,6 +104,10 @@ pub spec fn Model.has_kept_links_in_use(self, earlier: Model) -> Bool {
   }
 }
 
+pub spec fn Model.has_no_more_references(self, earlier: Model) -> Bool {
+  every slot: Slot { @references(slot) <= earlier.references(slot) }
+}
+
 pub spec fn Model.with_hold(self, slot: Slot) -> Model {
   opaque
 

@@ -38,6 +38,19 @@ pub spec fn Graph.slot_count(self) -> Int { @nodes.size }
 
 pub spec fn Graph.suspect_slots(self) -> [Slot] { @suspects.members }
 
+pub spec fn Graph.is_suspect(self, slot: Slot) -> Bool { @suspects.members.count_of(slot) > 0 }
+
+// Whether the suspects are the objects in use that were suspects in `earlier`, or have lost a
+// reference since.
+pub spec fn Graph.has_noted_suspects(self, earlier: Graph) -> Bool {
+  every slot: Slot {
+    references = @model.references(slot)
+    @is_suspect(slot)
+      == (references > 0
+        and (earlier.is_suspect(slot) or references < earlier.model.references(slot)))
+  }
+}
+
 pub spec fn Graph.targets(self, source: Slot) -> [Slot] { targets_of(@nodes, @overflow, source) }
 
 spec fn is_ready_for_survey(mark: Meaning, is_held: Bool) -> Bool {

@@ -111,3 +111,10 @@ proof fn a_link_stays_covered(earlier: Model, marks: [Mark], source: Slot, targe
   )
   prove is_covered(model, marks, source) and model.links_between(source, target) > 0
 }
+
+pub proof fn suspects_are_counted(graph: Graph) {
+  require graph.is_sound()
+  claim graph.suspect_count() == every_slot().count(slot => graph.is_suspect(slot))
+
+  size_is_number_of(graph.suspects.members, slot => graph.is_suspect(slot))
+}
