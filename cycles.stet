@@ -131,7 +131,7 @@ pub fn Store.hold(edit self, handle: Handle<T>) fails Refusal {
 pub fn Store.release(edit self, handle: Handle<T>) -> ignorable Size fails Refusal {
   spec left = (old self).model().without_hold(handle.slot)
   claim (fails :freed) == not (old self).has(handle)
-  claim succeeds == ((old self).has(handle) and (old self).model().is_held(handle.slot))
+  claim succeeds == (old self).is_held(handle)
   claim if fails { identical(self, old self) }
   claim if succeeds { @only_freed(result, old self) and @model().is_rest_of(left) }
   claim if succeeds { @keeps_reachable(old self, left) }
@@ -226,7 +226,11 @@ pub fn Store.collect(edit self) -> ignorable Collection {
 // The holds and the links, which model.stet describes.
 spec fn Store.model(self) -> Model { @graph.model }
 
-spec fn Store.links_between(self, source: Handle<T>, target: Handle<T>) -> Int {
+internal spec fn Store.is_held(self, handle: Handle<T>) -> Bool {
+  @has(handle) and @model().is_held(handle.slot)
+}
+
+internal spec fn Store.links_between(self, source: Handle<T>, target: Handle<T>) -> Int {
   if @has(source) and @has(target) { @model().links_between(source.slot, target.slot) } else { 0 }
 }
 
@@ -271,5 +275,5 @@ spec fn Store.only_freed(self, freed: Int, earlier: Store<T>) -> Bool {
   }
 }
 
-// Whether a handle's slot has moved on to a later generation. proved.stet needs this.
+// Whether a handle's slot has moved on to a later generation.
 internal spec fn Store.is_stale(self, handle: Handle<T>) -> Bool { @arena.is_stale(handle) }

@@ -1,6 +1,6 @@
-// A law about many calls. This file is only here to be proved, and users can't import it.
+// Laws about many calls. This file is only here to be proved, and users can't import it.
 
-import ./cycles { Handle, Store }
+import ./cycles { Handle, Refusal, Store }
 
 pub type Object = Handle<Text>
 
@@ -15,6 +15,21 @@ pub type Call =
   | collect
 
 fn make_call(edit store: Store<Text>, call: Call) {
+  // Only a release takes a hold away, and only an unlink takes a link from an object that's there.
+  claim every object: Object {
+    if (old store).is_held(object) and call != :release(object) { store.is_held(object) }
+  }
+
+  claim every source: Object {
+    every target: Object {
+      if (old store).links_between(source, target) > 0
+          and store.has(source)
+          and call != :unlink(source, target) {
+        store.links_between(source, target) > 0
+      }
+    }
+  }
+
   match call {
     :insert(value) => _ = store.insert(value)
     :insert_under(owner, value) => _ = store.insert_under(owner, value)
@@ -42,4 +57,52 @@ pub fn comes_back(edit store: Store<Text>, object: Object, calls: [Call]) -> Boo
   }
 
   false
+}
+
+// If the editor holds an object and follows its links, what it finds is there after any calls,
+// unless they release that object or cut one of those links. Unlike the store's own claims, this
+// doesn't rest on a definition of what's reachable.
+pub fn loses_an_object(edit store: Store<Text>, chain: [Object], calls: [Call]) -> Bool
+    fails Refusal {
+  require not chain.is_empty()
+  claim if succeeds { not result }
+
+  store.hold(chain[0])
+  for at in 1..chain.size {
+    invariant is_held_chain(store, chain[..at])
+
+    targets = store.targets(chain[at - 1])
+    proof count_of_positive(targets, chain[at])
+    if not targets.has(chain[at]) { return false }
+  }
+
+  for call in calls {
+    invariant is_held_chain(store, chain)
+
+    if cuts(call, chain) { continue }
+    prove every at in 1..chain.size { call != :unlink(chain[at - 1], chain[at]) }
+    make_call(edit store, call) catch _ {}
+    prove store.is_held(chain[0])
+    prove every at in 0..chain.size {
+      store.has(chain[at]) and (at == 0 or store.links_between(chain[at - 1], chain[at]) > 0)
+    }
+  }
+
+  chain.any(object => not store.has(object))
+}
+
+fn cuts(call: Call, chain: [Object]) -> Bool {
+  match call {
+    :release(object) => chain.first() == object
+    :unlink(source, target) => any at in 1..chain.size {
+      chain[at - 1] == source and chain[at] == target
+    }
+    else => false
+  }
+}
+
+spec fn is_held_chain(store: Store<Text>, chain: [Object]) -> Bool {
+  chain.size > 0
+    and store.is_held(chain[0])
+    and every at in 1..chain.size { store.links_between(chain[at - 1], chain[at]) > 0 }
 }
