@@ -60,3 +60,6 @@ fn main() {
 END
 
 test "$(stet run)" = ok
+
+# Changing a value in place mustn't leave a user with the store's claims to prove.
+stet prove
