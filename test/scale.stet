@@ -45,7 +45,7 @@ fn long_chains(length: Size) {
   anchor = store.insert(0)
   store.link(anchor, two_way)
   store.release(two_way)
-  timed("Examine and restore a two-way chain of {length}", length, () => {
+  timed("Examine a two-way chain of {length}", length, () => {
     check(store.collect() == Collection { examined: length, freed: 0 }, "the chain survives")
   })
 
@@ -53,6 +53,26 @@ fn long_chains(length: Size) {
   timed("Collect that chain", length, () => {
     check(store.collect().freed == length and store.size() == 0, "the whole chain is freed")
   })
+}
+
+// The suspect is so far from the anchor that the survey leaves the whole chain to the trial.
+fn restore_long_chain(length: Size) {
+  var store = Store<Int>.new()
+  anchor = store.insert(0)
+  var last = anchor
+  for n in 0..length {
+    next = store.insert_under(last, n)
+    store.link(next, last)
+    last = next
+  }
+
+  store.hold(last)
+  store.release(last)
+  timed("Subtract and restore a two-way chain of {length}", length, () => {
+    check(store.collect() == Collection { examined: length, freed: 0 }, "the chain survives")
+  })
+
+  check(store.count(last) == 1 and store.count(anchor) == 2, "the counts are given back")
 }
 
 fn insert_member(edit store: Store<Int>, group: Handle<Int>) -> Handle<Int> {
@@ -139,6 +159,7 @@ fn random_tangle(objects: Size) {
 
 fn main() {
   long_chains(5 * million)
+  restore_long_chain(5 * million)
   replace_groups(1000)
   replace_groups(million)
   random_tangle(million)
