@@ -4,14 +4,12 @@
 part survey, trial, rules, proofs/graph, proofs/survey, proofs/trial
 
 import ./arena { Arena, Slot }
-import ./links {
-  Links, Overflow, inline_capacity, others_are_untouched, spare_cells_are_the_source,
-}
+import ./links { Links, Overflow, inline_capacity, spare_cells_are_the_source }
 import ./marks { Mark, Meaning, blank, mark_of, only_suspects_differ }
 import ./model {
-  Model, as_many_is_all, counts_split, every_slot, examined_is_closed, examined_is_inside,
-  is_not_yet_done, links_left_over, one_more_source, paths_extend, paths_stay_inside,
-  reachable_is_closed, reachable_is_inside, same_sources, size_is_number_of,
+  Model, as_many_is_all, every_slot, examined_is_closed, examined_is_inside, links_left_over,
+  one_more_source, paths_extend, paths_stay_inside, reachable_is_closed, reachable_is_inside,
+  same_sources, size_is_number_of,
 }
 import ./suspects { Suspects, is_change_of_one, keep_suspects, mark_suspects }
 
@@ -226,7 +224,6 @@ fn Graph.free_pending<T: Owned>(edit self, edit arena: Arena<T>) -> Size {
   while not @pending.is_empty() {
     invariant @is_consistent() and @matches(arena) and @model.has_kept_links_in_use(old @model)
     invariant @has_noted_suspects(old self) and @model.has_no_more_references(old @model)
-    invariant arena.only_freed(old arena) and freed == old arena.size - arena.size
 
     arena.free(@clear_next_pending())
     freed += 1

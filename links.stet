@@ -216,7 +216,6 @@ inline fn remove_from_table(edit table: Map<Slot, u32>, target: Slot) -> Bool {
   }
 
   proof listed_counts(table)
-  proof count_of_positive(listed(table), target)
   edit times = table.get(target) else return false
   times -= 1
   if times == 0 { table.swap_remove(target) }

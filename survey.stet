@@ -29,16 +29,8 @@ inline fn Graph.survey_suspects(edit self) -> Size {
   examined = suspect_count + @on_trial.size - not_held
   proof what_was_examined(@model, suspects, @marks, @on_trial, first)
   proof the_rest_is_reachable(@model, old @marks, @marks, @on_trial)
-  prove every at in 0..not_held { @on_trial[at] == first[at] }
   dismiss_survivors(@nodes, @overflow, edit @marks, edit @on_trial, not_held, @model)
   proof if every at in 0..not_held { @model.is_reachable(first[at]) } {
-    prove every slot: Slot {
-      if first.count_of(slot) > 0 { @model.is_reachable(slot) }
-    } by {
-      count_of_positive(first, slot)
-    }
-
-    reachable_is_closed(@model)
     live_suspects_mean_no_garbage(@model, old @marks)
   }
 
@@ -76,8 +68,6 @@ fn survey(
     while on_trial.get(next) is some(slot) {
       invariant is_surveying(model, marks, on_trial, visited)
         and are_examined(model, suspects, on_trial)
-      invariant is_queued(on_trial, next, visited, postponed)
-        and (old on_trial).is_prefix_of(on_trial)
 
       proof one_more_is_taken(on_trial, next, visited, postponed)
       next += 1
@@ -97,13 +87,11 @@ fn survey(
       spec visited = visited + [slot]
     }
 
-    spec was_postponed = postponed
     slot = postponed.pop() else {
       proof a_survey_ends(model, marks, on_trial, next, visited)
       return
     }
 
-    prove was_postponed == postponed + [slot]
     spec (was_marks, was_on_trial) = (marks, on_trial)
     visit_overflow(nodes, overflow, edit marks, edit on_trial, slot, model)
     proof a_visit_goes_on(
@@ -195,9 +183,6 @@ inline fn follow_all(
   var size = on_trial.size
   on_trial.grow_by(targets.size, 0)
   for done, target in targets {
-    invariant size <= on_trial.size
-      and on_trial.size == old on_trial.size + targets.size
-      and size <= old on_trial.size + done
     invariant has_followed(marks, on_trial[..size], old marks, old on_trial, targets[..done])
 
     spec (was_marks, was_on_trial) = (marks, on_trial[..size])
@@ -208,8 +193,6 @@ inline fn follow_all(
     marks[target].reach()
     prove on_trial[..size]
       == if mark_of(was_marks, target).is_reached { was_on_trial } else { was_on_trial + [target] }
-    prove has_followed(marks, on_trial[..size], was_marks, was_on_trial, [target])
-    prove targets[..done + 1] == targets[..done] + [target]
   }
 
   on_trial.truncate(size)
@@ -233,16 +216,16 @@ fn dismiss_survivors(
     or (on_trial.is_empty()
       and every at in 0..suspect_count { model.is_reachable((old on_trial)[at]) })
 
-  proof dismissing_starts(model, marks, on_trial)
   var cleared: Size = 0
   for slot in on_trial {
-    invariant is_dismissing(model, marks, old marks) and cleared <= suspect_count
-    invariant every at in 0..cleared { model.is_reachable(on_trial[at]) }
+    // Whatever is marked as alive really is, and so are the suspects before `cleared`.
+    invariant is_dismissing(model, marks, old marks)
+      and cleared <= suspect_count
+      and every at in 0..cleared { model.is_reachable(on_trial[at]) }
 
     if not marks[slot].has_balance() { continue }
     spec was_marks = marks
     set_alive_with_targets(nodes, overflow, edit marks, slot, model)
-    proof count_of_positive(on_trial, slot)
     proof a_dismissal_goes_on(model, marks, was_marks, old marks, on_trial, slot)
     while cleared < suspect_count and marks[on_trial[cleared]].is_alive() {
       invariant cleared <= suspect_count
@@ -314,7 +297,6 @@ inline fn keep_doubtful(edit slots: List<Slot>, edit marks: [Mark]) {
     }
 
     next = slots[at]
-    proof is_not_yet_done(old slots, at)
     if replace(edit marks[next], Mark.new()).is_alive() { continue }
     spec before = slots[..kept]
     slots[kept] = next

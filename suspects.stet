@@ -40,7 +40,6 @@ pub fn Suspects.remove(edit self, edit marks: [Mark], slot: Slot) {
 
   if not marks[slot].acquit() { return }
   @size -= 1
-  proof count_of_positive(@members, slot)
   @members = proof_only(@members.without(@members.find(slot) else 0))
   if @entries.size > 2 * @size {
     sweep(edit @entries, edit marks)
@@ -75,7 +74,6 @@ pub inline fn mark_suspects(slots: [Slot], edit marks: [Mark]) {
   }
 
   for at, next in slots {
-    invariant only_suspects_differ(marks, old marks)
     invariant every slot: Slot {
       mark_of(marks, slot).is_suspect
         == (mark_of(old marks, slot).is_suspect or slots[..at].count_of(slot) > 0)
@@ -93,7 +91,6 @@ pub inline fn keep_suspects(edit slots: List<Slot>, edit marks: [Mark]) {
   var kept: Size = 0
   for at in 0..slots.size {
     invariant kept <= at and slots.size == old slots.size and slots[at..] == (old slots)[at..]
-    invariant only_suspects_differ(marks, old marks)
     invariant has_acquitted(marks, old marks, (old slots)[..at], slots[..kept])
 
     slot = slots[at]

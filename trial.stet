@@ -22,13 +22,11 @@ pub fn Graph.collect<T: Owned>(edit self, edit arena: Arena<T>) -> Collection {
   if @suspects.size == 0 {
     proof live_suspects_mean_no_garbage(@model, @marks)
     proof reachable_is_in_use(@model)
-    proof no_suspects_cost_nothing(@model, @suspects.members)
     return Collection { examined: 0, freed: 0 }
   }
 
   examined = @survey_suspects()
   if @on_trial.is_empty() {
-    proof reachable_is_in_use(@model)
     proof survivors_are_covered(@model, @marks, @model)
     return Collection { examined, freed: 0 }
   }
@@ -50,7 +48,6 @@ fn Graph.subtract_internal_references(edit self) -> Size {
   for at, source in @on_trial {
     invariant only_counts_differ(@nodes, old @nodes)
       and has_subtracted(@nodes, @model, @on_trial[..at])
-    invariant unreferenced == emptied.size and lists_the_emptied(emptied, @nodes, @model)
 
     spec before = @nodes
     links = @nodes[source].links
@@ -67,7 +64,6 @@ fn Graph.subtract_internal_references(edit self) -> Size {
     })
 
     prove has_added(@nodes, before, -1, targets)
-    proof is_not_yet_done(@on_trial, at)
     proof one_more_source(@model, @on_trial[..at + 1], @on_trial[..at], source)
   }
 
@@ -92,20 +88,20 @@ fn Graph.restore_survivors(edit self) {
     invariant is_restoring(@nodes, @marks, @model, @on_trial, @pending) and @pending.is_empty()
     invariant marked_have_no_count(@nodes, @marks, @on_trial[..at])
 
-    prove @on_trial[..at + 1] == @on_trial[..at] + [slot]
     spec before = @marks
     if @nodes[slot].count == 0 or not @marks[slot].acquit() { continue }
     @pending.push(slot)
     proof a_count_means_alive(@nodes, @marks, before, @model, @on_trial, slot)
     loop {
       invariant only_counts_differ(@nodes, old @nodes) and only_suspects_differ(@marks, old @marks)
+
+      // A marked object that's been passed over has no count, since gaining one takes its mark off.
       invariant is_restoring(@nodes, @marks, @model, @on_trial, @pending)
-      invariant marked_have_no_count(@nodes, @marks, @on_trial[..at + 1])
+        and marked_have_no_count(@nodes, @marks, @on_trial[..at + 1])
 
       spec (was_nodes, was_marks, was_pending) = (@nodes, @marks, @pending)
       survivor = @pending.pop() else break
       spec rest = @pending
-      prove was_pending == rest + [survivor]
       restore_links(edit @nodes, @overflow, edit @marks, edit @pending, survivor, @model)
       proof restoring_goes_on(
         @nodes, @marks, @pending, was_nodes, was_marks, rest, @model, @on_trial, survivor,
@@ -114,7 +110,6 @@ fn Graph.restore_survivors(edit self) {
   }
 
   spec restored = @marks
-  prove marked_have_no_count(@nodes, @marks, @on_trial)
   keep_suspects(edit @on_trial, edit @marks)
   proof same_sources(@model, @on_trial, marked(restored) + @pending)
 }
@@ -136,7 +131,6 @@ inline fn restore_links(
   spec targets = links.targets(overflow)
   links.each(overflow, (_done, target) => {
     invariant 0 <= _done <= targets.size and has_added(nodes, old nodes, 1, targets[.._done])
-    invariant only_suspects_differ(marks, old marks)
     invariant every slot: Slot {
       was_marked = mark_of(old marks, slot).is_suspect
       is_found = was_marked and targets[.._done].count_of(slot) > 0
@@ -165,7 +159,6 @@ fn Graph.free_garbage<T: Owned>(edit self, edit arena: Arena<T>) -> Size {
 
   // In a loop of their own, the cache misses on the values overlap.
   for done, dead in @on_trial {
-    invariant arena.only_freed(old arena) and done == old arena.size - arena.size
     invariant every slot: Slot {
       arena.is_used(slot) == ((old arena).is_used(slot) and @on_trial[..done].count_of(slot) == 0)
     }
@@ -190,11 +183,6 @@ inline fn Graph.clear_garbage(edit self) {
   }
 
   for at, dead in @on_trial {
-    invariant @nodes.size == old @nodes.size and every slot in 0..@nodes.size {
-      @nodes[slot].count == (old @nodes)[slot].count
-        and @nodes[slot].holds == (old @nodes)[slot].holds
-    }
-
     invariant stores_links(@nodes, @overflow, @model)
       and has_cleared(@model, old @model, @on_trial[..at])
 
@@ -202,7 +190,6 @@ inline fn Graph.clear_garbage(edit self) {
     @nodes[dead].links.clear(edit @overflow, dead)
     @model = proof_only(@model.without_links_from(dead))
     proof only_one_was_edited(@nodes, @overflow, @model, was_nodes, was_overflow, was_model, dead)
-    proof is_not_yet_done(@on_trial, at)
     proof one_more_source(old @model, @on_trial[..at + 1], @on_trial[..at], dead)
   }
 

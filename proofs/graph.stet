@@ -37,8 +37,6 @@ proof fn only_one_was_edited(
       nodes[other].links.is_kept_in(overflow)
         and targets_of(nodes, overflow, other) == targets_of(earlier_nodes, earlier_overflow, other)
     }
-  } by {
-    others_are_untouched(nodes[other].links, source, overflow, earlier_overflow)
   }
 }
 
@@ -62,8 +60,6 @@ proof fn all_is_inside(model: Model, marks: [Mark], is_inside: fn(Slot) -> Bool)
   claim every slot: Slot { is_inside(slot) }
 
   paths_stay_inside(model, is_inside)
-  unfold is_all_covered(model, marks)
-  prove every slot: Slot { is_inside(slot) } by { unfold is_covered(model, marks, slot) }
 }
 
 proof fn an_empty_graph_is_covered() {
@@ -109,7 +105,6 @@ proof fn a_link_stays_covered(earlier: Model, marks: [Mark], source: Slot, targe
     marks,
     slot => is_covered(model, marks, slot) or (slot == target and earlier.references(target) == 0),
   )
-  prove is_covered(model, marks, source) and model.links_between(source, target) > 0
 }
 
 pub proof fn suspects_are_counted(graph: Graph) {

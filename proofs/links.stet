@@ -90,16 +90,6 @@ pub spec fn Links.is_edit_of(self, was: Links, overflow: Overflow, earlier: Over
   @source == was.source and @is_kept_in(overflow) and overflow.keeps_all_but(@source, earlier)
 }
 
-pub proof fn others_are_untouched(
-  other: Links,
-  source: Slot,
-  overflow: Overflow,
-  earlier: Overflow,
-) {
-  require other.source != source, other.is_kept_in(earlier), overflow.keeps_all_but(source, earlier)
-  claim other.is_kept_in(overflow) and other.targets(overflow) == other.targets(earlier)
-}
-
 proof fn listed_counts(table: Map<Slot, u32>) {
   claim every target: Slot { listed(table).count_of(target) == (table.get(target) else 0) }
 
@@ -124,7 +114,6 @@ proof fn spelled_out_counts(entries: [MapEntry<Slot, u32>], target: Slot) {
     rest = entries[..entries.size - 1]
     spelled_out_counts(rest, target)
     copies_count(last.key, last.value, target)
-    prove spelled_out(entries) == spelled_out(rest) + copies(last.key, last.value)
   }
 }
 
@@ -135,11 +124,6 @@ proof fn entry_is_spelled_out(entries: [MapEntry<Slot, u32>], at: Int) {
   spec end = start + entries[at].value
   claim spelled_out(entries[..at + 1]).size == end <= spelled_out(entries).size
   claim every k in start..end { spelled_out(entries)[k] == entries[at].key }
-
-  through = spelled_out(entries[..at]) + copies(entries[at].key, entries[at].value)
-  prove spelled_out(entries[..at + 1]) == through
-  prove entries == entries[..at + 1] + entries[at + 1..]
-  prove spelled_out(entries) == through + spelled_out(entries[at + 1..])
 }
 
 proof fn copies_count(target: Slot, times: Int, other: Slot) {
@@ -151,14 +135,5 @@ pub proof fn spare_cells_are_the_source(links: Links, overflow: Overflow) {
   claim every slot: Slot {
     spare = if slot == links.source { inline_capacity - links.size } else { 0 }
     links.cells[..].count_of(slot) == links.targets(overflow).count_of(slot) + spare
-  }
-
-  prove links.cells[..]
-    == links.targets(overflow) + copies(links.source, inline_capacity - links.size)
-  prove every slot: Slot {
-    copies(links.source, inline_capacity - links.size).count_of(slot)
-      == if slot == links.source { inline_capacity - links.size } else { 0 }
-  } by {
-    copies_count(links.source, inline_capacity - links.size, slot)
   }
 }

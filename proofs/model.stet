@@ -31,16 +31,12 @@ pub proof fn paths_extend(model: Model) {
 proof fn path_leads(model: Model, slots: [Slot], start: Slot, end: Slot) {
   require model.is_path(slots, start, end)
   claim model.leads(start, end)
-
-  unfold model.leads(start, end)
-  prove model.is_path(Path { slots }.slots, start, end)
 }
 
 proof fn path_extends(model: Model, start: Slot, source: Slot, target: Slot) {
   require model.leads(start, source), model.links_between(source, target) > 0
   claim model.leads(start, target)
 
-  unfold model.leads(start, source)
   prove every path: Path {
     if model.is_path(path.slots, start, source) { model.leads(start, target) }
   } by {
@@ -62,7 +58,6 @@ pub proof fn paths_stay_inside(model: Model, is_inside: fn(Slot) -> Bool) {
       if is_inside(start) and model.leads(start, end) { is_inside(end) }
     }
   } by {
-    unfold model.leads(start, end)
     prove every path: Path {
       if model.is_path(path.slots, start, end) { is_inside(end) }
     } by {
@@ -151,33 +146,12 @@ pub proof fn examined_is_inside(model: Model, suspects: [Slot], is_inside: fn(Sl
   paths_stay_inside(model.among_unheld(), is_inside)
 }
 
-pub proof fn counts_split(slots: [Slot], at: Int) {
-  require 0 <= at <= slots.size
-  claim every slot: Slot {
-    slots.count_of(slot) == slots[..at].count_of(slot) + slots[at..].count_of(slot)
-  }
-
-  prove slots == slots[..at] + slots[at..]
-}
-
-// In a list with no repeats, the next item isn't among those before it.
-pub proof fn is_not_yet_done(slots: [Slot], at: Int) {
-  require 0 <= at < slots.size, slots.count_of(slots[at]) <= 1
-  claim slots[..at].count_of(slots[at]) == 0 and slots[..at + 1] == slots[..at] + [slots[at]]
-
-  counts_split(slots, at + 1)
-  prove slots[..at + 1] == slots[..at] + [slots[at]]
-}
-
 pub proof fn fewer_is_shorter(fewer: [Slot], more: [Slot]) {
   require every slot: Slot { fewer.count_of(slot) <= more.count_of(slot) }
   claim fewer.size <= more.size
   decreases fewer.size
 
   if fewer.last() is some(last) {
-    count_of_positive(fewer, last)
-    count_of_positive(more, last)
-    prove fewer == fewer[..fewer.size - 1] + [last]
     fewer_is_shorter(fewer[..fewer.size - 1], more.without(more.find(last) else 0))
   }
 }

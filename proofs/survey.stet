@@ -93,8 +93,6 @@ proof fn a_survey_starts(model: Model, suspects: [Slot], marks: [Mark], on_trial
 proof fn one_more_is_taken(on_trial: [Slot], next: Int, visited: [Slot], postponed: [Slot]) {
   require is_queued(on_trial, next, visited, postponed), next < on_trial.size
   claim is_queued(on_trial, next + 1, visited, postponed + [on_trial[next]])
-
-  prove on_trial[..next + 1] == on_trial[..next] + [on_trial[next]]
 }
 
 proof fn a_visit_goes_on(
@@ -121,10 +119,10 @@ proof fn a_visit_goes_on(
   claim is_queued(on_trial, next, visited + [source], postponed)
     and was_on_trial.is_prefix_of(on_trial)
 
-  counts_split(was_on_trial, next)
   prove was_on_trial.count_of(source) == 1 and visited.count_of(source) == 0
   prove mark_of(was_marks, source).is_reached and not model.is_held(source)
   prove on_trial[..next] == was_on_trial[..next]
+
   one_more_source(model, visited + [source], visited, source)
   examined_is_closed(model, suspects)
 }
@@ -133,8 +131,6 @@ proof fn a_survey_ends(model: Model, marks: [Mark], on_trial: [Slot], next: Int,
   require is_surveying(model, marks, on_trial, visited), is_queued(on_trial, next, visited, [])
   require next >= on_trial.size
   claim is_surveyed(model, marks, on_trial)
-
-  prove on_trial[..next] == on_trial
 
   same_sources(model, on_trial, visited)
 }
@@ -159,9 +155,6 @@ proof fn what_was_examined(
     if suspects.count_of(slot) > 0 { mark_of(marks, slot).is_reached }
   }
 
-  prove on_trial[..first.size] == first
-
-  counts_split(on_trial, first.size)
   examined_is_closed(model, suspects)
   examined_is_inside(
     model,
@@ -251,13 +244,6 @@ spec fn has_wiped(marks: [Mark], was_marks: [Mark], slots: [Slot]) -> Bool {
   }
 }
 
-proof fn dismissing_starts(model: Model, marks: [Mark], on_trial: [Slot]) {
-  require is_surveyed(model, marks, on_trial)
-  claim is_dismissing(model, marks, marks)
-
-  reachable_is_closed(model)
-}
-
 proof fn a_dismissal_goes_on(
   model: Model,
   marks: [Mark],
@@ -275,8 +261,6 @@ proof fn a_dismissal_goes_on(
 
   a_balance_is_never_made_up(model, surveyed, on_trial, slot)
   reachable_is_closed(model)
-  prove model.is_reachable(slot) and is_anchored(model, marks, slot)
-  prove not is_in_doubt(mark_of(marks, slot))
   prove every other: Slot {
     if is_anchored(model, was_marks, other) { is_anchored(model, marks, other) }
   }
@@ -298,17 +282,11 @@ proof fn dismissing_ends(
   claim is_left_in_doubt(model, kept)
 
   prove every slot: Slot {
-    kept.count_of(slot) == Int(is_in_doubt(mark_of(marks, slot)))
-  }
-
-  prove every slot: Slot {
     if model.references(slot) > 0 and kept.count_of(slot) == 0 {
       model.links_from(kept, slot) < model.references(slot)
     }
   } by {
     links_left_over(model, [], slot)
-    links_left_over(model, kept, slot)
-    prove is_anchored(model, marks, slot)
   }
 }
 

@@ -97,7 +97,6 @@ proof fn a_count_means_alive(
 
   links_left_over(model, marked(was_marks) + [], slot)
   reachable_is_closed(model)
-  prove model.is_reachable(slot)
   same_sources(model, marked(was_marks) + [], marked(marks) + [slot])
 }
 
@@ -117,8 +116,6 @@ proof fn restoring_goes_on(
   claim is_restoring(nodes, marks, model, on_trial, pending)
 
   reachable_is_closed(model)
-  prove (rest + [survivor]).count_of(survivor) > 0
-  prove model.is_reachable(survivor)
   one_more_source(model, marked(was_marks) + (rest + [survivor]), marked(marks) + pending, survivor)
 }
 
@@ -147,18 +144,6 @@ proof fn no_count_means_garbage(nodes: [Node], model: Model, slots: [Slot]) {
 
   claim every slot: Slot { model.is_reachable(slot) == (node_count(nodes, slot) > 0) }
 
-  prove model.is_closed(slot => slots.count_of(slot) == 0) by {
-    prove every target: Slot {
-      every source: Slot {
-        if slots.count_of(source) == 0 and model.links_between(source, target) > 0 {
-          node_count(nodes, target) > 0
-        }
-      }
-    } by {
-      links_left_over(model, slots, target)
-    }
-  }
-
   reachable_is_inside(model, slot => slots.count_of(slot) == 0 and node_count(nodes, slot) > 0)
 }
 
@@ -166,8 +151,6 @@ proof fn reachable_is_in_use(model: Model) {
   claim every slot: Slot {
     if model.is_reachable(slot) { model.references(slot) > 0 }
   }
-
-  reachable_is_inside(model, slot => model.references(slot) > 0)
 }
 
 // With only reachable objects left, the held ones lead to them all.
@@ -177,17 +160,8 @@ proof fn survivors_are_covered(model: Model, marks: [Mark], earlier: Model) {
   claim is_all_covered(model, marks)
 
   covered_is_closed(model, marks)
-  reachable_is_closed(earlier)
   reachable_is_inside(
     earlier,
     slot => earlier.is_reachable(slot) and is_covered(model, marks, slot),
   )
-}
-
-proof fn no_suspects_cost_nothing(model: Model, suspects: [Slot]) {
-  require suspects.is_empty()
-  claim model.number_examined(suspects) == 0
-
-  examined_is_inside(model, suspects, _ => false)
-  size_is_number_of([], slot => model.is_examined(suspects, slot))
 }
