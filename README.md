@@ -68,12 +68,24 @@ These times are from one run of test/scale.stet, built with `stet build test/sca
 | Collect that chain | 150 ms |
 
 ## What's proved, and what's tested
-**Proved,** for calls that return, with the value types that this package uses:
-- Once an object is freed, its handle never finds anything again, whatever calls follow (proved.stet).
-- `insert_under`, `hold`, `release`, `link`, `unlink` and `targets` fail with `:freed` exactly when they're given a handle that finds nothing.
-- A refused call leaves the store as it was.
-- A new object's handle finds the value that was inserted.
+**Proved** of the tuned code itself, for calls that return, with the value types that this package uses:
+- **Nothing reachable is freed.** `release` and `unlink` keep every object that the remaining holds reach. `insert`, `insert_under`, `hold` and `link` free nothing. If you hold an object and follow its links, what you find outlives any calls that don't release that object or cut one of those links.
+- **A collection's survivors are exactly those of a full trace.** The survey's byte wraps, but it never makes up a reference from outside. While `suspect_count()` is 0, there's no garbage.
+- **Each count equals the holds plus the links,** and an object is there just while that's above zero, so freeing is prompt. A call changes only the hold or the link that it names, and drops the links of what it frees. `targets` lists each link once, and none dangles.
+- An object that isn't freed keeps its value, and a new object's handle finds the value that was inserted. The number that a call says it freed is the fall in `size()`.
+- Once an object is freed, its handle never finds anything again, whatever calls follow.
+- A call fails with `:freed` exactly when it's given a handle that finds nothing. It's only refused otherwise if there's no such hold or link, or a count or the store is full. A refused call leaves the store as it was.
+- The suspects are just the objects that have lost a reference since the last collection, and are still there. `examined` is the number of those and of all that they reach, stopping at held objects.
+- An object's links fit the cells or the block that they're in, and no two objects share a block or a table.
 
-**Only tested:** which objects are freed, and at what cost. That is, that nothing reachable is freed, that a collection's survivors are those of a full trace, that each count equals the references held, that freeing is prompt, and that a collection examines no more than the suspects reach. tests/ compares the store with a plain model on generated calls, long random sessions and every graph of three objects, and `tested claim`s check the counts, the survivors and the number examined inside the store. test/scale.stet checks chains of five million, and a random million-object graph against a full trace. test/session.stet checks that the editing session's answers add up to those of the first, plain version of the store.
+The claims are in cycles.stet and proved.stet. They speak of a plain list of holds and links (model.stet), which is proved to be what the store really has. rules.stet says what's true between calls, and proofs/ has the lemmas. `stet prove` in a program that uses the package checks some of this again for that program's types, which takes several seconds.
 
-**Checked at run time:** the store's own indexes and arithmetic, so a bug there panics. The survey's byte is the exception, since it's meant to wrap.
+**Where the proofs stop.** They don't show that a call returns: a panic, an endless loop or a stack overflow would break none of them. They say nothing of time or memory, since `examined` is a number of objects and not of steps. They don't cover `each`, or a handle from another store.
+
+**Only tested:**
+- That calls do return, that `each` visits every object once, that a refusal other than `:freed` has the right name, and that `release` and `unlink` leave a dead cycle for `collect`. tests/ compares the store with a separate, plain model on generated calls, long random sessions and every graph of three objects. `:too_many_objects` needs four billion objects, so no test reaches it.
+- That no chain overflows the stack, and that a small group is cheap to collect in a large drawing. test/scale.stet frees, surveys, restores and collects chains of five million, and checks a random million-object graph against a full trace. test/session.stet checks that the editing session's answers add up to those of the first, plain version of the store.
+- That a value's cleanup runs in the call that frees it, and that blocks and tables are used again.
+- That a program which imports the package can compare handles (test/importer.sh).
+
+**Checked at run time:** the store's own indexes and arithmetic, so a bug there panics.
