@@ -23,6 +23,9 @@ pub type Arena<T: Owned> { entries: List<Entry<T>>, vacant: List<Slot>, pub read
   claim every j in 0..@vacant.size {
     every i in 0..j { @vacant[i] != @vacant[j] }
   }
+  // A retired slot is never used again.
+  claim every slot in @vacant { @entries[slot].generation != retired }
+  claim every entry in @entries { entry.value is none or entry.generation != retired }
   // No slot is lost.
   claim every slot, entry in @entries {
     entry.value is not none or entry.generation == retired or @vacant.has(slot)

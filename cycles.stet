@@ -69,7 +69,8 @@ pub fn Store.insert(edit self, take value: T) -> Handle<T> fails Refusal {
     @model() == (old self).model().with_hold(result.slot) and @count(result) == 1
   }
 
-  claim if fails { identical(self, old self) and @has_used_every_slot() }
+  claim if fails { identical(self, old self) }
+  claim if (old self).has_used_every_slot() { fails :too_many_objects } else { succeeds }
 
   handle = @arena.insert(value) else fail :too_many_objects
   @graph.add(handle.slot)
@@ -90,8 +91,9 @@ pub inline fn Store.insert_under(edit self, owner: Handle<T>, take value: T) -> 
     @model() == (old self).model().with_link(owner.slot, result.slot) and @count(result) == 1
   }
 
-  claim if fails {
-    identical(self, old self) and (not @has(owner) or @has_used_every_slot())
+  claim if fails { identical(self, old self) }
+  claim if (old self).has(owner) {
+    if (old self).has_used_every_slot() { fails :too_many_objects } else { succeeds }
   }
 
   if not @has(owner) { fail :freed }
@@ -119,6 +121,7 @@ pub fn Store.hold(edit self, handle: Handle<T>) fails Refusal {
   claim (fails :freed) == not (old self).has(handle)
   claim if fails { identical(self, old self) }
   claim succeeds == (old self).has_room_for_reference(handle)
+  claim succeeds or (fails :freed) or (fails :too_many_references)
   claim if succeeds { @model() == (old self).model().with_hold(handle.slot) }
   claim @has_same_objects(old self)
 
@@ -132,6 +135,7 @@ pub fn Store.release(edit self, handle: Handle<T>) -> ignorable Size fails Refus
   spec left = (old self).model().without_hold(handle.slot)
   claim (fails :freed) == not (old self).has(handle)
   claim succeeds == (old self).is_held(handle)
+  claim succeeds or (fails :freed) or (fails :not_held)
   claim if fails { identical(self, old self) }
   claim if succeeds { @only_freed(result, old self) and @model().is_rest_of(left) }
   claim if succeeds { @keeps_reachable(old self, left) }
@@ -149,6 +153,7 @@ pub inline fn Store.link(edit self, source: Handle<T>, target: Handle<T>) fails 
   claim (fails :freed) == not ((old self).has(source) and (old self).has(target))
   claim if fails { identical(self, old self) }
   claim succeeds == ((old self).has(source) and (old self).has_room_for_reference(target))
+  claim succeeds or (fails :freed) or (fails :too_many_references)
   claim if succeeds {
     @model() == (old self).model().with_link(source.slot, target.slot)
   }
@@ -167,6 +172,7 @@ pub fn Store.unlink(edit self, source: Handle<T>, target: Handle<T>) -> ignorabl
   spec left = (old self).model().without_link(source.slot, target.slot)
   claim (fails :freed) == not ((old self).has(source) and (old self).has(target))
   claim succeeds == ((old self).links_between(source, target) > 0)
+  claim succeeds or (fails :freed) or (fails :not_linked)
   claim if fails { identical(self, old self) }
   claim if succeeds { @only_freed(result, old self) and @model().is_rest_of(left) }
   claim if succeeds { @keeps_reachable(old self, left) }
