@@ -40,7 +40,8 @@ An object's count is its *holds*, which are your references from outside the sto
 - **You choose when to collect,** such as after a command or when the editor is idle. Until then a dead cycle's handles still work, and holding one brings it back.
 - **Hold the page.** A collection stops at held objects, so a group that points back at a held page costs only its own size.
 - Links have no order. Keep a stacking order, or which end of a connector is which, in the value.
-- Use a handle only with the store that made it, or a copy of that store. Another store may take it for one of its own.
+- **Use a handle only with the store that made it.** Another store may take it for one of its own.
+- A copy of a store knows only the handles that were made before the copy. After that, the two give out the same handles for different objects. So if you undo by going back to a copy, drop every handle that was made since, such as those in the selection.
 
 ## Speed
 Adding or removing a hold or a link takes constant time on average, plus the work of freeing, even on a page that links to 250,000 groups. Nothing recurses. An object's first five links need no allocation, and an object with an Int value takes about 57 bytes. Freed slots are reused, but the store doesn't shrink.

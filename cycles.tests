@@ -34,6 +34,21 @@ test "a freed object's handle is refused, even when its slot has been reused" {
   expect store.get(fresh) == "new" and store.count(fresh) == 1
 }
 
+test "a copy knows the handles from before it was made, and then goes its own way" {
+  var store = Store<Text>.new()
+  stale = store.insert("old")
+  store.release(stale)
+  page = store.insert("page")
+  box = store.insert_under(page, "box")
+  store.link(box, box)
+
+  var snapshot = copy store
+  store.unlink(page, box)
+  expect store.collect().freed == 1 and snapshot.collect().freed == 0
+  expect not store.has(box) and snapshot.get(box) == "box"
+  expect snapshot.targets(page) == [box] and not snapshot.has(stale)
+}
+
 test "freeing an object promptly frees what only it pointed at" {
   var store = Store<Text>.new()
   group = store.insert("group")
