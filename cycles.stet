@@ -138,7 +138,9 @@ pub fn Store.release(edit self, handle: Handle<T>) -> ignorable Size fails Refus
   claim succeeds or (fails :freed) or (fails :not_held)
   claim if fails { identical(self, old self) }
   claim if succeeds { @only_freed(result, old self) and @model().is_rest_of(left) }
-  claim if succeeds { @keeps_reachable(old self, left) }
+  claim if succeeds {
+    @keeps_reachable(old self, left) and @model().keeps_cycles(left)
+  }
 
   if not @has(handle) { fail :freed }
   if @graph.holds(handle.slot) == 0 { fail :not_held }
@@ -175,7 +177,9 @@ pub fn Store.unlink(edit self, source: Handle<T>, target: Handle<T>) -> ignorabl
   claim succeeds or (fails :freed) or (fails :not_linked)
   claim if fails { identical(self, old self) }
   claim if succeeds { @only_freed(result, old self) and @model().is_rest_of(left) }
-  claim if succeeds { @keeps_reachable(old self, left) }
+  claim if succeeds {
+    @keeps_reachable(old self, left) and @model().keeps_cycles(left)
+  }
 
   if not @has(source) or not @has(target) { fail :freed }
   freed = @graph.unlink(edit @arena, source.slot, target.slot) else fail :not_linked

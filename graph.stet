@@ -7,9 +7,9 @@ import ./arena { Arena, Slot }
 import ./links { Links, Overflow, inline_capacity, spare_cells_are_the_source }
 import ./marks { Mark, Meaning, blank, mark_of, only_suspects_differ }
 import ./model {
-  Model, as_many_is_all, every_slot, examined_is_closed, examined_is_inside, links_left_over,
-  one_more_source, paths_extend, paths_stay_inside, reachable_is_closed, reachable_is_inside,
-  same_sources, size_is_number_of,
+  Model, as_many_is_all, cycles_stay, every_slot, examined_is_closed, examined_is_inside,
+  links_left_over, one_more_source, paths_extend, paths_stay_inside, reachable_is_closed,
+  reachable_is_inside, same_sources, size_is_number_of,
 }
 import ./suspects { Suspects, is_change_of_one, keep_suspects, mark_suspects }
 
@@ -131,6 +131,7 @@ pub fn Graph.release<T: Owned>(edit self, edit arena: Arena<T>, slot: Slot) -> S
   proved require @is_sound() and @matches(arena) and @model.is_held(slot)
   claim @has_noted_suspects(old self)
   claim @is_sound() and @matches(arena) and @model.is_rest_of((old @model).without_hold(slot))
+  claim @model.keeps_cycles((old @model).without_hold(slot))
   claim arena.only_freed(old arena) and result == old arena.size - arena.size
 
   @prefetch_around(slot)
@@ -152,6 +153,7 @@ pub fn Graph.unlink<T: Owned>(
     @is_sound()
       and @matches(arena)
       and @model.is_rest_of((old @model).without_link(source, target))
+      and @model.keeps_cycles((old @model).without_link(source, target))
       and arena.only_freed(old arena)
       and freed == old arena.size - arena.size
   } else {
@@ -218,14 +220,19 @@ fn Graph.free_pending<T: Owned>(edit self, edit arena: Arena<T>) -> Size {
   proved require @is_consistent() and @matches(arena)
   claim @has_noted_suspects(old self) and @model.has_no_more_references(old @model)
   claim @is_sound() and @matches(arena) and @model.is_rest_of(old @model)
+  claim @model.keeps_cycles(old @model)
   claim arena.only_freed(old arena) and result == old arena.size - arena.size
 
   var freed: Size = 0
   while not @pending.is_empty() {
     invariant @is_consistent() and @matches(arena) and @model.has_kept_links_in_use(old @model)
     invariant @has_noted_suspects(old self) and @model.has_no_more_references(old @model)
+    invariant @model.keeps_cycles(old @model)
 
-    arena.free(@clear_next_pending())
+    spec was_model = @model
+    dead = @clear_next_pending()
+    proof cycles_stay(was_model, old @model, dead)
+    arena.free(dead)
     freed += 1
   }
 

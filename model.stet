@@ -104,6 +104,30 @@ pub spec fn Model.has_kept_links_in_use(self, earlier: Model) -> Bool {
   }
 }
 
+spec data Group { slots: List<Slot> }
+
+// Whether each of these objects has a link from one of them, as in a cycle and all that it reaches.
+spec fn Model.is_self_supporting(self, group: Group) -> Bool {
+  every slot: Slot {
+    if group.slots.count_of(slot) > 0 {
+      any source: Slot {
+        group.slots.count_of(source) > 0 and @links_between(source, slot) > 0
+      }
+    }
+  }
+}
+
+// Whether each such group in `earlier` is still one, whether or not it can be reached.
+pub spec fn Model.keeps_cycles(self, earlier: Model) -> Bool {
+  opaque
+
+  claim if self == earlier { result }
+
+  every group: Group {
+    if earlier.is_self_supporting(group) { @is_self_supporting(group) }
+  }
+}
+
 pub spec fn Model.has_no_more_references(self, earlier: Model) -> Bool {
   every slot: Slot { @references(slot) <= earlier.references(slot) }
 }

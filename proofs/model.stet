@@ -182,3 +182,9 @@ pub proof fn the_rest_has_all_reachable(model: Model, earlier: Model) {
 
   reachable_is_inside(earlier, slot => model.references(slot) > 0)
 }
+
+// An object with no references is in no cycle, so none needs its links.
+pub proof fn cycles_stay(model: Model, earlier: Model, dead: Slot) {
+  require model.keeps_cycles(earlier), model.references(dead) == 0
+  claim model.without_links_from(dead).keeps_cycles(earlier)
+}
