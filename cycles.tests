@@ -103,6 +103,19 @@ test "an object that survives losing a reference is a suspect, once, until it's 
   }
 }
 
+type Enough {}
+
+test "each stops at the first visit that fails" {
+  var store = Store<Int>.new(), visits = 0
+  for n in 0..3 { _ = store.insert(n) }
+  expect store.each((_, _) => {
+    visits += 1
+    if visits == 2 { fail Enough {} }
+  }) fails Enough {}
+
+  expect visits == 2
+}
+
 // Inserts objects that each point at the next, and the last at the first. Only the first is held.
 fn insert_ring(edit store: Store<Int>, size: Size) -> List<Handle<Int>> {
   ring = List.filled_by(size, n => store.insert(n))

@@ -1,4 +1,5 @@
-// Laws about many calls. This file is only here to be proved, and users can't import it.
+// Laws about many calls, or about a callback. This file is only here to be proved, and users can't
+// import it.
 
 import ./cycles { Handle, Refusal, Store }
 
@@ -105,4 +106,13 @@ spec fn is_held_chain(store: Store<Text>, chain: [Object]) -> Bool {
   chain.size > 0
     and store.is_held(chain[0])
     and every at in 1..chain.size { store.links_between(chain[at - 1], chain[at]) > 0 }
+}
+
+// `each` visits an object once if it's there, with its own value, and otherwise not at all.
+pub fn values_visited(store: Store<Text>, object: Object) -> List<Text> {
+  claim if store.get(object) is some(value) { result == [value] } else { result.is_empty() }
+
+  var values = List<Text>()
+  store.each((handle, value) => if handle == object { values.push(value) })
+  values
 }
