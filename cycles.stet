@@ -61,6 +61,7 @@ pub fn Store.suspect_count(self) -> Size {
 
 // Adds an object, with one hold that the caller has to release.
 pub fn Store.insert(edit self, take value: T) -> Handle<T> fails Refusal {
+  claim terminates
   claim if succeeds {
     identical(@get(result), some(old value)) and @only_added(result, old self)
   }
@@ -82,6 +83,7 @@ pub fn Store.insert(edit self, take value: T) -> Handle<T> fails Refusal {
 // linking and releasing it, but it doesn't leave a suspect for the next collection to examine.
 pub inline fn Store.insert_under(edit self, owner: Handle<T>, take value: T) -> Handle<T>
     fails Refusal {
+  claim terminates
   claim (fails :freed) == not (old self).has(owner)
   claim if succeeds {
     identical(@get(result), some(old value)) and @only_added(result, old self)
@@ -110,6 +112,7 @@ pub fn Store.has(self, handle: Handle<T>) -> Bool { @arena.get(handle) is not no
 
 // The number of holds on an object plus the links to it, or none if it has been freed.
 pub fn Store.count(self, handle: Handle<T>) -> Size? {
+  claim terminates
   claim (result is not none) == @has(handle)
   claim if result is some(count) { count == @model().references(handle.slot) and count > 0 }
 
@@ -118,6 +121,7 @@ pub fn Store.count(self, handle: Handle<T>) -> Size? {
 
 // Adds a reference from outside the store, such as a selection's or an undo step's.
 pub fn Store.hold(edit self, handle: Handle<T>) fails Refusal {
+  claim terminates
   claim (fails :freed) == not (old self).has(handle)
   claim if fails { identical(self, old self) }
   claim succeeds == (old self).has_room_for_reference(handle)
@@ -132,6 +136,7 @@ pub fn Store.hold(edit self, handle: Handle<T>) fails Refusal {
 
 // Gives up one hold, and returns the number of objects that this freed.
 pub fn Store.release(edit self, handle: Handle<T>) -> ignorable Size fails Refusal {
+  claim terminates
   spec left = (old self).model().without_hold(handle.slot)
   claim (fails :freed) == not (old self).has(handle)
   claim succeeds == (old self).is_held(handle)
@@ -152,6 +157,7 @@ pub fn Store.release(edit self, handle: Handle<T>) -> ignorable Size fails Refus
 // Makes the source point at the target. An object may point at itself, and at the same target
 // several times. Each link is one reference.
 pub inline fn Store.link(edit self, source: Handle<T>, target: Handle<T>) fails Refusal {
+  claim terminates
   claim (fails :freed) == not ((old self).has(source) and (old self).has(target))
   claim if fails { identical(self, old self) }
   claim succeeds == ((old self).has(source) and (old self).has_room_for_reference(target))
@@ -171,6 +177,7 @@ pub inline fn Store.link(edit self, source: Handle<T>, target: Handle<T>) fails 
 // freed.
 pub fn Store.unlink(edit self, source: Handle<T>, target: Handle<T>) -> ignorable Size
     fails Refusal {
+  claim terminates
   spec left = (old self).model().without_link(source.slot, target.slot)
   claim (fails :freed) == not ((old self).has(source) and (old self).has(target))
   claim succeeds == ((old self).links_between(source, target) > 0)
@@ -189,6 +196,7 @@ pub fn Store.unlink(edit self, source: Handle<T>, target: Handle<T>) -> ignorabl
 
 // Returns the target of each of an object's links, in no particular order.
 pub fn Store.targets(self, source: Handle<T>) -> List<Handle<T>> fails Refusal {
+  claim terminates
   claim fails == not @has(source)
 
   // No link dangles, and none is left out.
@@ -222,6 +230,8 @@ pub fn Store.each<T: Owned, E>(self, visit: fn(Handle<T>, T) fails E) fails E { 
 // Frees every object that can't be reached from a held one. This never runs unless it's called, and
 // it only visits what the suspects reach.
 pub fn Store.collect(edit self) -> ignorable Collection {
+  claim terminates
+
   // The survivors are exactly those that a full trace would find, with their holds and links.
   claim every handle: Handle<T> { @has(handle) == (old self).is_reachable(handle) }
   claim @only_freed(result.freed, old self) and @model().is_rest_of((old self).model())

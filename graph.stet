@@ -8,8 +8,8 @@ import ./links { Links, Overflow, inline_capacity, spare_cells_are_the_source }
 import ./marks { Mark, Meaning, blank, mark_of, only_suspects_differ }
 import ./model {
   Model, as_many_is_all, cycles_stay, every_slot, examined_is_closed, examined_is_inside,
-  links_left_over, one_more_source, paths_extend, paths_stay_inside, reachable_is_closed,
-  reachable_is_inside, same_sources, size_is_number_of,
+  fewer_is_shorter, links_left_over, one_more_source, paths_extend, paths_stay_inside,
+  reachable_is_closed, reachable_is_inside, same_sources, size_is_number_of,
 }
 import ./suspects { Suspects, is_change_of_one, keep_suspects, mark_suspects }
 
@@ -228,6 +228,7 @@ fn Graph.free_pending<T: Owned>(edit self, edit arena: Arena<T>) -> Size {
     invariant @is_consistent() and @matches(arena) and @model.has_kept_links_in_use(old @model)
     invariant @has_noted_suspects(old self) and @model.has_no_more_references(old @model)
     invariant @model.keeps_cycles(old @model)
+    decreases arena.size
 
     spec was_model = @model
     dead = @clear_next_pending()

@@ -64,10 +64,14 @@ fn survey(
       and are_examined(model, suspects, on_trial)
     invariant is_queued(on_trial, next, visited, postponed)
       and (old on_trial).is_prefix_of(on_trial)
+    decreases number_left_out(visited)
 
+    spec unvisited = number_left_out(visited)
     while on_trial.get(next) is some(slot) {
       invariant is_surveying(model, marks, on_trial, visited)
         and are_examined(model, suspects, on_trial)
+      invariant number_left_out(visited) <= unvisited
+      decreases number_left_out(on_trial[..next])
 
       proof one_more_is_taken(on_trial, next, visited, postponed)
       next += 1

@@ -98,6 +98,7 @@ fn Graph.restore_survivors(edit self) {
       // A marked object that's been passed over has no count, since gaining one takes its mark off.
       invariant is_restoring(@nodes, @marks, @model, @on_trial, @pending)
         and marked_have_no_count(@nodes, @marks, @on_trial[..at + 1])
+      decreases (marked(@marks) + @pending).size
 
       spec (was_nodes, was_marks, was_pending) = (@nodes, @marks, @pending)
       survivor = @pending.pop() else break

@@ -32,6 +32,21 @@ spec fn is_queued(on_trial: [Slot], next: Int, visited: [Slot], postponed: [Slot
   }
 }
 
+spec fn number_left_out(slots: [Slot]) -> Int {
+  opaque
+
+  claim result >= 0
+
+  every_slot().count(slot => slots.count_of(slot) == 0)
+}
+
+proof fn one_fewer_is_left_out(slots: [Slot], added: Slot) {
+  require slots.count_of(added) == 0
+  claim number_left_out(slots + [added]) < number_left_out(slots)
+
+  prove number_left_out(slots + [added]) + every_slot().count_of(added) == number_left_out(slots)
+}
+
 spec fn are_examined(model: Model, suspects: [Slot], slots: [Slot]) -> Bool {
   every slot: Slot {
     if slots.count_of(slot) > 0 { model.is_examined(suspects, slot) }
@@ -92,7 +107,13 @@ proof fn a_survey_starts(model: Model, suspects: [Slot], marks: [Mark], on_trial
 
 proof fn one_more_is_taken(on_trial: [Slot], next: Int, visited: [Slot], postponed: [Slot]) {
   require is_queued(on_trial, next, visited, postponed), next < on_trial.size
+  require on_trial.count_of(on_trial[next]) <= 1
   claim is_queued(on_trial, next + 1, visited, postponed + [on_trial[next]])
+  claim number_left_out(on_trial[..next + 1]) < number_left_out(on_trial[..next])
+
+  prove on_trial[..next + 1] == on_trial[..next] + [on_trial[next]]
+
+  one_fewer_is_left_out(on_trial[..next], on_trial[next])
 }
 
 proof fn a_visit_goes_on(
@@ -118,11 +139,14 @@ proof fn a_visit_goes_on(
   claim are_examined(model, suspects, on_trial)
   claim is_queued(on_trial, next, visited + [source], postponed)
     and was_on_trial.is_prefix_of(on_trial)
+  claim on_trial[..next] == was_on_trial[..next]
+  claim number_left_out(visited + [source]) < number_left_out(visited)
 
   prove was_on_trial.count_of(source) == 1 and visited.count_of(source) == 0
   prove mark_of(was_marks, source).is_reached and not model.is_held(source)
   prove on_trial[..next] == was_on_trial[..next]
 
+  one_fewer_is_left_out(visited, source)
   one_more_source(model, visited + [source], visited, source)
   examined_is_closed(model, suspects)
 }

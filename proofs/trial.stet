@@ -114,7 +114,9 @@ proof fn restoring_goes_on(
   require is_restoring(was_nodes, was_marks, model, on_trial, rest + [survivor])
   require has_restored(nodes, marks, pending, was_nodes, was_marks, rest, model, survivor)
   claim is_restoring(nodes, marks, model, on_trial, pending)
+  claim (marked(marks) + pending).size <= (marked(was_marks) + rest).size
 
+  fewer_is_shorter(marked(marks) + pending, marked(was_marks) + rest)
   reachable_is_closed(model)
   one_more_source(model, marked(was_marks) + (rest + [survivor]), marked(marks) + pending, survivor)
 }
