@@ -18,6 +18,7 @@ type Entry<T: Owned> { generation: u32 = 0, value: T? = none }
 
 pub type Arena<T: Owned> { entries: List<Entry<T>>, vacant: List<Slot>, pub readonly size: Size }
   claim @size == @entries.count(entry => entry.value is not none)
+  claim @entries.size <= max_slots
   // A slot is only given out if it's empty, and only once.
   claim every slot in @vacant { slot < @entries.size and @entries[slot].value is none }
   claim every j in 0..@vacant.size {
@@ -82,6 +83,10 @@ pub fn Arena.free(edit self, slot: Slot) {
   entry.generation += 1
   if entry.generation != retired { @vacant.push(slot) }
   @size -= 1
+}
+
+pub spec fn are_below(slots: [Slot], end: Int) -> Bool {
+  every slot in slots { slot < end }
 }
 
 pub spec fn Arena.slot_count(self) -> Int { @entries.size }

@@ -7,6 +7,7 @@ import ./arena { Arena }
 import ./graph { Graph, no_suspects_mean_no_garbage, suspects_are_counted }
 import ./links
 import ./model { Model, every_slot, the_rest_has_all_reachable }
+import ./suspects { Suspects, keep_suspects, mark_suspects }
 
 // Names an object, but doesn't keep it alive. Use it only with the store that it came from.
 pub type Handle<T> = arena.Handle<T>
@@ -62,6 +63,7 @@ pub fn Store.suspect_count(self) -> Size {
 // Adds an object, with one hold that the caller has to release.
 pub fn Store.insert(edit self, take value: T) -> Handle<T> fails Refusal {
   claim terminates
+  claim never panics
   claim if succeeds {
     identical(@get(result), some(old value)) and @only_added(result, old self)
   }
@@ -84,6 +86,7 @@ pub fn Store.insert(edit self, take value: T) -> Handle<T> fails Refusal {
 pub inline fn Store.insert_under(edit self, owner: Handle<T>, take value: T) -> Handle<T>
     fails Refusal {
   claim terminates
+  claim never panics
   claim (fails :freed) == not (old self).has(owner)
   claim if succeeds {
     identical(@get(result), some(old value)) and @only_added(result, old self)
@@ -113,6 +116,7 @@ pub fn Store.has(self, handle: Handle<T>) -> Bool { @arena.get(handle) is not no
 // The number of holds on an object plus the links to it, or none if it has been freed.
 pub fn Store.count(self, handle: Handle<T>) -> Size? {
   claim terminates
+  claim never panics
   claim (result is not none) == @has(handle)
   claim if result is some(count) { count == @model().references(handle.slot) and count > 0 }
 
@@ -122,6 +126,7 @@ pub fn Store.count(self, handle: Handle<T>) -> Size? {
 // Adds a reference from outside the store, such as a selection's or an undo step's.
 pub fn Store.hold(edit self, handle: Handle<T>) fails Refusal {
   claim terminates
+  claim never panics
   claim (fails :freed) == not (old self).has(handle)
   claim if fails { identical(self, old self) }
   claim succeeds == (old self).has_room_for_reference(handle)
@@ -137,6 +142,7 @@ pub fn Store.hold(edit self, handle: Handle<T>) fails Refusal {
 // Gives up one hold, and returns the number of objects that this freed.
 pub fn Store.release(edit self, handle: Handle<T>) -> ignorable Size fails Refusal {
   claim terminates
+  claim never panics except [links.count_link, Suspects.remove, keep_suspects, mark_suspects]
   spec left = (old self).model().without_hold(handle.slot)
   claim (fails :freed) == not (old self).has(handle)
   claim succeeds == (old self).is_held(handle)
@@ -158,6 +164,7 @@ pub fn Store.release(edit self, handle: Handle<T>) -> ignorable Size fails Refus
 // several times. Each link is one reference.
 pub inline fn Store.link(edit self, source: Handle<T>, target: Handle<T>) fails Refusal {
   claim terminates
+  claim never panics
   claim (fails :freed) == not ((old self).has(source) and (old self).has(target))
   claim if fails { identical(self, old self) }
   claim succeeds == ((old self).has(source) and (old self).has_room_for_reference(target))
@@ -178,6 +185,7 @@ pub inline fn Store.link(edit self, source: Handle<T>, target: Handle<T>) fails 
 pub fn Store.unlink(edit self, source: Handle<T>, target: Handle<T>) -> ignorable Size
     fails Refusal {
   claim terminates
+  claim never panics except [links.count_link, Suspects.remove, keep_suspects, mark_suspects]
   spec left = (old self).model().without_link(source.slot, target.slot)
   claim (fails :freed) == not ((old self).has(source) and (old self).has(target))
   claim succeeds == ((old self).links_between(source, target) > 0)
@@ -197,6 +205,7 @@ pub fn Store.unlink(edit self, source: Handle<T>, target: Handle<T>) -> ignorabl
 // Returns the target of each of an object's links, in no particular order.
 pub fn Store.targets(self, source: Handle<T>) -> List<Handle<T>> fails Refusal {
   claim terminates
+  claim never panics
   claim fails == not @has(source)
 
   // No link dangles, and none is left out.

@@ -3,8 +3,8 @@
 
 part survey, trial, rules, proofs/graph, proofs/survey, proofs/trial
 
-import ./arena { Arena, Slot }
-import ./links { Links, Overflow, inline_capacity, spare_cells_are_the_source }
+import ./arena { Arena, Slot, are_below }
+import ./links { Links, Overflow, count_link, inline_capacity, spare_cells_are_the_source }
 import ./marks { Mark, Meaning, blank, mark_of, only_suspects_differ }
 import ./model {
   Model, as_many_is_all, cycles_stay, every_slot, examined_is_closed, examined_is_inside,
@@ -74,6 +74,8 @@ pub fn Graph.count(self, slot: Slot) -> Size {
 }
 
 pub fn Graph.holds(self, slot: Slot) -> Size {
+  proved require slot < @slot_count()
+  claim never panics
   claim result == @model.holds_on(slot)
 
   @nodes[slot].holds
@@ -146,7 +148,7 @@ pub fn Graph.unlink<T: Owned>(
   source: Slot,
   target: Slot,
 ) -> Size? {
-  proved require @is_sound() and @matches(arena)
+  proved require @is_sound() and @matches(arena) and source < @slot_count()
   claim @has_noted_suspects(old self)
   claim (result is none) == ((old @model).links_between(source, target) == 0)
   claim if result is some(freed) {
@@ -187,7 +189,7 @@ inline fn Graph.drop_hold(edit self, slot: Slot) {
 
 // Returns false if there's no such link.
 inline fn Graph.drop_link(edit self, source: Slot, target: Slot) -> Bool {
-  proved require @is_sound()
+  proved require @is_sound() and source < @slot_count()
   claim @has_noted_suspects(old self)
   claim result == ((old @model).links_between(source, target) > 0)
   claim if result {
@@ -218,6 +220,7 @@ inline fn Graph.drop_link(edit self, source: Slot, target: Slot) -> Bool {
 // Frees the objects that have lost their last reference, and any that this leaves with none.
 fn Graph.free_pending<T: Owned>(edit self, edit arena: Arena<T>) -> Size {
   proved require @is_consistent() and @matches(arena)
+  claim never panics except [count_link, Suspects.remove, keep_suspects, mark_suspects]
   claim @has_noted_suspects(old self) and @model.has_no_more_references(old @model)
   claim @is_sound() and @matches(arena) and @model.is_rest_of(old @model)
   claim @model.keeps_cycles(old @model)
@@ -242,7 +245,7 @@ fn Graph.free_pending<T: Owned>(edit self, edit arena: Arena<T>) -> Size {
 
 // Drops the links of one object that has lost its last reference, and returns its slot.
 inline fn Graph.clear_next_pending(edit self) -> Slot {
-  proved require @is_consistent() and not @pending.is_empty()
+  proved require @is_consistent() and not @pending.is_empty() and are_below(@pending, @slot_count())
   claim @has_noted_suspects(old self)
   claim @is_consistent() and @model == (old @model).without_links_from(result)
   claim (old @pending).count_of(result) > 0 and @has_queued_the_dead(old self, [result])
@@ -258,14 +261,21 @@ inline fn Graph.clear_next_pending(edit self) -> Slot {
 
 inline fn Graph.decrement_targets(edit self, source: Slot) {
   proved require @suspects.agrees_with(@marks)
+  proved require source < @slot_count() and has_exact_counts(@nodes, @model)
+  claim never panics except [count_link, Suspects.remove, keep_suspects, mark_suspects]
   claim @has_decremented(old self, targets_of(old @nodes, @overflow, source))
 
   links = @nodes[source].links
   spec targets = links.targets(@overflow)
+  prove links.is_kept_in(@overflow)
   links.each(@overflow, (_done, target) => {
     invariant 0 <= _done <= targets.size and @has_decremented(old self, targets[.._done])
 
     prove _done < targets.size and targets[.._done + 1] == targets[.._done] + [target]
+    prove targets[.._done + 1].count_of(target) <= targets.count_of(target)
+    prove node_count(@nodes, target) > 0
+    prove @suspects.agrees_with(@marks) and target < @marks.size
+    prove if mark_of(@marks, target).is_suspect { @suspects.size > 0 }
     decrement(edit @nodes, edit @marks, edit @suspects, edit @pending, target)
   })
 }

@@ -62,6 +62,8 @@ pub fn Overflow.new() -> Overflow { Overflow {} }
 
 // Where the block starts in the pool, or which table it is.
 fn Links.position(self) -> Int {
+  proved require @start() <= 1 << 56
+  claim never panics
   claim result == @start()
 
   Int(@cells[0]) | Int(@cells[1]) << 32
@@ -76,12 +78,17 @@ fn Links.set_position(edit self, position: Size) {
 
 pub fn Links.block(self, overflow: Overflow) -> [Slot] {
   require @place is :block
+  proved require @is_kept_in(overflow)
+  claim never panics
   claim result == @targets(overflow)
 
   overflow.pool[@position()..@position() + @size]
 }
 
 pub fn Links.prefetch(self, overflow: Overflow) {
+  proved require @is_kept_in(overflow) and @place is not :cells
+  claim never panics
+
   overflow.pool.prefetch(@position())
   overflow.pool.prefetch(@position() + @size - 1)
 }
@@ -118,6 +125,7 @@ fn Links.grow_and_add(edit self, edit overflow: Overflow, target: Slot) {
 
 inline fn add_to_table(edit table: Map<Slot, u32>, target: Slot) {
   claim is_one_more(listed(table), listed(old table), target)
+  claim if has_no_zeros(old table) { has_no_zeros(table) }
 
   proof listed_counts(table)
   table.get_or_insert(target, 0) += 1
@@ -209,6 +217,7 @@ pub fn Links.remove(edit self, edit overflow: Overflow, source: Slot, target: Sl
 
 inline fn remove_from_table(edit table: Map<Slot, u32>, target: Slot) -> Bool {
   claim result == listed(old table).has(target)
+  claim if has_no_zeros(old table) { has_no_zeros(table) }
   claim if result {
     is_one_more(listed(old table), listed(table), target)
   } else {
@@ -234,6 +243,8 @@ pub inline fn Links.clear(edit self, edit overflow: Overflow, source: Slot) {
 // Calls `visit` once for each link. It's also given the number of links so far, so that its
 // invariant can say which are done.
 pub inline fn Links.each<E>(self, overflow: Overflow, visit: fn(Int, Slot) fails E) fails E {
+  proved require @is_kept_in(overflow)
+
   match @place {
     :cells => for done, target in @cells[..@size] { visit(done, target) }
     :block => for done, target in @block(overflow) { visit(done, target) }
@@ -251,7 +262,7 @@ pub inline fn Links.each<E>(self, overflow: Overflow, visit: fn(Int, Slot) fails
 
           prove done < @targets(overflow).size and @targets(overflow)[done] == target
           visit(done, target)
-          done += 1
+          done = count_link(done)
         }
       }
 
@@ -260,10 +271,15 @@ pub inline fn Links.each<E>(self, overflow: Overflow, visit: fn(Int, Slot) fails
   }
 }
 
+// This only overflows if one object has 2^63 links. It's a function so that the claims that a call
+// never panics can leave out just this.
+pub fn count_link(done: Int) -> Int { done + 1 }
+
 // Returns where the block starts.
 fn Overflow.take_block(edit self, capacity: Size, source: ProofOnly<Slot>) -> Size {
   proved require capacity % block_step == 0
   claim owns(@cell_owners, result, capacity, :object(source))
+  claim @vacant_blocks.size >= max(old @vacant_blocks.size, capacity / block_step + 1)
   claim @pool.size >= old @pool.size and every cell, owner in old @cell_owners {
     if owner is :object(_) {
       not (result <= cell < result + capacity)

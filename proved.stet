@@ -111,6 +111,7 @@ spec fn is_held_chain(store: Store<Text>, chain: [Object]) -> Bool {
 // `each` visits an object once if it's there, with its own value, and otherwise not at all.
 pub fn values_visited(store: Store<Text>, object: Object) -> List<Text> {
   claim terminates
+  claim never panics
   claim if store.get(object) is some(value) { result == [value] } else { result.is_empty() }
 
   var values = List<Text>()

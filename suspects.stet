@@ -1,6 +1,6 @@
 // The buffer of suspects.
 
-import ./arena { Slot }
+import ./arena { Slot, are_below }
 import ./marks { Mark, Meaning, mark_of, only_suspects_differ }
 
 // An object's mark says whether it's a suspect. Nothing says where it is in the list, so a suspect
@@ -17,7 +17,7 @@ pub fn Suspects.new() -> Suspects { Suspects { entries: [], size: 0, members: pr
 
 // Whether the members are the objects that are marked as suspects, and each has an entry.
 pub spec fn Suspects.agrees_with(self, marks: [Mark]) -> Bool {
-  @entries.size <= 2 * @size and every slot: Slot {
+  @size <= @entries.size <= 2 * @size and are_below(@entries, marks.size) and every slot: Slot {
     @members.count_of(slot) == Int(mark_of(marks, slot).is_suspect)
       and @members.count_of(slot) <= @entries.count_of(slot)
   }

@@ -26,6 +26,10 @@ spec fn Links.start(self) -> Int { @cells[0] + @cells[1] * 0x1_0000_0000 }
 
 spec fn listed(table: Map<Slot, u32>) -> [Slot] { spelled_out(table.entry_list()) }
 
+spec fn has_no_zeros(table: Map<Slot, u32>) -> Bool {
+  every _, times in table { times > 0 }
+}
+
 spec fn spelled_out(entries: [MapEntry<Slot, u32>]) -> [Slot] {
   entries.flat_map(entry => copies(entry.key, entry.value))
 }
@@ -65,7 +69,9 @@ pub spec fn Links.is_kept_in(self, overflow: Overflow) -> Bool {
   match @place {
     :cells => every at in @size..inline_capacity { @cells[at] == @source }
     :block => owns(overflow.cell_owners, @start(), @capacity, :object(@source))
+      and @capacity / block_step < overflow.vacant_blocks.size
     :table => owns(overflow.table_owners, @start(), 1, :object(@source))
+      and has_no_zeros(overflow.tables[@start()])
   }
 }
 
@@ -73,6 +79,7 @@ pub spec fn Links.is_kept_in(self, overflow: Overflow) -> Bool {
 pub spec fn Overflow.keeps_all_but(self, source: Slot, earlier: Overflow) -> Bool {
   @pool.size >= earlier.pool.size
     and @tables.size >= earlier.tables.size
+    and @vacant_blocks.size >= earlier.vacant_blocks.size
     and (every at, owner in earlier.cell_owners {
       if owner is :object(other) and other != source {
         @cell_owners[at] == owner and @pool[at] == earlier.pool[at]
