@@ -84,10 +84,10 @@ These times are from one run of test/scale.stet, built with `stet build test/sca
 
 The claims are in cycles.stet and proved.stet. They speak of a plain list of holds and links (model.stet), which is proved to be what the store really has. rules.stet says what's true between calls, and proofs/ has the lemmas. `stet prove` in a program that uses the package checks some of this again for that program's types, which takes several seconds.
 
-**Where the proofs stop.** They don't rule out a panic in `collect`, or in taking a freed object out of the buffer of suspects, or when one object has 2^63 links. They say nothing of time or memory, since `examined` is a number of objects and not of steps. They don't cover a handle from another store.
+**Where the proofs stop.** They don't rule out a panic in taking a freed object out of the buffer of suspects, or when one object has 2^63 links. They say nothing of time or memory, since `examined` is a number of objects and not of steps. They don't cover a handle from another store.
 
 **Only tested:**
-- That `collect` and the buffer of suspects don't panic, and that `each` stops when a visit fails. tests/ compares the store with a separate, plain model on generated calls, long random sessions and every graph of three objects.
+- That taking out a suspect doesn't panic (suspects.tests), and that `each` stops when a visit fails. tests/ compares the store with a separate, plain model on generated calls, long random sessions and every graph of three objects.
 - That no chain overflows the stack, and that a small group is cheap to collect in a large drawing. test/scale.stet frees, surveys, restores and collects chains of five million, and checks a random million-object graph against a full trace. test/session.stet checks that the editing session's answers add up to those of the first, plain version of the store.
 - That a value's cleanup runs in the call that frees it, and that blocks and tables are used again.
 - That a program which imports the package can compare handles (test/importer.sh).

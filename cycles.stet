@@ -240,6 +240,7 @@ pub fn Store.each<T: Owned, E>(self, visit: fn(Handle<T>, T) fails E) fails E { 
 // it only visits what the suspects reach.
 pub fn Store.collect(edit self) -> ignorable Collection {
   claim terminates
+  claim never panics except [links.count_link]
 
   // The survivors are exactly those that a full trace would find, with their holds and links.
   claim every handle: Handle<T> { @has(handle) == (old self).is_reachable(handle) }

@@ -73,6 +73,7 @@ pub spec fn every_slot() -> [Slot] {
   opaque
 
   claim every slot: Slot { result.count_of(slot) == 1 }
+  claim result.size == 1 << 32
 
   slots_below(1 << 32)
 }
@@ -80,6 +81,7 @@ pub spec fn every_slot() -> [Slot] {
 spec fn slots_below(end: Int) -> [Slot] {
   require 0 <= end <= 1 << 32
   claim every slot: Slot { result.count_of(slot) == Int(slot < end) }
+  claim result.size == end
 
   if end == 0 { [] } else { slots_below(end - 1) + [Slot(end - 1)] }
 }

@@ -136,6 +136,13 @@ spec fn has_exact_counts(nodes: [Node], model: Model) -> Bool {
   every slot: Slot { node_count(nodes, slot) == model.references(slot) }
 }
 
+// Whether each object has a slot, and no more references than its count can hold.
+spec fn counts_fit(model: Model, slot_count: Int) -> Bool {
+  every slot: Slot {
+    model.references(slot) <= if slot < slot_count { 0xffff_ffff } else { 0 }
+  }
+}
+
 // Whether only the objects that have a reference have links.
 spec fn has_no_stray_links(model: Model) -> Bool {
   every source: Slot {

@@ -16,6 +16,7 @@ const large_block = 8
 // how many objects it examined.
 inline fn Graph.survey_suspects(edit self) -> Size {
   proved require @is_sound()
+  claim never panics except [count_link]
   claim @has_no_suspects() and is_left_in_doubt(@model, @on_trial)
   claim result == @model.number_examined(old @suspects.members)
 
@@ -54,6 +55,7 @@ fn survey(
   proved require stores_links(nodes, overflow, model) and has_exact_counts(nodes, model)
   proved require is_surveying(model, marks, on_trial, []) and postponed.is_empty()
   proved require are_examined(model, suspects, on_trial)
+  claim never panics except [count_link]
   claim is_surveyed(model, marks, on_trial) and are_examined(model, suspects, on_trial)
   claim postponed.is_empty() and (old on_trial).is_prefix_of(on_trial)
 
@@ -117,6 +119,8 @@ inline fn visit_cells(
 ) {
   proved require stores_links(nodes, overflow, model) and has_exact_counts(nodes, model)
   proved require slot < nodes.size and nodes[slot].links.place is :cells
+  proved require marks.size == nodes.size
+  claim never panics
   claim if mark_of(old marks, slot).is_reached {
     has_visited(model, marks, on_trial, old marks, old on_trial, slot)
   }
@@ -125,14 +129,15 @@ inline fn visit_cells(
   marks[slot].add_references(Int(node.count) + inline_capacity - node.links.size)
   spec credited = marks
   spec cells = node.links.cells[..]
+  proof spare_cells_are_the_source(node.links, overflow)
+  proof targets_have_slots(nodes, overflow, model, slot)
+  prove are_below(cells, nodes.size)
   for k in 0..inline_capacity {
     invariant has_followed(marks, on_trial, credited, old on_trial, cells[..k])
 
     prove cells[..k + 1] == cells[..k] + [cells[k]]
     follow(nodes, edit marks, edit on_trial, node.links.cells[k])
   }
-
-  proof spare_cells_are_the_source(node.links, overflow)
 }
 
 inline fn visit_overflow(
@@ -144,12 +149,15 @@ inline fn visit_overflow(
   model: ProofOnly<Model>,
 ) {
   proved require stores_links(nodes, overflow, model) and has_exact_counts(nodes, model)
+  proved require slot < nodes.size == marks.size
+  claim never panics except [count_link]
   claim has_visited(model, marks, on_trial, old marks, old on_trial, slot)
 
   node = nodes[slot]
   marks[slot].add_references(node.count)
   spec credited = marks
   spec targets = node.links.targets(overflow)
+  proof targets_have_slots(nodes, overflow, model, slot)
   if node.links.place is :block {
     follow_all(nodes, edit marks, edit on_trial, node.links.block(overflow))
   } else {
@@ -182,6 +190,8 @@ inline fn follow_all(
   edit on_trial: List<Slot>,
   targets: [Slot],
 ) {
+  proved require are_below(targets, marks.size)
+  claim never panics
   claim has_followed(marks, on_trial, old marks, old on_trial, targets)
 
   var size = on_trial.size
@@ -215,6 +225,8 @@ fn dismiss_survivors(
   proved require stores_links(nodes, overflow, model) and has_no_stray_links(model)
   proved require is_surveyed(model, marks, on_trial) and is_reachable_but_for(model, on_trial)
   proved require suspect_count <= on_trial.size
+  proved require has_exact_counts(nodes, model) and marks.size == nodes.size
+  claim never panics except [count_link]
   claim are_at_rest(model, marks)
   claim is_left_in_doubt(model, on_trial)
     or (on_trial.is_empty()
@@ -264,10 +276,13 @@ inline fn set_alive_with_targets(
   model: ProofOnly<Model>,
 ) {
   proved require stores_links(nodes, overflow, model)
+  proved require has_exact_counts(nodes, model) and source < nodes.size == marks.size
+  claim never panics except [count_link]
   claim has_set_alive(model, marks, old marks, source)
 
   marks[source].set_alive()
   spec targets = targets_of(nodes, overflow, source)
+  proof targets_have_slots(nodes, overflow, model, source)
   nodes[source].links.each(overflow, (_done, target) => {
     invariant 0 <= _done <= targets.size and every slot: Slot {
       was = mark_of(old marks, slot)
@@ -285,6 +300,8 @@ inline fn set_alive_with_targets(
 // Wipes these objects' marks, and keeps those that weren't marked as alive.
 inline fn keep_doubtful(edit slots: List<Slot>, edit marks: [Mark]) {
   proved require every slot: Slot { slots.count_of(slot) <= 1 }
+  proved require are_below(slots, marks.size)
+  claim never panics
   claim has_wiped(marks, old marks, old slots)
   claim every slot: Slot {
     slots.count_of(slot)

@@ -40,6 +40,7 @@ pub fn Graph.collect<T: Owned>(edit self, edit arena: Arena<T>) -> Collection {
 // alive.
 fn Graph.subtract_internal_references(edit self) -> Size {
   proved require has_exact_counts(@nodes, @model) and is_left_in_doubt(@model, @on_trial)
+  claim never panics except [count_link]
   claim has_subtracted(@nodes, @model, @on_trial)
   claim if result >= @on_trial.size { have_no_count(@nodes, @on_trial) }
 
@@ -49,6 +50,7 @@ fn Graph.subtract_internal_references(edit self) -> Size {
     invariant only_counts_differ(@nodes, old @nodes)
       and has_subtracted(@nodes, @model, @on_trial[..at])
 
+    proof one_more_source(@model, @on_trial[..at + 1], @on_trial[..at], source)
     spec before = @nodes
     links = @nodes[source].links
     spec targets = links.targets(@overflow)
@@ -58,13 +60,15 @@ fn Graph.subtract_internal_references(edit self) -> Size {
 
       prove _done < targets.size and targets[.._done + 1] == targets[.._done] + [target]
       prove node_count(@nodes, target) <= @model.references(target)
+      prove targets[.._done + 1].count_of(target) <= targets.count_of(target)
+      prove node_count(@nodes, target) > 0
+      proof fewer_is_shorter(emptied, every_slot())
       @nodes[target].count -= 1
       unreferenced += Int(@nodes[target].count == 0)
       spec emptied = if @nodes[target].count == 0 { emptied + [target] } else { emptied }
     })
 
     prove has_added(@nodes, before, -1, targets)
-    proof one_more_source(@model, @on_trial[..at + 1], @on_trial[..at], source)
   }
 
   proof if unreferenced >= @on_trial.size { as_many_is_all(emptied, @on_trial) }
@@ -77,6 +81,8 @@ fn Graph.restore_survivors(edit self) {
   proved require @has_no_suspects() and has_no_stray_links(@model)
   proved require has_subtracted(@nodes, @model, @on_trial)
     and is_reachable_but_for(@model, @on_trial)
+  proved require counts_fit(@model, @nodes.size)
+  claim never panics except [count_link]
   claim @has_no_suspects()
   claim has_subtracted(@nodes, @model, @on_trial) and is_reachable_but_for(@model, @on_trial)
   claim have_no_count(@nodes, @on_trial)
@@ -103,6 +109,7 @@ fn Graph.restore_survivors(edit self) {
       spec (was_nodes, was_marks, was_pending) = (@nodes, @marks, @pending)
       survivor = @pending.pop() else break
       spec rest = @pending
+      proof one_more_source(@model, marked(@marks) + was_pending, marked(@marks) + rest, survivor)
       restore_links(edit @nodes, @overflow, edit @marks, edit @pending, survivor, @model)
       proof restoring_goes_on(
         @nodes, @marks, @pending, was_nodes, was_marks, rest, @model, @on_trial, survivor,
@@ -125,11 +132,18 @@ inline fn restore_links(
   model: ProofOnly<Model>,
 ) {
   proved require stores_links(nodes, overflow, model)
+  proved require survivor < nodes.size == marks.size and counts_fit(model, nodes.size)
+  proved require every slot: Slot {
+    node_count(nodes, slot) + model.links_between(survivor, slot) <= model.references(slot)
+  }
+
+  claim never panics except [count_link]
   claim only_counts_differ(nodes, old nodes) and only_suspects_differ(marks, old marks)
   claim has_restored(nodes, marks, pending, old nodes, old marks, old pending, model, survivor)
 
   links = nodes[survivor].links
   spec targets = links.targets(overflow)
+  proof targets_have_slots(nodes, overflow, model, survivor)
   links.each(overflow, (_done, target) => {
     invariant 0 <= _done <= targets.size and has_added(nodes, old nodes, 1, targets[.._done])
     invariant every slot: Slot {
@@ -140,6 +154,8 @@ inline fn restore_links(
     }
 
     prove _done < targets.size and targets[.._done + 1] == targets[.._done] + [target]
+    prove targets[.._done + 1].count_of(target) <= targets.count_of(target)
+    prove node_count(nodes, target) < model.references(target)
     nodes[target].count += 1
     if marks[target].acquit() { pending.push(target) }
   })
@@ -151,6 +167,7 @@ fn Graph.free_garbage<T: Owned>(edit self, edit arena: Arena<T>) -> Size {
   proved require has_subtracted(@nodes, @model, @on_trial)
     and is_reachable_but_for(@model, @on_trial)
   proved require have_no_count(@nodes, @on_trial)
+  claim never panics
   claim @is_sound() and @matches(arena) and @model.is_rest_of(old @model) and @suspect_count() == 0
   claim every slot: Slot {
     (@model.references(slot) > 0) == (old @model).is_reachable(slot)
