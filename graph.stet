@@ -230,6 +230,8 @@ fn Graph.free_pending<T: Owned>(edit self, edit arena: Arena<T>) -> Size {
   while not @pending.is_empty() {
     invariant @is_consistent() and @matches(arena) and @model.has_kept_links_in_use(old @model)
     invariant @has_noted_suspects(old self) and @model.has_no_more_references(old @model)
+
+    // Only an object with no references is freed, and that's never part of a cycle.
     invariant @model.keeps_cycles(old @model)
     decreases arena.size
 

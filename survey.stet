@@ -64,6 +64,8 @@ fn survey(
   loop {
     invariant is_surveying(model, marks, on_trial, visited)
       and are_examined(model, suspects, on_trial)
+
+    // Each object is taken from the list once, so each pass visits at least one that's new.
     invariant is_queued(on_trial, next, visited, postponed)
       and (old on_trial).is_prefix_of(on_trial)
     decreases number_left_out(visited)

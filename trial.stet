@@ -21,7 +21,6 @@ pub fn Graph.collect<T: Owned>(edit self, edit arena: Arena<T>) -> Collection {
 
   if @suspects.size == 0 {
     proof live_suspects_mean_no_garbage(@model, @marks)
-    proof reachable_is_in_use(@model)
     return Collection { examined: 0, freed: 0 }
   }
 

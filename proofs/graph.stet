@@ -117,7 +117,4 @@ pub proof fn suspects_are_counted(graph: Graph) {
 proof fn targets_have_slots(nodes: [Node], overflow: Overflow, model: Model, source: Slot) {
   require stores_links(nodes, overflow, model), counts_fit(model, nodes.size)
   claim are_below(targets_of(nodes, overflow, source), nodes.size)
-
-  targets = targets_of(nodes, overflow, source)
-  prove every target in targets { targets.count_of(target) > 0 }
 }

@@ -111,8 +111,6 @@ proof fn one_more_is_taken(on_trial: [Slot], next: Int, visited: [Slot], postpon
   claim is_queued(on_trial, next + 1, visited, postponed + [on_trial[next]])
   claim number_left_out(on_trial[..next + 1]) < number_left_out(on_trial[..next])
 
-  prove on_trial[..next + 1] == on_trial[..next] + [on_trial[next]]
-
   one_fewer_is_left_out(on_trial[..next], on_trial[next])
 }
 
@@ -285,9 +283,6 @@ proof fn a_dismissal_goes_on(
 
   a_balance_is_never_made_up(model, surveyed, on_trial, slot)
   reachable_is_closed(model)
-  prove every other: Slot {
-    if is_anchored(model, was_marks, other) { is_anchored(model, marks, other) }
-  }
 }
 
 proof fn dismissing_ends(

@@ -149,12 +149,6 @@ proof fn no_count_means_garbage(nodes: [Node], model: Model, slots: [Slot]) {
   reachable_is_inside(model, slot => slots.count_of(slot) == 0 and node_count(nodes, slot) > 0)
 }
 
-proof fn reachable_is_in_use(model: Model) {
-  claim every slot: Slot {
-    if model.is_reachable(slot) { model.references(slot) > 0 }
-  }
-}
-
 // With only reachable objects left, the held ones lead to them all.
 proof fn survivors_are_covered(model: Model, marks: [Mark], earlier: Model) {
   require model.has_kept_links_in_use(earlier)
