@@ -88,7 +88,7 @@ The claims are in cycles.stet and proved.stet. They speak of a plain list of hol
 
 **Only tested:**
 - That taking out a suspect doesn't panic (suspects.tests), and that `each` stops when a visit fails. tests/ compares the store with a separate, plain model on generated calls, long random sessions and every graph of three objects.
-- That no chain overflows the stack, and that a small group is cheap to collect in a large drawing. test/scale.stet frees, surveys, restores and collects chains of five million, and checks a random million-object graph against a full trace. test/session.stet checks that the editing session's answers add up to those of the first, plain version of the store.
+- That no chain overflows the stack, and that a small group is cheap to collect in a large drawing. test/scale.stet frees, surveys, restores and collects chains of five million, compares a small group's time among a thousand and a million objects, and checks a random million-object graph against a full trace. test/session.stet checks that the editing session's answers add up to those of the first, plain version of the store.
 - That a value's cleanup runs in the call that frees it, and that blocks and tables are used again.
 - That a program which imports the package can compare handles (test/importer.sh).
 

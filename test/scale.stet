@@ -5,8 +5,7 @@ import random
 
 const million = 1_000_000
 
-// Each job takes well under a second when it's optimized. One that did work for every object in the
-// drawing at each of its steps would take minutes.
+// Each job takes well under a second when it's optimized.
 const time_limit = 30s
 
 fn check(holds: Bool, what: Str) {
@@ -115,6 +114,41 @@ fn replace_groups(objects: Size) {
   })
 }
 
+type Drawing { store: Store<Int>, page: Handle<Int> }
+
+fn Drawing.new(objects: Size) -> Drawing {
+  var store = Store<Int>.new()
+  page = store.insert(0)
+  for _ in 0..objects / 4 { _ = insert_group(edit store, page) }
+  Drawing { store, page }
+}
+
+// Each group takes the last one's slots, so it's in the cache however large the drawing is.
+fn Drawing.time_small_groups(edit self) -> Duration {
+  start = Clock.monotonic()
+  for _ in 0..200 {
+    group = insert_group(edit @store, @page)
+    @store.unlink(@page, group)
+    check(@store.collect().freed == 4, "the group is freed")
+  }
+
+  Clock.monotonic() - start
+}
+
+// The two should take the same time. They take turns, and only the best of many short runs counts,
+// so that a busy machine can't tip the balance.
+fn compare_small_and_large() {
+  var small = Drawing.new(1000), large = Drawing.new(million)
+  var in_small = time_limit, in_large = time_limit
+  for _ in 0..100 {
+    in_small = min(in_small, small.time_small_groups())
+    in_large = min(in_large, large.time_small_groups())
+  }
+
+  Console.print("Small groups take {in_small} among 1000, and {in_large} among {million}")
+  check(in_large < in_small * 5, "a small group's cost doesn't grow with the drawing")
+}
+
 // Returns the count that a full trace finds for each object, which is 0 if it isn't reached.
 fn traced_counts(targets: [List<Int>], held: [Int]) -> List<Int> {
   var counts = List.filled(targets.size, 0), references = copy held
@@ -162,5 +196,6 @@ fn main() {
   restore_long_chain(5 * million)
   replace_groups(1000)
   replace_groups(million)
+  compare_small_and_large()
   random_tangle(million)
 }
