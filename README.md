@@ -38,7 +38,7 @@ An object's count is its *holds*, which are your references from outside the sto
 - `release` and `unlink` return how many objects they freed. A freed value is dropped at once, so its cleanup runs then.
 - A call fails with a `Refusal` if its object was freed, or if there's no such hold or link. It also fails past 2^32 - 1 slots, or that many references to one object.
 - **You choose when to collect,** such as after a command or when the editor is idle. Until then a dead cycle's handles still work, and holding one brings it back.
-- **Hold the page.** A collection stops at held objects, so a group that points back at a held page costs only its own size.
+- **Hold the page.** A collection stops at held objects, so a group that points back at a held page costs only its own size. Hold a large layer too, or a group that points back at it costs a walk of the layer.
 - Links have no order. Keep a stacking order, or which end of a connector is which, in the value.
 - **Use a handle only with the store that made it.** Another store may take it for one of its own.
 - A copy of a store knows only the handles that were made before the copy. After that, the two give out the same handles for different objects. So if you undo by going back to a copy, drop every handle that was made since, such as those in the selection.
@@ -69,7 +69,7 @@ These times are from one run of test/scale.stet, built with `stet build test/sca
 | Collect that chain | 150 ms |
 
 ## What's proved, and what's tested
-**Proved** of the tuned code itself, for calls that return, with the value types that this package uses:
+**Proved** of the tuned code itself, with the value types that this package uses:
 - **Nothing reachable is freed.** `release` and `unlink` keep every object that the remaining holds reach. `insert`, `insert_under`, `hold` and `link` free nothing. If you hold an object and follow its links, what you find outlives any calls that don't release that object or cut one of those links.
 - **A collection's survivors are exactly those of a full trace.** The survey's byte wraps, but it never makes up a reference from outside. While `suspect_count()` is 0, there's no garbage.
 - **Each count equals the holds plus the links,** and an object is there just while that's above zero, so freeing is prompt. A call changes only the hold or the link that it names, and drops the links of what it frees. `targets` lists each link once, and none dangles.
@@ -84,12 +84,13 @@ These times are from one run of test/scale.stet, built with `stet build test/sca
 
 The claims are in cycles.stet and proved.stet. They speak of a plain list of holds and links (model.stet), which is proved to be what the store really has. rules.stet says what's true between calls, and proofs/ has the lemmas. `stet prove` in a program that uses the package checks some of this again for that program's types, which takes several seconds.
 
-**Where the proofs stop.** They don't rule out a panic in taking a freed object out of the buffer of suspects, or when one object has 2^63 links. They say nothing of time or memory, since `examined` is a number of objects and not of steps. They don't cover a handle from another store.
+**Where the proofs stop.** They don't rule out a panic in taking a freed object out of the buffer of suspects, or when one object has 2^63 links. They don't cover running out of memory, or a value's own cleanup. They set no limit on time, since `examined` is a number of objects and not of steps. They don't cover a handle from another store.
 
 **Only tested:**
 - That taking out a suspect doesn't panic (suspects.tests), and that `each` stops when a visit fails. tests/ compares the store with a separate, plain model on generated calls, long random sessions and every graph of three objects.
 - That no chain overflows the stack, and that a small group is cheap to collect in a large drawing. test/scale.stet frees, surveys, restores and collects chains of five million, compares a small group's time among a thousand and a million objects, and checks a random million-object graph against a full trace. test/session.stet checks that the editing session's answers add up to those of the first, plain version of the store.
 - That a value's cleanup runs in the call that frees it, and that blocks and tables are used again.
+- That a copy of a store knows the earlier handles, and is independent of the original.
 - That a program which imports the package can compare handles (test/importer.sh).
 
 **Checked at run time:** the indexes and arithmetic that aren't proved, so a bug there panics.

@@ -1,4 +1,4 @@
-// The editing session that TICKET.md describes, written as an ordinary caller would write it.
+// An editing session in a large drawing, written as an ordinary caller would write it.
 
 import cycles { Handle, Store }
 import random
