@@ -79,12 +79,12 @@ These times are from one run of test/scale.stet, built with `stet build test/sca
 - Once an object is freed, its handle never finds anything again, whatever calls follow.
 - A call fails with `:freed` exactly when it's given a handle that finds nothing. Otherwise it's refused just if there's no such hold or link, or a count or the store is full, and the refusal says which. A refused call leaves the store as it was.
 - The suspects are just the objects that have lost a reference since the last collection, and are still there. `examined` is the number of those and of all that they reach, stopping at held objects.
-- No call loops forever, and none panics, but for the exceptions below.
+- The calls that change the store, and `count`, `targets` and `each`, never loop forever. They don't panic either, but for the exceptions below.
 - An object's links fit the cells or the block that they're in, and no two objects share a block or a table.
 
 The claims are in cycles.stet and proved.stet. They speak of a plain list of holds and links (model.stet), which is proved to be what the store really has. rules.stet says what's true between calls, and proofs/ has the lemmas. `stet prove` in a program that uses the package checks some of this again for that program's types, which takes several seconds.
 
-**Where the proofs stop.** They don't rule out a panic in taking a freed object out of the buffer of suspects, or when one object has 2^63 links. They don't cover running out of memory, or a value's own cleanup. They set no limit on time, since `examined` is a number of objects and not of steps. They don't cover a handle from another store.
+**Where the proofs stop.** They don't rule out a panic in taking a freed object out of the buffer of suspects, or when one object has 2^63 links. They don't cover running out of memory, or your own code in a cleanup or a visit. They set no limit on time, since `examined` is a number of objects and not of steps. They don't cover a handle from another store.
 
 **Only tested:**
 - That taking out a suspect doesn't panic (suspects.tests), and that `each` stops when a visit fails. tests/ compares the store with a separate, plain model on generated calls, long random sessions and every graph of three objects.
