@@ -7,7 +7,7 @@ Add it to a program with `stet add PATH/TO/THIS/FOLDER diagram/cycles`.
 import diagram/cycles { Store }
 
 fn main() {
-  var store = Store<Text>.new()
+  var store = Store<Text>.new(1)
   page = store.insert("page")                       // You hold the page.
   box = store.insert_under(page, "box")             // The page points at the box,
   connector = store.insert_under(box, "connector")  // the box at its connector,

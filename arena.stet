@@ -16,7 +16,12 @@ Handle is Equal
 // The generation is the number of values that have been freed from this slot.
 type Entry<T: Owned> { generation: u32 = 0, value: T? = none }
 
-pub type Arena<T: Owned> { entries: List<Entry<T>>, vacant: List<Slot>, pub readonly size: Size }
+pub type Arena<T: Owned> {
+  pub readonly store_number: u32,
+  entries: List<Entry<T>>,
+  vacant: List<Slot>,
+  pub readonly size: Size,
+}
   claim @size == @entries.count(entry => entry.value is not none)
   claim @entries.size <= max_slots
   // A slot is only given out if it's empty, and only once.
@@ -32,7 +37,9 @@ pub type Arena<T: Owned> { entries: List<Entry<T>>, vacant: List<Slot>, pub read
     entry.value is not none or entry.generation == retired or @vacant.has(slot)
   }
 
-pub fn Arena.new() -> Arena<T> { Arena { entries: [], vacant: [], size: 0 } }
+pub fn Arena.new(store_number: u32) -> Arena<T> {
+  Arena { store_number, entries: [], vacant: [], size: 0 }
+}
 
 // Returns none if there's no slot left. A slot that's new is always the next in order.
 pub inline fn Arena.insert(edit self, take value: T) -> Handle<T>? {

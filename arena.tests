@@ -1,5 +1,5 @@
 test "a freed slot is reused under a new handle" {
-  var arena = Arena<Text>.new()
+  var arena = Arena<Text>.new(1)
   first = try arena.insert("first")
   arena.free(first.slot)
   second = try arena.insert("second")
@@ -8,7 +8,8 @@ test "a freed slot is reused under a new handle" {
 }
 
 test "a slot is retired when it runs out of generations" {
-  var arena = Arena<Text> { entries: [Entry { generation: retired - 1 }], vacant: [0], size: 0 }
+  worn = Entry<Text> { generation: retired - 1 }
+  var arena = Arena<Text> { store_number: 1, entries: [worn], vacant: [0], size: 0 }
   last = try arena.insert("last")
   arena.free(last.slot)
   next = try arena.insert("next")

@@ -35,13 +35,16 @@ Refusal is Shown {
 pub type Store<T: Owned> { arena: Arena<T>, graph: Graph }
   // Each count equals the references held, and the objects that are there are just those with one.
   claim @graph.is_sound() and @graph.matches(@arena)
+  claim every pub method except [get] { @number() == (old self).number() }
   claim every pub method except [get] { @arena.follows(old @arena) }
   claim every pub method except [get, collect] { @graph.has_noted_suspects(old @graph) }
 
-pub fn Store.new() -> Store<T> {
+// Give each drawing that's opened a fresh number. A copy of a store keeps its number.
+pub fn Store.new(number: u32) -> Store<T> {
+  claim result.number() == number
   claim result.size() == 0 and result.model() == Model {} and result.suspect_count() == 0
 
-  Store { arena: Arena.new(), graph: Graph.new() }
+  Store { arena: Arena.new(number), graph: Graph.new() }
 }
 
 // The number of objects that haven't been freed.
@@ -255,6 +258,8 @@ pub fn Store.collect(edit self) -> ignorable Collection {
 
 // The holds and the links, which model.stet describes.
 spec fn Store.model(self) -> Model { @graph.model }
+
+internal spec fn Store.number(self) -> u32 { @arena.store_number }
 
 internal spec fn Store.is_held(self, handle: Handle<T>) -> Bool {
   @has(handle) and @model().is_held(handle.slot)

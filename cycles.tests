@@ -1,7 +1,7 @@
 import sim
 
 test "an object lives until its last hold is released" {
-  var store = Store<Text>.new()
+  var store = Store<Text>.new(1)
   box = store.insert("box")
   store.hold(box)
   expect store.count(box) == 2
@@ -10,14 +10,14 @@ test "an object lives until its last hold is released" {
 }
 
 test "a value can be changed in place" {
-  var store = Store<Text>.new()
+  var store = Store<Text>.new(1)
   box = store.insert("box")
   if edit store.get(box) is some(label) { label.add(" 1") }
   expect store.get(box) == "box 1"
 }
 
 test "a freed object's handle is refused, even when its slot has been reused" {
-  var store = Store<Text>.new()
+  var store = Store<Text>.new(1)
   stale = store.insert("old")
   store.release(stale)
   fresh = store.insert("new")
@@ -35,7 +35,7 @@ test "a freed object's handle is refused, even when its slot has been reused" {
 }
 
 test "a copy knows the handles from before it was made, and then goes its own way" {
-  var store = Store<Text>.new()
+  var store = Store<Text>.new(1)
   stale = store.insert("old")
   store.release(stale)
   page = store.insert("page")
@@ -50,7 +50,7 @@ test "a copy knows the handles from before it was made, and then goes its own wa
 }
 
 test "freeing an object promptly frees what only it pointed at" {
-  var store = Store<Text>.new()
+  var store = Store<Text>.new(1)
   group = store.insert("group")
   box = store.insert("box")
   style = store.insert("style")
@@ -62,7 +62,7 @@ test "freeing an object promptly frees what only it pointed at" {
 }
 
 test "each of two links to the same target counts" {
-  var store = Store<Text>.new()
+  var store = Store<Text>.new(1)
   connector = store.insert("connector")
   box = store.insert("box")
   for _ in 0..2 { store.link(connector, box) }
@@ -73,7 +73,7 @@ test "each of two links to the same target counts" {
 }
 
 test "a caller can't give up a reference that it doesn't have" {
-  var store = Store<Text>.new()
+  var store = Store<Text>.new(1)
   group = store.insert("group")
   box = store.insert("box")
   store.link(group, box)
@@ -84,7 +84,7 @@ test "a caller can't give up a reference that it doesn't have" {
 }
 
 test "an object that survives losing a reference is a suspect, once, until it's freed" {
-  var store = Store<Text>.new()
+  var store = Store<Text>.new(1)
   group = store.insert("group")
   boxes = ["a", "b", "c"].map(label => store.insert(label))
   for box in boxes {
@@ -106,7 +106,7 @@ test "an object that survives losing a reference is a suspect, once, until it's 
 type Enough {}
 
 test "each stops at the first visit that fails" {
-  var store = Store<Int>.new(), visits = 0
+  var store = Store<Int>.new(1), visits = 0
   for n in 0..3 { _ = store.insert(n) }
   expect store.each((_, _) => {
     visits += 1
@@ -126,7 +126,7 @@ fn insert_ring(edit store: Store<Int>, size: Size) -> List<Handle<Int>> {
 
 test "a cycle survives while it's held, and the next collection after that frees it" {
   size = each(1, 2, 10)
-  var store = Store<Int>.new()
+  var store = Store<Int>.new(1)
   ring = insert_ring(edit store, size)
   expect store.collect().freed == 0 and store.suspect_count() == 0
   expect store.release(ring[0]) == 0 and store.size() == size
@@ -135,7 +135,7 @@ test "a cycle survives while it's held, and the next collection after that frees
 }
 
 test "what garbage points at survives if it's reachable, without the garbage's references" {
-  var store = Store<Int>.new()
+  var store = Store<Int>.new(1)
   garbage = insert_ring(edit store, 2)
   kept = insert_ring(edit store, 3)
   store.link(garbage[1], kept[0])
@@ -146,7 +146,7 @@ test "what garbage points at survives if it's reachable, without the garbage's r
 }
 
 test "garbage that's held again before a collection survives it" {
-  var store = Store<Int>.new()
+  var store = Store<Int>.new(1)
   ring = insert_ring(edit store, 3)
   store.release(ring[0])
   store.hold(ring[2])
@@ -154,7 +154,7 @@ test "garbage that's held again before a collection survives it" {
 }
 
 test "a link from garbage doesn't save a suspect" {
-  var store = Store<Int>.new()
+  var store = Store<Int>.new(1)
   ring = insert_ring(edit store, 2)
   store.collect()
   store.release(ring[0])
@@ -163,7 +163,7 @@ test "a link from garbage doesn't save a suspect" {
 }
 
 test "a collection visits only what the suspects reach, and stops at what's held" {
-  var store = Store<Int>.new()
+  var store = Store<Int>.new(1)
   drawing = insert_ring(edit store, 200)
   group = insert_ring(edit store, 3)
   store.link(drawing[0], group[0])
@@ -189,7 +189,7 @@ FakeTextures is Textures {
 unique type Picture { texture: Int } cleanup Textures.unload(texture)
 
 test "a value is dropped by the call that frees it" with Textures = FakeTextures {} {
-  var store = Store<Picture>.new()
+  var store = Store<Picture>.new(1)
   looped = store.insert(Picture { texture: 1 })
   store.link(looped, looped)
   store.release(looped)
@@ -201,7 +201,7 @@ test "a value is dropped by the call that frees it" with Textures = FakeTextures
 }
 
 test "a full count refuses more references, and doesn't wrap" {
-  var store = Store<Text>.new()
+  var store = Store<Text>.new(1)
   style = store.insert("style")
   graph.hold_many(edit store.graph, style.slot, 0xffff_fffd)
   store.hold(style)
@@ -211,7 +211,7 @@ test "a full count refuses more references, and doesn't wrap" {
 }
 
 test "a suspect that's still held is cleared without a walk of what it reaches" {
-  var store = Store<Int>.new()
+  var store = Store<Int>.new(1)
   drawing = insert_ring(edit store, 200)
   store.collect()
   store.hold(drawing[0])
@@ -221,7 +221,7 @@ test "a suspect that's still held is cleared without a walk of what it reaches" 
 
 test "drawing and discarding a group again and again takes no more memory" {
   has_back_links = each(false, true)
-  var store = Store<Int>.new()
+  var store = Store<Int>.new(1)
   allocated = List.filled_by(
     2,
     _ => sim.bytes_allocated(

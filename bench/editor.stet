@@ -38,7 +38,7 @@ pub type Editor {
 }
 
 pub fn Editor.new(seed: Int) -> Editor {
-  var store = Store<Shape>.new()
+  var store = Store<Shape>.new(1)
   styles = List.filled_by(50, _ => store.insert(:style))
   Editor { store, rng: random.new(seed), styles }
 }

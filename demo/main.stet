@@ -28,7 +28,7 @@ fn tidy(edit store: Store<Shape>, occasion: Str) {
 }
 
 fn main() {
-  var store = Store<Shape>.new()
+  var store = Store<Shape>.new(1)
   page = store.insert(:page)  // The editor holds the page.
   group = add_member(edit store, page, :group)
   start = add_member(edit store, group, :box("Start"))

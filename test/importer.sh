@@ -21,7 +21,7 @@ fn check(holds: Bool, what: Str) {
 }
 
 fn keep_a_selection() {
-  var store = Store<Text>.new()
+  var store = Store<Text>.new(1)
   page = store.insert("page")
   box = store.insert_under(page, "box")
   check(box != page and store.targets(page) == [box], "handles can be compared")
@@ -38,7 +38,7 @@ fn keep_a_selection() {
 
 // A Shape is unique, so it can't be compared or be a key, but its handle can.
 fn keep_a_stacking_order() {
-  var store = Store<Shape>.new()
+  var store = Store<Shape>.new(1)
   page = store.insert(Shape {})
   (back, front) = (store.insert_under(page, Shape {}), store.insert_under(page, Shape {}))
   layers = Map.of_pairs([(back, "back"), (front, "front")])

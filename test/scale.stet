@@ -34,7 +34,7 @@ fn insert_chain(edit store: Store<Int>, length: Size, has_back_links: Bool) -> H
 }
 
 fn long_chains(length: Size) {
-  var store = Store<Int>.new()
+  var store = Store<Int>.new(1)
   one_way = insert_chain(edit store, length, false)
   timed("Free a chain of {length} by counting", length, () => {
     check(store.release(one_way) == length, "the whole chain is freed")
@@ -56,7 +56,7 @@ fn long_chains(length: Size) {
 
 // The suspect is so far from the anchor that the survey leaves the whole chain to the trial.
 fn restore_long_chain(length: Size) {
-  var store = Store<Int>.new()
+  var store = Store<Int>.new(1)
   anchor = store.insert(0)
   var last = anchor
   for n in 0..length {
@@ -95,7 +95,7 @@ fn insert_group(edit store: Store<Int>, page: Handle<Int>) -> Handle<Int> {
 
 // Every group is on one page, and points back at it.
 fn replace_groups(objects: Size) {
-  var store = Store<Int>.new(), rng = random.new(1)
+  var store = Store<Int>.new(1), rng = random.new(1)
   page = store.insert(0)
   var groups = List.filled_by(objects / 4, _ => insert_group(edit store, page))
   rounds = 250_000
@@ -117,7 +117,7 @@ fn replace_groups(objects: Size) {
 type Drawing { store: Store<Int>, page: Handle<Int> }
 
 fn Drawing.new(objects: Size) -> Drawing {
-  var store = Store<Int>.new()
+  var store = Store<Int>.new(1)
   page = store.insert(0)
   for _ in 0..objects / 4 { _ = insert_group(edit store, page) }
   Drawing { store, page }
@@ -161,7 +161,7 @@ fn traced_counts(targets: [List<Int>], held: [Int]) -> List<Int> {
 }
 
 fn random_tangle(objects: Size) {
-  var store = Store<Int>.new(), rng = random.new(2)
+  var store = Store<Int>.new(1), rng = random.new(2)
   handles = List.filled_by(objects, n => store.insert(n))
 
   // Links between neighbors make many small cycles, and the others join them up.

@@ -6,7 +6,7 @@ import ./model { Link, Model }
 
 // Objects are numbered in the order that they're inserted, and an object's value is its number.
 type Pair {
-  store: Store<Int> = Store.new(),
+  store: Store<Int> = Store.new(1),
   model: Model = Model {},
   handles: List<Handle<Int>> = [],  // Every handle so far, including the stale ones.
 }
