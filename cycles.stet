@@ -16,7 +16,13 @@ pub type Handle<T> = arena.Handle<T>
 pub type Collection = graph.Collection
 
 // Why a call was refused. A refused call changes nothing.
-pub type Refusal = freed | not_held | not_linked | too_many_objects | too_many_references
+pub type Refusal =
+  | freed
+  | not_held
+  | not_linked
+  | too_many_objects
+  | too_many_references
+  | wrong_store
 
 Refusal is Shown {
   fn text(self) -> Text {
@@ -26,6 +32,7 @@ Refusal is Shown {
       :not_linked => "there is no link from the source to the target"
       :too_many_objects => "the store has used all of its 2^32 - 1 slots"
       :too_many_references => "the object already has 2^32 - 1 references"
+      :wrong_store => "the handle belongs to another store"
     }
   }
 }

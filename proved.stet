@@ -16,6 +16,8 @@ pub type Call =
   | collect
 
 fn make_call(edit store: Store<Text>, call: Call) {
+  claim store.number() == (old store).number()
+
   // Only a release takes a hold away, and only an unlink takes a link from an object that's there.
   claim every object: Object {
     if (old store).is_held(object) and call != :release(object) { store.is_held(object) }
@@ -58,6 +60,30 @@ pub fn comes_back(edit store: Store<Text>, object: Object, calls: [Call]) -> Boo
   }
 
   false
+}
+
+// A store finds nothing for a handle from one with another number, refuses any call that names it,
+// and is left as it was. `other` is that store as it was when it gave the handle out, so it doesn't
+// matter what has become of it since.
+pub fn use_a_foreign_handle(edit store: Store<Text>, other: Store<Text>, object: Object, call: Call)
+    fails Refusal {
+  require other.has(object) and handles_in(call).has(object)
+  proved require store.number() != other.number()
+  claim not store.has(object) and store.get(object) is none and store.count(object) is none
+  claim identical(store, old store)
+
+  // An overwrite goes through `get`, which gives none and doesn't fail.
+  claim call is :overwrite(_, _) or (fails :wrong_store)
+
+  make_call(edit store, call)
+}
+
+fn handles_in(call: Call) -> List<Object> {
+  match call {
+    :insert(_) | :collect => []
+    :insert_under(object, _) | :overwrite(object, _) | :hold(object) | :release(object) => [object]
+    :link(source, target) | :unlink(source, target) => [source, target]
+  }
 }
 
 // If the editor holds an object and follows its links, what it finds is there after any calls,

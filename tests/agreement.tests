@@ -158,6 +158,46 @@ test "any calls agree with the model" (steps: List<Step>) {
   pair.take_step(:collect)
 }
 
+// Gives the store every handle that the other has made. The model doesn't hear of these calls, so
+// it only agrees afterward if they changed nothing.
+fn Pair.try_handles_of(edit self, other: Pair) {
+  for foreign in other.handles {
+    expect @store.get(foreign) is none and @store.count(foreign) is none and not @store.has(foreign)
+    expect @store.insert_under(foreign, 0) fails :wrong_store
+    expect @store.hold(foreign) fails :wrong_store
+    expect @store.release(foreign) fails :wrong_store
+    expect @store.targets(foreign) fails :wrong_store
+    expect not @handles.has(foreign)
+    for other_end in @handles + [foreign] {
+      for (source, target) in [(foreign, other_end), (other_end, foreign)] {
+        expect @store.link(source, target) fails :wrong_store
+        expect @store.unlink(source, target) fails :wrong_store
+      }
+    }
+  }
+
+  @expect_agreement()
+}
+
+// The stores' numbers differ in just one bit, since that's the easiest difference to lose.
+type Bit = u32 where it < 32
+
+test "two stores refuse each other's handles, and never their own" (
+  number: u32,
+  bit: Bit,
+  steps: List<(Step, Step)>,
+) {
+  var a = Pair { store: Store.new(number) }, b = Pair { store: Store.new(number ^ (1 << bit)) }
+  a.insert()
+  b.insert()
+  for (in_a, in_b) in steps {
+    a.take_step(in_a)
+    b.take_step(in_b)
+    a.try_handles_of(b)
+    b.try_handles_of(a)
+  }
+}
+
 // These odds keep a drawing going, with garbage piling up between collections.
 fn random_step(edit rng: random.Rng) -> Step {
   (a, b) = (u8(rng.below(256)), u8(rng.below(256)))
