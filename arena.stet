@@ -1,4 +1,4 @@
-// Keeps the objects' values in reusable slots, and tells a live handle from a stale one.
+// Keeps the objects' values in reusable slots, and tells a live handle from a stale or foreign one.
 
 // The highest u32 is never a slot, so the graph can use it to mean "nowhere".
 const max_slots = 0xffff_ffff
@@ -8,7 +8,7 @@ const retired: u32 = 0xffff_ffff
 
 pub type Slot = u32
 
-pub type Handle<T> { internal slot: Slot, generation: u32 }
+pub type Handle<T> { internal slot: Slot, generation: u32, store_number: u32 }
 
 // This lets other packages compare handles, and use them as keys.
 Handle is Equal
@@ -62,10 +62,13 @@ pub inline fn Arena.insert(edit self, take value: T) -> Handle<T>? {
 
 // The handle of the value that's in a slot now.
 pub fn Arena.handle(self, slot: Slot) -> Handle<T> {
-  Handle { slot, generation: @entries[slot].generation }
+  Handle { slot, generation: @entries[slot].generation, store_number: @store_number }
 }
 
+pub fn Arena.is_foreign(self, handle: Handle<T>) -> Bool { handle.store_number != @store_number }
+
 pub fn Arena.get(self, handle: Handle<T>) -> edit T? {
+  if @is_foreign(handle) { return none }
   edit entry = try @entries.get(handle.slot)
   if entry.generation != handle.generation { return none }
   try entry.value

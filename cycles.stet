@@ -9,13 +9,15 @@ import ./links
 import ./model { Model, every_slot, the_rest_has_all_reachable }
 import ./suspects { Suspects, keep_suspects, mark_suspects }
 
-// Names an object, but doesn't keep it alive. Use it only with the store that it came from.
+// Names an object, but doesn't keep it alive. It belongs to the number of the store that gave it
+// out, and is foreign to a store with any other.
 pub type Handle<T> = arena.Handle<T>
 
 // What a collection did: how many objects it `examined`, and how many it `freed`.
 pub type Collection = graph.Collection
 
-// Why a call was refused. A refused call changes nothing.
+// Why a call was refused. A refused call changes nothing. `wrong_store` comes before any other
+// refusal, at either end of a link.
 pub type Refusal =
   | freed
   | not_held
@@ -97,7 +99,8 @@ pub inline fn Store.insert_under(edit self, owner: Handle<T>, take value: T) -> 
     fails Refusal {
   claim terminates
   claim never panics
-  claim (fails :freed) == not (old self).has(owner)
+  claim (fails :wrong_store) == (old self).is_foreign(owner)
+  claim ((fails :wrong_store) or (fails :freed)) == not (old self).has(owner)
   claim if succeeds {
     identical(@get(result), some(old value)) and @only_added(result, old self)
   }
@@ -111,6 +114,7 @@ pub inline fn Store.insert_under(edit self, owner: Handle<T>, take value: T) -> 
     if (old self).has_used_every_slot() { fails :too_many_objects } else { succeeds }
   }
 
+  if @is_foreign(owner) { fail :wrong_store }
   if not @has(owner) { fail :freed }
   handle = @arena.insert(value) else fail :too_many_objects
   @graph.add(handle.slot)
@@ -118,12 +122,14 @@ pub inline fn Store.insert_under(edit self, owner: Handle<T>, take value: T) -> 
   handle
 }
 
-// Returns the object's value, which can be changed in place, or none if it has been freed.
+// Returns the object's value, which can be changed in place, or none if it's freed or foreign.
 pub fn Store.get(self, handle: Handle<T>) -> edit T? { @arena.get(handle) }
 
 pub fn Store.has(self, handle: Handle<T>) -> Bool { @arena.get(handle) is not none }
 
-// The number of holds on an object plus the links to it, or none if it has been freed.
+internal fn Store.is_foreign(self, handle: Handle<T>) -> Bool { @arena.is_foreign(handle) }
+
+// The number of holds on an object plus the links to it, or none if it's freed or foreign.
 pub fn Store.count(self, handle: Handle<T>) -> Size? {
   claim terminates
   claim never panics
@@ -137,13 +143,15 @@ pub fn Store.count(self, handle: Handle<T>) -> Size? {
 pub fn Store.hold(edit self, handle: Handle<T>) fails Refusal {
   claim terminates
   claim never panics
-  claim (fails :freed) == not (old self).has(handle)
+  claim (fails :wrong_store) == (old self).is_foreign(handle)
+  claim ((fails :wrong_store) or (fails :freed)) == not (old self).has(handle)
   claim if fails { identical(self, old self) }
   claim succeeds == (old self).has_room_for_reference(handle)
-  claim succeeds or (fails :freed) or (fails :too_many_references)
+  claim succeeds or (fails :wrong_store) or (fails :freed) or (fails :too_many_references)
   claim if succeeds { @model() == (old self).model().with_hold(handle.slot) }
   claim @has_same_objects(old self)
 
+  if @is_foreign(handle) { fail :wrong_store }
   if not @has(handle) { fail :freed }
   if @graph.is_saturated(handle.slot) { fail :too_many_references }
   @graph.hold(handle.slot)
@@ -154,15 +162,17 @@ pub fn Store.release(edit self, handle: Handle<T>) -> ignorable Size fails Refus
   claim terminates
   claim never panics except [links.count_link, Suspects.remove, keep_suspects, mark_suspects]
   spec left = (old self).model().without_hold(handle.slot)
-  claim (fails :freed) == not (old self).has(handle)
+  claim (fails :wrong_store) == (old self).is_foreign(handle)
+  claim ((fails :wrong_store) or (fails :freed)) == not (old self).has(handle)
   claim succeeds == (old self).is_held(handle)
-  claim succeeds or (fails :freed) or (fails :not_held)
+  claim succeeds or (fails :wrong_store) or (fails :freed) or (fails :not_held)
   claim if fails { identical(self, old self) }
   claim if succeeds { @only_freed(result, old self) and @model().is_rest_of(left) }
   claim if succeeds {
     @keeps_reachable(old self, left) and @model().keeps_cycles(left)
   }
 
+  if @is_foreign(handle) { fail :wrong_store }
   if not @has(handle) { fail :freed }
   if @graph.holds(handle.slot) == 0 { fail :not_held }
   freed = @graph.release(edit @arena, handle.slot)
@@ -175,16 +185,19 @@ pub fn Store.release(edit self, handle: Handle<T>) -> ignorable Size fails Refus
 pub inline fn Store.link(edit self, source: Handle<T>, target: Handle<T>) fails Refusal {
   claim terminates
   claim never panics
-  claim (fails :freed) == not ((old self).has(source) and (old self).has(target))
+  claim (fails :wrong_store) == ((old self).is_foreign(source) or (old self).is_foreign(target))
+  claim ((fails :wrong_store) or (fails :freed))
+    == not ((old self).has(source) and (old self).has(target))
   claim if fails { identical(self, old self) }
   claim succeeds == ((old self).has(source) and (old self).has_room_for_reference(target))
-  claim succeeds or (fails :freed) or (fails :too_many_references)
+  claim succeeds or (fails :wrong_store) or (fails :freed) or (fails :too_many_references)
   claim if succeeds {
     @model() == (old self).model().with_link(source.slot, target.slot)
   }
 
   claim @has_same_objects(old self)
 
+  if @is_foreign(source) or @is_foreign(target) { fail :wrong_store }
   if not @has(source) or not @has(target) { fail :freed }
   if @graph.is_saturated(target.slot) { fail :too_many_references }
   @graph.link(source.slot, target.slot)
@@ -197,15 +210,18 @@ pub fn Store.unlink(edit self, source: Handle<T>, target: Handle<T>) -> ignorabl
   claim terminates
   claim never panics except [links.count_link, Suspects.remove, keep_suspects, mark_suspects]
   spec left = (old self).model().without_link(source.slot, target.slot)
-  claim (fails :freed) == not ((old self).has(source) and (old self).has(target))
+  claim (fails :wrong_store) == ((old self).is_foreign(source) or (old self).is_foreign(target))
+  claim ((fails :wrong_store) or (fails :freed))
+    == not ((old self).has(source) and (old self).has(target))
   claim succeeds == ((old self).links_between(source, target) > 0)
-  claim succeeds or (fails :freed) or (fails :not_linked)
+  claim succeeds or (fails :wrong_store) or (fails :freed) or (fails :not_linked)
   claim if fails { identical(self, old self) }
   claim if succeeds { @only_freed(result, old self) and @model().is_rest_of(left) }
   claim if succeeds {
     @keeps_reachable(old self, left) and @model().keeps_cycles(left)
   }
 
+  if @is_foreign(source) or @is_foreign(target) { fail :wrong_store }
   if not @has(source) or not @has(target) { fail :freed }
   freed = @graph.unlink(edit @arena, source.slot, target.slot) else fail :not_linked
   proof the_rest_has_all_reachable(@model(), left)
@@ -216,6 +232,8 @@ pub fn Store.unlink(edit self, source: Handle<T>, target: Handle<T>) -> ignorabl
 pub fn Store.targets(self, source: Handle<T>) -> List<Handle<T>> fails Refusal {
   claim terminates
   claim never panics
+  claim (fails :wrong_store) == @is_foreign(source)
+  claim ((fails :wrong_store) or (fails :freed)) == not @has(source)
   claim fails == not @has(source)
 
   // No link dangles, and none is left out.
@@ -223,6 +241,7 @@ pub fn Store.targets(self, source: Handle<T>) -> List<Handle<T>> fails Refusal {
     every target: Handle<T> { result.count_of(target) == @links_between(source, target) }
   }
 
+  if @is_foreign(source) { fail :wrong_store }
   if not @has(source) { fail :freed }
   var targets = List<Handle<T>>()
   targets.reserve(links.inline_capacity)

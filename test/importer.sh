@@ -52,9 +52,20 @@ fn keep_a_stacking_order() {
   check(layers.get(front) == "front", "a handle can be a Map's key")
 }
 
+fn switch_tabs() {
+  var a = Store<Text>.new(0), b = Store<Text>.new(0xffff_ffff)
+  pages = [a.insert("page"), b.insert("page")]
+  check(pages[0] != pages[1] and Set.of(pages).size == 2, "two stores' handles are different keys")
+
+  var message = ""
+  b.hold(pages[0]) catch refusal { message = "{refusal}" }
+  check(message == "the handle belongs to another store", "a store says why it refuses")
+}
+
 fn main() {
   keep_a_selection()
   keep_a_stacking_order()
+  switch_tabs()
   Console.print("ok")
 }
 END

@@ -182,10 +182,13 @@ fn Pair.try_handles_of(edit self, other: Pair) {
 // The stores' numbers differ in just one bit, since that's the easiest difference to lose.
 type Bit = u32 where it < 32
 
+// Every pair of handles is tried after each step, which would be too slow for a long session.
+type StepsInBoth = List<(Step, Step)> where it.size <= 40
+
 test "two stores refuse each other's handles, and never their own" (
   number: u32,
   bit: Bit,
-  steps: List<(Step, Step)>,
+  steps: StepsInBoth,
 ) {
   var a = Pair { store: Store.new(number) }, b = Pair { store: Store.new(number ^ (1 << bit)) }
   a.insert()
@@ -196,6 +199,15 @@ test "two stores refuse each other's handles, and never their own" (
     a.try_handles_of(b)
     b.try_handles_of(a)
   }
+}
+
+test "a handle is foreign even if only one of the stores has freed its slot" {
+  var a = Pair { store: Store.new(0) }, b = Pair { store: Store.new(1) }
+  a.insert()
+  a.release(0)
+  for _ in 0..2 { b.insert() }
+  a.try_handles_of(b)
+  b.try_handles_of(a)
 }
 
 // These odds keep a drawing going, with garbage piling up between collections.
