@@ -78,6 +78,29 @@ pub fn use_a_foreign_handle(edit store: Store<Text>, other: Store<Text>, object:
   make_call(edit store, call)
 }
 
+// A call that names only objects that the store has had, even if they've been freed since, is never
+// refused with `wrong_store`.
+pub fn disowns_a_handle(edit store: Store<Text>, calls: [Call]) -> Bool {
+  claim not result
+
+  var own = List<Object>()
+  for call in calls {
+    invariant every object in own { not store.is_foreign(object) }
+
+    store.each((object, _) => {
+      invariant every earlier in own { not store.is_foreign(earlier) }
+
+      own.push(object)
+    })
+
+    make_call(edit store, call) catch refusal {
+      if refusal == :wrong_store and handles_in(call).all(object => own.has(object)) { return true }
+    }
+  }
+
+  false
+}
+
 fn handles_in(call: Call) -> List<Object> {
   match call {
     :insert(_) | :collect => []
