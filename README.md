@@ -7,7 +7,7 @@ Add it to a program with `stet add PATH/TO/THIS/FOLDER diagram/cycles`.
 import diagram/cycles { Store }
 
 fn main() {
-  var store = Store<Text>.new(1)
+  var store = Store<Text>.new(1)                    // Each drawing gets a fresh number.
   page = store.insert("page")                       // You hold the page.
   box = store.insert_under(page, "box")             // The page points at the box,
   connector = store.insert_under(box, "connector")  // the box at its connector,
@@ -26,12 +26,13 @@ An object's count is its *holds*, which are your references from outside the sto
 
 | Call | What it does |
 |-|-|
+| `Store<T>.new(number)` | Makes an empty store. You choose its number, from 0 to 2^32 - 1. |
 | `insert(value)` | Adds an object with one hold, and returns its handle. |
 | `insert_under(owner, value)` | Adds an object with one link from its owner, and no hold. |
 | `hold(object)`, `release(object)` | Add or give up a hold. |
 | `link(source, target)`, `unlink(source, target)` | Add or remove one link. Repeated links and links to oneself are fine. |
 | `collect()` | Frees all that no held object reaches, and says how many objects it `examined` and `freed`. |
-| `get(object)` | Returns the value, which you can change in place, or none if it was freed. |
+| `get(object)` | Returns the value, which you can change in place, or none if it was freed or the handle is foreign. |
 | `has(object)`, `count(object)`, `targets(object)` | Say whether it's still there, what its count is and what it links to. |
 | `size()`, `suspect_count()`, `each(visit)` | Count the objects, count the suspects, and visit every object. |
 
@@ -40,33 +41,34 @@ An object's count is its *holds*, which are your references from outside the sto
 - **You choose when to collect,** such as after a command or when the editor is idle. Until then a dead cycle's handles still work, and holding one brings it back.
 - **Hold the page.** A collection stops at held objects, so a group that points back at a held page costs only its own size. Hold a large layer too, or a group that points back at it costs a walk of the layer.
 - Links have no order. Keep a stacking order, or which end of a connector is which, in the value.
-- **Use a handle only with the store that made it.** Another store may take it for one of its own.
-- A copy of a store knows only the handles that were made before the copy. After that, the two give out the same handles for different objects. So if you undo by going back to a copy, drop every handle that was made since, such as those in the selection.
+- A handle belongs to its store's number, and is *foreign* to a store with any other. There `get` and `count` give none, `has` gives false, and the other calls fail with `:wrong_store`. That comes before any other refusal, at either end of a link, whether or not the object or its store is still there. Handles of different numbers are never equal.
+- **Use a fresh number for each drawing that's opened,** such as from a counter, and don't reuse a closed drawing's. Stores with the same number can't be told apart, so one may take the other's handle for its own.
+- A copy of a store keeps its number, and knows only the handles that were made before the copy. After that, the two give out the same handles for different objects. So if you undo by going back to a copy, drop every handle that was made since, such as those in the selection.
 
 ## Speed
-Adding or removing a hold or a link takes constant time on average, plus the work of freeing, even on a page that links to 250,000 groups. Nothing recurses. An object's first five links need no allocation, and an object with an Int value takes about 57 bytes. Freed slots are reused, but the store doesn't shrink.
+Adding or removing a hold or a link takes constant time on average, plus the work of freeing, even on a page that links to 250,000 groups. Nothing recurses. An object's first five links need no allocation, and an object with an Int value takes about 57 bytes. A handle takes 12 bytes wherever you keep one, including in a value. Freed slots are reused, but the store doesn't shrink.
 
 A collection has two rounds. The survey (survey.stet) visits all that the suspects reach, subtracts in one byte for each object, and usually shows that it's all alive. Only what it leaves in doubt has its real counts subtracted and restored (trial.stet). So survivors are usually visited once, and garbage twice.
 
-bench/ is an editing session in a drawing of a million objects. It takes about 1.4 s and 98 MB, including the editor's own work and lists. Build it with `stet build bench/main.stet -o tmp/bench`. Most of its time is spent on cache misses, so it varies by a fifth with the machine's load.
+bench/ is an editing session in a drawing of a million objects. It takes about 2.2 s and 117 MB, including the editor's own work and lists, and the handles that it keeps in each value. Build it with `stet build bench/main.stet -o tmp/bench`. Most of its time is spent on cache misses, so it varies by a fifth with the machine's load.
 
 | Part of the session | Time |
 |-|-|
-| Draw ten pages | 75 ms |
-| Make 1,000,000 edits among groups of 4 to 40, and collect after each | 1,100 ms |
-| Make 10,000 edits in a connected flowchart of 100,000, and collect after every 100 | 120 ms |
-| Close the pages, and collect after each | 65 ms |
+| Draw ten pages | 115 ms |
+| Make 1,000,000 edits among groups of 4 to 40, and collect after each | 1,700 ms |
+| Make 10,000 edits in a connected flowchart of 100,000, and collect after every 100 | 230 ms |
+| Close the pages, and collect after each | 150 ms |
 
-These times are from one run of test/scale.stet, built with `stet build test/scale.stet -o tmp/scale`.
+These times are the medians of three runs of test/scale.stet, built with `stet build test/scale.stet -o tmp/scale`.
 
 | Job | Time |
 |-|-|
-| Discard, collect and redraw a group of 4, among 1,000 objects | 0.15 µs |
-| The same among 1,000,000, where it also examines 4 objects but misses the cache | 0.6 µs |
-| Collect that whole drawing of 1,000,000 | 60 ms |
-| Free a chain of 5,000,000 by counting | 50 ms |
-| Examine a two-way chain of 5,000,000 that survives | 50 ms |
-| Collect that chain | 150 ms |
+| Discard, collect and redraw a group of 4, among 1,000 objects | 0.35 µs |
+| The same among 1,000,000, where it also examines 4 objects but misses the cache | 1.3 µs |
+| Collect that whole drawing of 1,000,000 | 200 ms |
+| Free a chain of 5,000,000 by counting | 85 ms |
+| Examine a two-way chain of 5,000,000 that survives | 70 ms |
+| Collect that chain | 225 ms |
 
 ## What's proved, and what's tested
 **Proved** of the tuned code itself, with the value types that this package uses:
@@ -77,20 +79,21 @@ These times are from one run of test/scale.stet, built with `stet build test/sca
 - An object that isn't freed keeps its value, and a new object's handle finds the value that was inserted. The number that a call says it freed is the fall in `size()`.
 - `each` visits every object once, with its own value, and visits nothing else.
 - Once an object is freed, its handle never finds anything again, whatever calls follow.
-- A call fails with `:freed` exactly when it's given a handle that finds nothing. Otherwise it's refused just if there's no such hold or link, or a count or the store is full, and the refusal says which. A refused call leaves the store as it was.
+- **A handle from a store with another number never finds, changes or frees anything,** whatever calls came before. A store keeps the number that it was given, and never calls one of its own handles foreign, even once the object is freed.
+- A call fails with `:wrong_store` exactly when it's given a foreign handle, and otherwise with `:freed` exactly when it's given one that finds nothing. Beyond that it's refused just if there's no such hold or link, or a count or the store is full, and the refusal says which. A refused call leaves the store as it was.
 - The suspects are just the objects that have lost a reference since the last collection, and are still there. `examined` is the number of those and of all that they reach, stopping at held objects.
 - The calls that change the store, and `count`, `targets` and `each`, never loop forever. They don't panic either, but for the exceptions below.
 - An object's links fit the cells or the block that they're in, and no two objects share a block or a table.
 
 The claims are in cycles.stet and proved.stet. They speak of a plain list of holds and links (model.stet), which is proved to be what the store really has. rules.stet says what's true between calls, and proofs/ has the lemmas. `stet prove` in a program that uses the package checks some of this again for that program's types, which takes several seconds.
 
-**Where the proofs stop.** They don't rule out a panic in taking a freed object out of the buffer of suspects, or when one object has 2^63 links. They don't cover running out of memory, or your own code in a cleanup or a visit. They set no limit on time, since `examined` is a number of objects and not of steps. They don't cover a handle from another store.
+**Where the proofs stop.** They don't rule out a panic in taking a freed object out of the buffer of suspects, or when one object has 2^63 links. They don't cover running out of memory, or your own code in a cleanup or a visit. They set no limit on time, since `examined` is a number of objects and not of steps. They don't tell apart stores that have the same number, such as copies.
 
 **Only tested:**
 - That taking out a suspect doesn't panic (suspects.tests), and that `each` stops when a visit fails. tests/ compares the store with a separate, plain model on generated calls, long random sessions and every graph of three objects.
 - That no chain overflows the stack, and that a small group is cheap to collect in a large drawing. test/scale.stet frees, surveys, restores and collects chains of five million, compares a small group's time among a thousand and a million objects, and checks a random million-object graph against a full trace. test/session.stet checks that the editing session's answers add up to those of the first, plain version of the store.
 - That a value's cleanup runs in the call that frees it, and that blocks and tables are used again.
-- That a copy of a store knows the earlier handles, and is independent of the original.
-- That a program which imports the package can compare handles (test/importer.sh).
+- That a copy of a store keeps its number, knows the earlier handles, and is independent of the original.
+- That a program which imports the package can compare handles, and that those of different numbers are different keys (test/importer.sh).
 
 **Checked at run time:** the indexes and arithmetic that aren't proved, so a bug there panics.
