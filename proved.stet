@@ -87,11 +87,7 @@ pub fn disowns_a_handle(edit store: Store<Text>, calls: [Call]) -> Bool {
   for call in calls {
     invariant every object in own { not store.is_foreign(object) }
 
-    store.each((object, _) => {
-      invariant every earlier in own { not store.is_foreign(earlier) }
-
-      own.push(object)
-    })
+    store.each((object, _) => own.push(object))
 
     make_call(edit store, call) catch refusal {
       if refusal == :wrong_store and handles_in(call).all(object => own.has(object)) { return true }
