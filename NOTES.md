@@ -16,6 +16,13 @@ None.
 8. A handle from a store with another number never finds, changes or frees anything in mine,
    whatever calls came before.
 9. A store never calls one of its own handles foreign.
+10. An object's referrers are exactly the links that point at it.
+11. Whatever calls come between, an open cut's objects are there, and restoring it puts back exactly
+    the links that it took from objects that are still there.
+12. A cut that has ended is refused for good, and ended cuts don't pile up in memory.
+13. While the record is on, it gets each freed object's handle once, whichever call frees it.
+14. On average, asking for referrers, cutting, restoring, discarding and taking the record cost no
+    more in a large drawing, or with many cuts open.
 
 ## Other rules
 - A collection stops at held objects, though SPEC.md says "everything the suspects reach". The same
@@ -28,3 +35,5 @@ None.
   collection has just found it alive.
 - A slot is retired after 2^32 - 1 uses, so that its old handles stay refused.
 - Objects that are freed by the same call are dropped in no promised order.
+- A restore counts each link whose source is there when it's called, even if it then frees that
+  source.
