@@ -65,6 +65,16 @@ pub fn Arena.handle(self, slot: Slot) -> Handle<T> {
   Handle { slot, generation: @entries[slot].generation, store_number: @store_number }
 }
 
+pub fn Arena.handles(self, slots: [Slot]) -> List<Handle<T>> {
+  proved require every slot: Slot { slots.count_of(slot) == 0 or @is_used(slot) }
+  claim never panics
+  claim every handle: Handle<T> {
+    result.count_of(handle) == if @get(handle) is none { 0 } else { slots.count_of(handle.slot) }
+  }
+
+  slots.map(slot => @handle(slot))
+}
+
 pub fn Arena.is_foreign(self, handle: Handle<T>) -> Bool { handle.store_number != @store_number }
 
 pub fn Arena.get(self, handle: Handle<T>) -> edit T? {

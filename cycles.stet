@@ -261,6 +261,23 @@ pub fn Store.targets(self, source: Handle<T>) -> List<Handle<T>> fails Refusal {
   targets
 }
 
+// Returns the source of each link to an object, in no particular order. That includes its links to
+// itself, and those from garbage that hasn't been collected yet.
+pub fn Store.referrers(self, target: Handle<T>) -> List<Handle<T>> fails Refusal {
+  claim terminates
+  claim never panics
+  claim (fails :wrong_store) == @is_foreign(target)
+  claim ((fails :wrong_store) or (fails :freed)) == not @has(target)
+  claim fails == not @has(target)
+  claim if succeeds {
+    every source: Handle<T> { result.count_of(source) == @links_between(source, target) }
+  }
+
+  if @is_foreign(target) { fail :wrong_store }
+  if not @has(target) { fail :freed }
+  @arena.handles(@graph.referrers.list(target.slot))
+}
+
 // Calls `visit` with every object, in no particular order, and stops if it fails. That includes any
 // garbage that hasn't been collected yet.
 pub fn Store.each<T: Owned, E>(self, visit: fn(Handle<T>, T) fails E) fails E { @arena.each(visit) }

@@ -11,6 +11,7 @@ import ./model {
   fewer_is_shorter, links_left_over, one_more_source, paths_extend, paths_stay_inside,
   reachable_is_closed, reachable_is_inside, same_sources, size_is_number_of,
 }
+import ./referrers { Referrers }
 import ./suspects { Suspects, is_change_of_one, keep_suspects, mark_suspects }
 
 // This takes 32 bytes, so that one cache miss brings in an object's count and its links.
@@ -24,6 +25,7 @@ pub type Graph {
   nodes: List<Node> = [],
   marks: List<Mark> = [],
   overflow: Overflow = Overflow.new(),
+  pub readonly referrers: Referrers = Referrers.new(),
 
   // The objects that have lost a reference since the last collection, and are still there. Whatever
   // is garbage can be reached from one of them. A new reference doesn't clear a suspect, as it does
@@ -36,10 +38,11 @@ pub type Graph {
 
   pub readonly model: ProofOnly<Model> = proof_only(Model {}),
 }
-  claim @marks.size == @nodes.size
+  claim @marks.size == @nodes.size == @referrers.slot_count()
   // The model has just the holds and the links that are really stored.
   claim every slot: Slot { node_holds(@nodes, slot) == @model.holds_on(slot) }
   claim stores_links(@nodes, @overflow, @model)
+  claim mirrors_links(@referrers, @model)
 
 pub fn Graph.new() -> Graph {
   claim result.is_sound()
@@ -64,6 +67,7 @@ pub fn Graph.add(edit self, slot: Slot) {
   if slot < @nodes.size { return }
   @nodes.push(Node { links: Links.new(slot) })
   @marks.push(Mark.new())
+  @referrers.add_slot(slot)
   proof stays_covered(@model, @marks, @model, old @marks)
 }
 
@@ -111,6 +115,7 @@ pub inline fn Graph.link(edit self, source: Slot, target: Slot) {
 
   @nodes[source].links.add(edit @overflow, target)
   @nodes[target].count += 1
+  @referrers.add(source, target)
   @model = proof_only(@model.with_link(source, target))
   proof only_one_was_edited(
     @nodes,
@@ -202,6 +207,7 @@ inline fn Graph.drop_link(edit self, source: Slot, target: Slot) -> Bool {
 
   proof count_of_positive(targets_of(@nodes, @overflow, source), target)
   if not @nodes[source].links.remove(edit @overflow, source, target) { return false }
+  @referrers.remove(source, target)
   decrement(edit @nodes, edit @marks, edit @suspects, edit @pending, target)
   @model = proof_only(@model.without_link(source, target))
   proof only_one_was_edited(
@@ -254,6 +260,7 @@ inline fn Graph.clear_next_pending(edit self) -> Slot {
 
   dead = @pending.pop() else panic("nothing is pending")
   @decrement_targets(dead)
+  @nodes[dead].links.each(@overflow, (_, target) => @referrers.remove(dead, target))
   @nodes[dead].links.clear(edit @overflow, dead)
   @model = proof_only(@model.without_links_from(dead))
   proof only_one_was_edited(@nodes, @overflow, @model, old @nodes, old @overflow, old @model, dead)

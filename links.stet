@@ -60,6 +60,9 @@ pub fn Links.new(source: Slot) -> Links {
 
 pub fn Overflow.new() -> Overflow { Overflow {} }
 
+// Whether one more link would be kept in a hash table.
+pub fn Links.needs_table(self) -> Bool { @size == max_block }
+
 // Where the block starts in the pool, or which table it is.
 fn Links.position(self) -> Int {
   proved require @start() <= 1 << 56

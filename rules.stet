@@ -86,6 +86,14 @@ spec fn stores_links(nodes: [Node], overflow: Overflow, model: Model) -> Bool {
   }
 }
 
+spec fn mirrors_links(referrers: Referrers, model: Model) -> Bool {
+  every source: Slot {
+    every target: Slot {
+      referrers.links_between(source, target) == model.links_between(source, target)
+    }
+  }
+}
+
 // These three also cover the slots that haven't been used yet.
 
 spec fn node_count(nodes: [Node], slot: Slot) -> Int {

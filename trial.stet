@@ -204,6 +204,11 @@ inline fn Graph.clear_garbage(edit self) {
       and has_cleared(@model, old @model, @on_trial[..at])
 
     spec (was_nodes, was_overflow, was_model) = (@nodes, @overflow, @model)
+    @nodes[dead].links.each(@overflow, (_, target) => if @nodes[target].count > 0 {
+      @referrers.remove(dead, target)
+    })
+
+    @referrers.clear(dead)
     @nodes[dead].links.clear(edit @overflow, dead)
     @model = proof_only(@model.without_links_from(dead))
     proof only_one_was_edited(@nodes, @overflow, @model, was_nodes, was_overflow, was_model, dead)

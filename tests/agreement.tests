@@ -94,14 +94,19 @@ fn Pair.expect_agreement(self) {
   for object, handle in @handles {
     if not @model.alive.has(object) {
       expect @store.get(handle) is none
+      expect @store.referrers(handle) fails :freed
       continue
     }
 
     expect @store.get(handle) == object
     expect @store.count(handle) == @model.count(object)
-    targets = @store.targets(handle).map(target => @store.get(target) else panic("a link dangles"))
-    expect targets.sorted() == @model.targets(object)
+    expect @numbers(@store.targets(handle)) == @model.targets(object)
+    expect @numbers(@store.referrers(handle)) == @model.referrers(object)
   }
+}
+
+fn Pair.numbers(self, handles: [Handle<Int>]) -> List<Int> {
+  handles.map(handle => @store.get(handle) else panic("a link dangles")).sorted()
 }
 
 // Each number picks among the things that the step could apply to.
@@ -167,6 +172,7 @@ fn Pair.try_handles_of(edit self, other: Pair) {
     expect @store.hold(foreign) fails :wrong_store
     expect @store.release(foreign) fails :wrong_store
     expect @store.targets(foreign) fails :wrong_store
+    expect @store.referrers(foreign) fails :wrong_store
     expect not @handles.has(foreign)
     for other_end in @handles + [foreign] {
       for (source, target) in [(foreign, other_end), (other_end, foreign)] {

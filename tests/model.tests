@@ -18,6 +18,10 @@ pub fn Model.targets(self, object: Int) -> List<Int> {
   @links.filter(link => link.source == object).map(link => link.target).sorted()
 }
 
+pub fn Model.referrers(self, object: Int) -> List<Int> {
+  @links.filter(link => link.target == object).map(link => link.source).sorted()
+}
+
 pub fn Model.reachable_from(self, starts: [Int]) -> Set<Int> {
   var found = Set.of(starts)
   loop {

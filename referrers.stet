@@ -1,0 +1,124 @@
+// Each link again, kept at its target, so that finding who points at an object takes no scan.
+//
+// These aren't in the graph's nodes, since a collection reads far more objects than it frees, and
+// would have twice as much to bring into the cache.
+
+import ./arena { Slot }
+import ./links { Links, Overflow }
+import ./tally { Tally }
+
+pub type Referrers {
+  // These are stored backward, so what a Links calls its targets are the sources.
+  incoming: List<Links> = [],
+  overflow: Overflow = Overflow.new(),
+
+  // The rest of the sources, for each target that has more than fit in a block.
+  crowds: Map<Slot, Tally> = Map(),
+}
+  claim every target, links in @incoming { links.source == target and links.is_kept_in(@overflow) }
+
+pub fn Referrers.new() -> Referrers {
+  claim result.slot_count() == 0
+  claim every source: Slot {
+    every target: Slot { result.links_between(source, target) == 0 }
+  }
+
+  Referrers {}
+}
+
+pub fn Referrers.add_slot(edit self, slot: Slot) {
+  proved require slot == @slot_count()
+  claim @slot_count() == slot + 1
+  claim every source: Slot {
+    every target: Slot {
+      @links_between(source, target) == (old self).links_between(source, target)
+    }
+  }
+
+  @incoming.push(Links.new(slot))
+}
+
+pub inline fn Referrers.add(edit self, source: Slot, target: Slot) {
+  proved require @links_between(source, target) < 0xffff_ffff
+  claim @has_changed_by(old self, 1, source, target)
+
+  if @incoming[target].needs_table() {
+    @add_to_crowd(source, target)
+  } else {
+    @incoming[target].add(edit @overflow, source)
+  }
+}
+
+fn Referrers.add_to_crowd(edit self, source: Slot, target: Slot) {
+  proved require @links_between(source, target) < 0xffff_ffff
+  claim @has_changed_by(old self, 1, source, target)
+
+  @crowds.get_or_insert(target, Tally.new()).add(source)
+}
+
+pub fn Referrers.remove(edit self, source: Slot, target: Slot) {
+  proved require @links_between(source, target) > 0
+  claim never panics
+  claim @has_changed_by(old self, -1, source, target)
+
+  if @incoming[target].remove(edit @overflow, target, source) { return }
+  edit crowd = @crowds[target]
+  crowd.remove(source)
+  if crowd.is_empty() { @crowds.swap_remove(target) }
+}
+
+// Forgets every link to the target.
+pub inline fn Referrers.clear(edit self, target: Slot) {
+  proved require target < @slot_count()
+  claim never panics
+  claim @slot_count() == (old self).slot_count()
+  claim every from: Slot {
+    every to: Slot {
+      @links_between(from, to) == if to == target { 0 } else { (old self).links_between(from, to) }
+    }
+  }
+
+  @incoming[target].clear(edit @overflow, target)
+  @crowds.swap_remove(target)
+}
+
+// Returns the source of each link to the target.
+pub fn Referrers.list(self, target: Slot) -> List<Slot> {
+  proved require target < @slot_count()
+  claim every source: Slot { result.count_of(source) == @links_between(source, target) }
+
+  var sources = List<Slot>()
+  @incoming[target].each(@overflow, (_, source) => sources.push(source))
+  if @crowds.get(target) is some(crowd) {
+    for source, times in crowd.counts() { sources.grow_by(times, source) }
+  }
+
+  sources
+}
+
+pub spec fn Referrers.slot_count(self) -> Int { @incoming.size }
+
+pub spec fn Referrers.links_between(self, source: Slot, target: Slot) -> Int {
+  opaque
+
+  @sources(target).count_of(source) + (@crowds.get(target)?.times(source) else 0)
+}
+
+spec fn Referrers.sources(self, target: Slot) -> [Slot] {
+  if target < @incoming.size { @incoming[target].targets(@overflow) } else { [] }
+}
+
+pub spec fn Referrers.has_changed_by(
+  self,
+  was: Referrers,
+  change: Int,
+  source: Slot,
+  target: Slot,
+) -> Bool {
+  @slot_count() == was.slot_count() and every from: Slot {
+    every to: Slot {
+      @links_between(from, to)
+        == was.links_between(from, to) + if from == source and to == target { change } else { 0 }
+    }
+  }
+}
