@@ -21,7 +21,10 @@ pub type Arena<T: Owned> {
   entries: List<Entry<T>>,
   vacant: List<Slot>,
   pub readonly size: Size,
+  pub readonly is_recording: Bool = false,
+  pub readonly record: List<Handle<T>> = [],  // What has been freed while recording.
 }
+  claim @is_recording or @record.is_empty()
   claim @size == @entries.count(entry => entry.value is not none)
   claim @entries.size <= max_slots
   // A slot is only given out if it's empty, and only once.
@@ -98,12 +101,20 @@ pub fn Arena.free(edit self, slot: Slot) {
     @is_used(other) == (other != slot and (old self).is_used(other))
   }
 
+  if @is_recording { @record.push(@handle(slot)) }
   edit entry = @entries[slot]
   entry.value = none
   entry.generation += 1
   if entry.generation != retired { @vacant.push(slot) }
   @size -= 1
 }
+
+pub fn Arena.set_recording(edit self, is_on: Bool) {
+  @is_recording = is_on
+  if not is_on { @record = [] }
+}
+
+pub fn Arena.take_record(edit self) -> List<Handle<T>> { replace(edit @record, []) }
 
 pub spec fn are_below(slots: [Slot], end: Int) -> Bool {
   every slot in slots { slot < end }
@@ -135,12 +146,23 @@ pub spec fn Arena.only_added(self, slot: Int, earlier: Arena<T>) -> Bool {
     }
 }
 
-// Whether the only change since `earlier` is that some values were freed.
-pub spec fn Arena.only_freed(self, earlier: Arena<T>) -> Bool {
-  @entries.size == earlier.entries.size and every slot, was in earlier.entries {
-    identical(@entries[slot], was)
-      or (@entries[slot].value is none and @entries[slot].generation > was.generation)
+// Whether the record, if it's on, has gained just the handles that were freed since `earlier`.
+pub spec fn Arena.has_recorded(self, earlier: Arena<T>) -> Bool {
+  @is_recording == earlier.is_recording and every handle: Handle<T> {
+    was_freed = earlier.get(handle) is not none and @get(handle) is none
+    @record.count_of(handle) == earlier.record.count_of(handle) + Int(@is_recording and was_freed)
   }
+}
+
+// Whether the only change since `earlier` is that some values were freed, and recorded.
+pub spec fn Arena.only_freed(self, earlier: Arena<T>) -> Bool {
+  @store_number == earlier.store_number
+    and @has_recorded(earlier)
+    and @entries.size == earlier.entries.size
+    and every slot, was in earlier.entries {
+      identical(@entries[slot], was)
+        or (@entries[slot].value is none and @entries[slot].generation > was.generation)
+    }
 }
 
 // Whether a handle's slot has moved on to a later generation.

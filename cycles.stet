@@ -47,10 +47,11 @@ pub type Store<T: Owned> { arena: Arena<T>, graph: Graph }
   claim every pub method except [get] { @number() == (old self).number() }
   claim every pub method except [get] { @arena.follows(old @arena) }
   claim every pub method except [get, collect] { @graph.has_noted_suspects(old @graph) }
+  claim every pub method except [get, record_freed, take_freed] { @arena.has_recorded(old @arena) }
 
 // Give each drawing that's opened a fresh number. A copy of a store keeps its number.
 pub fn Store.new(number: u32) -> Store<T> {
-  claim result.number() == number
+  claim result.number() == number and not result.arena.is_recording
   claim result.size() == 0 and result.model() == Model {} and result.suspect_count() == 0
 
   Store { arena: Arena.new(number), graph: Graph.new() }
@@ -295,6 +296,25 @@ pub fn Store.collect(edit self) -> ignorable Collection {
   claim result.examined == (old self).model().number_examined((old self).graph.suspect_slots())
 
   @graph.collect(edit @arena)
+}
+
+// Turns the record of freed objects on or off. It starts off, and turning it off empties it.
+pub fn Store.record_freed(edit self, is_on: Bool) {
+  claim never panics
+  claim @arena.is_recording == is_on and @arena.record == if is_on { old @arena.record } else { [] }
+  claim @has_same_objects(old self) and @model() == (old self).model()
+
+  @arena.set_recording(is_on)
+}
+
+// Empties the record, and returns the handle of each object that was in it, in no particular order.
+pub fn Store.take_freed(edit self) -> List<Handle<T>> {
+  claim never panics
+  claim result == old @arena.record and @arena.record.is_empty()
+  claim @arena.is_recording == old @arena.is_recording
+  claim @has_same_objects(old self) and @model() == (old self).model()
+
+  @arena.take_record()
 }
 
 // The claims above are written in these terms, which no build includes.

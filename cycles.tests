@@ -240,3 +240,29 @@ test "drawing and discarding a group again and again takes no more memory" {
 
   expect allocated[1] == 0 and store.size() == 0
 }
+
+test "the record has what was freed while it was on, under the handles that it had" {
+  var store = Store<Int>.new(1)
+  store.release(store.insert(0))
+  store.record_freed(true)
+  first = store.insert(1)
+  store.release(first)
+  store.record_freed(true)
+  [second] = insert_ring(edit store, 1) else panic("it's a ring of one")
+  store.release(second)
+  store.collect()
+  expect first.slot == second.slot and Set.of(store.take_freed()) == Set.of([first, second])
+  expect store.take_freed().is_empty()
+}
+
+test "turning the record off empties it, but not a copy's" {
+  var store = Store<Int>.new(1)
+  store.record_freed(true)
+  box = store.insert(0)
+  store.release(box)
+  var snapshot = copy store
+  store.record_freed(false)
+  store.release(store.insert(1))
+  store.record_freed(true)
+  expect store.take_freed().is_empty() and snapshot.take_freed() == [box]
+}

@@ -14,6 +14,8 @@ pub type Call =
   | link(Object, Object)
   | unlink(Object, Object)
   | collect
+  | record_freed(Bool)
+  | take_freed
 
 fn make_call(edit store: Store<Text>, call: Call) {
   claim store.number() == (old store).number()
@@ -42,6 +44,8 @@ fn make_call(edit store: Store<Text>, call: Call) {
     :link(source, target) => store.link(source, target)
     :unlink(source, target) => store.unlink(source, target)
     :collect => store.collect()
+    :record_freed(is_on) => store.record_freed(is_on)
+    :take_freed => _ = store.take_freed()
   }
 }
 
@@ -99,7 +103,7 @@ pub fn disowns_a_handle(edit store: Store<Text>, calls: [Call]) -> Bool {
 
 fn handles_in(call: Call) -> List<Object> {
   match call {
-    :insert(_) | :collect => []
+    :insert(_) | :collect | :record_freed(_) | :take_freed => []
     :insert_under(object, _) | :overwrite(object, _) | :hold(object) | :release(object) => [object]
     :link(source, target) | :unlink(source, target) => [source, target]
   }

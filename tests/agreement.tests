@@ -80,6 +80,18 @@ fn Pair.collect(edit self) {
   expect collection.freed == @model.collect()
 }
 
+fn Pair.record_freed(edit self, is_on: Bool) {
+  @store.record_freed(is_on)
+  @model.is_recording = is_on
+  if not is_on { @model.record.clear() }
+}
+
+fn Pair.take_freed(edit self) {
+  freed = @store.take_freed().map(handle => @handles.find(handle) else panic("it's made up"))
+  expect freed.sorted() == @model.record.sorted()
+  @model.record.clear()
+}
+
 fn Pair.expect_agreement(self) {
   expect @store.size() == @model.alive.size
   expect @store.suspect_count() == @model.suspects.size
@@ -122,6 +134,8 @@ type Step =
   | unlink(u8, u8)
   | unlink_existing(u8)
   | collect
+  | record_freed(Bool)
+  | take_freed
 
 // Picks a live object more often than not, and otherwise any that there has been.
 fn Pair.pick(self, number: u8) -> Int {
@@ -151,6 +165,8 @@ fn Pair.take_step(edit self, step: Step) {
       @unlink(link.source, link.target)
     }
     :collect => @collect()
+    :record_freed(is_on) => @record_freed(is_on)
+    :take_freed => @take_freed()
   }
 
   @expect_agreement()
@@ -161,6 +177,7 @@ test "any calls agree with the model" (steps: List<Step>) {
   for _ in 0..4 { pair.insert() }
   for step in steps { pair.take_step(step) }
   pair.take_step(:collect)
+  pair.take_step(:take_freed)
 }
 
 // Gives the store every handle that the other has made. The model doesn't hear of these calls, so
@@ -219,7 +236,7 @@ test "a handle is foreign even if only one of the stores has freed its slot" {
 // These odds keep a drawing going, with garbage piling up between collections.
 fn random_step(edit rng: random.Rng) -> Step {
   (a, b) = (u8(rng.below(256)), u8(rng.below(256)))
-  match rng.below(100) {
+  match rng.below(105) {
     0..=14 => :insert
     15..=19 => :insert_under(a)
     20..=22 => :hold(a)
@@ -230,7 +247,9 @@ fn random_step(edit rng: random.Rng) -> Step {
     73 => :link_to_all(a)
     74..=76 => :unlink(a, b)
     77..=96 => :unlink_existing(a)
-    else => :collect
+    97..=99 => :collect
+    100..=101 => :record_freed(a >= 64)
+    else => :take_freed
   }
 }
 

@@ -8,6 +8,8 @@ pub data Model {
   holds: List<Int> = [],  // An object is here once for each hold.
   links: List<Link> = [],
   suspects: Set<Int> = Set(),
+  is_recording: Bool = false,
+  record: List<Int> = [],
 }
 
 pub fn Model.count(self, object: Int) -> Int {
@@ -61,6 +63,7 @@ pub fn Model.collect(edit self) -> Int {
 }
 
 fn Model.free(edit self, object: Int) {
+  if @is_recording { @record.push(object) }
   @alive.swap_remove(object)
   @suspects.swap_remove(object)
   @links.retain(link => link.source != object)
