@@ -78,6 +78,21 @@ pub fn Arena.handles(self, slots: [Slot]) -> List<Handle<T>> {
   slots.map(slot => @handle(slot))
 }
 
+// Leaves out the handles that find nothing.
+pub fn Arena.live_slots(self, handles: [Handle<T>]) -> List<Slot> {
+  claim never panics
+  claim every slot: Slot {
+    result.count_of(slot) == if @is_used(slot) { handles.count_of(@handle(slot)) } else { 0 }
+  }
+
+  var slots = List<Slot>()
+  for handle in handles {
+    if @get(handle) is not none { slots.push(handle.slot) }
+  }
+
+  slots
+}
+
 pub fn Arena.is_foreign(self, handle: Handle<T>) -> Bool { handle.store_number != @store_number }
 
 pub fn Arena.get(self, handle: Handle<T>) -> edit T? {

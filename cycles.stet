@@ -3,7 +3,8 @@
 
 pub module
 
-import ./arena { Arena }
+import ./arena { Arena, Slot }
+import ./cuts { Cuts, count_cut, links_taken, times_selected }
 import ./graph { Graph, no_suspects_mean_no_garbage, suspects_are_counted }
 import ./links
 import ./model { Model, every_slot, the_rest_has_all_reachable }
@@ -12,6 +13,9 @@ import ./suspects { Suspects, keep_suspects, mark_suspects }
 // Names an object, but doesn't keep it alive. It belongs to the number of the store that gave it
 // out, and is foreign to a store with any other.
 pub type Handle<T> = arena.Handle<T>
+
+// Names a cut, for restoring or discarding it. Like a handle, it belongs to its store's number.
+pub type Cut<T> = cuts.Cut<T>
 
 // What a collection did: how many objects it `examined`, and how many it `freed`.
 pub type Collection = graph.Collection
@@ -22,6 +26,7 @@ pub type Refusal =
   | freed
   | not_held
   | not_linked
+  | spent
   | too_many_objects
   | too_many_references
   | wrong_store
@@ -32,6 +37,7 @@ Refusal is Shown {
       :freed => "the object has been freed"
       :not_held => "the object has no hold to release"
       :not_linked => "there is no link from the source to the target"
+      :spent => "the cut has already been restored or discarded"
       :too_many_objects => "the store has used all of its 2^32 - 1 slots"
       :too_many_references => "the object already has 2^32 - 1 references"
       :wrong_store => "the handle belongs to another store"
@@ -41,12 +47,16 @@ Refusal is Shown {
 
 // The arena has each object's value, and the graph has its counts and links, under the same slot
 // number.
-pub type Store<T: Owned> { arena: Arena<T>, graph: Graph }
+pub type Store<T: Owned> { arena: Arena<T>, graph: Graph, cuts: Cuts<T> }
   // Each count equals the references held, and the objects that are there are just those with one.
   claim @graph.is_sound() and @graph.matches(@arena)
+  // Each open cut has its holds, so its objects are there.
+  claim every slot: Slot { @cuts.holds_on(slot) <= @graph.model.holds_on(slot) }
+  claim @cuts.store_number == @arena.store_number
+  claim every pub method except [get, cut, discard] { identical(@cuts, old @cuts) }
   claim every pub method except [get] { @number() == (old self).number() }
   claim every pub method except [get] { @arena.follows(old @arena) }
-  claim every pub method except [get, collect] { @graph.has_noted_suspects(old @graph) }
+  claim every pub method except [get, collect, cut] { @graph.has_noted_suspects(old @graph) }
   claim every pub method except [get, record_freed, take_freed] { @arena.has_recorded(old @arena) }
 
 // Give each drawing that's opened a fresh number. A copy of a store keeps its number.
@@ -54,7 +64,7 @@ pub fn Store.new(number: u32) -> Store<T> {
   claim result.number() == number and not result.arena.is_recording
   claim result.size() == 0 and result.model() == Model {} and result.suspect_count() == 0
 
-  Store { arena: Arena.new(number), graph: Graph.new() }
+  Store { arena: Arena.new(number), graph: Graph.new(), cuts: Cuts.new(number) }
 }
 
 // The number of objects that haven't been freed.
@@ -158,7 +168,7 @@ pub fn Store.hold(edit self, handle: Handle<T>) fails Refusal {
   @graph.hold(handle.slot)
 }
 
-// Gives up one hold, and returns the number of objects that this freed.
+// Gives up one hold, though never a cut's, and returns the number of objects that this freed.
 pub fn Store.release(edit self, handle: Handle<T>) -> ignorable Size fails Refusal {
   claim terminates
   claim never panics except [links.count_link, Suspects.remove, keep_suspects, mark_suspects]
@@ -175,7 +185,7 @@ pub fn Store.release(edit self, handle: Handle<T>) -> ignorable Size fails Refus
 
   if @is_foreign(handle) { fail :wrong_store }
   if not @has(handle) { fail :freed }
-  if @graph.holds(handle.slot) == 0 { fail :not_held }
+  if @graph.holds(handle.slot) == @cuts.holds_on(handle.slot) { fail :not_held }
   freed = @graph.release(edit @arena, handle.slot)
   proof the_rest_has_all_reachable(@model(), left)
   freed
@@ -298,6 +308,26 @@ pub fn Store.collect(edit self) -> ignorable Collection {
   @graph.collect(edit @arena)
 }
 
+// Removes and remembers every link into the selection from outside it. The cut has one hold on each
+// selected object until it's restored or discarded, so this frees nothing.
+pub fn Store.cut(edit self, selection: [Handle<T>]) -> Cut<T> fails Refusal {
+  if selection.any(handle => @is_foreign(handle)) { fail :wrong_store }
+  if selection.any(handle => not @has(handle)) { fail :freed }
+  slots = Set.of(selection.map(handle => handle.slot))
+  planned = @graph.plan_cut(@arena, slots) else fail :too_many_references
+  @graph.cut(@arena, planned)
+  @cuts.add(planned)
+}
+
+// Ends a cut by forgetting its links and giving up its holds. Returns the number of objects that
+// this freed.
+pub fn Store.discard(edit self, cut: Cut<T>) -> ignorable Size fails Refusal {
+  if @cuts.is_foreign(cut) { fail :wrong_store }
+  if not @cuts.is_open(cut) { fail :spent }
+  selection = @cuts.end(cut)
+  @graph.discard(edit @arena, selection)
+}
+
 // Turns the record of freed objects on or off. It starts off, and turning it off empties it.
 pub fn Store.record_freed(edit self, is_on: Bool) {
   claim never panics
@@ -324,8 +354,11 @@ spec fn Store.model(self) -> Model { @graph.model }
 
 internal spec fn Store.number(self) -> u32 { @arena.store_number }
 
+// The holds that the caller can release, which leaves out those of cuts.
+spec fn Store.own_holds(self, slot: Slot) -> Int { @model().holds_on(slot) - @cuts.holds_on(slot) }
+
 internal spec fn Store.is_held(self, handle: Handle<T>) -> Bool {
-  @has(handle) and @model().is_held(handle.slot)
+  @has(handle) and @own_holds(handle.slot) > 0
 }
 
 internal spec fn Store.links_between(self, source: Handle<T>, target: Handle<T>) -> Int {

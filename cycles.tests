@@ -266,3 +266,16 @@ test "turning the record off empties it, but not a copy's" {
   store.record_freed(true)
   expect store.take_freed().is_empty() and snapshot.take_freed() == [box]
 }
+
+test "a full count refuses a cut's hold, unless the cut takes a link from it" {
+  var store = Store<Text>.new(1)
+  page = store.insert("page")
+  box = store.insert_under(page, "box")
+  style = store.insert_under(box, "style")
+  graph.hold_many(edit store.graph, style.slot, 0xffff_fffe)
+  expect store.cut([box, style]) fails :too_many_references
+  expect store.referrers(box) == [page] and store.count(box) == 1 and store.suspect_count() == 0
+
+  _ = store.cut([style])
+  expect store.count(style) == 0xffff_ffff and store.referrers(style).is_empty()
+}

@@ -1,9 +1,10 @@
 // Counts the references to each object, and decides when it's freed. It knows objects only by their
 // slots, and its caller checks that those are in use.
 
-part survey, trial, rules, proofs/graph, proofs/survey, proofs/trial
+part survey, trial, cutting, rules, proofs/graph, proofs/survey, proofs/trial
 
 import ./arena { Arena, Slot, are_below }
+import ./cuts { Selected }
 import ./links { Links, Overflow, count_link, inline_capacity, spare_cells_are_the_source }
 import ./marks { Mark, Meaning, blank, mark_of, only_suspects_differ }
 import ./model {

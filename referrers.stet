@@ -82,15 +82,23 @@ pub inline fn Referrers.clear(edit self, target: Slot) {
   @crowds.swap_remove(target)
 }
 
-// Returns the source of each link to the target.
-pub fn Referrers.list(self, target: Slot) -> List<Slot> {
+// Returns the source of each link to the target. Leaving out a source takes no longer if it has
+// very many links.
+pub fn Referrers.list(self, target: Slot, except: Set<Slot> = Set()) -> List<Slot> {
   proved require target < @slot_count()
-  claim every source: Slot { result.count_of(source) == @links_between(source, target) }
+  claim every source: Slot {
+    result.count_of(source) == if except.has(source) { 0 } else { @links_between(source, target) }
+  }
 
   var sources = List<Slot>()
-  @incoming[target].each(@overflow, (_, source) => sources.push(source))
+  @incoming[target].each(@overflow, (_, source) => if not except.has(source) {
+    sources.push(source)
+  })
+
   if @crowds.get(target) is some(crowd) {
-    for source, times in crowd.counts() { sources.grow_by(times, source) }
+    for source, times in crowd.counts() {
+      if not except.has(source) { sources.grow_by(times, source) }
+    }
   }
 
   sources

@@ -1,6 +1,6 @@
 // Makes the same calls on a Store and on the plain model, and compares all that a caller can see.
 
-import cycles { Handle, Store }
+import cycles { Cut, Handle, Store }
 import random
 import ./model { Link, Model }
 
@@ -9,6 +9,7 @@ type Pair {
   store: Store<Int> = Store.new(1),
   model: Model = Model {},
   handles: List<Handle<Int>> = [],  // Every handle so far, including the stale ones.
+  cuts: List<Cut<Int>> = [],        // Every cut so far. The model names one by its position here.
 }
 
 fn Pair.insert(edit self) {
@@ -80,6 +81,26 @@ fn Pair.collect(edit self) {
   expect collection.freed == @model.collect()
 }
 
+fn Pair.cut(edit self, objects: [Int]) {
+  selection = objects.map(object => @handles[object])
+  if not objects.all(object => @model.alive.has(object)) {
+    expect @store.cut(selection) fails :freed
+  } else {
+    cut = @store.cut(selection)
+    expect not @cuts.has(cut)
+    @model.cut(@cuts.size, objects)
+    @cuts.push(cut)
+  }
+}
+
+fn Pair.discard(edit self, cut: Int) {
+  if not @model.cuts.has(cut) {
+    expect @store.discard(@cuts[cut]) fails :spent
+  } else {
+    expect @store.discard(@cuts[cut]) == @model.discard(cut)
+  }
+}
+
 fn Pair.record_freed(edit self, is_on: Bool) {
   @store.record_freed(is_on)
   @model.is_recording = is_on
@@ -121,6 +142,8 @@ fn Pair.numbers(self, handles: [Handle<Int>]) -> List<Int> {
   handles.map(handle => @store.get(handle) else panic("a link dangles")).sorted()
 }
 
+type Picks = List<u8> where it.size <= 6
+
 // Each number picks among the things that the step could apply to.
 type Step =
   | insert
@@ -134,6 +157,8 @@ type Step =
   | unlink(u8, u8)
   | unlink_existing(u8)
   | collect
+  | cut(Picks)
+  | discard(u8)
   | record_freed(Bool)
   | take_freed
 
@@ -142,6 +167,14 @@ fn Pair.pick(self, number: u8) -> Int {
   alive = @model.alive.keys()
   if number >= 224 or alive.is_empty() { return Int(number) % @handles.size }
   alive[Int(number) % alive.size]
+}
+
+// The same, for open cuts.
+fn Pair.pick_cut(self, number: u8) -> Int? {
+  if @cuts.is_empty() { return none }
+  open = @model.cuts.keys()
+  if number >= 224 or open.is_empty() { return Int(number) % @cuts.size }
+  open[Int(number) % open.size]
 }
 
 fn Pair.take_step(edit self, step: Step) {
@@ -165,6 +198,8 @@ fn Pair.take_step(edit self, step: Step) {
       @unlink(link.source, link.target)
     }
     :collect => @collect()
+    :cut(picks) => @cut(picks.map(a => @pick(a)))
+    :discard(n) => if @pick_cut(n) is some(cut) { @discard(cut) }
     :record_freed(is_on) => @record_freed(is_on)
     :take_freed => @take_freed()
   }
@@ -180,8 +215,8 @@ test "any calls agree with the model" (steps: List<Step>) {
   pair.take_step(:take_freed)
 }
 
-// Gives the store every handle that the other has made. The model doesn't hear of these calls, so
-// it only agrees afterward if they changed nothing.
+// Gives the store every handle and cut that the other has made. The model doesn't hear of these
+// calls, so it only agrees afterward if they changed nothing.
 fn Pair.try_handles_of(edit self, other: Pair) {
   for foreign in other.handles {
     expect @store.get(foreign) is none and @store.count(foreign) is none and not @store.has(foreign)
@@ -195,8 +230,14 @@ fn Pair.try_handles_of(edit self, other: Pair) {
       for (source, target) in [(foreign, other_end), (other_end, foreign)] {
         expect @store.link(source, target) fails :wrong_store
         expect @store.unlink(source, target) fails :wrong_store
+        expect @store.cut([source, target]) fails :wrong_store
       }
     }
+  }
+
+  for foreign in other.cuts {
+    expect @store.discard(foreign) fails :wrong_store
+    expect not @cuts.has(foreign)
   }
 
   @expect_agreement()
@@ -258,6 +299,26 @@ test "a long session agrees with the model, and leaves nothing behind" {
   for _ in 0..12 { pair.insert() }
   for _ in 0..600 { pair.take_step(random_step(edit rng)) }
   while not pair.model.holds.is_empty() { pair.take_step(:release_held(0)) }
+  pair.take_step(:collect)
+  expect pair.store.size() == 0
+}
+
+fn random_cut_step(edit rng: random.Rng) -> Step {
+  match rng.below(10) {
+    0..=4 => :cut(List.filled_by(rng.below(7), _ => u8(rng.below(230))))
+    else => :discard(u8(rng.below(256)))
+  }
+}
+
+test "a long session with cuts agrees with the model, and leaves nothing behind" {
+  var pair = Pair {}, rng = random.new(each(0..20))
+  for _ in 0..12 { pair.insert() }
+  for _ in 0..400 {
+    pair.take_step(if rng.chance(0.25) { random_cut_step(edit rng) } else { random_step(edit rng) })
+  }
+
+  while not pair.model.holds.is_empty() { pair.take_step(:release_held(0)) }
+  while not pair.model.cuts.is_empty() { pair.take_step(:discard(0)) }
   pair.take_step(:collect)
   expect pair.store.size() == 0
 }

@@ -1,6 +1,6 @@
 // An editor deletes a selection, and undoes that.
 
-import cycles { Handle, Store }
+import cycles { Collection, Handle, Store }
 
 type Object = Handle<Text>
 
@@ -30,4 +30,15 @@ test "an object's referrers have each link once, including its own" {
   store.link(p, a)
   store.link(a, a)
   expect referrers(store, a) == "ACPP"
+}
+
+test "a discarded cycle is left for a collection, and the record has all that was freed" {
+  var (store, p, a, b, c) = draw()
+  store.record_freed(true)
+  expect store.discard(store.cut([a, c])) == 0 and referrers(store, b) == "CP"
+  expect store.collect() == Collection { examined: 3, freed: 2 } and referrers(store, b) == "P"
+  expect store.unlink(p, b) == 1
+  freed = store.take_freed()
+  expect freed.size == 3 and Set.of(freed) == Set.of([a, b, c])
+  expect store.take_freed().is_empty()
 }
