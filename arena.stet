@@ -78,6 +78,10 @@ pub fn Arena.handles(self, slots: [Slot]) -> List<Handle<T>> {
   slots.map(slot => @handle(slot))
 }
 
+pub fn Arena.count_live(self, handles: [Handle<T>]) -> Size {
+  handles.count(handle => @get(handle) is not none)
+}
+
 // Leaves out the handles that find nothing.
 pub fn Arena.live_slots(self, handles: [Handle<T>]) -> List<Slot> {
   claim never panics

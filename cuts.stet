@@ -30,6 +30,8 @@ pub fn Cuts.is_foreign(self, cut: Cut<T>) -> Bool { cut.store_number != @store_n
 
 pub fn Cuts.is_open(self, cut: Cut<T>) -> Bool { @open.has(cut) }
 
+pub fn Cuts.get(self, cut: Cut<T>) -> read List<Selected<T>>? { @open.get(cut) }
+
 pub fn Cuts.holds_on(self, slot: Slot) -> Int {
   claim result >= 0
 

@@ -2,6 +2,9 @@
 
 part of graph
 
+// What a restore did. `restored` includes any links from objects that it then freed.
+pub data Restoration { restored: Size, freed: Size }
+
 // Finds the links into each of these objects from outside them. Returns none if cutting them would
 // leave a count above the limit.
 pub fn Graph.plan_cut<T: Owned>(self, arena: Arena<T>, slots: Set<Slot>) -> List<Selected<T>>? {
@@ -33,6 +36,54 @@ fn Graph.trade_links_for_hold(edit self, sources: [Slot], target: Slot) {
 
 fn Graph.drop_links(edit self, sources: [Slot], target: Slot) {
   for source in sources { _ = @drop_link(source, target) }
+}
+
+pub fn Graph.has_room_to_restore<T: Owned>(
+  self,
+  arena: Arena<T>,
+  selection: [Selected<T>],
+) -> Bool {
+  selection.all(object => @count_once_restored(arena, object) <= u32.max_value())
+}
+
+fn Graph.count_once_restored<T: Owned>(self, arena: Arena<T>, object: Selected<T>) -> Int {
+  @count(object.slot) + arena.count_live(object.sources) - 1
+}
+
+pub fn Graph.restore<T: Owned>(
+  edit self,
+  edit arena: Arena<T>,
+  selection: [Selected<T>],
+) -> Restoration {
+  restored = count_restorable(arena, selection)
+  var freed: Size = 0
+  for object in selection {
+    sources = arena.live_slots(object.sources)
+    if sources.is_empty() {
+      freed += @release(edit arena, object.slot)
+    } else {
+      @trade_hold_for_links(sources, object.slot)
+    }
+  }
+
+  Restoration { restored, freed }
+}
+
+// This only overflows if one cut has 2^56 links.
+pub fn count_restorable<T: Owned>(arena: Arena<T>, selection: [Selected<T>]) -> Size {
+  selection.sum(object => arena.count_live(object.sources))
+}
+
+// The hold goes last, so that the count never touches zero, unless a link needs its room.
+fn Graph.trade_hold_for_links(edit self, sources: [Slot], target: Slot) {
+  early = min(sources.size, u32.max_value() - @count(target))
+  @add_links(sources[..early], target)
+  @drop_hold(target)
+  @add_links(sources[early..], target)
+}
+
+fn Graph.add_links(edit self, sources: [Slot], target: Slot) {
+  for source in sources { @link(source, target) }
 }
 
 // Gives up the cut's holds, and returns how many objects that freed.

@@ -20,6 +20,9 @@ pub type Cut<T> = cuts.Cut<T>
 // What a collection did: how many objects it `examined`, and how many it `freed`.
 pub type Collection = graph.Collection
 
+// What a restore did: how many links it `restored`, and how many objects it `freed`.
+pub type Restoration = graph.Restoration
+
 // Why a call was refused. A refused call changes nothing. `wrong_store` comes before any other
 // refusal, at either end of a link.
 pub type Refusal =
@@ -53,10 +56,12 @@ pub type Store<T: Owned> { arena: Arena<T>, graph: Graph, cuts: Cuts<T> }
   // Each open cut has its holds, so its objects are there.
   claim every slot: Slot { @cuts.holds_on(slot) <= @graph.model.holds_on(slot) }
   claim @cuts.store_number == @arena.store_number
-  claim every pub method except [get, cut, discard] { identical(@cuts, old @cuts) }
+  claim every pub method except [get, cut, restore, discard] { identical(@cuts, old @cuts) }
   claim every pub method except [get] { @number() == (old self).number() }
   claim every pub method except [get] { @arena.follows(old @arena) }
-  claim every pub method except [get, collect, cut] { @graph.has_noted_suspects(old @graph) }
+  claim every pub method except [get, collect, cut, restore] {
+    @graph.has_noted_suspects(old @graph)
+  }
   claim every pub method except [get, record_freed, take_freed] { @arena.has_recorded(old @arena) }
 
 // Give each drawing that's opened a fresh number. A copy of a store keeps its number.
@@ -317,6 +322,16 @@ pub fn Store.cut(edit self, selection: [Handle<T>]) -> Cut<T> fails Refusal {
   planned = @graph.plan_cut(@arena, slots) else fail :too_many_references
   @graph.cut(@arena, planned)
   @cuts.add(planned)
+}
+
+// Ends a cut by putting back its links, but for those whose source has been freed, and then giving
+// up its holds. If that's refused, the cut stays open.
+pub fn Store.restore(edit self, cut: Cut<T>) -> ignorable Restoration fails Refusal {
+  if @cuts.is_foreign(cut) { fail :wrong_store }
+  kept = @cuts.get(cut) else fail :spent
+  if not @graph.has_room_to_restore(@arena, kept) { fail :too_many_references }
+  selection = @cuts.end(cut)
+  @graph.restore(edit @arena, selection)
 }
 
 // Ends a cut by forgetting its links and giving up its holds. Returns the number of objects that

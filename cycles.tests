@@ -279,3 +279,18 @@ test "a full count refuses a cut's hold, unless the cut takes a link from it" {
   _ = store.cut([style])
   expect store.count(style) == 0xffff_ffff and store.referrers(style).is_empty()
 }
+
+test "a restore that would overfill a count is refused, and works once there's just room" {
+  var store = Store<Text>.new(1)
+  page = store.insert("page")
+  (box, style) = (store.insert_under(page, "box"), store.insert_under(page, "style"))
+  store.link(page, style)
+  cut = store.cut([box, style])
+  graph.hold_many(edit store.graph, style.slot, 0xffff_fffe)
+  expect store.restore(cut) fails :too_many_references
+  expect store.targets(page).is_empty() and store.count(style) == 0xffff_ffff
+
+  store.release(style)
+  expect store.restore(cut) == Restoration { restored: 3, freed: 0 }
+  expect store.count(style) == 0xffff_ffff and store.referrers(style) == [page, page]
+}

@@ -93,6 +93,15 @@ fn Pair.cut(edit self, objects: [Int]) {
   }
 }
 
+fn Pair.restore(edit self, cut: Int) {
+  if not @model.cuts.has(cut) {
+    expect @store.restore(@cuts[cut]) fails :spent
+  } else {
+    restoration = @store.restore(@cuts[cut])
+    expect (restoration.restored, restoration.freed) == @model.restore(cut)
+  }
+}
+
 fn Pair.discard(edit self, cut: Int) {
   if not @model.cuts.has(cut) {
     expect @store.discard(@cuts[cut]) fails :spent
@@ -158,6 +167,7 @@ type Step =
   | unlink_existing(u8)
   | collect
   | cut(Picks)
+  | restore(u8)
   | discard(u8)
   | record_freed(Bool)
   | take_freed
@@ -199,6 +209,7 @@ fn Pair.take_step(edit self, step: Step) {
     }
     :collect => @collect()
     :cut(picks) => @cut(picks.map(a => @pick(a)))
+    :restore(n) => if @pick_cut(n) is some(cut) { @restore(cut) }
     :discard(n) => if @pick_cut(n) is some(cut) { @discard(cut) }
     :record_freed(is_on) => @record_freed(is_on)
     :take_freed => @take_freed()
@@ -236,6 +247,7 @@ fn Pair.try_handles_of(edit self, other: Pair) {
   }
 
   for foreign in other.cuts {
+    expect @store.restore(foreign) fails :wrong_store
     expect @store.discard(foreign) fails :wrong_store
     expect not @cuts.has(foreign)
   }
@@ -306,6 +318,7 @@ test "a long session agrees with the model, and leaves nothing behind" {
 fn random_cut_step(edit rng: random.Rng) -> Step {
   match rng.below(10) {
     0..=4 => :cut(List.filled_by(rng.below(7), _ => u8(rng.below(230))))
+    5..=8 => :restore(u8(rng.below(256)))
     else => :discard(u8(rng.below(256)))
   }
 }
@@ -323,20 +336,43 @@ test "a long session with cuts agrees with the model, and leaves nothing behind"
   expect pair.store.size() == 0
 }
 
+// Three held objects, with a link for each of the nine bits that's set.
+fn Pair.of_three(edges: Int) -> Pair {
+  var pair = Pair {}
+  for _ in 0..3 { pair.insert() }
+  for edge in 0..9 {
+    if (edges >> edge) & 1 == 1 { pair.link(edge / 3, edge % 3) }
+  }
+
+  pair
+}
+
 test "every graph of three objects agrees with the model as they're released" {
   collects_each_time = each(false, true)
   for edges in 0..1 << 9 {
-    var pair = Pair {}
-    for _ in 0..3 { pair.insert() }
-    for edge in 0..9 {
-      if (edges >> edge) & 1 == 1 { pair.link(edge / 3, edge % 3) }
-    }
-
+    var pair = Pair.of_three(edges)
     for object in 0..3 {
       pair.release(object)
       if collects_each_time or object == 2 { pair.collect() }
       pair.expect_agreement()
     }
+  }
+}
+
+test "two cuts in any graph of three objects agree with the model, however they end" {
+  (first, second) = each(([0, 0], [0, 1]), ([0, 1], [1, 2]))
+  ends_first = each(0, 1)
+  is_discarded = each(false, true)
+  for edges in 0..1 << 9 {
+    var pair = Pair.of_three(edges)
+    pair.cut(first)
+    pair.cut(second)
+    for object in 0..3 { pair.release(object) }
+    if is_discarded { pair.discard(ends_first) } else { pair.restore(ends_first) }
+    pair.expect_agreement()
+    pair.take_step(:collect)
+    pair.take_step(:restore(0))
+    pair.take_step(:collect)
   }
 }
 

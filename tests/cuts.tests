@@ -1,6 +1,6 @@
 // An editor deletes a selection, and undoes that.
 
-import cycles { Collection, Handle, Store }
+import cycles { Collection, Handle, Restoration, Store }
 
 type Object = Handle<Text>
 
@@ -24,12 +24,46 @@ fn letters(store: Store<Text>, objects: [Object]) -> Text {
 
 fn referrers(store: Store<Text>, object: Object) -> Text { letters(store, store.referrers(object)) }
 
+fn targets(store: Store<Text>, object: Object) -> Text { letters(store, store.targets(object)) }
+
+fn expect_as_drawn(store: Store<Text>) {
+  var lines = List<Text>()
+  store.each((object, letter) => {
+    count = store.count(object) else panic("it's there")
+    lines.push("{referrers(store, object)} > {letter} {count} > {targets(store, object)}")
+  })
+
+  expect lines.sorted() == [" > P 1 > ABC", "ABP > C 3 > AB", "CP > A 2 > C", "CP > B 2 > C"]
+}
+
 test "an object's referrers have each link once, including its own" {
   var (store, p, a, _, _) = draw()
   expect referrers(store, a) == "CP" and referrers(store, p) == ""
   store.link(p, a)
   store.link(a, a)
   expect referrers(store, a) == "ACPP"
+
+  cut = store.cut([a, a])
+  expect referrers(store, a) == "A" and store.count(a) == 2
+  expect store.restore(cut) == Restoration { restored: 3, freed: 0 } and store.count(a) == 4
+}
+
+test "a cut takes just the links from outside, holds its objects, and can be restored once" {
+  var (store, p, a, b, c) = draw()
+  first = store.cut([a, c])
+  expect targets(store, p) == "B" and targets(store, b) == "" and targets(store, c) == "AB"
+  expect [a, b, c].all(object => store.count(object) == 2) and store.suspect_count() == 2
+  expect store.collect() == Collection { examined: 2, freed: 0 }
+  expect store.release(a) fails :not_held
+  store.hold(a)
+  store.release(a)
+  expect store.restore(first) == Restoration { restored: 3, freed: 0 }
+  expect_as_drawn(store)
+
+  second = store.cut([b])
+  expect store.restore(first) fails :spent
+  expect store.discard(first) fails :spent
+  expect store.restore(second).restored == 2
 }
 
 test "a discarded cycle is left for a collection, and the record has all that was freed" {
@@ -41,4 +75,76 @@ test "a discarded cycle is left for a collection, and the record has all that wa
   freed = store.take_freed()
   expect freed.size == 3 and Set.of(freed) == Set.of([a, b, c])
   expect store.take_freed().is_empty()
+}
+
+test "a discard frees promptly, and isn't recorded while the record is off" {
+  var (store, _, _, _, c) = draw()
+  expect store.discard(store.cut([c])) == 1
+  store.record_freed(true)
+  expect store.take_freed().is_empty()
+  expect store.restore(store.cut([])) == Restoration { restored: 0, freed: 0 }
+}
+
+test "cuts that overlap can be restored in either order" {
+  var (store, _, a, _, c) = draw()
+  var cuts = [store.cut([a]), store.cut([a, c])]
+  expect store.count(a) == 2
+  if each(false, true) { cuts.reverse() }
+  for cut in cuts {
+    expect store.restore(cut) == Restoration { restored: 2, freed: 0 }
+  }
+
+  expect_as_drawn(store)
+}
+
+test "a restore frees an object whose links went with a discarded cut" {
+  var (store, _, a, _, c) = draw()
+  (first, second) = (store.cut([a]), store.cut([a, c]))
+  expect store.discard(first) == 0
+  expect store.restore(second) == Restoration { restored: 2, freed: 1 } and not store.has(a)
+}
+
+test "a restore skips the links of a freed source, even if its slot has been reused" {
+  var (store, _, a, _, _) = draw()
+  n = store.insert("N")
+  x = store.insert_under(n, "X")
+  store.link(n, a)
+  cut = store.cut([a, x])
+  expect store.release(n) == 1
+  m = store.insert("M")
+  expect store.restore(cut) == Restoration { restored: 2, freed: 1 } and not store.has(x)
+  expect referrers(store, a) == "CP" and targets(store, m) == ""
+}
+
+test "a restore counts a link from a source that it then frees" {
+  var (store, _, a, _, _) = draw()
+  x = store.insert("X")
+  store.link(store.insert_under(x, "N"), a)
+  cut = store.cut(each([x, a], [a, x]))
+  store.release(x)
+  expect store.restore(cut) == Restoration { restored: 3, freed: 2 }
+  expect_as_drawn(store)
+}
+
+test "a freed or foreign handle refuses the whole cut" {
+  var (store, _, a, _, _) = draw()
+  var other = Store<Text>.new(2)
+  (f, q) = (store.insert("F"), other.insert("Q"))
+  store.release(f)
+  expect store.cut([a, f]) fails :freed
+  expect store.cut([a, f, q]) fails :wrong_store
+  expect store.suspect_count() == 0
+  expect_as_drawn(store)
+}
+
+test "a copy has its own copy of a cut, and a store with another number refuses it" {
+  var (store, _, _, _, c) = draw()
+  cut = store.cut([c])
+  var snapshot = copy store, other = Store<Text>.new(2)
+  _ = other.cut([])
+  expect other.restore(cut) fails :wrong_store
+  expect other.discard(cut) fails :wrong_store
+  expect snapshot.discard(cut) == 1 and store.restore(cut).restored == 3
+  expect other.restore(cut) fails :wrong_store
+  expect other.discard(cut) fails :wrong_store
 }

@@ -64,6 +64,13 @@ pub fn Model.cut(edit self, name: Int, selection: [Int]) {
   @cuts[name] = Cut { objects, links }
 }
 
+// Returns how many links were restored, and how many objects were freed.
+pub fn Model.restore(edit self, name: Int) -> (Int, Int) {
+  links = @cuts[name].links.filter(link => @alive.has(link.source))
+  @links.extend(links)
+  (links.size, @discard(name))
+}
+
 // Returns how many objects were freed.
 pub fn Model.discard(edit self, name: Int) -> Int {
   cut = @cuts.swap_remove(name) else panic("the cut has ended")
