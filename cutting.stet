@@ -38,18 +38,6 @@ fn Graph.drop_links(edit self, sources: [Slot], target: Slot) {
   for source in sources { _ = @drop_link(source, target) }
 }
 
-pub fn Graph.has_room_to_restore<T: Owned>(
-  self,
-  arena: Arena<T>,
-  selection: [Selected<T>],
-) -> Bool {
-  selection.all(object => @count_once_restored(arena, object) <= u32.max_value())
-}
-
-fn Graph.count_once_restored<T: Owned>(self, arena: Arena<T>, object: Selected<T>) -> Int {
-  @count(object.slot) + arena.count_live(object.sources) - 1
-}
-
 pub fn Graph.restore<T: Owned>(
   edit self,
   edit arena: Arena<T>,

@@ -329,8 +329,12 @@ pub fn Store.cut(edit self, selection: [Handle<T>]) -> Cut<T> fails Refusal {
 pub fn Store.restore(edit self, cut: Cut<T>) -> ignorable Restoration fails Refusal {
   if @cuts.is_foreign(cut) { fail :wrong_store }
   kept = @cuts.get(cut) else fail :spent
-  if not @graph.has_room_to_restore(@arena, kept) { fail :too_many_references }
-  selection = @cuts.end(cut)
+  doomed = @graph.plan_restore(@arena, kept) else fail :too_many_references
+  var selection = @cuts.end(cut)
+  if not doomed.is_empty() {
+    selection.sort_by_int(object => doomed.position(object.slot) else doomed.size)
+  }
+
   @graph.restore(edit @arena, selection)
 }
 

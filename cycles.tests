@@ -1,3 +1,4 @@
+import random
 import sim
 
 test "an object lives until its last hold is released" {
@@ -293,4 +294,48 @@ test "a restore that would overfill a count is refused, and works once there's j
   store.release(style)
   expect store.restore(cut) == Restoration { restored: 3, freed: 0 }
   expect store.count(style) == 0xffff_ffff and store.referrers(style) == [page, page]
+}
+
+test "a restore has room for a link in place of one from an object that it frees" {
+  var store = Store<Text>.new(1)
+  (page, note) = (store.insert("page"), store.insert("note"))
+  style = store.insert_under(page, "style")
+  store.link(page, style)
+  store.link(note, style)
+  cut = store.cut([style, note])
+  graph.hold_many(edit store.graph, style.slot, 0xffff_fffd)
+  expect store.restore(cut) fails :too_many_references
+  store.release(note)
+  expect store.restore(cut) == Restoration { restored: 2, freed: 1 }
+  expect store.count(style) == 0xffff_ffff
+}
+
+// A copy with small counts shows what the restore would leave.
+test "a restore is refused just if a count would end up above the limit" {
+  var rng = random.new(each(0..4))
+  for _ in 0..500 {
+    var store = Store<Int>.new(1)
+    objects = List.filled_by(6, n => store.insert(n))
+    style = objects[0]
+    for _ in 0..5 {
+      store.link(objects[rng.below(6)], objects[rng.below(6)])
+      store.link(objects[rng.below(6)], style)
+    }
+
+    cut = store.cut(objects[..rng.between(1, 5)])
+    for object in objects[1..5] { store.release(object) }
+    var expected = copy store
+    restoration = expected.restore(cut)
+    (before, after) = (try store.count(style), try expected.count(style))
+
+    room = 0xffff_ffff - max(before, after)
+    graph.hold_many(edit store.graph, style.slot, u32(room))
+    if after > before {
+      store.hold(style)
+      expect store.restore(cut) fails :too_many_references
+      store.release(style)
+    }
+
+    expect store.restore(cut) == restoration and store.count(style) == after + room
+  }
 }

@@ -1,7 +1,7 @@
 // Counts the references to each object, and decides when it's freed. It knows objects only by their
 // slots, and its caller checks that those are in use.
 
-part survey, trial, cutting, rules, proofs/graph, proofs/survey, proofs/trial
+part survey, trial, cutting, rehearsal, rules, proofs/graph, proofs/survey, proofs/trial
 
 import ./arena { Arena, Slot, are_below }
 import ./cuts { Selected }
