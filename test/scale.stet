@@ -3,16 +3,16 @@
 import cycles { Collection, Handle, Store }
 import random
 
-const million = 1_000_000
+pub const million = 1_000_000
 
 // Each job takes well under a second when it's optimized.
 const time_limit = 30s
 
-fn check(holds: Bool, what: Str) {
+pub fn check(holds: Bool, what: Str) {
   if not holds { panic("expected that {what}") }
 }
 
-fn timed<E>(job: Str, steps: Int, work: fn() fails E) fails E {
+pub fn timed<E>(job: Str, steps: Int, work: fn() fails E) fails E {
   start = Clock.monotonic()
   work()
   elapsed = Clock.monotonic() - start

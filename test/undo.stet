@@ -1,0 +1,99 @@
+// Checks that deleting and undoing stay cheap at full size, and prints how long each job takes.
+
+import cycles { Handle, Restoration, Store }
+import ./scale { check, million, timed }
+
+// A held page, with a style and boxes under it. Each box links to the page and to the style.
+type Drawing { store: Store<Int>, page: Handle<Int>, style: Handle<Int>, boxes: List<Handle<Int>> }
+
+fn Drawing.new(size: Size) -> Drawing {
+  var store = Store<Int>.new(1)
+  page = store.insert(0)
+  style = store.insert_under(page, 0)
+  boxes = List.filled_by(size, n => store.insert_under(page, n))
+  for box in boxes {
+    store.link(box, page)
+    store.link(box, style)
+  }
+
+  Drawing { store, page, style, boxes }
+}
+
+fn cut_boxes_and_their_style() {
+  start = Clock.monotonic()
+  var Drawing { store, page, style, boxes } = Drawing.new(million)
+  timed("Find a box's referrers, cut it, restore it and collect", 100_000, () => {
+    for at in 0..million by 10 {
+      check(store.referrers(boxes[at]) == [page], "only the page points at a box")
+      cut = store.cut([boxes[at]])
+      check(store.restore(cut) == Restoration { restored: 1, freed: 0 }, "its link is restored")
+      check(store.collect().freed == 0, "there's no garbage")
+    }
+  })
+
+  timed("Cut and restore the style of {million} boxes", million, () => {
+    cut = store.cut([style])
+    check(store.count(style) == 1, "only the cut has the style")
+    check(store.restore(cut).restored == million + 1, "all of its links are restored")
+  })
+
+  check(Clock.monotonic() - start < 10s, "all of that takes less than 10s")
+  store.record_freed(true)
+  timed("Cut and discard all {million} boxes, and take the record", million, () => {
+    check(store.discard(store.cut(boxes)) == million, "every box is freed")
+    check(store.take_freed().size == million, "every box is recorded")
+  })
+
+  check(store.referrers(style) == [page], "the boxes no longer point at the style")
+}
+
+// Gives the new calls much that they mustn't pay for: open cuts, links to the style that are gone,
+// links from the style to itself, and a record that was once long.
+fn Drawing.cluttered(size: Size) -> Drawing {
+  var Drawing { store, page, style, boxes } = Drawing.new(size)
+  store.record_freed(true)
+  for box in boxes {
+    _ = store.cut([box])
+    store.unlink(box, style)
+    store.unlink(box, page)
+    store.link(style, style)
+    store.release(store.insert(0))
+  }
+
+  _ = store.take_freed()
+  Drawing { store, page, style, boxes }
+}
+
+fn Drawing.time_small_cuts(edit self) -> Duration {
+  start = Clock.monotonic()
+  for _ in 0..200 {
+    check(@store.referrers(@page).is_empty(), "nothing points at the page")
+    check(@store.restore(@store.cut([@style])).restored == 1, "the page's link is restored")
+    box = @store.insert_under(@page, 0)
+    @store.discard(@store.cut([box]))
+    check(@store.take_freed() == [box], "the box is recorded")
+  }
+
+  Clock.monotonic() - start
+}
+
+// As in scale.stet, the two take turns, and only the best of many short runs counts.
+fn compare_small_and_large() {
+  var small = Drawing.cluttered(1000), large = Drawing.cluttered(million)
+  var in_small = 1h, in_large = 1h
+  for _ in 0..100 {
+    in_small = min(in_small, small.time_small_cuts())
+    in_large = min(in_large, large.time_small_cuts())
+  }
+
+  Console.print("Small cuts take {in_small} among 1000, and {in_large} among {million}")
+  check(
+    in_large < in_small * 5,
+    "a small cut's cost doesn't grow with the drawing or the open cuts",
+  )
+}
+
+fn main() {
+  cut_boxes_and_their_style()
+  compare_small_and_large()
+}
