@@ -79,6 +79,8 @@ pub fn Arena.handles(self, slots: [Slot]) -> List<Handle<T>> {
 }
 
 pub fn Arena.count_live(self, handles: [Handle<T>]) -> Size {
+  claim result == @number_live(handles) <= handles.size
+
   handles.count(handle => @get(handle) is not none)
 }
 
@@ -140,6 +142,10 @@ pub spec fn are_below(slots: [Slot], end: Int) -> Bool {
 }
 
 pub spec fn Arena.slot_count(self) -> Int { @entries.size }
+
+pub spec fn Arena.number_live(self, handles: [Handle<T>]) -> Int {
+  handles.count(handle => @get(handle) is not none)
+}
 
 // Whether all 2^32 - 1 slots are in use or retired.
 pub spec fn Arena.is_full(self) -> Bool {

@@ -30,10 +30,14 @@ pub fn Cuts.is_foreign(self, cut: Cut<T>) -> Bool { cut.store_number != @store_n
 
 pub fn Cuts.is_open(self, cut: Cut<T>) -> Bool { @open.has(cut) }
 
-pub fn Cuts.get(self, cut: Cut<T>) -> read List<Selected<T>>? { @open.get(cut) }
+pub fn Cuts.get(self, cut: Cut<T>) -> read List<Selected<T>>? {
+  claim if result is some(selection) { selection == @selection(cut) }
+
+  @open.get(cut)
+}
 
 pub fn Cuts.holds_on(self, slot: Slot) -> Int {
-  claim result >= 0
+  claim 0 <= result <= @open.size
 
   @holds.get(slot) else 0
 }
@@ -47,7 +51,15 @@ pub fn Cuts.add(edit self, take selection: List<Selected<T>>) -> Cut<T> {
     @holds_on(slot) == (old self).holds_on(slot) + times_selected(old selection, slot)
   }
 
-  for object in selection { @holds.increment(object.slot) }
+  for at, object in selection {
+    invariant every slot: Slot {
+      (@holds.get(slot) else 0) == (old self).holds_on(slot) + times_selected(selection[..at], slot)
+    }
+
+    proof one_more_selected(selection, at)
+    @holds.increment(object.slot)
+  }
+
   cut = Cut<T> { store_number: @store_number, serial: @made }
   @made = count_cut(@made)
   @open[cut] = selection
@@ -68,7 +80,13 @@ pub fn Cuts.end(edit self, cut: Cut<T>) -> List<Selected<T>> {
   }
 
   selection = @open.swap_remove(cut) else panic("the cut isn't open")
-  for object in selection {
+  prove every slot: Slot { times_selected(selection, slot) <= (old self).holds_on(slot) }
+  for at, object in selection {
+    invariant every slot: Slot {
+      (@holds.get(slot) else 0) == (old self).holds_on(slot) - times_selected(selection[..at], slot)
+    }
+
+    proof one_more_selected(selection, at)
     edit holds = @holds[object.slot]
     holds -= 1
     if holds == 0 { @holds.swap_remove(object.slot) }
@@ -77,7 +95,13 @@ pub fn Cuts.end(edit self, cut: Cut<T>) -> List<Selected<T>> {
   selection
 }
 
-pub spec fn Cuts.selection(self, cut: Cut<T>) -> [Selected<T>] { @open.get(cut) else [] }
+pub spec fn Cuts.selection(self, cut: Cut<T>) -> [Selected<T>] {
+  opaque
+
+  claim every slot: Slot { times_selected(result, slot) <= @holds_on(slot) }
+
+  @open.get(cut) else []
+}
 
 pub spec fn Cuts.has_made(self, cut: Cut<T>) -> Bool { not @is_foreign(cut) and cut.serial < @made }
 
@@ -86,7 +110,9 @@ pub spec fn Cuts.has_ended(self, cut: Cut<T>) -> Bool { @has_made(cut) and not @
 // Whether every other cut is as it was in `earlier`.
 pub spec fn Cuts.only_changed(self, cut: Cut<T>, earlier: Cuts<T>) -> Bool {
   @store_number == earlier.store_number and @made >= earlier.made and every other: Cut<T> {
-    other == cut or identical(@open.get(other), earlier.open.get(other))
+    other == cut
+      or (@is_open(other) == earlier.is_open(other)
+        and @selection(other) == earlier.selection(other))
   }
 }
 
@@ -109,4 +135,60 @@ pub spec fn links_taken<T>(selection: [Selected<T>], source: Handle<T>, target: 
   claim if times_selected(selection, target) == 0 { result == 0 }
 
   selection.sum(object => if object.slot == target { object.sources.count_of(source) } else { 0 })
+}
+
+pub proof fn each_is_selected<T>(selection: [Selected<T>]) {
+  claim every object in selection { times_selected(selection, object.slot) > 0 }
+}
+
+pub proof fn just_one_selected<T>(object: Selected<T>) {
+  claim every slot: Slot { times_selected([object], slot) == Int(slot == object.slot) }
+  claim every source: Handle<T> {
+    links_taken([object], source, object.slot) == object.sources.count_of(source)
+  }
+}
+
+pub proof fn one_more_selected<T>(selection: [Selected<T>], at: Int) {
+  require 0 <= at < selection.size
+
+  spec (next, done, more) = (selection[at], selection[..at], selection[..at + 1])
+  claim every slot: Slot {
+    times_selected(more, slot) == times_selected(done, slot) + Int(slot == next.slot)
+  }
+
+  claim times_selected(more, next.slot) <= times_selected(selection, next.slot)
+  claim every source: Handle<T> {
+    every target: Slot {
+      links_taken(more, source, target)
+        == links_taken(done, source, target)
+          + if target == next.slot { next.sources.count_of(source) } else { 0 }
+    }
+  }
+
+  claim if has_no_repeats(selection) {
+    every source: Handle<T> {
+      links_taken(selection, source, next.slot) == next.sources.count_of(source)
+    }
+  }
+
+  rest = selection[at + 1..]
+  prove selection == done + [next] + rest
+  prove times_selected(selection, next.slot)
+    == times_selected(done, next.slot) + 1 + times_selected(rest, next.slot)
+  prove every source: Handle<T> {
+    links_taken(selection, source, next.slot)
+      == links_taken(done, source, next.slot)
+        + next.sources.count_of(source)
+        + links_taken(rest, source, next.slot)
+  }
+}
+
+pub proof fn order_is_ignored<T>(a: [Selected<T>], b: [Selected<T>]) {
+  require is_permutation(a, b)
+  claim every slot: Slot { times_selected(a, slot) == times_selected(b, slot) }
+  claim every source: Handle<T> {
+    every target: Slot {
+      links_taken(a, source, target) == links_taken(b, source, target)
+    }
+  }
 }

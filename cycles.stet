@@ -4,7 +4,7 @@
 pub module
 
 import ./arena { Arena, Slot }
-import ./cuts { Cuts, count_cut, links_taken, times_selected }
+import ./cuts { Cuts, count_cut, each_is_selected, links_taken, order_is_ignored, times_selected }
 import ./graph { Graph, no_suspects_mean_no_garbage, suspects_are_counted }
 import ./links
 import ./model { Model, every_slot, the_rest_has_all_reachable }
@@ -57,6 +57,7 @@ pub type Store<T: Owned> { arena: Arena<T>, graph: Graph, cuts: Cuts<T> }
   claim every slot: Slot { @cuts.holds_on(slot) <= @graph.model.holds_on(slot) }
   claim @cuts.store_number == @arena.store_number
   claim every pub method except [get, cut, restore, discard] { identical(@cuts, old @cuts) }
+  claim every pub method except [get] { @has_kept_open_cuts(old self) }
   claim every pub method except [get] { @number() == (old self).number() }
   claim every pub method except [get] { @arena.follows(old @arena) }
   claim every pub method except [get, collect, cut, restore] {
@@ -281,7 +282,7 @@ pub fn Store.targets(self, source: Handle<T>) -> List<Handle<T>> fails Refusal {
 // itself, and those from garbage that hasn't been collected yet.
 pub fn Store.referrers(self, target: Handle<T>) -> List<Handle<T>> fails Refusal {
   claim terminates
-  claim never panics
+  claim never panics except [links.count_link]
   claim (fails :wrong_store) == @is_foreign(target)
   claim ((fails :wrong_store) or (fails :freed)) == not @has(target)
   claim fails == not @has(target)
@@ -316,31 +317,137 @@ pub fn Store.collect(edit self) -> ignorable Collection {
 // Removes and remembers every link into the selection from outside it. The cut has one hold on each
 // selected object until it's restored or discarded, so this frees nothing.
 pub fn Store.cut(edit self, selection: [Handle<T>]) -> Cut<T> fails Refusal {
+  claim terminates
+  claim never panics except [
+    links.count_link,
+    Suspects.remove,
+    keep_suspects,
+    mark_suspects,
+    count_cut,
+  ]
+  spec are_all_there = every handle in selection { (old self).has(handle) }
+  claim (fails :wrong_store) == any handle in selection { (old self).is_foreign(handle) }
+  claim ((fails :wrong_store) or (fails :freed)) == not are_all_there
+  claim succeeds == (are_all_there and (old self).model().has_room_to_cut(slots_of(selection)))
+  claim succeeds or (fails :wrong_store) or (fails :freed) or (fails :too_many_references)
+  claim if fails { identical(self, old self) }
+  claim @has_same_objects(old self) and @has_same_own_holds(old self)
+  claim if succeeds {
+    @is_open(result) and not (old @cuts).has_made(result) and @cuts.only_changed(result, old @cuts)
+  }
+
+  claim if succeeds {
+    every object: Handle<T> { @is_in_cut(object, result) == selection.has(object) }
+  }
+
+  // The cut has just the links from outside, and the store has the rest.
+  claim if succeeds {
+    every source: Handle<T> {
+      every target: Handle<T> {
+        had = (old self).links_between(source, target)
+        taken = if selection.has(target) and not selection.has(source) { had } else { 0 }
+        @links_in_cut(result, source, target) == taken
+          and @links_between(source, target) == had - taken
+      }
+    }
+  }
+
+  claim if succeeds {
+    every slot: Slot {
+      has_lost_link = (old self).model().has_link_in(slots_of(selection), slot)
+      @graph.is_suspect(slot) == ((old @graph).is_suspect(slot) or has_lost_link)
+    }
+  }
+
   if selection.any(handle => @is_foreign(handle)) { fail :wrong_store }
   if selection.any(handle => not @has(handle)) { fail :freed }
-  slots = Set.of(selection.map(handle => handle.slot))
-  planned = @graph.plan_cut(@arena, slots) else fail :too_many_references
-  @graph.cut(@arena, planned)
-  @cuts.add(planned)
+  slots = slots_of(selection)
+  prove every handle: Handle<T> {
+    selection.has(handle) == (@has(handle) and slots.has(handle.slot))
+  }
+
+  taken = @graph.cut(@arena, slots) else fail :too_many_references
+  @cuts.add(taken)
+}
+
+fn slots_of<T>(handles: [Handle<T>]) -> Set<Slot> {
+  claim every slot: Slot {
+    result.has(slot) == any handle in handles { handle.slot == slot }
+  }
+
+  Set.of(handles.map(handle => handle.slot))
 }
 
 // Ends a cut by putting back its links, but for those whose source has been freed, and then giving
 // up its holds. If that's refused, the cut stays open.
 pub fn Store.restore(edit self, cut: Cut<T>) -> ignorable Restoration fails Refusal {
+  claim terminates
+  claim never panics except [
+    links.count_link,
+    Suspects.remove,
+    keep_suspects,
+    mark_suspects,
+    graph.count_restorable,
+    graph.out_of_room,
+    graph.Rehearsal.drop_link_to,
+  ]
+  claim (fails :wrong_store) == (old @cuts).is_foreign(cut)
+  claim ((fails :wrong_store) or (fails :spent)) == not (old self).is_open(cut)
+  claim if (old self).has_room_for_links(cut) { succeeds }
+  claim succeeds or (fails :wrong_store) or (fails :spent) or (fails :too_many_references)
+  claim if fails { identical(self, old self) }
+  claim if succeeds {
+    @has_ended(cut, old self) and @only_freed(result.freed, old self)
+  }
+
+  claim if succeeds {
+    result.restored == graph.number_restorable(old @arena, (old @cuts).selection(cut))
+  }
+
+  claim if succeeds {
+    every source: Handle<T> {
+      every target: Handle<T> {
+        if @has(source) {
+          @links_between(source, target)
+            == (old self).links_between(source, target)
+              + (old self).links_in_cut(cut, source, target)
+        }
+      }
+    }
+  }
+
   if @cuts.is_foreign(cut) { fail :wrong_store }
   kept = @cuts.get(cut) else fail :spent
+  proof each_is_selected(kept)
+  prove every object in kept { @model().is_held(object.slot) }
   doomed = @graph.plan_restore(@arena, kept) else fail :too_many_references
   var selection = @cuts.end(cut)
   if not doomed.is_empty() {
     selection.sort_by_int(object => doomed.position(object.slot) else doomed.size)
   }
 
+  proof order_is_ignored(selection, (old @cuts).selection(cut))
   @graph.restore(edit @arena, selection)
 }
 
 // Ends a cut by forgetting its links and giving up its holds. Returns the number of objects that
 // this freed.
 pub fn Store.discard(edit self, cut: Cut<T>) -> ignorable Size fails Refusal {
+  claim terminates
+  claim never panics except [links.count_link, Suspects.remove, keep_suspects, mark_suspects]
+  claim (fails :wrong_store) == (old @cuts).is_foreign(cut)
+  claim succeeds == (old self).is_open(cut)
+  claim succeeds or (fails :wrong_store) or (fails :spent)
+  claim if fails { identical(self, old self) }
+  claim if succeeds { @has_ended(cut, old self) and @only_freed(result, old self) }
+  claim every source: Handle<T> {
+    every target: Handle<T> {
+      if @has(source) {
+        @links_between(source, target) == (old self).links_between(source, target)
+      }
+    }
+  }
+
   if @cuts.is_foreign(cut) { fail :wrong_store }
   if not @cuts.is_open(cut) { fail :spent }
   selection = @cuts.end(cut)
@@ -382,6 +489,61 @@ internal spec fn Store.is_held(self, handle: Handle<T>) -> Bool {
 
 internal spec fn Store.links_between(self, source: Handle<T>, target: Handle<T>) -> Int {
   if @has(source) and @has(target) { @model().links_between(source.slot, target.slot) } else { 0 }
+}
+
+spec fn Store.has_same_own_holds(self, earlier: Store<T>) -> Bool {
+  every slot: Slot { @own_holds(slot) == earlier.own_holds(slot) }
+}
+
+internal spec fn Store.is_open(self, cut: Cut<T>) -> Bool { @cuts.is_open(cut) }
+
+internal spec fn Store.is_spent(self, cut: Cut<T>) -> Bool { @cuts.has_ended(cut) }
+
+internal spec fn Store.is_in_cut(self, object: Handle<T>, cut: Cut<T>) -> Bool {
+  @has(object) and times_selected(@cuts.selection(cut), object.slot) > 0
+}
+
+// This includes the links from a source that has been freed since.
+internal spec fn Store.links_in_cut(
+  self,
+  cut: Cut<T>,
+  source: Handle<T>,
+  target: Handle<T>,
+) -> Int {
+  if @has(target) { links_taken(@cuts.selection(cut), source, target.slot) } else { 0 }
+}
+
+// Whether a cut has the objects and the links that it had in `earlier`.
+internal spec fn Store.has_kept_cut(self, cut: Cut<T>, earlier: Store<T>) -> Bool {
+  opaque
+
+  (every object: Handle<T> { @is_in_cut(object, cut) == earlier.is_in_cut(object, cut) })
+    and every source: Handle<T> {
+      every target: Handle<T> {
+        @links_in_cut(cut, source, target) == earlier.links_in_cut(cut, source, target)
+      }
+    }
+}
+
+spec fn Store.has_kept_open_cuts(self, earlier: Store<T>) -> Bool {
+  every cut: Cut<T> {
+    if earlier.is_open(cut) and @is_open(cut) { @has_kept_cut(cut, earlier) }
+  }
+}
+
+// Whether a cut is open, and its links would fit even if restoring it freed nothing.
+spec fn Store.has_room_for_links(self, cut: Cut<T>) -> Bool {
+  @is_open(cut) and every object in @cuts.selection(cut) {
+    @model().references(object.slot) + @arena.number_live(object.sources) - 1 <= 0xffff_ffff
+  }
+}
+
+// Whether just this cut has ended since `earlier`, and just its holds were given up.
+spec fn Store.has_ended(self, cut: Cut<T>, earlier: Store<T>) -> Bool {
+  @is_spent(cut)
+    and @cuts.only_changed(cut, earlier.cuts)
+    and @has_same_own_holds(earlier)
+    and @graph.has_let_go(earlier.graph, earlier.cuts.selection(cut))
 }
 
 spec fn Store.is_reachable(self, handle: Handle<T>) -> Bool {

@@ -1,16 +1,26 @@
 // Counts the references to each object, and decides when it's freed. It knows objects only by their
 // slots, and its caller checks that those are in use.
 
-part survey, trial, cutting, rehearsal, rules, proofs/graph, proofs/survey, proofs/trial
+part survey
+part trial
+part cutting
+part rehearsal
+part rules
+part proofs/cutting
+part proofs/graph
+part proofs/survey
+part proofs/trial
 
-import ./arena { Arena, Slot, are_below }
-import ./cuts { Selected }
+import ./arena { Arena, Handle, Slot, are_below }
+import ./cuts {
+  Selected, has_no_repeats, just_one_selected, links_taken, one_more_selected, times_selected,
+}
 import ./links { Links, Overflow, count_link, inline_capacity, spare_cells_are_the_source }
 import ./marks { Mark, Meaning, blank, mark_of, only_suspects_differ }
 import ./model {
-  Model, as_many_is_all, cycles_stay, every_slot, examined_is_closed, examined_is_inside,
-  fewer_is_shorter, links_left_over, one_more_source, paths_extend, paths_stay_inside,
-  reachable_is_closed, reachable_is_inside, same_sources, size_is_number_of,
+  Model, as_many_is_all, cycles_stay, cycles_still_stay, every_slot, examined_is_closed,
+  examined_is_inside, fewer_is_shorter, links_left_over, one_more_source, paths_extend,
+  paths_stay_inside, reachable_is_closed, reachable_is_inside, same_sources, size_is_number_of,
 }
 import ./referrers { Referrers }
 import ./suspects { Suspects, is_change_of_one, keep_suspects, mark_suspects }
@@ -73,6 +83,8 @@ pub fn Graph.add(edit self, slot: Slot) {
 }
 
 pub fn Graph.count(self, slot: Slot) -> Size {
+  proved require slot < @slot_count()
+  claim never panics
   claim if @is_sound() { result == @model.references(slot) }
 
   @nodes[slot].count
@@ -110,6 +122,8 @@ pub fn Graph.hold(edit self, slot: Slot) {
 
 pub inline fn Graph.link(edit self, source: Slot, target: Slot) {
   proved require @is_sound() and @model.references(source) > 0
+  proved require target < @slot_count() and @model.references(target) < 0xffff_ffff
+  claim never panics
   claim @has_noted_suspects(old self)
   claim @is_sound() and @model == (old @model).with_link(source, target)
   claim @slot_count() == (old self).slot_count()
@@ -137,7 +151,7 @@ pub inline fn Graph.each_target<E>(self, source: Slot, visit: fn(Int, Slot) fail
 // Takes each object that this frees out of the arena too, and returns how many there were.
 pub fn Graph.release<T: Owned>(edit self, edit arena: Arena<T>, slot: Slot) -> Size {
   proved require @is_sound() and @matches(arena) and @model.is_held(slot)
-  claim @has_noted_suspects(old self)
+  claim @has_noted_suspects(old self) and @model.has_no_more_references(old @model)
   claim @is_sound() and @matches(arena) and @model.is_rest_of((old @model).without_hold(slot))
   claim @model.keeps_cycles((old @model).without_hold(slot))
   claim arena.only_freed(old arena) and result == old arena.size - arena.size
@@ -208,6 +222,7 @@ inline fn Graph.drop_link(edit self, source: Slot, target: Slot) -> Bool {
 
   proof count_of_positive(targets_of(@nodes, @overflow, source), target)
   if not @nodes[source].links.remove(edit @overflow, source, target) { return false }
+  prove @referrers.links_between(source, target) > 0
   @referrers.remove(source, target)
   decrement(edit @nodes, edit @marks, edit @suspects, edit @pending, target)
   @model = proof_only(@model.without_link(source, target))
@@ -260,8 +275,9 @@ inline fn Graph.clear_next_pending(edit self) -> Slot {
   claim (old @pending).count_of(result) > 0 and @has_queued_the_dead(old self, [result])
 
   dead = @pending.pop() else panic("nothing is pending")
+  proof targets_have_slots(@nodes, @overflow, @model, dead)
   @decrement_targets(dead)
-  @nodes[dead].links.each(@overflow, (_, target) => @referrers.remove(dead, target))
+  forget_source(@nodes, @overflow, edit @referrers, dead, skips_garbage: false)
   @nodes[dead].links.clear(edit @overflow, dead)
   @model = proof_only(@model.without_links_from(dead))
   proof only_one_was_edited(@nodes, @overflow, @model, old @nodes, old @overflow, old @model, dead)
@@ -287,6 +303,38 @@ inline fn Graph.decrement_targets(edit self, source: Slot) {
     prove @suspects.agrees_with(@marks) and target < @marks.size
     prove if mark_of(@marks, target).is_suspect { @suspects.size > 0 }
     decrement(edit @nodes, edit @marks, edit @suspects, edit @pending, target)
+  })
+}
+
+// Takes a dead object out of its targets' referrers. A collection skips the targets that have no
+// count, since it clears theirs all at once.
+inline fn forget_source(
+  nodes: [Node],
+  overflow: Overflow,
+  edit referrers: Referrers,
+  dead: Slot,
+  skips_garbage: Bool,
+) {
+  proved require dead < nodes.size and nodes[dead].links.is_kept_in(overflow)
+  spec targets = targets_of(nodes, overflow, dead)
+  proved require are_below(targets, nodes.size)
+  proved require referrers.is_valid() and referrers.slot_count() == nodes.size
+  proved require every target: Slot {
+    if not skips_garbage or node_count(nodes, target) > 0 {
+      referrers.links_between(dead, target) == targets.count_of(target)
+    }
+  }
+
+  claim never panics except [count_link]
+  claim has_forgotten(referrers, old referrers, dead, targets, nodes, skips_garbage)
+
+  nodes[dead].links.each(overflow, (_done, target) => {
+    invariant 0 <= _done <= targets.size
+      and has_forgotten(referrers, old referrers, dead, targets[.._done], nodes, skips_garbage)
+
+    prove _done < targets.size and targets[.._done + 1] == targets[.._done] + [target]
+    prove targets[.._done + 1].count_of(target) <= targets.count_of(target)
+    if not skips_garbage or nodes[target].count > 0 { referrers.remove(dead, target) }
   })
 }
 

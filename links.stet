@@ -98,6 +98,8 @@ pub fn Links.prefetch(self, overflow: Overflow) {
 
 pub inline fn Links.add(edit self, edit overflow: Overflow, target: Slot) {
   proved require @is_kept_in(overflow)
+  proved require @targets(overflow).count_of(target) < 0xffff_ffff
+  claim never panics
   claim @is_edit_of(old self, overflow, old overflow)
   claim is_one_more(@targets(overflow), (old self).targets(old overflow), target)
 
@@ -115,6 +117,8 @@ pub inline fn Links.add(edit self, edit overflow: Overflow, target: Slot) {
 fn Links.grow_and_add(edit self, edit overflow: Overflow, target: Slot) {
   proved require @is_kept_in(overflow)
   proved require @place is :table or @size == max(@capacity, inline_capacity)
+  proved require @targets(overflow).count_of(target) < 0xffff_ffff
+  claim never panics
   claim @is_edit_of(old self, overflow, old overflow)
   claim is_one_more(@targets(overflow), (old self).targets(old overflow), target)
 
@@ -127,6 +131,8 @@ fn Links.grow_and_add(edit self, edit overflow: Overflow, target: Slot) {
 }
 
 inline fn add_to_table(edit table: Map<Slot, u32>, target: Slot) {
+  proved require listed(table).count_of(target) < 0xffff_ffff
+  claim never panics
   claim is_one_more(listed(table), listed(old table), target)
   claim if has_no_zeros(old table) { has_no_zeros(table) }
 

@@ -33,6 +33,31 @@ pub spec fn Model.links_to(self, target: Slot) -> Int {
 // What an object's count should be.
 pub spec fn Model.references(self, slot: Slot) -> Int { @holds_on(slot) + @links_to(slot) }
 
+// The number of links from the source to the target that enter a selection from outside.
+pub spec fn Model.links_in(self, selection: Set<Slot>, source: Slot, target: Slot) -> Int {
+  if selection.has(target) and not selection.has(source) {
+    @links_between(source, target)
+  } else {
+    0
+  }
+}
+
+pub spec fn Model.has_link_in(self, selection: Set<Slot>, target: Slot) -> Bool {
+  opaque
+
+  any source: Slot { @links_in(selection, source, target) > 0 }
+}
+
+pub spec fn Model.has_room_for_cut_hold(self, selection: Set<Slot>, slot: Slot) -> Bool {
+  @references(slot) < 0xffff_ffff or @has_link_in(selection, slot)
+}
+
+pub spec fn Model.has_room_to_cut(self, selection: Set<Slot>) -> Bool {
+  every slot: Slot {
+    if selection.has(slot) { @has_room_for_cut_hold(selection, slot) }
+  }
+}
+
 spec data Path { slots: List<Slot> }
 
 spec fn Model.is_path(self, slots: [Slot], start: Slot, end: Slot) -> Bool {

@@ -4,7 +4,7 @@
 // would have twice as much to bring into the cache.
 
 import ./arena { Slot }
-import ./links { Links, Overflow }
+import ./links { Links, Overflow, count_link }
 import ./tally { Tally }
 
 pub type Referrers {
@@ -16,9 +16,10 @@ pub type Referrers {
   crowds: Map<Slot, Tally> = Map(),
 }
   claim every target, links in @incoming { links.source == target and links.is_kept_in(@overflow) }
+  claim every target, _ in @crowds { target < @incoming.size }
 
 pub fn Referrers.new() -> Referrers {
-  claim result.slot_count() == 0
+  claim result.is_valid() and result.slot_count() == 0
   claim every source: Slot {
     every target: Slot { result.links_between(source, target) == 0 }
   }
@@ -27,8 +28,8 @@ pub fn Referrers.new() -> Referrers {
 }
 
 pub fn Referrers.add_slot(edit self, slot: Slot) {
-  proved require slot == @slot_count()
-  claim @slot_count() == slot + 1
+  proved require @is_valid() and slot == @slot_count()
+  claim @is_valid() and @slot_count() == slot + 1
   claim every source: Slot {
     every target: Slot {
       @links_between(source, target) == (old self).links_between(source, target)
@@ -39,7 +40,9 @@ pub fn Referrers.add_slot(edit self, slot: Slot) {
 }
 
 pub inline fn Referrers.add(edit self, source: Slot, target: Slot) {
+  proved require @is_valid() and target < @slot_count()
   proved require @links_between(source, target) < 0xffff_ffff
+  claim never panics
   claim @has_changed_by(old self, 1, source, target)
 
   if @incoming[target].needs_table() {
@@ -50,28 +53,32 @@ pub inline fn Referrers.add(edit self, source: Slot, target: Slot) {
 }
 
 fn Referrers.add_to_crowd(edit self, source: Slot, target: Slot) {
+  proved require @is_valid() and target < @slot_count()
   proved require @links_between(source, target) < 0xffff_ffff
   claim @has_changed_by(old self, 1, source, target)
 
   @crowds.get_or_insert(target, Tally.new()).add(source)
 }
 
+// The link has to be there. Callers can't prove that the referrers are still exact unless it is.
 pub fn Referrers.remove(edit self, source: Slot, target: Slot) {
-  proved require @links_between(source, target) > 0
-  claim never panics
-  claim @has_changed_by(old self, -1, source, target)
+  claim if (old self).is_valid() and (old self).links_between(source, target) > 0 {
+    @has_changed_by(old self, -1, source, target)
+  }
 
+  proof count_of_positive(@sources(target), source)
   if @incoming[target].remove(edit @overflow, target, source) { return }
-  edit crowd = @crowds[target]
-  crowd.remove(source)
-  if crowd.is_empty() { @crowds.swap_remove(target) }
+  if edit @crowds.get(target) is some(crowd) {
+    crowd.remove(source)
+    if crowd.is_empty() { @crowds.swap_remove(target) }
+  }
 }
 
 // Forgets every link to the target.
 pub inline fn Referrers.clear(edit self, target: Slot) {
-  proved require target < @slot_count()
+  proved require @is_valid() and target < @slot_count()
   claim never panics
-  claim @slot_count() == (old self).slot_count()
+  claim @is_valid() and @slot_count() == (old self).slot_count()
   claim every from: Slot {
     every to: Slot {
       @links_between(from, to) == if to == target { 0 } else { (old self).links_between(from, to) }
@@ -85,26 +92,38 @@ pub inline fn Referrers.clear(edit self, target: Slot) {
 // Returns the source of each link to the target. Leaving out a source takes no longer if it has
 // very many links.
 pub fn Referrers.list(self, target: Slot, except: Set<Slot> = Set()) -> List<Slot> {
-  proved require target < @slot_count()
+  proved require @is_valid() and target < @slot_count()
+  claim never panics except [count_link]
   claim every source: Slot {
     result.count_of(source) == if except.has(source) { 0 } else { @links_between(source, target) }
   }
 
   var sources = List<Slot>()
-  @incoming[target].each(@overflow, (_, source) => if not except.has(source) {
-    sources.push(source)
-  })
-
-  if @crowds.get(target) is some(crowd) {
-    for source, times in crowd.counts() {
-      if not except.has(source) { sources.grow_by(times, source) }
+  if @crowds.get(target) is some(crowd) { sources = crowd.list(except) }
+  spec (in_crowd, others) = (sources, @sources(target))
+  @incoming[target].each(@overflow, (_done, source) => {
+    invariant 0 <= _done <= others.size and every slot: Slot {
+      sources.count_of(slot)
+        == in_crowd.count_of(slot)
+          + if except.has(slot) { 0 } else { others[.._done].count_of(slot) }
     }
-  }
+
+    prove _done < others.size and others[.._done + 1] == others[.._done] + [source]
+    if not except.has(source) { sources.push(source) }
+  })
 
   sources
 }
 
 pub spec fn Referrers.slot_count(self) -> Int { @incoming.size }
+
+pub spec fn Referrers.is_valid(self) -> Bool {
+  opaque
+
+  every target: Slot {
+    if @crowds.get(target) is some(crowd) { crowd.is_valid() }
+  }
+}
 
 pub spec fn Referrers.links_between(self, source: Slot, target: Slot) -> Int {
   opaque
@@ -123,7 +142,7 @@ pub spec fn Referrers.has_changed_by(
   source: Slot,
   target: Slot,
 ) -> Bool {
-  @slot_count() == was.slot_count() and every from: Slot {
+  @is_valid() and @slot_count() == was.slot_count() and every from: Slot {
     every to: Slot {
       @links_between(from, to)
         == was.links_between(from, to) + if from == source and to == target { change } else { 0 }

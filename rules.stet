@@ -87,9 +87,28 @@ spec fn stores_links(nodes: [Node], overflow: Overflow, model: Model) -> Bool {
 }
 
 spec fn mirrors_links(referrers: Referrers, model: Model) -> Bool {
-  every source: Slot {
+  referrers.is_valid() and every source: Slot {
     every target: Slot {
       referrers.links_between(source, target) == model.links_between(source, target)
+    }
+  }
+}
+
+// Whether `forget_source` has dealt with the dead object's links to these targets.
+spec fn has_forgotten(
+  referrers: Referrers,
+  earlier: Referrers,
+  dead: Slot,
+  targets: [Slot],
+  nodes: [Node],
+  skips_garbage: Bool,
+) -> Bool {
+  referrers.is_valid() and referrers.slot_count() == earlier.slot_count() and every source: Slot {
+    every target: Slot {
+      is_forgotten = source == dead and (not skips_garbage or node_count(nodes, target) > 0)
+      referrers.links_between(source, target)
+        == earlier.links_between(source, target)
+          - if is_forgotten { targets.count_of(target) } else { 0 }
     }
   }
 }

@@ -11,9 +11,7 @@ const min_additions = 64
 data Run { slot: Slot, times: u32 }
 
 pub type Tally { settled: List<Run> = [], added: List<Slot> = [], removed: List<Slot> = [] }
-  claim every slot: Slot {
-    0 <= net_times(@settled, @added, @removed, slot) <= 0xffff_ffff
-  }
+  claim every slot: Slot { net_times(@settled, @added, @removed, slot) <= 0xffff_ffff }
 
 pub fn Tally.new() -> Tally {
   claim every slot: Slot { result.times(slot) == 0 }
@@ -22,7 +20,7 @@ pub fn Tally.new() -> Tally {
 }
 
 pub fn Tally.is_empty(self) -> Bool {
-  claim if result {
+  claim if result and @is_valid() {
     every slot: Slot { @times(slot) == 0 }
   }
 
@@ -30,7 +28,7 @@ pub fn Tally.is_empty(self) -> Bool {
 }
 
 pub fn Tally.add(edit self, slot: Slot) {
-  proved require @times(slot) < 0xffff_ffff
+  proved require @is_valid() and @times(slot) < 0xffff_ffff
   claim every other: Slot {
     @times(other) == (old self).times(other) + Int(other == slot)
   }
@@ -42,17 +40,41 @@ pub fn Tally.add(edit self, slot: Slot) {
 // At least half of the settled slots are always still in the bag, so reading it costs no more than
 // its different slots, however large it once was.
 pub fn Tally.remove(edit self, slot: Slot) {
-  proved require @times(slot) > 0
-  claim every other: Slot {
-    @times(other) == (old self).times(other) - Int(other == slot)
+  claim never panics
+  claim if (old self).is_valid() and (old self).times(slot) > 0 {
+    every other: Slot {
+      @times(other) == (old self).times(other) - Int(other == slot)
+    }
   }
 
   @removed.push(slot)
   if @removed.size > @settled.size / 2 { @settle() }
 }
 
+// Returns each slot as many times as it's in the bag.
+pub fn Tally.list(self, except: Set<Slot>) -> List<Slot> {
+  proved require @is_valid()
+  claim never panics
+  claim every slot: Slot {
+    result.count_of(slot) == if except.has(slot) { 0 } else { @times(slot) }
+  }
+
+  var slots = List<Slot>()
+  counts = @counts()
+  for next, times in counts {
+    invariant every slot: Slot {
+      slots.count_of(slot)
+        == if except.has(slot) or _rest.has(slot) { 0 } else { counts.get(slot) else 0 }
+    }
+
+    if not except.has(next) { slots.grow_by(times, next) }
+  }
+
+  slots
+}
+
 // Returns how many times each slot is in the bag. Some may be 0.
-pub fn Tally.counts(self) -> Map<Slot, Int> {
+fn Tally.counts(self) -> Map<Slot, Int> {
   claim never panics
   claim every slot: Slot { (result.get(slot) else 0) == @times(slot) }
 
@@ -66,7 +88,7 @@ pub fn Tally.counts(self) -> Map<Slot, Int> {
 
 fn Tally.settle(edit self) {
   claim never panics
-  claim every slot: Slot { @times(slot) == (old self).times(slot) }
+  claim every slot: Slot { @times(slot) == max((old self).times(slot), 0) }
 
   counts = @counts()
   var settled = List<Run>()
@@ -81,9 +103,14 @@ fn Tally.settle(edit self) {
 pub spec fn Tally.times(self, slot: Slot) -> Int {
   opaque
 
-  claim 0 <= result <= 0xffff_ffff
+  claim result <= 0xffff_ffff
 
   net_times(@settled, @added, @removed, slot)
+}
+
+// Whether only slots that were in the bag have been removed.
+pub spec fn Tally.is_valid(self) -> Bool {
+  every slot: Slot { @times(slot) >= 0 }
 }
 
 spec fn net_times(settled: [Run], added: [Slot], removed: [Slot], slot: Slot) -> Int {

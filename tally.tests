@@ -15,9 +15,7 @@ test "a tally counts right, and stays in proportion to its different slots" {
         tally.remove(bag.swap_remove(rng.below(bag.size)))
       }
 
-      var counted = List<Slot>()
-      for slot, times in tally.counts() { counted.grow_by(times, slot) }
-      expect counted.sorted() == bag.sorted() and tally.is_empty() == bag.is_empty()
+      expect tally.list(Set()).sorted() == bag.sorted() and tally.is_empty() == bag.is_empty()
 
       stored = tally.settled.size + tally.added.size + tally.removed.size
       expect stored <= 5 * Set.of(bag).size + min_additions

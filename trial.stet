@@ -165,8 +165,8 @@ fn Graph.free_garbage<T: Owned>(edit self, edit arena: Arena<T>) -> Size {
   proved require @has_no_suspects() and has_no_stray_links(@model) and @matches(arena)
   proved require has_subtracted(@nodes, @model, @on_trial)
     and is_reachable_but_for(@model, @on_trial)
-  proved require have_no_count(@nodes, @on_trial)
-  claim never panics
+  proved require have_no_count(@nodes, @on_trial) and counts_fit(@model, @nodes.size)
+  claim never panics except [count_link]
   claim @is_sound() and @matches(arena) and @model.is_rest_of(old @model) and @suspect_count() == 0
   claim every slot: Slot {
     (@model.references(slot) > 0) == (old @model).is_reachable(slot)
@@ -192,22 +192,33 @@ inline fn Graph.clear_garbage(edit self) {
   proved require @has_no_suspects() and has_no_stray_links(@model)
   proved require has_subtracted(@nodes, @model, @on_trial)
     and is_reachable_but_for(@model, @on_trial)
-  proved require have_no_count(@nodes, @on_trial)
+  proved require have_no_count(@nodes, @on_trial) and counts_fit(@model, @nodes.size)
   claim @is_sound() and @model.is_rest_of(old @model) and @slot_count() == (old self).slot_count()
   claim every slot: Slot {
     is_kept = (old @model).references(slot) > 0 and (old @on_trial).count_of(slot) == 0
     (@model.references(slot) > 0) == is_kept and (old @model).is_reachable(slot) == is_kept
   }
 
+  proof no_count_means_garbage(@nodes, @model, @on_trial)
   for at, dead in @on_trial {
     invariant stores_links(@nodes, @overflow, @model)
       and has_cleared(@model, old @model, @on_trial[..at])
+    invariant @referrers.slot_count() == @nodes.size
+      and every slot: Slot { node_count(@nodes, slot) == node_count(old @nodes, slot) }
+    invariant @referrers.is_valid()
+      and is_clearing_referrers(@referrers, @model, @on_trial, @on_trial[..at])
 
     spec (was_nodes, was_overflow, was_model) = (@nodes, @overflow, @model)
-    @nodes[dead].links.each(@overflow, (_, target) => if @nodes[target].count > 0 {
-      @referrers.remove(dead, target)
-    })
+    prove every slot: Slot { @model.references(slot) <= (old @model).references(slot) }
+    proof targets_have_slots(@nodes, @overflow, @model, dead)
+    prove every target: Slot {
+      if @model.links_between(dead, target) > 0 and @on_trial.count_of(target) == 0 {
+        node_count(@nodes, target) > 0
+      }
+    }
 
+    prove @on_trial.count_of(dead) > 0
+    forget_source(@nodes, @overflow, edit @referrers, dead, skips_garbage: true)
     @referrers.clear(dead)
     @nodes[dead].links.clear(edit @overflow, dead)
     @model = proof_only(@model.without_links_from(dead))
@@ -215,7 +226,6 @@ inline fn Graph.clear_garbage(edit self) {
     proof one_more_source(old @model, @on_trial[..at + 1], @on_trial[..at], dead)
   }
 
-  proof no_count_means_garbage(old @nodes, old @model, @on_trial)
   proof survivors_are_covered(@model, @marks, old @model)
   @on_trial.clear()
 }

@@ -188,3 +188,15 @@ pub proof fn cycles_stay(model: Model, earlier: Model, dead: Slot) {
   require model.keeps_cycles(earlier), model.references(dead) == 0
   claim model.without_links_from(dead).keeps_cycles(earlier)
 }
+
+// Going from `fewer` to `more` only adds links, which breaks no cycle.
+pub proof fn cycles_still_stay(model: Model, more: Model, fewer: Model, earlier: Model) {
+  require model.keeps_cycles(more), fewer.keeps_cycles(earlier)
+  require every source: Slot {
+    every target: Slot {
+      more.links_between(source, target) >= fewer.links_between(source, target)
+    }
+  }
+
+  claim model.keeps_cycles(earlier)
+}

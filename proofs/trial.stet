@@ -135,6 +135,22 @@ spec fn has_cleared(model: Model, earlier: Model, sources: [Slot]) -> Bool {
     }
 }
 
+// While garbage is cleared, a survivor's referrers are exact, and the `cleared` have none.
+spec fn is_clearing_referrers(
+  referrers: Referrers,
+  model: Model,
+  garbage: [Slot],
+  cleared: [Slot],
+) -> Bool {
+  every source: Slot {
+    every target: Slot {
+      times = referrers.links_between(source, target)
+      (if garbage.count_of(target) == 0 { times == model.links_between(source, target) })
+        and if cleared.count_of(target) > 0 { times == 0 }
+    }
+  }
+}
+
 // If some objects' only references are from each other, no path from a held object enters them.
 proof fn no_count_means_garbage(nodes: [Node], model: Model, slots: [Slot]) {
   require has_subtracted(nodes, model, slots),
