@@ -12,7 +12,7 @@ cd editor
 stet add "$package" diagram/cycles
 
 cat > src/main.stet <<'END'
-import diagram/cycles { Handle, Store }
+import diagram/cycles { Cut, Handle, Restoration, Store }
 
 unique type Shape { stacking_order: List<Handle<Shape>> = [] }
 
@@ -62,10 +62,28 @@ fn switch_tabs() {
   check(message == "the handle belongs to another store", "a store says why it refuses")
 }
 
+fn keep_an_undo_list() {
+  var store = Store<Shape>.new(1), undo = List<Cut<Shape>>()
+  page = store.insert(Shape {})
+  (first, second) = (store.insert_under(page, Shape {}), store.insert_under(page, Shape {}))
+  for box in [first, second] { undo.push(store.cut([box])) }
+  check(undo[0] != undo[1] and Set.of(undo).size == 2, "cuts can be compared, and be keys")
+
+  store.record_freed(true)
+  check(store.restore(undo[0]) == Restoration { restored: 1, freed: 0 }, "a cut can be restored")
+  check(store.referrers(first) == [page], "the page points at the box again")
+  check(store.discard(undo[1]) == 1 and store.take_freed() == [second], "the other box is freed")
+
+  var message = ""
+  _ = store.discard(undo[0]) catch refusal { message = "{refusal}" }
+  check(message == "the cut has already been restored or discarded", "a cut ends only once")
+}
+
 fn main() {
   keep_a_selection()
   keep_a_stacking_order()
   switch_tabs()
+  keep_an_undo_list()
   Console.print("ok")
 }
 END
