@@ -334,6 +334,7 @@ inline fn forget_source(
 
     prove _done < targets.size and targets[.._done + 1] == targets[.._done] + [target]
     prove targets[.._done + 1].count_of(target) <= targets.count_of(target)
+    prove target < referrers.slot_count()
     if not skips_garbage or nodes[target].count > 0 { referrers.remove(dead, target) }
   })
 }

@@ -15,7 +15,7 @@ pub type Referrers {
   // The rest of the sources, for each target that has more than fit in a block.
   crowds: Map<Slot, Tally> = Map(),
 }
-  claim every target, links in @incoming { links.source == target and links.is_kept_in(@overflow) }
+  claim are_kept_in(@incoming, @overflow)
   claim every target, _ in @crowds { target < @incoming.size }
 
 pub fn Referrers.new() -> Referrers {
@@ -49,6 +49,7 @@ pub inline fn Referrers.add(edit self, source: Slot, target: Slot) {
     @add_to_crowd(source, target)
   } else {
     @incoming[target].add(edit @overflow, source)
+    proof others_are_kept(@incoming, @overflow, old @incoming, old @overflow, target)
   }
 }
 
@@ -62,12 +63,19 @@ fn Referrers.add_to_crowd(edit self, source: Slot, target: Slot) {
 
 // The link has to be there. Callers can't prove that the referrers are still exact unless it is.
 pub fn Referrers.remove(edit self, source: Slot, target: Slot) {
+  require target < @incoming.size
+  claim terminates
+  claim never panics
   claim if (old self).is_valid() and (old self).links_between(source, target) > 0 {
     @has_changed_by(old self, -1, source, target)
   }
 
   proof count_of_positive(@sources(target), source)
-  if @incoming[target].remove(edit @overflow, target, source) { return }
+  if @incoming[target].remove(edit @overflow, target, source) {
+    proof others_are_kept(@incoming, @overflow, old @incoming, old @overflow, target)
+    return
+  }
+
   if edit @crowds.get(target) is some(crowd) {
     crowd.remove(source)
     if crowd.is_empty() { @crowds.swap_remove(target) }
@@ -86,6 +94,7 @@ pub inline fn Referrers.clear(edit self, target: Slot) {
   }
 
   @incoming[target].clear(edit @overflow, target)
+  proof others_are_kept(@incoming, @overflow, old @incoming, old @overflow, target)
   @crowds.swap_remove(target)
 }
 
@@ -131,8 +140,16 @@ pub spec fn Referrers.links_between(self, source: Slot, target: Slot) -> Int {
   @sources(target).count_of(source) + (@crowds.get(target)?.times(source) else 0)
 }
 
-spec fn Referrers.sources(self, target: Slot) -> [Slot] {
-  if target < @incoming.size { @incoming[target].targets(@overflow) } else { [] }
+spec fn Referrers.sources(self, target: Slot) -> [Slot] { sources_of(@incoming, @overflow, target) }
+
+spec fn sources_of(incoming: [Links], overflow: Overflow, target: Slot) -> [Slot] {
+  opaque
+
+  if target < incoming.size { incoming[target].targets(overflow) } else { [] }
+}
+
+spec fn are_kept_in(incoming: [Links], overflow: Overflow) -> Bool {
+  every target, links in incoming { links.source == target and links.is_kept_in(overflow) }
 }
 
 pub spec fn Referrers.has_changed_by(
@@ -147,5 +164,28 @@ pub spec fn Referrers.has_changed_by(
       @links_between(from, to)
         == was.links_between(from, to) + if from == source and to == target { change } else { 0 }
     }
+  }
+}
+
+// An edit to one object's incoming links leaves the others alone.
+proof fn others_are_kept(
+  incoming: [Links],
+  overflow: Overflow,
+  earlier: [Links],
+  earlier_overflow: Overflow,
+  target: Slot,
+) {
+  require are_kept_in(earlier, earlier_overflow), target < incoming.size == earlier.size
+  require incoming[target].is_edit_of(earlier[target], overflow, earlier_overflow)
+  require every other in 0..incoming.size {
+    other == target or identical(incoming[other], earlier[other])
+  }
+
+  claim are_kept_in(incoming, overflow)
+  claim sources_of(incoming, overflow, target) == incoming[target].targets(overflow)
+  claim sources_of(earlier, earlier_overflow, target) == earlier[target].targets(earlier_overflow)
+  claim every other: Slot {
+    other == target
+      or sources_of(incoming, overflow, other) == sources_of(earlier, earlier_overflow, other)
   }
 }
