@@ -1,7 +1,9 @@
 # Notes
 
 ## Open questions
-None.
+- May a cut pay for the links within its selection? The ticket lists only those that it removes, but
+  finding those means looking at each object that points into the selection. For now, a cut takes a
+  step for each pair of selected objects that are linked, however many links that pair has.
 
 ## Rules that must always hold
 1. Nothing that I can still reach, from an object that I hold, is ever freed.
@@ -37,3 +39,5 @@ None.
 - Objects that are freed by the same call are dropped in no promised order.
 - A restore counts each link whose source is there when it's called, even if it then frees that
   source.
+- A restore is judged by the counts that it would leave once it has freed what it frees. If that
+  refuses it, it still costs what it would have restored and freed.

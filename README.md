@@ -19,6 +19,29 @@ fn main() {
 }
 ```
 
+To delete a selection whatever points at it, *cut* it. Restoring the cut is the undo.
+
+```stet
+import diagram/cycles { Store }
+
+fn main() {
+  var store = Store<Text>.new(1)
+  page = store.insert("page")
+  box = store.insert_under(page, "box")
+  note = store.insert_under(page, "note")
+  store.link(note, box)
+
+  deleted = store.cut([box])                           // Delete the box.
+  Console.print("{store.referrers(box).size}")         // 0
+  Console.print("{store.restore(deleted).restored}")   // Undo puts back 2 links.
+
+  store.record_freed(true)
+  again = store.cut([box])                             // Delete it again,
+  store.discard(again)                                 // and let that drop off the undo list.
+  Console.print("{store.take_freed() == [box]}")       // true
+}
+```
+
 demo/main.stet is a longer example, with groups and a clipboard. Build it with `stet build demo/main.stet -o tmp/demo`.
 
 ## Using it
@@ -34,9 +57,14 @@ An object's count is its *holds*, which are your references from outside the sto
 | `collect()` | Frees all that no held object reaches, and says how many objects it `examined` and `freed`. |
 | `get(object)` | Returns the value, which you can change in place, or none if it was freed or the handle is foreign. |
 | `has(object)`, `count(object)`, `targets(object)` | Say whether it's still there, what its count is and what it links to. |
+| `referrers(object)` | Returns the source of each link to it, once for each link. That includes itself and uncollected garbage. |
+| `cut(selection)` | Removes and remembers every link into the selection from outside it, holds each selected object, and returns a `Cut<T>`. |
+| `restore(cut)` | Puts back the cut's links and gives up its holds. Says how many links it `restored`, and how many objects it `freed`. |
+| `discard(cut)` | Forgets the cut's links and gives up its holds. |
+| `record_freed(is_on)`, `take_freed()` | Turn the record of freed objects on or off, and take the handles out of it. It starts off, and turning it off empties it. |
 | `size()`, `suspect_count()`, `each(visit)` | Count the objects, count the suspects, and visit every object. |
 
-- `release` and `unlink` return how many objects they freed. A freed value is dropped at once, so its cleanup runs then.
+- `release`, `unlink` and `discard` return how many objects they freed. A freed value is dropped at once, so its cleanup runs then.
 - A call fails with a `Refusal` if its object was freed, or if there's no such hold or link. It also fails past 2^32 - 1 slots, or that many references to one object.
 - **You choose when to collect,** such as after a command or when the editor is idle. Until then a dead cycle's handles still work, and holding one brings it back.
 - **Hold the page.** A collection stops at held objects, so a group that points back at a held page costs only its own size. Hold a large layer too, or a group that points back at it costs a walk of the layer.
@@ -45,55 +73,76 @@ An object's count is its *holds*, which are your references from outside the sto
 - **Use a fresh number for each drawing that's opened,** such as from a counter, and don't reuse a closed drawing's. Stores with the same number can't be told apart, so one may take the other's handle for its own.
 - A copy of a store keeps its number, and knows only the handles that were made before the copy. After that, the two give out the same handles for different objects. So if you undo by going back to a copy, drop every handle that was made since, such as those in the selection.
 
+### Cuts
+- **End each cut,** by restoring it or, when it drops off the undo list, discarding it. A `Cut` is only a name, which you can copy, compare and use as a key, so dropping one leaves its objects held. Cuts can end in any order, and one that has ended is refused with `:spent`.
+- A selection may be empty, repeat a handle, include uncollected garbage or overlap another cut's. Any foreign handle refuses the whole cut with `:wrong_store`, and otherwise any freed one does with `:freed`.
+- Links within the selection, and out of it, stay. So a deleted box is still one of its style's referrers.
+- A cut's hold counts like any other, and a collection stops at it, but you can't `release` it.
+- A cut doesn't keep its links' sources alive, and restoring skips the links of those that have been freed.
+- Restoring and discarding free promptly, and leave dead cycles for `collect`. An object that loses a link or a hold to any of the three calls becomes a suspect, if it survives.
+- A cut or a restore that would leave a count above 2^32 - 1 is refused with `:too_many_references`. A refused restore leaves its cut open.
+- A cut belongs to its store's number, as a handle does. A copy of a store has its own copy of each open cut and of the record, and knows only the cuts that were made before the copy.
+
 ## Speed
-Adding or removing a hold or a link takes constant time on average, plus the work of freeing, even on a page that links to 250,000 groups. Nothing recurses. An object's first five links need no allocation, and an object with an Int value takes about 57 bytes. A handle takes 12 bytes wherever you keep one, including in a value. Freed slots are reused, but the store doesn't shrink.
+Adding or removing a hold or a link takes constant time on average, plus the work of freeing, even on a page that links to 250,000 groups. Nothing recurses. Each link is kept at both of its ends. An object's first five links each way need no allocation, and an object with an Int value takes about 81 bytes. A handle takes 12 bytes wherever you keep one, including in a value. Freed slots are reused, but the store doesn't shrink.
+
+On average, `referrers`, `cut`, `restore`, `discard` and `take_freed` cost only the objects and links that they list, hold, remove, restore or free, however large the drawing and however many cuts are open. A cut also takes a step for each pair of selected objects that are linked, to see that those links stay. An open cut keeps a handle for each link that it took, and an ended one keeps nothing.
 
 A collection has two rounds. The survey (survey.stet) visits all that the suspects reach, subtracts in one byte for each object, and usually shows that it's all alive. Only what it leaves in doubt has its real counts subtracted and restored (trial.stet). So survivors are usually visited once, and garbage twice.
 
-bench/ is an editing session in a drawing of a million objects. It takes about 2.2 s and 117 MB, including the editor's own work and lists, and the handles that it keeps in each value. Build it with `stet build bench/main.stet -o tmp/bench`. Most of its time is spent on cache misses, so it varies by a fifth with the machine's load.
+bench/ is an editing session in a drawing of a million objects. It takes about 1.8 s and 157 MB, including the editor's own work and lists, and the handles that it keeps in each value. Build it with `stet build bench/main.stet -o tmp/bench`. Most of its time is spent on cache misses, so it can take twice as long on a busy machine. Before the store kept referrers, it took 1.4 s and 117 MB.
 
 | Part of the session | Time |
 |-|-|
-| Draw ten pages | 115 ms |
-| Make 1,000,000 edits among groups of 4 to 40, and collect after each | 1,700 ms |
-| Make 10,000 edits in a connected flowchart of 100,000, and collect after every 100 | 230 ms |
-| Close the pages, and collect after each | 150 ms |
+| Draw ten pages | 95 ms |
+| Make 1,000,000 edits among groups of 4 to 40, and collect after each | 1,400 ms |
+| Make 10,000 edits in a connected flowchart of 100,000, and collect after every 100 | 120 ms |
+| Close the pages, and collect after each | 210 ms |
 
-These times are the medians of three runs of test/scale.stet, built with `stet build test/scale.stet -o tmp/scale`.
+These times are the medians of three runs of test/scale.stet and test/undo.stet, each built as in `stet build test/scale.stet -o tmp/scale`.
 
 | Job | Time |
 |-|-|
-| Discard, collect and redraw a group of 4, among 1,000 objects | 0.35 µs |
+| Discard, collect and redraw a group of 4, among 1,000 objects | 0.3 µs |
 | The same among 1,000,000, where it also examines 4 objects but misses the cache | 1.3 µs |
-| Collect that whole drawing of 1,000,000 | 200 ms |
-| Free a chain of 5,000,000 by counting | 85 ms |
-| Examine a two-way chain of 5,000,000 that survives | 70 ms |
-| Collect that chain | 225 ms |
+| Collect that whole drawing of 1,000,000 | 160 ms |
+| Free a chain of 5,000,000 by counting | 80 ms |
+| Examine a two-way chain of 5,000,000 that survives | 50 ms |
+| Collect that chain | 170 ms |
+| Ask for a box's referrers, cut it, restore it and collect, among 1,000,000 | 0.5 µs |
+| Cut and restore a style that 1,000,000 boxes link to | 270 ms |
+| Cut and discard all of those boxes, and take the record | 570 ms |
 
 ## What's proved, and what's tested
 **Proved** of the tuned code itself, with the value types that this package uses:
-- **Nothing reachable is freed.** `release` and `unlink` keep every object that the remaining holds reach. `insert`, `insert_under`, `hold` and `link` free nothing. If you hold an object and follow its links, what you find outlives any calls that don't release that object or cut one of those links.
+- **Nothing reachable is freed.** `release` and `unlink` keep every object that the remaining holds reach. `restore` and `discard` keep every object that's still held, and every link of what they keep. `insert`, `insert_under`, `hold`, `link` and `cut` free nothing. If you hold an object and follow its links, what you find outlives any calls that don't release that object or unlink or cut one of those links.
 - **A collection's survivors are exactly those of a full trace.** The survey's byte wraps, but it never makes up a reference from outside. While `suspect_count()` is 0, there's no garbage.
 - **Each count equals the holds plus the links,** and an object is there just while that's above zero, so freeing is prompt. A call changes only the hold or the link that it names, and drops the links of what it frees. `targets` lists each link once, and none dangles.
-- `release` and `unlink` leave a dead cycle, and all that it reaches, for `collect`.
+- **An object's referrers are exactly the links that point at it.**
+- **Whatever calls come between, an open cut's objects are there, and restoring it puts back exactly the links that it took from objects that are still there.** A cut takes just the links into its selection from outside. A discard changes no survivor's links. None of the three changes your own holds, or another cut.
+- Once a cut has ended, it's refused with `:spent` whatever calls follow. A cut of another number is refused with `:wrong_store`.
+- While the record is on, each call adds to it just the objects that it frees, once each. `take_freed` returns it and empties it.
+- `release`, `unlink` and `discard` leave a dead cycle, and all that it reaches, for `collect`. So does `restore`, for a cycle that was whole before the call.
 - An object that isn't freed keeps its value, and a new object's handle finds the value that was inserted. The number that a call says it freed is the fall in `size()`.
 - `each` visits every object once, with its own value, and visits nothing else.
 - Once an object is freed, its handle never finds anything again, whatever calls follow.
 - **A handle from a store with another number never finds, changes or frees anything,** whatever calls came before. A store keeps the number that it was given, and never calls one of its own handles foreign, even once the object is freed.
-- A call fails with `:wrong_store` exactly when it's given a foreign handle, and otherwise with `:freed` exactly when it's given one that finds nothing. Beyond that it's refused just if there's no such hold or link, or a count or the store is full, and the refusal says which. A refused call leaves the store as it was.
+- A call that takes handles fails with `:wrong_store` exactly when it's given a foreign handle, and otherwise with `:freed` exactly when it's given one that finds nothing. Beyond that it's refused just if there's no such hold or link, or a count or the store is full, and the refusal says which. An open cut can always be discarded, and can be restored if each count has room for its links in place of the cut's hold. A refused call leaves the store as it was.
 - The suspects are just the objects that have lost a reference since the last collection, and are still there. `examined` is the number of those and of all that they reach, stopping at held objects.
-- The calls that change the store, and `count`, `targets` and `each`, never loop forever. They don't panic either, but for the exceptions below.
+- The calls that change the store, and `count`, `targets`, `referrers` and `each`, never loop forever. They don't panic either, but for the exceptions below.
 - An object's links fit the cells or the block that they're in, and no two objects share a block or a table.
 
-The claims are in cycles.stet and proved.stet. They speak of a plain list of holds and links (model.stet), which is proved to be what the store really has. rules.stet says what's true between calls, and proofs/ has the lemmas. `stet prove` in a program that uses the package checks some of this again for that program's types, which takes several seconds.
+The claims are in cycles.stet and proved.stet. They speak of a plain list of holds and links (model.stet), which is proved to be what the store really has. rules.stet says what's true between calls, and proofs/ has the lemmas. `stet prove` in a program that uses the package checks some of this again for that program's types, which can take a minute the first time.
 
-**Where the proofs stop.** They don't rule out a panic in taking a freed object out of the buffer of suspects, or when one object has 2^63 links. They don't cover running out of memory, or your own code in a cleanup or a visit. They set no limit on time, since `examined` is a number of objects and not of steps. They don't tell apart stores that have the same number, such as copies.
+**Where the proofs stop.** They don't rule out a panic in taking a freed object out of the buffer of suspects, in a restore that's let through and then finds a count full, when one object has 2^63 links or one cut has 2^56, or after 2^63 cuts. Nor do they rule one out in rehearsing a restore (rehearsal.stet), which only happens when a count would pass its limit. They don't cover running out of memory, or your own code in a cleanup or a visit. They set no limit on time, since `examined` is a number of objects and not of steps. They don't tell apart stores that have the same number, such as copies.
 
 **Only tested:**
 - That taking out a suspect doesn't panic (suspects.tests), and that `each` stops when a visit fails. tests/ compares the store with a separate, plain model on generated calls, long random sessions and every graph of three objects.
 - That no chain overflows the stack, and that a small group is cheap to collect in a large drawing. test/scale.stet frees, surveys, restores and collects chains of five million, compares a small group's time among a thousand and a million objects, and checks a random million-object graph against a full trace. test/session.stet checks that the editing session's answers add up to those of the first, plain version of the store.
+- That a restore near the limit doesn't panic, and is refused just when a count would end up above it (cycles.tests). That a restore leaves for `collect` a dead cycle that its own links complete.
+- That the cost of a small cut doesn't grow with the drawing or the open cuts (test/undo.stet), and that an ended cut leaves nothing behind (cuts.tests).
 - That a value's cleanup runs in the call that frees it, and that blocks and tables are used again.
-- That a copy of a store keeps its number, knows the earlier handles, and is independent of the original.
-- That a program which imports the package can compare handles, and that those of different numbers are different keys (test/importer.sh).
+- That a copy of a store keeps its number, knows the earlier handles and cuts, and is independent of the original.
+- That a program which imports the package can compare handles and cuts, and that handles of different numbers are different keys (test/importer.sh).
 
 **Checked at run time:** the indexes and arithmetic that aren't proved, so a bug there panics.
