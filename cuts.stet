@@ -173,14 +173,6 @@ pub proof fn one_more_selected<T>(selection: [Selected<T>], at: Int) {
 
   rest = selection[at + 1..]
   prove selection == done + [next] + rest
-  prove times_selected(selection, next.slot)
-    == times_selected(done, next.slot) + 1 + times_selected(rest, next.slot)
-  prove every source: Handle<T> {
-    links_taken(selection, source, next.slot)
-      == links_taken(done, source, next.slot)
-        + next.sources.count_of(source)
-        + links_taken(rest, source, next.slot)
-  }
 }
 
 pub proof fn order_is_ignored<T>(a: [Selected<T>], b: [Selected<T>]) {

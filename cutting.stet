@@ -87,7 +87,6 @@ fn Graph.drop_links(edit self, sources: [Slot], target: Slot) {
   for at, source in sources {
     invariant @has_traded(old self, 0, -1, sources[..at], target)
 
-    prove sources[..at + 1] == sources[..at] + [source]
     prove sources[..at + 1].count_of(source) <= sources.count_of(source)
     prove @model.links_between(source, target) > 0
     _ = @drop_link(source, target)
@@ -173,10 +172,8 @@ fn Graph.trade_hold_for_links(edit self, sources: [Slot], target: Slot) {
   room = u32.max_value() - @count(target)
   if sources.size > room + 1 { out_of_room() }
   early = min(sources.size, room)
-  prove sources[..early] + sources[early..] == sources
   @add_links(sources[..early], target)
   @drop_hold(target)
-  prove every slot: Slot { @pending.count_of(slot) == 0 }
   @add_links(sources[early..], target)
 }
 
@@ -193,8 +190,6 @@ fn Graph.add_links(edit self, sources: [Slot], target: Slot) {
     invariant @has_traded(old self, 0, 1, sources[..at], target)
 
     prove sources[..at + 1] == sources[..at] + [source] and sources.count_of(source) > 0
-    prove @model.links_between(source, target) <= @model.references(target) < 0xffff_ffff
-    prove @targets(source).count_of(target) < 0xffff_ffff
     @link(source, target)
   }
 }

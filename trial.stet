@@ -209,7 +209,6 @@ inline fn Graph.clear_garbage(edit self) {
       and is_clearing_referrers(@referrers, @model, @on_trial, @on_trial[..at])
 
     spec (was_nodes, was_overflow, was_model) = (@nodes, @overflow, @model)
-    prove every slot: Slot { @model.references(slot) <= (old @model).references(slot) }
     proof targets_have_slots(@nodes, @overflow, @model, dead)
     prove every target: Slot {
       if @model.links_between(dead, target) > 0 and @on_trial.count_of(target) == 0 {

@@ -145,6 +145,4 @@ proof fn links_in_are_listed(model: Model, slots: Set<Slot>, sources: [Slot], ta
   }
 
   claim (sources.size > 0) == model.has_link_in(slots, target)
-
-  prove sources.size == 0 or sources.count_of(sources[0]) > 0
 }
