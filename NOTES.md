@@ -1,9 +1,7 @@
 # Notes
 
 ## Open questions
-- May a cut pay for the links within its selection? The ticket lists only those that it removes, but
-  finding those means looking at each object that points into the selection. For now, a cut takes a
-  step for each pair of selected objects that are linked, however many links that pair has.
+None.
 
 ## Rules that must always hold
 1. Nothing that I can still reach, from an object that I hold, is ever freed.
@@ -25,6 +23,8 @@
 13. While the record is on, it gets each freed object's handle once, whichever call frees it.
 14. On average, asking for referrers, cutting, restoring, discarding and taking the record cost no
     more in a large drawing, or with many cuts open.
+15. Trimming frees nothing. Each object that's there keeps its handle, its value, its holds and its
+    links.
 
 ## Other rules
 - A collection stops at held objects, though SPEC.md says "everything the suspects reach". The same
@@ -35,9 +35,13 @@
 - A held object is buffered as a suspect like any other, and the next collection clears it.
 - A survivor that loses references to a collection's garbage doesn't become a suspect, since that
   collection has just found it alive.
-- A slot is retired after 2^32 - 1 uses, so that its old handles stay refused.
+- A slot is retired after 2^32 - 1 uses, so that its old handles stay refused. Trimming doesn't
+  reset or add to a slot's uses.
 - Objects that are freed by the same call are dropped in no promised order.
 - A restore counts each link whose source is there when it's called, even if it then frees that
   source.
 - A restore is judged by the counts that it would leave once it has freed what it frees. If that
   refuses it, it still costs what it would have restored and freed.
+- After an import has been freed, a trim gives back at least three quarters of the memory that it
+  took. It may give back less if objects that were added during or after the import are still there,
+  or if many of the import's objects had more than five links in, or more than five out.
