@@ -1,5 +1,7 @@
 // Keeps the objects' values in reusable slots, and tells a live handle from a stale or foreign one.
 
+import ./spare { trim_list }
+
 // The highest u32 is never a slot, so the graph can use it to mean "nowhere".
 const max_slots = 0xffff_ffff
 
@@ -16,10 +18,17 @@ Handle is Equal
 // The generation is the number of values that have been freed from this slot.
 type Entry<T: Owned> { generation: u32 = 0, value: T? = none }
 
+fn Entry.is_vacant(self) -> Bool { @value is none and @generation != retired }
+
 pub type Arena<T: Owned> {
   pub readonly store_number: u32,
   entries: List<Entry<T>>,
   vacant: List<Slot>,
+
+  // The generation of each slot that has been trimmed off the end, with the lowest slot's last. A
+  // slot that comes back carries on from there, or it would revive old handles.
+  trimmed: List<u32> = [],
+
   pub readonly size: Size,
   pub readonly is_recording: Bool = false,
   pub readonly record: List<Handle<T>> = [],  // What has been freed while recording.
@@ -54,7 +63,7 @@ pub inline fn Arena.insert(edit self, take value: T) -> Handle<T>? {
 
   slot = @vacant.pop() else {
     if @entries.size >= max_slots { return none }
-    @entries.push(Entry {})
+    @entries.push(Entry { generation: @trimmed.pop() else 0 })
     Slot(@entries.size - 1)
   }
 
@@ -136,6 +145,25 @@ pub fn Arena.set_recording(edit self, is_on: Bool) {
 }
 
 pub fn Arena.take_record(edit self) -> List<Handle<T>> { replace(edit @record, []) }
+
+// Drops the vacant slots at the end, and returns how many slots are left.
+pub fn Arena.trim(edit self) -> Size {
+  while @entries.last() is some(last) and last.is_vacant() {
+    @trimmed.push(last.generation)
+    _ = @entries.pop()
+  }
+
+  // The lowest slots are given out first, so that new objects don't get in the next trim's way.
+  @vacant = []
+  for slot, entry in reverse @entries {
+    if entry.is_vacant() { @vacant.push(Slot(slot)) }
+  }
+
+  trim_list(edit @entries)
+  trim_list(edit @trimmed)
+  trim_list(edit @record)
+  @entries.size
+}
 
 pub spec fn are_below(slots: [Slot], end: Int) -> Bool {
   every slot in slots { slot < end }

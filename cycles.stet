@@ -473,6 +473,10 @@ pub fn Store.take_freed(edit self) -> List<Handle<T>> {
   @arena.take_record()
 }
 
+// Gives back the memory that freed objects have left, but for the slots below the last one that's
+// in use. This never runs unless it's called, and it neither frees nor collects.
+pub fn Store.trim(edit self) { @graph.trim(@arena.trim()) }
+
 // The claims above are written in these terms, which no build includes.
 
 // The holds and the links, which model.stet describes.

@@ -5,6 +5,7 @@ part survey
 part trial
 part cutting
 part rehearsal
+part trimming
 part rules
 part proofs/cutting
 part proofs/graph
@@ -23,6 +24,7 @@ import ./model {
   paths_stay_inside, reachable_is_closed, reachable_is_inside, same_sources, size_is_number_of,
 }
 import ./referrers { Referrers }
+import ./spare { trim_list }
 import ./suspects { Suspects, is_change_of_one, keep_suspects, mark_suspects }
 
 // This takes 32 bytes, so that one cache miss brings in an object's count and its links.

@@ -5,6 +5,7 @@
 
 import ./arena { Slot }
 import ./links { Links, Overflow, count_link }
+import ./spare { trim_list }
 import ./tally { Tally }
 
 pub type Referrers {
@@ -122,6 +123,12 @@ pub fn Referrers.list(self, target: Slot, except: Set<Slot> = Set()) -> List<Slo
   })
 
   sources
+}
+
+// Drops the slots from `slot_count` on, which nothing may point at.
+pub fn Referrers.trim(edit self, slot_count: Size) {
+  @incoming.truncate(slot_count)
+  trim_list(edit @incoming)
 }
 
 pub spec fn Referrers.slot_count(self) -> Int { @incoming.size }

@@ -2,6 +2,7 @@
 
 import ./arena { Slot, are_below }
 import ./marks { Mark, Meaning, mark_of, only_suspects_differ }
+import ./spare { trim_list }
 
 // An object's mark says whether it's a suspect. Nothing says where it is in the list, so a suspect
 // that's freed leaves its entry behind, and a slot that's reused may be there twice. Those entries
@@ -45,6 +46,12 @@ pub fn Suspects.remove(edit self, edit marks: [Mark], slot: Slot) {
     sweep(edit @entries, edit marks)
     prove if (old self).agrees_with(old marks) { is_permutation(@entries, @members) }
   }
+}
+
+// Afterward, no entry is left for a slot that has been freed.
+pub fn Suspects.trim(edit self, edit marks: [Mark]) {
+  sweep(edit @entries, edit marks)
+  trim_list(edit @entries)
 }
 
 pub spec fn is_change_of_one(marks: [Mark], earlier: [Mark], slot: Slot, is_suspect: Bool) -> Bool {

@@ -171,6 +171,7 @@ type Step =
   | discard(u8)
   | record_freed(Bool)
   | take_freed
+  | trim
 
 // Picks a live object more often than not, and otherwise any that there has been.
 fn Pair.pick(self, number: u8) -> Int {
@@ -213,6 +214,7 @@ fn Pair.take_step(edit self, step: Step) {
     :discard(n) => if @pick_cut(n) is some(cut) { @discard(cut) }
     :record_freed(is_on) => @record_freed(is_on)
     :take_freed => @take_freed()
+    :trim => @store.trim()  // It changes nothing that the model has.
   }
 
   @expect_agreement()
@@ -334,6 +336,26 @@ test "a long session with cuts agrees with the model, and leaves nothing behind"
   while not pair.model.cuts.is_empty() { pair.take_step(:discard(0)) }
   pair.take_step(:collect)
   expect pair.store.size() == 0
+}
+
+// Each round fills slots that a trim has dropped, and then frees most of what it added.
+test "a long session with trims agrees with the model, and never repeats a handle" {
+  var pair = Pair {}, rng = random.new(each(0..20))
+  for _ in 0..6 {
+    for _ in 0..8 { pair.insert() }
+    for _ in 0..40 {
+      pair.take_step(
+        if rng.chance(0.2) { random_cut_step(edit rng) } else { random_step(edit rng) }
+      )
+      if rng.chance(0.2) { pair.take_step(:trim) }
+    }
+
+    while pair.model.holds.size > 1 { pair.release(pair.model.holds[1]) }
+    while not pair.model.cuts.is_empty() { pair.take_step(:discard(0)) }
+    pair.take_step(:trim)
+    pair.take_step(:collect)
+    pair.take_step(:trim)
+  }
 }
 
 // Three held objects, with a link for each of the nine bits that's set.

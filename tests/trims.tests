@@ -1,0 +1,107 @@
+// An editor trims a drawing, and goes on using it.
+
+import cycles { Collection, Restoration, Store }
+import ./drawing { Object, draw, expect_as_drawn, referrers, targets }
+
+fn insert_boxes(edit store: Store<Text>, page: Object, count: Size) -> List<Object> {
+  List.filled_by(count, n => store.insert_under(page, "box {n}"))
+}
+
+fn unlink_boxes(edit store: Store<Text>, page: Object, boxes: [Object]) {
+  for box in boxes { expect store.unlink(page, box) == 1 }
+}
+
+test "trimming twice changes nothing" {
+  var (store, _, _, _, _) = draw()
+  for _ in 0..2 { store.trim() }
+  expect store.size() == 4 and store.suspect_count() == 0
+  expect_as_drawn(store)
+}
+
+test "an empty store can be trimmed, and then used" {
+  var store = Store<Text>.new(1)
+  store.trim()
+  page = store.insert("P")
+  expect store.size() == 1 and store.get(page) == "P"
+}
+
+test "a trimmed drawing can grow again, and still refuses its freed handles" {
+  var (store, p, _, _, _) = draw()
+  freed = insert_boxes(edit store, p, 1000)
+  unlink_boxes(edit store, p, freed)
+  store.trim()
+  expect store.size() == 4 and targets(store, p) == "ABC"
+  expect not freed.any(box => store.has(box))
+
+  boxes = insert_boxes(edit store, p, 2000)
+  expect store.size() == 2004
+  for n, box in boxes { expect store.get(box) == "box {n}" }
+
+  for box in freed { expect store.hold(box) fails :freed }
+}
+
+test "an object that was added after an import outlives the trim" {
+  var (store, p, a, _, _) = draw()
+  boxes = insert_boxes(edit store, p, 1000)
+  n = store.insert_under(p, "N")
+  store.link(n, a)
+  unlink_boxes(edit store, p, boxes)
+  store.trim()
+  expect store.size() == 5 and store.get(n) == "N" and referrers(store, a) == "CNP"
+}
+
+test "a trim leaves the garbage and the suspects for a collection" {
+  var (store, p, a, b, c) = draw()
+  for object in [a, b, c] { expect store.unlink(p, object) == 0 }
+
+  store.trim()
+  expect store.size() == 4 and store.suspect_count() == 3
+  expect store.collect() == Collection { examined: 3, freed: 3 }
+}
+
+test "a collection isn't troubled by a suspect that was freed and then trimmed" {
+  var (store, p, a, _, _) = draw()
+  store.unlink(p, a)
+  note = store.insert("N")
+  store.hold(note)
+  for _ in 0..2 { store.release(note) }
+  store.trim()
+  expect store.suspect_count() == 1 and store.collect() == Collection { examined: 3, freed: 0 }
+}
+
+test "a cut stays open through a trim" {
+  var (store, _, a, _, c) = draw()
+  cut = store.cut([a, c])
+  store.trim()
+  expect store.restore(cut) == Restoration { restored: 3, freed: 0 }
+  expect_as_drawn(store)
+}
+
+test "a restore skips the links of a source that was freed and trimmed" {
+  var (store, _, a, _, _) = draw()
+  n = store.insert("N")
+  store.link(n, a)
+  cut = store.cut([a])
+  store.release(n)
+  store.trim()
+  if each(false, true) { _ = store.insert("M") }
+  expect store.restore(cut).restored == 2 and referrers(store, a) == "CP"
+}
+
+test "the record keeps what's in it through a trim" {
+  var (store, _, _, _, c) = draw()
+  store.record_freed(true)
+  expect store.discard(store.cut([c])) == 1
+  store.trim()
+  expect store.take_freed() == [c]
+}
+
+test "trimming a copy leaves the original alone" {
+  var (store, p, _, _, _) = draw()
+  boxes = insert_boxes(edit store, p, 100)
+  var snapshot = copy store
+  unlink_boxes(edit snapshot, p, boxes)
+  snapshot.trim()
+  expect_as_drawn(snapshot)
+  expect store.size() == 104 and Set.of(store.targets(p)).has_all(Set.of(boxes))
+}
