@@ -1,0 +1,119 @@
+// Checks how much of a deleted import's memory a trim gives back, and prints the figures.
+
+import cycles { Handle, Store }
+import runtime
+import tasks
+import unix { Process }
+import ./scale { check, million }
+
+const megabyte = 1_000_000
+
+type Object = Handle<Int>
+
+// A held page, with boxes under it.
+type Drawing { store: Store<Int>, page: Object, boxes: List<Object> = [] }
+
+fn Drawing.new(box_count: Size) -> Drawing {
+  var store = Store<Int>.new(1)
+  var drawing = Drawing { page: store.insert(0), store }
+  drawing.boxes = List.filled_by(box_count, _ => drawing.insert_member(drawing.page))
+  drawing
+}
+
+fn Drawing.insert_member(edit self, owner: Object) -> Object {
+  member = @store.insert_under(owner, 0)
+  @store.link(member, owner)
+  member
+}
+
+// Adds a layer of a million objects in groups of four, and returns it.
+fn Drawing.import_groups(edit self) -> Object {
+  layer = @insert_member(@page)
+  for _ in 0..million / 4 {
+    group = @insert_member(layer)
+    connector = @insert_member(group)
+    for _ in 0..2 {
+      box = @insert_member(group)
+      @store.link(box, connector)
+      @store.link(connector, box)
+    }
+  }
+
+  layer
+}
+
+fn Drawing.delete_groups(edit self, layer: Object) {
+  check(@store.discard(@store.cut([layer])) == 1, "the discard frees the layer")
+  check(@store.collect().freed == million, "the collection frees the groups")
+}
+
+fn peak_memory() -> Int {
+  :ok(_, _, peak) = Process.resource_usage() else panic("there's no peak to read")
+  peak
+}
+
+fn keep_ten_drawings_open() {
+  var drawings = List<Drawing>(), slowest = 0s
+  for _ in 0..10 {
+    var drawing = Drawing.new(1)
+    drawing.delete_groups(drawing.import_groups())
+    start = Clock.monotonic()
+    drawing.store.trim()
+    slowest = max(slowest, Clock.monotonic() - start)
+    drawings.push(drawing)
+  }
+
+  Console.print("Ten drawings peak at {peak_memory() / megabyte} MB, and a trim takes {slowest}")
+  check(drawings.all(drawing => drawing.store.size() == 2), "two objects are left in each")
+  check(slowest < 1s, "a trim takes under a second")
+  check(peak_memory() < 300 * megabyte, "the memory peaks below 300 MB")
+}
+
+// This leaves out the freed memory that the runtime keeps for the program to use again.
+fn memory_in_use() -> Int {
+  _ = tasks.sleep(30ms)  // The figure is sampled every 10 ms.
+  runtime.read(:memory) else panic("there's no figure to read")
+}
+
+// Trims a drawing from which an import has been deleted. `before` is the memory that was in use
+// before the import. Returns the percentage of the rest that's given back.
+fn Drawing.measure_trim(edit self, job: Str, before: Int) -> Int {
+  taken = memory_in_use() - before
+  @store.trim()
+  kept = memory_in_use() - before
+  Console.print("{job}: {taken / megabyte} MB before the trim, and {kept / megabyte} MB after")
+  check(@store.has(@page), "the drawing is still open")
+  100 * (taken - kept) / taken
+}
+
+fn Drawing.check_trim(edit self, job: Str, before: Int) {
+  check(@measure_trim(job, before) >= 75, "at least three quarters of the memory comes back")
+}
+
+fn import_again_and_again() {
+  var drawing = Drawing.new(1)
+  before = memory_in_use()
+  for _ in 0..3 {
+    drawing.delete_groups(drawing.import_groups())
+    drawing.check_trim("Groups of four", before)
+  }
+}
+
+// The note keeps the import's slots, but the box that's added after the first trim doesn't.
+fn add_a_note_after_the_import() {
+  var drawing = Drawing.new(1)
+  before = memory_in_use()
+  layer = drawing.import_groups()
+  note = drawing.insert_member(drawing.page)
+  drawing.delete_groups(layer)
+  _ = drawing.measure_trim("Groups of four, and then a note that stays", before)
+  _ = drawing.insert_member(drawing.page)
+  drawing.store.unlink(drawing.page, note)
+  drawing.check_trim("The same once the note is deleted", before)
+}
+
+fn main() {
+  keep_ten_drawings_open()
+  import_again_and_again()
+  add_a_note_after_the_import()
+}
