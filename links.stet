@@ -7,6 +7,7 @@
 part proofs/links
 
 import ./arena { Slot }
+import ./spare { trim_map }
 
 // With five, a Links takes 24 bytes.
 pub const inline_capacity = 5
@@ -247,6 +248,26 @@ pub inline fn Links.clear(edit self, edit overflow: Overflow, source: Slot) {
 
   if @place is not :cells { overflow.give_back(self) }
   self = Links.new(source)
+}
+
+// Moves the links to another overflow, in a block or a table that's no larger than they need.
+// Moving every object's to a new one is how a trim gets rid of the vacant blocks and tables.
+pub fn Links.move_to(edit self, edit fresh: Overflow, edit stale: Overflow) {
+  match @place {
+    :cells => {}
+    :block => {
+      capacity = Int(@size).round_up(block_step)
+      start = fresh.take_block(capacity, @source)
+      fresh.pool[start..start + @size].copy_from(@block(stale))
+      @set_position(start)
+      @capacity = u8(capacity)
+    }
+    :table => {
+      var table = replace(edit stale.tables[@position()], Map())
+      trim_map(edit table)
+      @set_position(fresh.keep_table(table, @source))
+    }
+  }
 }
 
 // Calls `visit` once for each link. It's also given the number of links so far, so that its

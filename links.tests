@@ -71,6 +71,28 @@ test "blocks and hash tables are given back when they empty, and are used again"
   expect pool_sizes.size == 1 and overflow.tables.size == Int(size > max_block)
 }
 
+test "links that move to a new overflow take just the room that they need, and can still change" {
+  (size, left) = each((5, 5), (6, 6), (64, 6), (64, 9), (64, 64), (100, 1), (100, 100))
+  var stale = Overflow.new(), pairs = [Pair {}, Pair {}]
+  for edit pair in pairs {
+    for target in 0..size { pair.add(edit stale, Slot(target)) }
+    for target in left..size { pair.remove(edit stale, Slot(target)) }
+  }
+
+  var fresh = Overflow.new()
+  for edit pair in pairs { pair.links.move_to(edit fresh, edit stale) }
+  is_in_block = inline_capacity < size <= max_block
+  expect fresh.pool.size == if is_in_block { 2 * left.round_up(block_step) } else { 0 }
+  expect fresh.tables.size == if size > max_block { 2 } else { 0 }
+
+  for step in [Step.remove(0), :add_forty, :remove_all(1), :clear] {
+    pairs[0].take_step(edit fresh, step)
+    for pair in pairs {
+      expect pair.links.sorted_targets(fresh) == pair.model.sorted()
+    }
+  }
+}
+
 test "a position past 2^32 isn't cut short" {
   var links = Links.new(source)
   links.set_position(0x7_ffff_fff8)

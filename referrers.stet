@@ -129,6 +129,10 @@ pub fn Referrers.list(self, target: Slot, except: Set<Slot> = Set()) -> List<Slo
 pub fn Referrers.trim(edit self, slot_count: Size) {
   @incoming.truncate(slot_count)
   trim_list(edit @incoming)
+
+  var fresh = Overflow.new()
+  for edit links in @incoming { links.move_to(edit fresh, edit @overflow) }
+  @overflow = fresh
 }
 
 pub spec fn Referrers.slot_count(self) -> Int { @incoming.size }

@@ -1,7 +1,7 @@
 // Few enough that they often repeat.
 type Source = u32 where it < 8
 
-type Step = add(Source) | add_forty | remove(Source) | remove_all(Source) | clear
+type Step = add(Source) | add_forty | remove(Source) | remove_all(Source) | clear | trim
 
 test "referrers behave like a plain list of sources for each target" (steps: List<(Bool, Step)>) {
   var referrers = Referrers.new(), models = [List<Slot>(), List<Slot>()]
@@ -22,6 +22,7 @@ test "referrers behave like a plain list of sources for each target" (steps: Lis
         referrers.clear(target)
         model.clear()
       }
+      :trim => referrers.trim(2)
     }
 
     for slot, sources in models {

@@ -1,7 +1,7 @@
-// Gives back a container's spare capacity, but for room to grow by a sixteenth. With no room at
-// all, the first edit after each trim would have to copy a whole drawing.
+// Gives back a container's spare capacity, but for room to grow by one item in 64. With no room
+// at all, the first edit after each trim would have to copy a whole drawing.
 
-const items_per_spare = 16
+const items_per_spare = 64
 
 pub fn trim_list<T: Owned>(edit items: List<T>) {
   claim identical(items, old items)
@@ -10,4 +10,11 @@ pub fn trim_list<T: Owned>(edit items: List<T>) {
   trimmed.reserve_exact(items.size + items.size / items_per_spare)
   trimmed.append(items.take())
   items = trimmed
+}
+
+pub fn trim_map<K: Key, V: Owned>(edit map: Map<K, V>) {
+  claim identical(map, old map)
+
+  map.shrink_to_fit()
+  map.reserve(map.size / items_per_spare)
 }

@@ -12,4 +12,8 @@ pub fn Graph.trim(edit self, slot_count: Size) {
   trim_list(edit @marks)
   @on_trial = []
   @pending = []
+
+  var fresh = Overflow.new()
+  for edit node in @nodes { node.links.move_to(edit fresh, edit @overflow) }
+  @overflow = fresh
 }

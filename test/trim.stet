@@ -112,8 +112,37 @@ fn add_a_note_after_the_import() {
   drawing.check_trim("The same once the note is deleted", before)
 }
 
+// The page outlives the import, and so does its table of links.
+fn unlink_boxes_from_the_page() {
+  var drawing = Drawing.new(1)
+  before = memory_in_use()
+  for box in List.filled_by(million, _ => drawing.insert_member(drawing.page)) {
+    drawing.store.unlink(drawing.page, box)
+  }
+
+  drawing.check_trim("Boxes under the page", before)
+}
+
+// The import's objects have few links each, but the boxes that they point at get many.
+fn import_links_to_old_boxes(box_count: Size) {
+  var drawing = Drawing.new(box_count)
+  before = memory_in_use()
+  layer = drawing.insert_member(drawing.page)
+  for n in 0..million {
+    connector = drawing.store.insert_under(layer, 0)
+    for end in 0..5 {
+      drawing.store.link(connector, drawing.boxes[(5 * n + end) % box_count])
+    }
+  }
+
+  check(drawing.store.unlink(drawing.page, layer) == million + 1, "the import is freed")
+  drawing.check_trim("Connectors to {box_count} older boxes", before)
+}
+
 fn main() {
   keep_ten_drawings_open()
   import_again_and_again()
   add_a_note_after_the_import()
+  unlink_boxes_from_the_page()
+  import_links_to_old_boxes(100_000)
 }

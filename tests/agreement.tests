@@ -417,6 +417,23 @@ test "a group lives or dies with its links from outside, however many links ther
   expect pair.store.has(pair.handles[group]) == (from_outside > 0)
 }
 
+test "a group's links can be used after a trim, wherever they're kept" {
+  members = each(5, 9, 64, 65, 140)
+  var pair = Pair {}
+  pair.insert()
+  for member in 1..=members {
+    pair.insert_under(0)
+    pair.link(member, 0)
+  }
+
+  for member in 1..=members by 3 { pair.unlink(0, member) }
+  pair.take_step(:trim)
+  pair.take_step(:link_to_all(0))
+  pair.release(0)
+  pair.take_step(:trim)
+  pair.take_step(:collect)
+}
+
 test "a collection tells garbage from survivors that are far from a link from outside" {
   var pair = Pair {}
   pair.insert()
