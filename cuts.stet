@@ -1,6 +1,7 @@
 // Remembers the open cuts: which objects each holds, and which links it took.
 
 import ./arena { Handle, Slot }
+import ./spare { trim_map }
 
 // The serial is the number of cuts that the store had made before, so it's never used again.
 pub type Cut<T> { store_number: u32, serial: Int }
@@ -93,6 +94,11 @@ pub fn Cuts.end(edit self, cut: Cut<T>) -> List<Selected<T>> {
   }
 
   selection
+}
+
+pub fn Cuts.trim(edit self) {
+  trim_map(edit @open)
+  trim_map(edit @holds)
 }
 
 pub spec fn Cuts.selection(self, cut: Cut<T>) -> [Selected<T>] {

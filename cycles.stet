@@ -475,7 +475,10 @@ pub fn Store.take_freed(edit self) -> List<Handle<T>> {
 
 // Gives back the memory that freed objects have left, but for the slots below the last one that's
 // in use. This never runs unless it's called, and it neither frees nor collects.
-pub fn Store.trim(edit self) { @graph.trim(@arena.trim()) }
+pub fn Store.trim(edit self) {
+  @graph.trim(@arena.trim())
+  @cuts.trim()
+}
 
 // The claims above are written in these terms, which no build includes.
 

@@ -242,6 +242,16 @@ test "drawing and discarding a group again and again takes no more memory" {
   expect allocated[1] == 0 and store.size() == 0
 }
 
+test "a trim leaves room for the next insert, so that it doesn't copy the drawing" {
+  var store = Store<Int>.new(1)
+  page = store.insert(0)
+  for n in 0..1000 { _ = store.insert_under(page, n) }
+  for _ in 0..30 {
+    store.trim()
+    expect sim.bytes_allocated(() => { _ = store.insert_under(page, 0) }) == 0
+  }
+}
+
 test "the record has what was freed while it was on, under the handles that it had" {
   var store = Store<Int>.new(1)
   store.release(store.insert(0))

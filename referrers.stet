@@ -5,7 +5,7 @@
 
 import ./arena { Slot }
 import ./links { Links, Overflow, count_link }
-import ./spare { trim_list }
+import ./spare { trim_list, trim_map }
 import ./tally { Tally }
 
 pub type Referrers {
@@ -133,6 +133,9 @@ pub fn Referrers.trim(edit self, slot_count: Size) {
   var fresh = Overflow.new()
   for edit links in @incoming { links.move_to(edit fresh, edit @overflow) }
   @overflow = fresh
+
+  for _, edit crowd in @crowds { crowd.trim() }
+  trim_map(edit @crowds)
 }
 
 pub spec fn Referrers.slot_count(self) -> Int { @incoming.size }

@@ -4,6 +4,7 @@
 // With a hash table here, the editing session took about 15% more time and memory.
 
 import ./arena { Slot }
+import ./spare { trim_list }
 
 // This saves a small tally from being added up after every addition.
 const min_additions = 64
@@ -71,6 +72,13 @@ pub fn Tally.list(self, except: Set<Slot>) -> List<Slot> {
   }
 
   slots
+}
+
+// Forgets what was added and then removed. With nothing removed, settling would only take more
+// room.
+pub fn Tally.trim(edit self) {
+  if not @removed.is_empty() { @settle() }
+  trim_list(edit @settled)
 }
 
 // Returns how many times each slot is in the bag. Some may be 0.

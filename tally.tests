@@ -22,3 +22,13 @@ test "a tally counts right, and stays in proportion to its different slots" {
     }
   }
 }
+
+test "a trim forgets the slots that came and went" {
+  var tally = Tally.new()
+  for slot in 0..1000 { tally.add(Slot(slot)) }
+  for slot in 900..1000 { tally.remove(Slot(slot)) }
+  expect not tally.removed.is_empty()
+  tally.trim()
+  expect tally.settled.size + tally.added.size + tally.removed.size == 900
+  expect tally.list(Set()).sorted() == List.filled_by(900, slot => Slot(slot))
+}

@@ -1,6 +1,6 @@
 // Checks how much of a deleted import's memory a trim gives back, and prints the figures.
 
-import cycles { Handle, Store }
+import cycles { Cut, Handle, Store }
 import runtime
 import tasks
 import unix { Process }
@@ -124,7 +124,8 @@ fn unlink_boxes_from_the_page() {
 }
 
 // The import's objects have few links each, but the boxes that they point at get many.
-fn import_links_to_old_boxes(box_count: Size) {
+fn import_links_to_old_boxes() {
+  box_count = 100_000
   var drawing = Drawing.new(box_count)
   before = memory_in_use()
   layer = drawing.insert_member(drawing.page)
@@ -139,10 +140,51 @@ fn import_links_to_old_boxes(box_count: Size) {
   drawing.check_trim("Connectors to {box_count} older boxes", before)
 }
 
+// The styles have so many older referrers that the import's don't make their tallies settle.
+fn import_links_to_popular_styles() {
+  var drawing = Drawing.new(million)
+  styles = List.filled_by(5, _ => drawing.insert_member(drawing.page))
+  for box in drawing.boxes {
+    for style in styles { drawing.store.link(box, style) }
+  }
+
+  drawing.store.trim()
+  before = memory_in_use()
+  layer = drawing.insert_member(drawing.page)
+  for _ in 0..million / 4 {
+    box = drawing.store.insert_under(layer, 0)
+    for style in styles { drawing.store.link(box, style) }
+  }
+
+  drawing.store.unlink(drawing.page, layer)
+  drawing.check_trim("Boxes in five popular styles", before)
+}
+
+fn cut_boxes(boxes_per_cut: Size) {
+  var drawing = Drawing.new(1)
+  before = memory_in_use()
+  drawing.store.record_freed(true)
+  drawing.cut_and_discard(
+    List.filled_by(million, _ => drawing.insert_member(drawing.page)),
+    boxes_per_cut,
+  )
+  drawing.check_trim("Boxes in cuts of {boxes_per_cut}, with the record on", before)
+  check(drawing.store.take_freed().size == million, "the record has every box")
+}
+
+fn Drawing.cut_and_discard(edit self, boxes: [Object], boxes_per_cut: Size) {
+  var cuts = List<Cut<Int>>()
+  for at in 0..boxes.size by boxes_per_cut { cuts.push(@store.cut(boxes[at..at + boxes_per_cut])) }
+  for cut in cuts { @store.discard(cut) }
+}
+
 fn main() {
   keep_ten_drawings_open()
   import_again_and_again()
   add_a_note_after_the_import()
   unlink_boxes_from_the_page()
-  import_links_to_old_boxes(100_000)
+  import_links_to_old_boxes()
+  import_links_to_popular_styles()
+  cut_boxes(1)
+  cut_boxes(million)
 }
