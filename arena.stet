@@ -35,7 +35,7 @@ pub type Arena<T: Owned> {
 }
   claim @is_recording or @record.is_empty()
   claim @size == @entries.count(entry => entry.value is not none)
-  claim @entries.size <= max_slots
+  claim @entries.size + @trimmed.size <= max_slots
   // A slot is only given out if it's empty, and only once.
   claim every slot in @vacant { slot < @entries.size and @entries[slot].value is none }
   claim every j in 0..@vacant.size {
@@ -44,6 +44,7 @@ pub type Arena<T: Owned> {
   // A retired slot is never used again.
   claim every slot in @vacant { @entries[slot].generation != retired }
   claim every entry in @entries { entry.value is none or entry.generation != retired }
+  claim every generation in @trimmed { generation != retired }
   // No slot is lost.
   claim every slot, entry in @entries {
     entry.value is not none or entry.generation == retired or @vacant.has(slot)
@@ -148,7 +149,17 @@ pub fn Arena.take_record(edit self) -> List<Handle<T>> { replace(edit @record, [
 
 // Drops the vacant slots at the end, and returns how many slots are left.
 pub fn Arena.trim(edit self) -> Size {
+  claim terminates
+  claim never panics
+  claim result == @slot_count() and @only_trimmed(old self)
+  claim @entries.last() is not some(last) or not last.is_vacant()
+
   while @entries.last() is some(last) and last.is_vacant() {
+    invariant @entries.size + @trimmed.size == old @entries.size + old @trimmed.size
+    invariant has_trimmed(@entries, @trimmed, old @entries, old @trimmed)
+    invariant @size == @entries.count(entry => entry.value is not none)
+    decreases @entries.size
+
     @trimmed.push(last.generation)
     _ = @entries.pop()
   }
@@ -156,6 +167,18 @@ pub fn Arena.trim(edit self) -> Size {
   // The lowest slots are given out first, so that new objects don't get in the next trim's way.
   @vacant = []
   for slot, entry in reverse @entries {
+    invariant every other in @vacant {
+      slot <= other < @entries.size and @entries[other].is_vacant()
+    }
+
+    invariant every other in slot..@entries.size {
+      if @entries[other].is_vacant() { @vacant.has(Slot(other)) }
+    }
+
+    invariant every j in 0..@vacant.size {
+      every i in 0..j { @vacant[i] != @vacant[j] }
+    }
+
     if entry.is_vacant() { @vacant.push(Slot(slot)) }
   }
 
@@ -193,9 +216,33 @@ pub spec fn Arena.only_added(self, slot: Int, earlier: Arena<T>) -> Bool {
     and slot <= earlier.entries.size
     and @entries.size == max(earlier.entries.size, slot + 1)
     and @size == earlier.size + 1
+    and (every other: Slot { @generation(other) == earlier.generation(other) })
     and every other, was in earlier.entries {
-      @entries[other].generation == was.generation
-        and (other == slot or identical(@entries[other].value, was.value))
+      other == slot or identical(@entries[other].value, was.value)
+    }
+}
+
+// Whether the only change since `earlier` is that some vacant slots were dropped from the end.
+pub spec fn Arena.only_trimmed(self, earlier: Arena<T>) -> Bool {
+  @store_number == earlier.store_number
+    and @size == earlier.size
+    and @is_recording == earlier.is_recording
+    and @record == earlier.record
+    and has_trimmed(@entries, @trimmed, earlier.entries, earlier.trimmed)
+}
+
+spec fn has_trimmed<T: Owned>(
+  entries: [Entry<T>],
+  trimmed: [u32],
+  earlier: [Entry<T>],
+  earlier_trimmed: [u32],
+) -> Bool {
+  entries.size <= earlier.size
+    and (every slot, was in earlier {
+      if slot < entries.size { identical(entries[slot], was) } else { was.is_vacant() }
+    })
+    and every slot: Slot {
+      generation_of(entries, trimmed, slot) == generation_of(earlier, earlier_trimmed, slot)
     }
 }
 
@@ -212,23 +259,32 @@ pub spec fn Arena.only_freed(self, earlier: Arena<T>) -> Bool {
   @store_number == earlier.store_number
     and @has_recorded(earlier)
     and @entries.size == earlier.entries.size
+    and @trimmed == earlier.trimmed
     and every slot, was in earlier.entries {
       identical(@entries[slot], was)
         or (@entries[slot].value is none and @entries[slot].generation > was.generation)
     }
 }
 
+// The generation of any slot, even one that has been trimmed or hasn't been used yet.
+spec fn Arena.generation(self, slot: Slot) -> Int { generation_of(@entries, @trimmed, slot) }
+
+spec fn generation_of<T: Owned>(entries: [Entry<T>], trimmed: [u32], slot: Slot) -> Int {
+  if slot < entries.size { return entries[slot].generation }
+  trimmed.get(entries.size + trimmed.size - 1 - slot) else 0
+}
+
 // Whether a handle's slot has moved on to a later generation.
 pub spec fn Arena.is_stale(self, handle: Handle<T>) -> Bool {
-  handle.slot < @entries.size and handle.generation < @entries[handle.slot].generation
+  handle.generation < @generation(handle.slot)
 }
 
 // Whether time has only run forward since `earlier`: no slot is back at an old generation, and a
 // slot that has lost its value has moved on to a new one.
 pub spec fn Arena.follows(self, earlier: Arena<T>) -> Bool {
-  @entries.size >= earlier.entries.size and every slot, was in earlier.entries {
-    @entries[slot].generation > was.generation
-      or (@entries[slot].generation == was.generation
-        and (was.value is none or @entries[slot].value is not none))
+  every slot: Slot {
+    @generation(slot) > earlier.generation(slot)
+      or (@generation(slot) == earlier.generation(slot)
+        and (not earlier.is_used(slot) or @is_used(slot)))
   }
 }

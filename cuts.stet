@@ -97,6 +97,8 @@ pub fn Cuts.end(edit self, cut: Cut<T>) -> List<Selected<T>> {
 }
 
 pub fn Cuts.trim(edit self) {
+  claim @is_same_as(old self)
+
   trim_map(edit @open)
   trim_map(edit @holds)
 }
@@ -120,6 +122,16 @@ pub spec fn Cuts.only_changed(self, cut: Cut<T>, earlier: Cuts<T>) -> Bool {
       or (@is_open(other) == earlier.is_open(other)
         and @selection(other) == earlier.selection(other))
   }
+}
+
+// Whether every cut is as it was in `earlier`. Unlike `identical`, this leaves out the hash tables.
+pub spec fn Cuts.is_same_as(self, earlier: Cuts<T>) -> Bool {
+  @store_number == earlier.store_number
+    and @made == earlier.made
+    and (every slot: Slot { @holds_on(slot) == earlier.holds_on(slot) })
+    and every cut: Cut<T> {
+      @is_open(cut) == earlier.is_open(cut) and @selection(cut) == earlier.selection(cut)
+    }
 }
 
 pub spec fn times_selected<T>(selection: [Selected<T>], slot: Slot) -> Int {

@@ -56,7 +56,7 @@ pub type Store<T: Owned> { arena: Arena<T>, graph: Graph, cuts: Cuts<T> }
   // Each open cut has its holds, so its objects are there.
   claim every slot: Slot { @cuts.holds_on(slot) <= @graph.model.holds_on(slot) }
   claim @cuts.store_number == @arena.store_number
-  claim every pub method except [get, cut, restore, discard] { identical(@cuts, old @cuts) }
+  claim every pub method except [get, cut, restore, discard, trim] { identical(@cuts, old @cuts) }
   claim every pub method except [get] { @has_kept_open_cuts(old self) }
   claim every pub method except [get] { @number() == (old self).number() }
   claim every pub method except [get] { @arena.follows(old @arena) }
@@ -476,6 +476,12 @@ pub fn Store.take_freed(edit self) -> List<Handle<T>> {
 // Gives back the memory that freed objects have left, but for the slots below the last one that's
 // in use. This never runs unless it's called, and it neither frees nor collects.
 pub fn Store.trim(edit self) {
+  claim terminates
+  claim never panics except [keep_suspects, mark_suspects]
+  claim @has_same_objects(old self) and @model() == (old self).model()
+  claim @suspect_count() == (old self).suspect_count() and @arena.record == old @arena.record
+  claim @cuts.is_same_as(old @cuts)
+
   @graph.trim(@arena.trim())
   @cuts.trim()
 }

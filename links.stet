@@ -251,8 +251,12 @@ pub inline fn Links.clear(edit self, edit overflow: Overflow, source: Slot) {
 }
 
 // Moves the links to another overflow, in a block or a table that's no larger than they need.
-// Moving every object's to a new one is how a trim gets rid of the vacant blocks and tables.
 pub fn Links.move_to(edit self, edit fresh: Overflow, edit stale: Overflow) {
+  proved require @is_kept_in(stale)
+  claim never panics
+  claim @is_edit_of(old self, fresh, old fresh) and stale.keeps_all_but(@source, old stale)
+  claim @targets(fresh) == (old self).targets(old stale)
+
   match @place {
     :cells => {}
     :block => {

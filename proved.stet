@@ -19,6 +19,7 @@ pub type Call =
   | discard(Cut<Text>)
   | record_freed(Bool)
   | take_freed
+  | trim
 
 fn make_call(edit store: Store<Text>, call: Call) {
   claim store.number() == (old store).number()
@@ -63,6 +64,7 @@ fn make_call(edit store: Store<Text>, call: Call) {
     :discard(cut) => store.discard(cut)
     :record_freed(is_on) => store.record_freed(is_on)
     :take_freed => _ = store.take_freed()
+    :trim => store.trim()
   }
 }
 
@@ -130,7 +132,7 @@ pub fn disowns_a_handle(edit store: Store<Text>, calls: [Call]) -> Bool {
 
 fn handles_in(call: Call) -> List<Object> {
   match call {
-    :insert(_) | :collect | :restore(_) | :discard(_) | :record_freed(_) | :take_freed => []
+    :insert(_) | :collect | :restore(_) | :discard(_) | :record_freed(_) | :take_freed | :trim => []
     :insert_under(object, _) | :overwrite(object, _) | :hold(object) | :release(object) => [object]
     :link(source, target) | :unlink(source, target) => [source, target]
     :cut(selection) => selection

@@ -125,17 +125,59 @@ pub fn Referrers.list(self, target: Slot, except: Set<Slot> = Set()) -> List<Slo
   sources
 }
 
-// Drops the slots from `slot_count` on, which nothing may point at.
+// Drops the slots from `slot_count` on, and forgets any links to them.
 pub fn Referrers.trim(edit self, slot_count: Size) {
+  proved require @is_valid() and slot_count <= @slot_count()
+  claim never panics
+  claim @is_valid() and @slot_count() == slot_count
+  claim every source: Slot {
+    every target: Slot {
+      @links_between(source, target)
+        == if target < slot_count { (old self).links_between(source, target) } else { 0 }
+    }
+  }
+
   @incoming.truncate(slot_count)
   trim_list(edit @incoming)
+  repack(edit @incoming, edit @overflow)
+  @crowds.retain((target, _) => target < slot_count)
+  trim_crowds(edit @crowds)
+}
 
-  var fresh = Overflow.new()
-  for edit links in @incoming { links.move_to(edit fresh, edit @overflow) }
-  @overflow = fresh
+// Moves all of the links to a new overflow, which has no vacant blocks or tables.
+fn repack(edit incoming: [Links], edit overflow: Overflow) {
+  proved require are_kept_in(incoming, overflow)
+  claim never panics
+  claim incoming.size == old incoming.size and are_kept_in(incoming, overflow)
+  claim every target: Slot {
+    sources_of(incoming, overflow, target) == sources_of(old incoming, old overflow, target)
+  }
 
-  for _, edit crowd in @crowds { crowd.trim() }
-  trim_map(edit @crowds)
+  var stale = replace(edit overflow, Overflow.new())
+  for at in 0..incoming.size {
+    invariant incoming.size == old incoming.size and every target, links in incoming {
+      links.is_same_as(
+        (old incoming)[target],
+        if target < at { overflow } else { stale },
+        old overflow,
+      )
+    }
+
+    incoming[at].move_to(edit overflow, edit stale)
+  }
+}
+
+fn trim_crowds(edit crowds: Map<Slot, Tally>) {
+  proved require every _, crowd in crowds { crowd.is_valid() }
+  claim never panics
+  claim every target: Slot {
+    crowds.has(target) == (old crowds).has(target) and every source: Slot {
+      crowds.get(target)?.times(source) == (old crowds).get(target)?.times(source)
+    }
+  }
+
+  for _, edit crowd in crowds { crowd.trim() }
+  trim_map(edit crowds)
 }
 
 pub spec fn Referrers.slot_count(self) -> Int { @incoming.size }

@@ -12,8 +12,8 @@ pub fn trim_list<T: Owned>(edit items: List<T>) {
   items = trimmed
 }
 
-pub fn trim_map<K: Key, V: Owned>(edit map: Map<K, V>) {
-  claim identical(map, old map)
+pub fn trim_map<K: Key + Copy, V: Owned + Copy>(edit map: Map<K, V>) {
+  claim identical(map.entry_list(), (old map).entry_list())
 
   map.shrink_to_fit()
   map.reserve(map.size / items_per_spare)

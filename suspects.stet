@@ -50,7 +50,15 @@ pub fn Suspects.remove(edit self, edit marks: [Mark], slot: Slot) {
 
 // Afterward, no entry is left for a slot that has been freed.
 pub fn Suspects.trim(edit self, edit marks: [Mark]) {
+  proved require @agrees_with(marks)
+  claim never panics except [keep_suspects, mark_suspects]
+  claim @members == old @members and marks.size == old marks.size
+  claim every slot: Slot { mark_of(marks, slot) == mark_of(old marks, slot) }
+  claim @agrees_with(marks)
+    and every slot: Slot { @entries.count_of(slot) == @members.count_of(slot) }
+
   sweep(edit @entries, edit marks)
+  prove is_permutation(@entries, @members)
   trim_list(edit @entries)
 }
 

@@ -77,6 +77,11 @@ pub fn Tally.list(self, except: Set<Slot>) -> List<Slot> {
 // Forgets what was added and then removed. With nothing removed, settling would only take more
 // room.
 pub fn Tally.trim(edit self) {
+  claim never panics
+  claim if (old self).is_valid() {
+    every slot: Slot { @times(slot) == (old self).times(slot) }
+  }
+
   if not @removed.is_empty() { @settle() }
   trim_list(edit @settled)
 }

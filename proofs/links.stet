@@ -97,6 +97,11 @@ pub spec fn Links.is_edit_of(self, was: Links, overflow: Overflow, earlier: Over
   @source == was.source and @is_kept_in(overflow) and overflow.keeps_all_but(@source, earlier)
 }
 
+// Whether these are still the same object's links to the same targets, wherever they're now kept.
+pub spec fn Links.is_same_as(self, was: Links, overflow: Overflow, earlier: Overflow) -> Bool {
+  @source == was.source and @is_kept_in(overflow) and @targets(overflow) == was.targets(earlier)
+}
+
 proof fn listed_counts(table: Map<Slot, u32>) {
   claim every target: Slot { listed(table).count_of(target) == (table.get(target) else 0) }
 
