@@ -201,6 +201,14 @@ test "a value is dropped by the call that frees it" with Textures = FakeTextures
   expect store.size() == 0
 }
 
+test "a trim runs no value's cleanup" with Textures = FakeTextures {} {
+  var store = Store<Picture>.new(1)
+  kept = store.insert(Picture { texture: 1 })
+  store.release(store.insert(Picture { texture: 2 }))
+  store.trim()
+  expect Textures.unload.calls.map(call => call.args.id) == [2] and store.get(kept)?.texture == 1
+}
+
 test "a full count refuses more references, and doesn't wrap" {
   var store = Store<Text>.new(1)
   style = store.insert("style")

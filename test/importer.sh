@@ -79,11 +79,21 @@ fn keep_an_undo_list() {
   check(message == "the cut has already been restored or discarded", "a cut ends only once")
 }
 
+fn trim_when_idle() {
+  var store = Store<Shape>.new(1)
+  page = store.insert(Shape {})
+  box = store.insert_under(page, Shape {})
+  store.unlink(page, box)
+  store.trim()
+  check(store.insert_under(page, Shape {}) != box, "a trimmed slot's handle isn't given out again")
+}
+
 fn main() {
   keep_a_selection()
   keep_a_stacking_order()
   switch_tabs()
   keep_an_undo_list()
+  trim_when_idle()
   Console.print("ok")
 }
 END
