@@ -36,7 +36,7 @@ None.
 - A survivor that loses references to a collection's garbage doesn't become a suspect, since that
   collection has just found it alive.
 - A slot is retired after 2^32 - 1 uses, so that its old handles stay refused. Trimming doesn't
-  reset or add to a slot's uses.
+  reset or add to a slot's uses, and treats a retired slot like an object that's still there.
 - Objects that are freed by the same call are dropped in no promised order.
 - A restore counts each link whose source is there when it's called, even if it then frees that
   source.

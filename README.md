@@ -62,6 +62,7 @@ An object's count is its *holds*, which are your references from outside the sto
 | `restore(cut)` | Puts back the cut's links and gives up its holds. Says how many links it `restored`, and how many objects it `freed`. |
 | `discard(cut)` | Forgets the cut's links and gives up its holds. |
 | `record_freed(is_on)`, `take_freed()` | Turn the record of freed objects on or off, and take the handles out of it. It starts off, and turning it off empties it. |
+| `trim()` | Gives back the memory that freed objects have left. It frees no object, and is never refused. |
 | `size()`, `suspect_count()`, `each(visit)` | Count the objects, count the suspects, and visit every object. |
 
 - `release`, `unlink` and `discard` return how many objects they freed. A freed value is dropped at once, so its cleanup runs then.
@@ -83,8 +84,30 @@ An object's count is its *holds*, which are your references from outside the sto
 - A cut or a restore that would leave a count above 2^32 - 1 is refused with `:too_many_references`. A refused restore leaves its cut open.
 - A cut belongs to its store's number, as a handle does. A copy of a store has its own copy of each open cut and of the record, and knows only the cuts that were made before the copy.
 
+### Trimming
+A store stays as large as it has ever been until you call `trim()`, such as when the editor is idle. That doesn't collect, so collect first to get a dead cycle's memory back. The objects, the suspects, the open cuts and the record stay as they are, and freed handles stay refused.
+
+Objects never move, so a trim only drops the slots above the last one in use. It also repacks the links of objects that have more than five in or out, and drops what collections and ended cuts have left. **It keeps:**
+- **Every slot below an object that's still there,** at about 85 bytes each with Int values. So one object that was added after an import can keep nearly all of the import's memory, until it's freed and you trim again. New objects reuse those slots, and a trim puts the lowest first in line. A slot that's been retired, after 2^32 - 1 uses, keeps those below it for good.
+- 4 bytes for each slot that it drops, which is how that slot's old handles stay refused.
+- 12 bytes for each handle in the record, and for each link that an open cut took, even from an object that has been freed since.
+- A little room to grow, so that your next edit doesn't have to copy the drawing.
+
+These are from test/trim.stet, where each import is a million objects with Int values.
+
+| Deleted import | Before the trim | After |
+|-|-|-|
+| Groups of four | 88 MB | 4 to 6 MB |
+| The same, with a note that was added afterward and is still there | 88 MB | 83 MB |
+| Connectors, with five links each to 100,000 older boxes | 260 MB | about 4 MB |
+| Boxes that were cut and discarded, and are all in the record | 156 MB | 16 MB |
+
+Ten drawings that each import, delete and trim those groups peak at about 150 MB together. What's given back is free for the rest of your program. Stet's runtime may keep some of it ready for that, so the system's figure for the process can fall by less.
+
+A trim takes time in proportion to the largest that the drawing has been. That's about 10 ms once a million objects have been freed, and 100 to 200 ms if they're still there. It copies what it keeps, one list at a time, so it briefly needs more memory.
+
 ## Speed
-Adding or removing a hold or a link takes constant time on average, plus the work of freeing, even on a page that links to 250,000 groups. Nothing recurses. Each link is kept at both of its ends. An object's first five links each way need no allocation, and an object with an Int value takes about 81 bytes. A handle takes 12 bytes wherever you keep one, including in a value. Freed slots are reused, but the store doesn't shrink.
+Adding or removing a hold or a link takes constant time on average, plus the work of freeing, even on a page that links to 250,000 groups. Nothing recurses. Each link is kept at both of its ends. An object's first five links each way need no allocation, and an object with an Int value takes about 81 bytes. A handle takes 12 bytes wherever you keep one, including in a value. Freed slots are reused, and the store only shrinks when you trim it.
 
 On average, `referrers`, `cut`, `restore`, `discard` and `take_freed` cost only the objects and links that they list, hold, remove, restore or free, however large the drawing and however many cuts are open. A cut also takes a step for each pair of selected objects that are linked, to see that those links stay. An open cut keeps a handle for each link that it took, and an ended one keeps nothing.
 
@@ -124,8 +147,9 @@ These times are the medians of three runs of test/scale.stet and test/undo.stet,
 - While the record is on, each call adds to it just the objects that it frees, once each. `take_freed` returns it and empties it.
 - `release`, `unlink` and `discard` leave a dead cycle, and all that it reaches, for `collect`. So does `restore`, for a cycle that was whole before the call.
 - An object that isn't freed keeps its value, and a new object's handle finds the value that was inserted. The number that a call says it freed is the fall in `size()`.
+- **Trimming frees nothing. Each object that's there keeps its handle, its value, its holds and its links.** The suspects, the open cuts and the record stay as they were too.
 - `each` visits every object once, with its own value, and visits nothing else.
-- Once an object is freed, its handle never finds anything again, whatever calls follow.
+- Once an object is freed, its handle never finds anything again, whatever calls follow, including trims.
 - **A handle from a store with another number never finds, changes or frees anything,** whatever calls came before. A store keeps the number that it was given, and never calls one of its own handles foreign, even once the object is freed.
 - A call that takes handles fails with `:wrong_store` exactly when it's given a foreign handle, and otherwise with `:freed` exactly when it's given one that finds nothing. Beyond that it's refused just if there's no such hold or link, or a count or the store is full, and the refusal says which. An open cut can always be discarded, and can be restored if each count has room for its links in place of the cut's hold. A refused call leaves the store as it was.
 - The suspects are just the objects that have lost a reference since the last collection, and are still there. `examined` is the number of those and of all that they reach, stopping at held objects.
@@ -134,13 +158,14 @@ These times are the medians of three runs of test/scale.stet and test/undo.stet,
 
 The claims are in cycles.stet and proved.stet. They speak of a plain list of holds and links (model.stet), which is proved to be what the store really has. rules.stet says what's true between calls, and proofs/ has the lemmas. `stet prove` in a program that uses the package checks some of this again for that program's types, which can take a minute the first time.
 
-**Where the proofs stop.** They don't rule out a panic in taking a freed object out of the buffer of suspects, in a restore that's let through and then finds a count full, when one object has 2^63 links or one cut has 2^56, or after 2^63 cuts. Nor do they rule one out in rehearsing a restore (rehearsal.stet), which only happens when a count would pass its limit. They don't cover running out of memory, or your own code in a cleanup or a visit. They set no limit on time, since `examined` is a number of objects and not of steps. They don't tell apart stores that have the same number, such as copies.
+**Where the proofs stop.** They don't rule out a panic in taking a freed object out of the buffer of suspects, which a trim does too, in a restore that's let through and then finds a count full, when one object has 2^63 links or one cut has 2^56, or after 2^63 cuts. Nor do they rule one out in rehearsing a restore (rehearsal.stet), which only happens when a count would pass its limit. They don't cover running out of memory, or your own code in a cleanup or a visit. They set no limit on time, since `examined` is a number of objects and not of steps. They don't tell apart stores that have the same number, such as copies.
 
 **Only tested:**
 - That taking out a suspect doesn't panic (suspects.tests), and that `each` stops when a visit fails. tests/ compares the store with a separate, plain model on generated calls, long random sessions and every graph of three objects.
 - That no chain overflows the stack, and that a small group is cheap to collect in a large drawing. test/scale.stet frees, surveys, restores and collects chains of five million, compares a small group's time among a thousand and a million objects, and checks a random million-object graph against a full trace. test/session.stet checks that the editing session's answers add up to those of the first, plain version of the store.
 - That a restore near the limit doesn't panic, and is refused just when a count would end up above it (cycles.tests). That a restore leaves for `collect` a dead cycle that its own links complete.
 - That the cost of a small cut doesn't grow with the drawing or the open cuts (test/undo.stet), and that an ended cut leaves nothing behind (cuts.tests).
+- How much memory a trim gives back, and how long it takes (test/trim.stet).
 - That a value's cleanup runs in the call that frees it, and that blocks and tables are used again.
 - That a copy of a store keeps its number, knows the earlier handles and cuts, and is independent of the original.
 - That a program which imports the package can compare handles and cuts, and that handles of different numbers are different keys (test/importer.sh).
