@@ -137,31 +137,48 @@ These times are the medians of three runs of test/scale.stet and test/undo.stet,
 | Cut and discard all of those boxes, and take the record | 570 ms |
 
 ## What's proved, and what's tested
-**Proved** of the tuned code itself, with the value types that this package uses:
-- **Nothing reachable is freed.** `release` and `unlink` keep every object that the remaining holds reach. `restore` and `discard` keep every object that's still held, and every link of what they keep. `insert`, `insert_under`, `hold`, `link` and `cut` free nothing. If you hold an object and follow its links, what you find outlives any calls that don't release that object or unlink or cut one of those links.
-- **A collection's survivors are exactly those of a full trace.** The survey's byte wraps, but it never makes up a reference from outside. While `suspect_count()` is 0, there's no garbage.
-- **Each count equals the holds plus the links,** and an object is there just while that's above zero, so freeing is prompt. A call changes only the hold or the link that it names, and drops the links of what it frees. `targets` lists each link once, and none dangles.
-- **An object's referrers are exactly the links that point at it.**
-- **Whatever calls come between, an open cut's objects are there, and restoring it puts back exactly the links that it took from objects that are still there.** A cut takes just the links into its selection from outside. A discard changes no survivor's links. None of the three changes your own holds, or another cut.
-- Once a cut has ended, it's refused with `:spent` whatever calls follow. A cut of another number is refused with `:wrong_store`.
-- While the record is on, each call adds to it just the objects that it frees, once each. `take_freed` returns it and empties it.
+These rules are **proved** of the code that you run, for values of Int, Text and this package's example shapes. `stet prove` in your own program checks some of them again for your types, which can take a few minutes the first time.
+
+Freeing:
+- **Nothing reachable is freed.** If you hold an object and follow its links, what you find stays until you release that object, or unlink or cut one of those links. `insert`, `insert_under`, `hold`, `link` and `cut` free nothing.
+- **A collection's survivors are exactly those of a full trace.** While `suspect_count()` is 0, there's no garbage.
+- **Each count equals the holds plus the links,** and an object is freed by the call that takes its count to zero.
 - `release`, `unlink` and `discard` leave a dead cycle, and all that it reaches, for `collect`. So does `restore`, for a cycle that was whole before the call.
-- An object that isn't freed keeps its value, and a new object's handle finds the value that was inserted. The number that a call says it freed is the fall in `size()`.
-- **Trimming frees nothing. Each object that's there keeps its handle, its value, its holds and its links.** The suspects, the open cuts and the record stay as they were too.
-- `each` visits every object once, with its own value, and visits nothing else.
-- Once an object is freed, its handle never finds anything again, whatever calls follow, including trims.
-- **A handle from a store with another number never finds, changes or frees anything,** whatever calls came before. A store keeps the number that it was given, and never calls one of its own handles foreign, even once the object is freed.
-- A call that takes handles fails with `:wrong_store` exactly when it's given a foreign handle, and otherwise with `:freed` exactly when it's given one that finds nothing. Beyond that it's refused just if there's no such hold or link, or a count or the store is full, and the refusal says which. An open cut can always be discarded, and can be restored if each count has room for its links in place of the cut's hold. A refused call leaves the store as it was.
 - The suspects are just the objects that have lost a reference since the last collection, and are still there. `examined` is the number of those and of all that they reach, stopping at held objects.
+- The number that a call says it freed is the fall in `size()`.
+- While the record is on, each call adds to it just the objects that it frees, once each. `take_freed` returns it and empties it.
+- **Trimming frees nothing. Each object that's there keeps its handle, its value, its holds and its links.** The suspects, the open cuts and the record stay as they were too.
+
+Values and links:
+- A new object's handle finds the value that was inserted, and the store never changes that value.
+- Adding or removing a hold or a link changes no other, except that a freed object's links go with it.
+- **An object's referrers are exactly the links that point at it.** Its targets are exactly the links from it, and none leads to a freed object.
+- `each` visits every object once, with its own value, and visits nothing else.
+
+Cuts:
+- A cut takes just the links into its selection from outside.
+- **Whatever calls come between, an open cut's objects are there, and restoring it puts back exactly the links that it took from objects that are still there.**
+- A discard changes no survivor's links. Cutting, restoring and discarding don't change your own holds, or another cut.
+- An open cut can always be discarded. It can be restored if each count has room for the links that come back.
+- A cut that has ended is refused with `:spent`, whatever calls follow. A cut from a store with another number is refused with `:wrong_store`.
+
+Handles and refusals:
+- **Once an object is freed, its handle never finds anything again,** whatever calls follow, including trims.
+- **A handle from a store with another number never finds, changes or frees anything,** whatever calls came before. A store keeps its number, and never calls one of its own handles foreign, even once the object is freed.
+- A call that can refuse a handle fails with `:wrong_store` if any is foreign, and otherwise with `:freed` if any finds nothing. Beyond that it's refused just if there's no such hold or link, or a count or the store is full, and the refusal says which.
+- A refused call leaves the store as it was.
 - The calls that change the store, and `count`, `targets`, `referrers` and `each`, never loop forever. They don't panic either, but for the exceptions below.
-- An object's links fit the cells or the block that they're in, and no two objects share a block or a table.
 
-The claims are in cycles.stet and proved.stet. They speak of a plain list of holds and links (model.stet), which is proved to be what the store really has. rules.stet says what's true between calls, and proofs/ has the lemmas. `stet prove` in a program that uses the package checks some of this again for that program's types, which can take a minute the first time.
+**Where the proofs stop:**
+- **They follow one store through its calls, and don't tell apart stores with the same number, such as copies.** If you go back to a copy, a handle or a cut that was made since may name another object or cut, and isn't refused. So drop them all, including the cuts on your undo list.
+- They set no limit on time or memory, and don't cover running out of memory, or your own code in a cleanup or a visit.
+- They don't rule out a panic as `release`, `unlink`, `cut`, `restore`, `discard` or `trim` tidies the list of suspects, or in a restore that takes a count near its limit of 2^32 - 1. Those are only tested.
+- Nor do they rule one out when one object has 2^63 links or one cut has 2^56, or after 2^63 cuts.
 
-**Where the proofs stop.** They don't rule out a panic in taking a freed object out of the buffer of suspects, which a trim does too, in a restore that's let through and then finds a count full, when one object has 2^63 links or one cut has 2^56, or after 2^63 cuts. Nor do they rule one out in rehearsing a restore (rehearsal.stet), which only happens when a count would pass its limit. They don't cover running out of memory, or your own code in a cleanup or a visit. They set no limit on time, since `examined` is a number of objects and not of steps. They don't tell apart stores that have the same number, such as copies.
+The claims are in cycles.stet and proved.stet. They speak of a plain list of holds and links (model.stet), which is proved to be what the store really has. rules.stet says what's true between calls, and proofs/ has the lemmas.
 
 **Only tested:**
-- That taking out a suspect doesn't panic (suspects.tests), and that `each` stops when a visit fails. tests/ compares the store with a separate, plain model on generated calls, long random sessions and every graph of three objects.
+- That tidying the list of suspects doesn't panic (suspects.tests), and that `each` stops when a visit fails. tests/ compares the store with a separate, plain model on generated calls, long random sessions and every graph of three objects.
 - That no chain overflows the stack, and that a small group is cheap to collect in a large drawing. test/scale.stet frees, surveys, restores and collects chains of five million, compares a small group's time among a thousand and a million objects, and checks a random million-object graph against a full trace. test/session.stet checks that the editing session's answers add up to those of the first, plain version of the store.
 - That a restore near the limit doesn't panic, and is refused just when a count would end up above it (cycles.tests). That a restore leaves for `collect` a dead cycle that its own links complete.
 - That the cost of a small cut doesn't grow with the drawing or the open cuts (test/undo.stet), and that an ended cut leaves nothing behind (cuts.tests).
