@@ -6,7 +6,7 @@ import tasks
 import unix { Process }
 import ./scale { check, million }
 
-const megabyte = 1_000_000
+pub const megabyte = 1_000_000
 
 type Object = Handle<Int>
 
@@ -70,7 +70,7 @@ fn keep_ten_drawings_open() {
 }
 
 // This leaves out the freed memory that the runtime keeps for the program to use again.
-fn memory_in_use() -> Int {
+pub fn memory_in_use() -> Int {
   _ = tasks.sleep(30ms)  // The figure is sampled every 10 ms.
   runtime.read(:memory) else panic("there's no figure to read")
 }

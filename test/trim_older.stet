@@ -1,0 +1,80 @@
+// Checks what a trim does to the memory of a large drawing that stays, and prints the figures. Each
+// limit includes 2 MB for noise.
+
+import cycles { Handle, Store }
+import ./scale { check, million }
+import ./trim { megabyte, memory_in_use }
+
+type Object = Handle<Int>
+
+type Drawing { store: Store<Int>, page: Object }
+
+fn Drawing.new() -> Drawing {
+  var store = Store<Int>.new(1)
+  Drawing { page: store.insert(0), store }
+}
+
+fn Drawing.insert_boxes(edit self, owner: Object, count: Size) {
+  for _ in 0..count { _ = @store.insert_under(owner, 0) }
+}
+
+fn Drawing.insert_group(edit self, size: Size) -> Object {
+  group = @store.insert_under(@page, 0)
+  @insert_boxes(group, size)
+  group
+}
+
+// `before` is the memory that was in use at the point that the limit counts from.
+fn Drawing.check_trim(edit self, job: Str, before: Int, most_megabytes: Int) {
+  @store.trim()
+  growth = memory_in_use() - before
+  Console.print("{job}: {before / megabyte} MB before, and {growth / 1000} kB more after the trim")
+  check(growth <= most_megabytes * megabyte, "it's at most {most_megabytes} MB larger")
+  check(@store.has(@page), "the drawing is still open")
+}
+
+fn Drawing.with_large_page() -> Drawing {
+  var drawing = Drawing.new()
+  drawing.insert_boxes(drawing.page, 1_040_000)
+  drawing
+}
+
+fn Drawing.with_large_groups() -> Drawing {
+  var drawing = Drawing.new()
+  for _ in 0..10_000 { _ = drawing.insert_group(100) }
+  drawing
+}
+
+fn trim_a_large_page() {
+  var best = 1h
+  for _ in 0..3 {
+    var drawing = Drawing.with_large_page()
+    drawing.check_trim("A page of 1,040,000", memory_in_use(), 7)
+    start = Clock.monotonic()
+    drawing.insert_boxes(drawing.page, 1)
+    best = min(best, Clock.monotonic() - start)
+    check(drawing.store.size() == 1_040_002, "the box is added")
+  }
+
+  check(best < 5ms, "the next insert takes under 5 ms")
+}
+
+fn trim_large_groups() {
+  var drawing = Drawing.with_large_groups()
+  drawing.check_trim("Groups of 100", memory_in_use(), 8)
+}
+
+fn import_a_layer_beside(job: Str, take drawing: Drawing) {
+  before = memory_in_use()
+  layer = drawing.insert_group(million)
+  check(drawing.store.unlink(drawing.page, layer) == million + 1, "the import is freed")
+  drawing.store.collect()
+  drawing.check_trim(job, before, 27)
+}
+
+fn main() {
+  trim_a_large_page()
+  trim_large_groups()
+  import_a_layer_beside("A layer beside a page of 1,040,000", Drawing.with_large_page())
+  import_a_layer_beside("A layer beside groups of 100", Drawing.with_large_groups())
+}
