@@ -25,6 +25,7 @@ None.
     more in a large drawing, or with many cuts open.
 15. Trimming frees nothing. Each object that's there keeps its handle, its value, its holds and its
     links.
+16. A trim never leaves a drawing more than a twentieth larger, allowing 2 MB for noise.
 
 ## Other rules
 - A collection stops at held objects, though SPEC.md says "everything the suspects reach". The same

@@ -7,7 +7,8 @@
 part proofs/links
 
 import ./arena { Slot }
-import ./spare { trim_map }
+import ./shelf { Shelf }
+import ./spare { room_for, trim_list }
 
 // With five, a Links takes 24 bytes.
 pub const inline_capacity = 5
@@ -250,7 +251,7 @@ pub inline fn Links.clear(edit self, edit overflow: Overflow, source: Slot) {
   self = Links.new(source)
 }
 
-// Moves the links to another overflow, in a block or a table that's no larger than they need.
+// Moves the links to another overflow, where a block is no larger than they need.
 pub fn Links.move_to(edit self, edit fresh: Overflow, edit stale: Overflow) {
   proved require @is_kept_in(stale)
   claim never panics
@@ -267,8 +268,7 @@ pub fn Links.move_to(edit self, edit fresh: Overflow, edit stale: Overflow) {
       @capacity = u8(capacity)
     }
     :table => {
-      var table = replace(edit stale.tables[@position()], Map())
-      trim_map(edit table)
+      table = replace(edit stale.tables[@position()], Map())
       @set_position(fresh.keep_table(table, @source))
     }
   }
@@ -308,6 +308,49 @@ pub inline fn Links.each<E>(self, overflow: Overflow, visit: fn(Int, Slot) fails
 // This only overflows if one object has 2^63 links. It's a function so that the claims that a call
 // never panics can leave out just this.
 pub fn count_link(done: Int) -> Int { done + 1 }
+
+// Gives back the room that was set aside as it grew.
+pub fn Overflow.trim(edit self) {
+  claim never panics
+  claim every links: Links {
+    if links.is_kept_in(old self) { links.is_same_as(links, self, old self) }
+  }
+
+  trim_list(edit @pool)
+  rebuild(edit @tables)
+}
+
+fn rebuild(edit tables: List<Map<Slot, u32>>) {
+  claim never panics
+  claim tables.size == old tables.size
+    and every at, table in tables { table.entry_list() == (old tables)[at].entry_list() }
+
+  var shelf = Shelf<MapEntry<Slot, u32>>.new()
+  for done, table in tables {
+    invariant shelf.lists.size == done
+      and every at in 0..done { shelf.lists[at] == tables[at].entry_list() }
+
+    shelf.put(table.entry_list())
+  }
+
+  for edit table in tables { table = Map() }
+  trim_list(edit tables)
+  for at, edit table in tables { table = table_of(shelf.get(at), shelf.item_count()) }
+}
+
+fn table_of(entries: [MapEntry<Slot, u32>], total: Size) -> Map<Slot, u32> {
+  claim if entries.all_distinct(entry => entry.key) { result.entry_list() == entries }
+
+  var table = Map<Slot, u32>()
+  table.reserve(room_for(entries.size, total))
+  for done, entry in entries {
+    invariant if entries.all_distinct(other => other.key) { table.entry_list() == entries[..done] }
+
+    table[entry.key] = entry.value
+  }
+
+  table
+}
 
 // Returns where the block starts.
 fn Overflow.take_block(edit self, capacity: Size, source: ProofOnly<Slot>) -> Size {

@@ -81,6 +81,7 @@ test "links that move to a new overflow take just the room that they need, and c
 
   var fresh = Overflow.new()
   for edit pair in pairs { pair.links.move_to(edit fresh, edit stale) }
+  fresh.trim()
   is_in_block = inline_capacity < size <= max_block
   expect fresh.pool.size == if is_in_block { 2 * left.round_up(block_step) } else { 0 }
   expect fresh.tables.size == if size > max_block { 2 } else { 0 }

@@ -165,6 +165,8 @@ fn repack(edit incoming: [Links], edit overflow: Overflow) {
 
     incoming[at].move_to(edit overflow, edit stale)
   }
+
+  overflow.trim()
 }
 
 fn trim_crowds(edit crowds: Map<Slot, Tally>) {

@@ -1,20 +1,37 @@
-// Gives back a container's spare capacity, but for room to grow by one item in 64. With no room
-// at all, the first edit after each trim would have to copy a whole drawing.
+// Gives back a container's spare capacity, but for a little room to grow. With no room at all, the
+// first edit after each trim would have to copy a whole drawing.
 
-const items_per_spare = 64
+// The most room to grow is one item in this many.
+const items_per_spare = 512
+
+// Below this many items, any room that a trim adds comes to less than a megabyte.
+const few_items = 16_384
+
+// Returns the capacity to leave a container with. `total` is its size and those of any others like
+// it. Unless that's few, the size is just rounded up, which can't go past a power of two or past
+// what an earlier trim left. One more item than that could double a hash table, or take a huge
+// page.
+pub fn room_for(size: Size, total: Size) -> Int {
+  claim never panics
+
+  step = 1 << (size / (2 * items_per_spare)).bit_width()
+  (size + Int(total < few_items)).round_up(step)
+}
 
 pub fn trim_list<T: Owned>(edit items: List<T>) {
   claim identical(items, old items)
 
   var trimmed = List<T>()
-  trimmed.reserve_exact(items.size + items.size / items_per_spare)
+  trimmed.reserve_exact(room_for(items.size, items.size))
   trimmed.append(items.take())
   items = trimmed
 }
 
+// This builds it again, since `shrink_to_fit` leaves no room, and may keep too large a hash table.
 pub fn trim_map<K: Key + Copy, V: Owned + Copy>(edit map: Map<K, V>) {
   claim identical(map.entry_list(), (old map).entry_list())
 
-  map.shrink_to_fit()
-  map.reserve(map.size / items_per_spare)
+  entries = replace(edit map, Map()).into_list()
+  map.reserve(room_for(entries.size, entries.size))
+  for (key, value) in take entries { map[key] = value }
 }

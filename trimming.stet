@@ -42,4 +42,6 @@ fn repack(edit nodes: [Node], edit overflow: Overflow, model: ProofOnly<Model>) 
 
     nodes[at].links.move_to(edit overflow, edit stale)
   }
+
+  overflow.trim()
 }

@@ -1,0 +1,14 @@
+type Count = Int where 0 <= it <= 1 << 40
+
+test "the room to grow is small, and is no more than growing or an earlier trim has left" (
+  size: Count,
+  shift: u8,
+) {
+  count = size >> (shift % 40)
+  room = room_for(count, few_items)
+  expect count <= room <= count + count / items_per_spare
+  expect room_for(room, few_items) == room and room <= room_for(count + 1, few_items)
+  for bits in 0..=40 {
+    if count <= 1 << bits { expect room <= 1 << bits }
+  }
+}
