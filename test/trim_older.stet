@@ -72,9 +72,31 @@ fn import_a_layer_beside(job: Str, take drawing: Drawing) {
   drawing.check_trim(job, before, 27)
 }
 
+fn import_into_full_groups() {
+  var drawing = Drawing.new()
+  groups = List.filled_by(16_000, _ => drawing.insert_group(64))
+  members = groups.map(group => drawing.store.targets(group))
+  drawing.store.trim()
+  before = memory_in_use()
+  for at, box in groups.map(group => drawing.store.insert_under(group, 0)) {
+    check(drawing.store.unlink(groups[at], box) == 1, "the box is freed")
+  }
+
+  drawing.store.collect()
+  drawing.check_trim("A box in each group of 64", before, 19)
+  for at, group in groups {
+    targets = drawing.store.targets(group)
+    check(targets.size == 64 and Set.of(targets) == Set.of(members[at]), "a group has its boxes")
+    drawing.insert_boxes(group, 1)
+  }
+
+  check(drawing.store.size() == 1_056_001, "the groups can grow again")
+}
+
 fn main() {
   trim_a_large_page()
   trim_large_groups()
   import_a_layer_beside("A layer beside a page of 1,040,000", Drawing.with_large_page())
   import_a_layer_beside("A layer beside groups of 100", Drawing.with_large_groups())
+  import_into_full_groups()
 }
