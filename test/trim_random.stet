@@ -3,6 +3,7 @@
 
 import cycles { Handle, Store }
 import random
+import tasks
 import ./scale { check }
 import ./trim { megabyte, memory_in_use }
 
@@ -104,13 +105,97 @@ fn Drawing.trim(edit self) -> Int {
   left
 }
 
+type Cutting = nothing | all_styles | each_style | every_other_style
+
+// No imported box has more than five links in, or more than five out.
+data Import {
+  size: Size,
+  is_in_groups: Bool,  // Otherwise it has a layer of its own.
+  styles_per_box: Size,
+  links_from_older_boxes: Size,
+  cutting: Cutting,  // This comes while the import is there.
+  is_restored: Bool,
+}
+
+fn Import.draw(edit rng: random.Rng) -> Import {
+  Import {
+    size: pick_size(edit rng, 12, 17),
+    is_in_groups: rng.chance(0.5),
+    styles_per_box: rng.below(5),
+    links_from_older_boxes: rng.below(3),
+    cutting: pick(edit rng, Cutting.all),
+    is_restored: rng.chance(0.5),
+  }
+}
+
+// Returns all that it adds.
+fn Drawing.import_boxes(edit self, job: Import) -> List<Object> {
+  layer = @store.insert_under(@page, 0)
+  var added: List<Object> = [layer]
+  for n in 0..job.size {
+    owner = if job.is_in_groups { @groups[n % @groups.size] } else { layer }
+    box = @insert_box(owner, n, job.styles_per_box)
+    for k in 0..job.links_from_older_boxes { @store.link(@boxes[(2 * n + k) % @boxes.size], box) }
+    added.push(box)
+  }
+
+  added
+}
+
+fn Drawing.cut_styles(edit self, job: Import) {
+  cuts = match job.cutting {
+    :nothing => []
+    :all_styles => [@store.cut(@styles)].list()
+    :each_style => @styles.map(style => @store.cut([style]))
+    :every_other_style => @styles.chunks(2).map(pair => @store.cut(pair[..1]))
+  }
+
+  if job.is_restored {
+    for cut in cuts { @store.restore(cut) }
+  }
+}
+
+fn memory_without_import(plan: Plan, job: Import) -> Int {
+  var drawing = Drawing.new(plan)
+  drawing.cut_styles(job)
+  drawing.trim()
+}
+
+// This is trimmed too, so that the import isn't credited with the room that lists take as they
+// grow.
+fn memory_with_import(plan: Plan, job: Import) -> Int {
+  var drawing = Drawing.new(plan)
+  _ = drawing.import_boxes(job)
+  drawing.cut_styles(job)
+  drawing.trim()
+}
+
+fn check_import(plan: Plan, job: Import) {
+  plain = memory_without_import(plan, job)
+  taken = memory_with_import(plan, job) - plain
+  var drawing = Drawing.new(plan)
+  var added = drawing.import_boxes(job)
+  drawing.cut_styles(job)
+  drawing.store.discard(drawing.store.cut(added.take()))
+  drawing.store.collect()
+  var kept = drawing.trim() - plain
+  if kept > taken / 4 + noise {
+    // For a second or two, the runtime's figure can include 3 MB that has just been freed.
+    _ = tasks.sleep(3s)
+    kept = memory_in_use() - plain
+    check(drawing.store.has(drawing.page), "the drawing is still open")
+  }
+
+  Console.print("  The import took {taken / 1000} kB, and {kept / 1000} kB of that is kept")
+  check(kept <= taken / 4 + noise, "at least three quarters of the import comes back")
+}
+
 fn main() {
   first = Env.args().get(0)?.to_int() else 0
   for seed in first..first + (Env.args().get(1)?.to_int() else 40) {
     var rng = random.new(seed)
-    plan = Plan.draw(edit rng)
-    Console.print("Seed {seed}: {plan}")
-    var drawing = Drawing.new(plan)
-    _ = drawing.trim()
+    (plan, job) = (Plan.draw(edit rng), Import.draw(edit rng))
+    Console.print("Seed {seed}: {plan}, {job}")
+    check_import(plan, job)
   }
 }
