@@ -26,6 +26,11 @@ None.
 15. Trimming frees nothing. Each object that's there keeps its handle, its value, its holds and its
     links.
 16. A trim never leaves a drawing more than a twentieth larger, allowing 2 MB for noise.
+17. After an import has been freed, a trim gives back at least three quarters of the memory that it
+    took, whatever older objects it was linked with. That's measured against the same drawing,
+    trimmed, with no import, and allows 2 MB for noise. It may give back less only if objects that
+    were added during or after the import are still there, or if many of the import's objects had
+    more than five links in, or more than five out.
 
 ## Other rules
 - A collection stops at held objects, though SPEC.md says "everything the suspects reach". The same
@@ -43,6 +48,3 @@ None.
   source.
 - A restore is judged by the counts that it would leave once it has freed what it frees. If that
   refuses it, it still costs what it would have restored and freed.
-- After an import has been freed, a trim gives back at least three quarters of the memory that it
-  took. It may give back less if objects that were added during or after the import are still there,
-  or if many of the import's objects had more than five links in, or more than five out.

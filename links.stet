@@ -251,13 +251,15 @@ pub inline fn Links.clear(edit self, edit overflow: Overflow, source: Slot) {
   self = Links.new(source)
 }
 
-// Moves the links to another overflow, where a block is no larger than they need.
-pub fn Links.move_to(edit self, edit fresh: Overflow, edit stale: Overflow) {
-  proved require @is_kept_in(stale)
+// Moves the links to another overflow, where they take no more room than they need. So they leave a
+// table that they've shrunk out of.
+pub fn Links.move_to(edit self, edit fresh: Overflow, edit stale: Overflow, source: Slot) {
+  proved require @is_kept_in(stale) and source == @source
   claim never panics
   claim @is_edit_of(old self, fresh, old fresh) and stale.keeps_all_but(@source, old stale)
-  claim @targets(fresh) == (old self).targets(old stale)
+  claim has_same_targets(@targets(fresh), (old self).targets(old stale))
 
+  if @place is :table { @leave_table(edit stale, source) }
   match @place {
     :cells => {}
     :block => {
@@ -271,6 +273,62 @@ pub fn Links.move_to(edit self, edit fresh: Overflow, edit stale: Overflow) {
       table = replace(edit stale.tables[@position()], Map())
       @set_position(fresh.keep_table(table, @source))
     }
+  }
+}
+
+// Moves the links out of their table, if a block or the cells would take less room.
+fn Links.leave_table(edit self, edit overflow: Overflow, source: Slot) {
+  proved require @is_kept_in(overflow) and @place is :table and source == @source
+  claim never panics
+  claim @is_edit_of(old self, overflow, old overflow)
+  claim has_same_targets(@targets(overflow), (old self).targets(old overflow))
+
+  table = overflow.tables[@position()]
+  if not is_smaller_as_list(table) { return }
+  proof listed_counts(table)
+  targets = list_of(table)
+  @clear(edit overflow, source)
+  @add_all(edit overflow, targets)
+}
+
+// Whether a table's links would fit in a block, and take less room there. They may not if they have
+// few different targets. A table takes the room of at least 6 cells for each, and 12 more.
+fn is_smaller_as_list(table: Map<Slot, u32>) -> Bool {
+  table.size <= max_block
+    and table.values().sum(times => Int(times)) <= min(max_block, 6 * table.size + 12)
+}
+
+fn list_of(table: Map<Slot, u32>) -> List<Slot> {
+  claim every target: Slot { result.count_of(target) == (table.get(target) else 0) }
+
+  var targets = List<Slot>()
+  for next, times in table {
+    invariant every target: Slot {
+      targets.count_of(target) == if _rest.has(target) { 0 } else { table.get(target) else 0 }
+    }
+
+    targets.grow_by(times, next)
+  }
+
+  targets
+}
+
+pub fn Links.add_all(edit self, edit overflow: Overflow, more: [Slot]) {
+  proved require @is_kept_in(overflow)
+  proved require every target: Slot {
+    @targets(overflow).count_of(target) + more.count_of(target) <= 0xffff_ffff
+  }
+
+  claim never panics
+  claim @is_edit_of(old self, overflow, old overflow)
+  claim has_same_targets(@targets(overflow), (old self).targets(old overflow) + more)
+
+  for done, target in more {
+    invariant @is_edit_of(old self, overflow, old overflow)
+    invariant has_same_targets(@targets(overflow), (old self).targets(old overflow) + more[..done])
+
+    prove more[..done + 1].count_of(target) <= more.count_of(target)
+    @add(edit overflow, target)
   }
 }
 

@@ -72,7 +72,18 @@ test "blocks and hash tables are given back when they empty, and are used again"
 }
 
 test "links that move to a new overflow take just the room that they need, and can still change" {
-  (size, left) = each((5, 5), (6, 6), (64, 6), (64, 9), (64, 64), (100, 1), (100, 100))
+  (size, left) = each(
+    (5, 5),
+    (6, 6),
+    (64, 6),
+    (64, 9),
+    (64, 64),
+    (100, 1),
+    (100, 6),
+    (65, 64),
+    (100, 65),
+    (100, 100),
+  )
   var stale = Overflow.new(), pairs = [Pair {}, Pair {}]
   for edit pair in pairs {
     for target in 0..size { pair.add(edit stale, Slot(target)) }
@@ -80,11 +91,11 @@ test "links that move to a new overflow take just the room that they need, and c
   }
 
   var fresh = Overflow.new()
-  for edit pair in pairs { pair.links.move_to(edit fresh, edit stale) }
+  for edit pair in pairs { pair.links.move_to(edit fresh, edit stale, source) }
   fresh.trim()
-  is_in_block = inline_capacity < size <= max_block
+  is_in_block = inline_capacity < left <= max_block
   expect fresh.pool.size == if is_in_block { 2 * left.round_up(block_step) } else { 0 }
-  expect fresh.tables.size == if size > max_block { 2 } else { 0 }
+  expect fresh.tables.size == if left > max_block { 2 } else { 0 }
 
   for step in [Step.remove(0), :add_forty, :remove_all(1), :clear] {
     pairs[0].take_step(edit fresh, step)
@@ -92,6 +103,14 @@ test "links that move to a new overflow take just the room that they need, and c
       expect pair.links.sorted_targets(fresh) == pair.model.sorted()
     }
   }
+}
+
+test "many links to one target stay in their table when they move, since a block is larger" {
+  var stale = Overflow.new(), fresh = Overflow.new(), pair = Pair {}
+  for _ in 0..65 { pair.add(edit stale, 7) }
+  pair.remove(edit stale, 7)
+  pair.links.move_to(edit fresh, edit stale, source)
+  expect fresh.pool.is_empty() and pair.links.sorted_targets(fresh) == pair.model
 }
 
 test "a position past 2^32 isn't cut short" {

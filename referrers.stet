@@ -4,7 +4,7 @@
 // would have twice as much to bring into the cache.
 
 import ./arena { Slot }
-import ./links { Links, Overflow, count_link }
+import ./links { Links, Overflow, count_link, has_same_targets }
 import ./spare { trim_list, trim_map }
 import ./tally { Tally }
 
@@ -150,7 +150,10 @@ fn repack(edit incoming: [Links], edit overflow: Overflow) {
   claim never panics
   claim incoming.size == old incoming.size and are_kept_in(incoming, overflow)
   claim every target: Slot {
-    sources_of(incoming, overflow, target) == sources_of(old incoming, old overflow, target)
+    has_same_targets(
+      sources_of(incoming, overflow, target),
+      sources_of(old incoming, old overflow, target),
+    )
   }
 
   var stale = replace(edit overflow, Overflow.new())
@@ -163,7 +166,7 @@ fn repack(edit incoming: [Links], edit overflow: Overflow) {
       )
     }
 
-    incoming[at].move_to(edit overflow, edit stale)
+    incoming[at].move_to(edit overflow, edit stale, Slot(at))
   }
 
   overflow.trim()

@@ -40,7 +40,7 @@ fn repack(edit nodes: [Node], edit overflow: Overflow, model: ProofOnly<Model>) 
         and node.links.is_same_as(was.links, if slot < at { overflow } else { stale }, old overflow)
     }
 
-    nodes[at].links.move_to(edit overflow, edit stale)
+    nodes[at].links.move_to(edit overflow, edit stale, Slot(at))
   }
 
   overflow.trim()

@@ -99,7 +99,13 @@ pub spec fn Links.is_edit_of(self, was: Links, overflow: Overflow, earlier: Over
 
 // Whether these are still the same object's links to the same targets, wherever they're now kept.
 pub spec fn Links.is_same_as(self, was: Links, overflow: Overflow, earlier: Overflow) -> Bool {
-  @source == was.source and @is_kept_in(overflow) and @targets(overflow) == was.targets(earlier)
+  @source == was.source
+    and @is_kept_in(overflow)
+    and has_same_targets(@targets(overflow), was.targets(earlier))
+}
+
+pub spec fn has_same_targets(targets: [Slot], earlier: [Slot]) -> Bool {
+  every target: Slot { targets.count_of(target) == earlier.count_of(target) }
 }
 
 proof fn listed_counts(table: Map<Slot, u32>) {
