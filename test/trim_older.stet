@@ -1,7 +1,7 @@
 // Checks what a trim does to the memory of a large drawing that stays, and prints the figures. Each
 // limit includes 2 MB for noise.
 
-import cycles { Handle, Store }
+import cycles { Handle, Restoration, Store }
 import ./scale { check, million }
 import ./trim { megabyte, memory_in_use }
 
@@ -93,10 +93,38 @@ fn import_into_full_groups() {
   check(drawing.store.size() == 1_056_001, "the groups can grow again")
 }
 
+// Each box links to five styles, which are taken in turn. `first` is the number of boxes so far.
+fn Drawing.insert_styled_boxes(edit self, styles: [Object], first: Int, count: Size) -> Object {
+  owner = @store.insert_under(@page, 0)
+  for n in first..first + count {
+    box = @store.insert_under(owner, 0)
+    for k in 0..5 { @store.link(box, styles[(5 * n + k) % styles.size]) }
+  }
+
+  owner
+}
+
+fn free_an_import_while_its_styles_are_cut() {
+  var drawing = Drawing.new()
+  styles = List.filled_by(5, _ => drawing.insert_group(0))
+  before = memory_in_use()
+  layer = drawing.insert_styled_boxes(styles, 0, million)
+  cut = drawing.store.cut(styles)
+  check(drawing.store.unlink(drawing.page, layer) == million + 1, "the import is freed")
+  drawing.check_trim("Boxes whose styles are cut", before, 39)
+  drawing.insert_boxes(drawing.page, million)
+  restoration = drawing.store.restore(cut)
+  check(restoration == Restoration { restored: 5, freed: 0 }, "just the page's links come back")
+  for style in styles {
+    check(drawing.store.referrers(style) == [drawing.page], "only the page points at a style")
+  }
+}
+
 fn main() {
   trim_a_large_page()
   trim_large_groups()
   import_a_layer_beside("A layer beside a page of 1,040,000", Drawing.with_large_page())
   import_a_layer_beside("A layer beside groups of 100", Drawing.with_large_groups())
   import_into_full_groups()
+  free_an_import_while_its_styles_are_cut()
 }

@@ -105,3 +105,24 @@ test "trimming a copy leaves the original alone" {
   expect_as_drawn(snapshot)
   expect store.size() == 104 and Set.of(store.targets(p)).has_all(Set.of(boxes))
 }
+
+test "repeated links to a style outlast trims, and a cut that loses a source" {
+  var store = Store<Text>.new(1)
+  page = store.insert("P")
+  (style, a) = (store.insert_under(page, "S"), store.insert_under(page, "A"))
+  for _ in 0..200 { store.link(a, style) }
+  boxes = insert_boxes(edit store, page, 100)
+  for box in boxes { store.link(box, style) }
+  for _ in 0..150 { store.unlink(a, style) }
+  unlink_boxes(edit store, page, boxes[..97])
+  store.trim()
+  expect store.size() == 6 and store.targets(page).size == 5
+  sources = store.referrers(style)
+  expect sources.size == 54 and sources.count(source => source == a) == 50
+  expect Set.of(sources) == Set.of([page, a] + boxes[97..])
+
+  cut = store.cut([style])
+  unlink_boxes(edit store, page, [boxes[97]])
+  store.trim()
+  expect store.restore(cut) == Restoration { restored: 53, freed: 0 } and store.count(style) == 53
+}
