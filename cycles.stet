@@ -482,6 +482,16 @@ pub fn Store.trim(edit self) {
   claim @suspect_count() == (old self).suspect_count() and @arena.record == old @arena.record
   claim @cuts.is_same_as(old @cuts)
 
+  // An open cut is left with just the links that restoring it would put back.
+  claim every cut: Cut<T> {
+    every source: Handle<T> {
+      every target: Handle<T> {
+        @links_in_cut(cut, source, target)
+          == if @has(source) { (old self).links_in_cut(cut, source, target) } else { 0 }
+      }
+    }
+  }
+
   @graph.trim(@arena.trim())
   @cuts.trim()
 }
