@@ -1,6 +1,6 @@
 // Remembers the open cuts: which objects each holds, and which links it took.
 
-import ./arena { Handle, Slot }
+import ./arena { Arena, Handle, Slot }
 import ./spare { trim_map }
 
 // The serial is the number of cuts that the store had made before, so it's never used again.
@@ -96,11 +96,48 @@ pub fn Cuts.end(edit self, cut: Cut<T>) -> List<Selected<T>> {
   selection
 }
 
-pub fn Cuts.trim(edit self) {
-  claim @is_same_as(old self)
+// Forgets the links of the sources that have been freed, since those can never be restored.
+pub fn Cuts.trim<T: Owned>(edit self, arena: Arena<T>) {
+  claim @has_same_cuts(old self)
+  claim every cut: Cut<T> {
+    has_live_links_of(@selection(cut), (old self).selection(cut), arena)
+  }
 
+  for _, edit selection in @open { forget_the_freed(edit selection, arena) }
   trim_map(edit @open)
   trim_map(edit @holds)
+}
+
+fn forget_the_freed<T: Owned>(edit selection: [Selected<T>], arena: Arena<T>) {
+  claim has_same_objects(selection, old selection)
+  claim has_live_links_of(selection, old selection, arena)
+
+  for done, edit object in selection {
+    invariant selection.size == old selection.size and selection[done..] == (old selection)[done..]
+    invariant has_same_objects(selection[..done], (old selection)[..done])
+    invariant has_live_links_of(selection[..done], (old selection)[..done], arena)
+
+    proof one_more_selected(old selection, done)
+    if arena.count_live(object.sources) < object.sources.size {
+      live = object.sources.filter(source => arena.get(source) is not none)
+      object.sources = copy live[..]  // A copy has no room to spare.
+    }
+
+    proof one_more_selected(selection, done)
+  }
+}
+
+spec fn has_live_links_of<T: Owned>(
+  selection: [Selected<T>],
+  earlier: [Selected<T>],
+  arena: Arena<T>,
+) -> Bool {
+  every source: Handle<T> {
+    every target: Slot {
+      links_taken(selection, source, target)
+        == if arena.get(source) is none { 0 } else { links_taken(earlier, source, target) }
+    }
+  }
 }
 
 pub spec fn Cuts.selection(self, cut: Cut<T>) -> [Selected<T>] {
@@ -124,14 +161,21 @@ pub spec fn Cuts.only_changed(self, cut: Cut<T>, earlier: Cuts<T>) -> Bool {
   }
 }
 
-// Whether every cut is as it was in `earlier`. Unlike `identical`, this leaves out the hash tables.
-pub spec fn Cuts.is_same_as(self, earlier: Cuts<T>) -> Bool {
+// Whether the same cuts are open as in `earlier`, with the same objects.
+pub spec fn Cuts.has_same_cuts(self, earlier: Cuts<T>) -> Bool {
   @store_number == earlier.store_number
     and @made == earlier.made
     and (every slot: Slot { @holds_on(slot) == earlier.holds_on(slot) })
     and every cut: Cut<T> {
-      @is_open(cut) == earlier.is_open(cut) and @selection(cut) == earlier.selection(cut)
+      @is_open(cut) == earlier.is_open(cut)
+        and has_same_objects(@selection(cut), earlier.selection(cut))
     }
+}
+
+spec fn has_same_objects<T>(selection: [Selected<T>], earlier: [Selected<T>]) -> Bool {
+  every slot: Slot {
+    times_selected(selection, slot) == times_selected(earlier, slot)
+  }
 }
 
 pub spec fn times_selected<T>(selection: [Selected<T>], slot: Slot) -> Int {

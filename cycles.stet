@@ -480,7 +480,7 @@ pub fn Store.trim(edit self) {
   claim never panics except [keep_suspects, mark_suspects]
   claim @has_same_objects(old self) and @model() == (old self).model()
   claim @suspect_count() == (old self).suspect_count() and @arena.record == old @arena.record
-  claim @cuts.is_same_as(old @cuts)
+  claim @cuts.has_same_cuts(old @cuts)
 
   // An open cut is left with just the links that restoring it would put back.
   claim every cut: Cut<T> {
@@ -493,7 +493,7 @@ pub fn Store.trim(edit self) {
   }
 
   @graph.trim(@arena.trim())
-  @cuts.trim()
+  @cuts.trim(@arena)
 }
 
 // The claims above are written in these terms, which no build includes.
@@ -526,7 +526,7 @@ internal spec fn Store.is_in_cut(self, object: Handle<T>, cut: Cut<T>) -> Bool {
   @has(object) and times_selected(@cuts.selection(cut), object.slot) > 0
 }
 
-// This includes the links from a source that has been freed since.
+// Until a trim, this includes the links from a source that has been freed since.
 internal spec fn Store.links_in_cut(
   self,
   cut: Cut<T>,
@@ -536,14 +536,16 @@ internal spec fn Store.links_in_cut(
   if @has(target) { links_taken(@cuts.selection(cut), source, target.slot) } else { 0 }
 }
 
-// Whether a cut has the objects and the links that it had in `earlier`.
+// Whether a cut has the objects and the links that it had in `earlier`, but for the links that it
+// has forgotten because their source is gone.
 internal spec fn Store.has_kept_cut(self, cut: Cut<T>, earlier: Store<T>) -> Bool {
   opaque
 
   (every object: Handle<T> { @is_in_cut(object, cut) == earlier.is_in_cut(object, cut) })
     and every source: Handle<T> {
       every target: Handle<T> {
-        @links_in_cut(cut, source, target) == earlier.links_in_cut(cut, source, target)
+        kept = @links_in_cut(cut, source, target)
+        kept == earlier.links_in_cut(cut, source, target) or (kept == 0 and not @has(source))
       }
     }
 }

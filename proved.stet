@@ -196,7 +196,7 @@ pub fn values_visited(store: Store<Text>, object: Object) -> List<Text> {
 }
 
 // Whatever calls follow a cut, unless they end it, its objects are there and it has the links that
-// it took.
+// it took from the objects that are still there.
 pub fn cut_and_go_on(edit store: Store<Text>, selection: [Object], calls: [Call]) -> Cut<Text>
     fails Refusal {
   claim if succeeds {
@@ -206,8 +206,10 @@ pub fn cut_and_go_on(edit store: Store<Text>, selection: [Object], calls: [Call]
   claim if succeeds {
     every source: Object {
       every target: Object {
-        store.links_in_cut(result, source, target)
-          == links_into(old store, selection, source, target)
+        if store.has(source) {
+          store.links_in_cut(result, source, target)
+            == links_into(old store, selection, source, target)
+        }
       }
     }
   }
@@ -216,6 +218,9 @@ pub fn cut_and_go_on(edit store: Store<Text>, selection: [Object], calls: [Call]
   spec just_cut = store
   for call in calls {
     invariant store.is_open(cut) and store.has_kept_cut(cut, just_cut)
+    invariant every source: Object {
+      if just_cut.has(source) { store.has(source) or store.is_stale(source) }
+    }
 
     if not ends(call, cut) {
       make_call(edit store, call) catch _ {}
