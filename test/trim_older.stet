@@ -120,6 +120,22 @@ fn free_an_import_while_its_styles_are_cut() {
   }
 }
 
+fn import_a_few_styled_boxes(style_count: Size) {
+  var drawing = Drawing.new()
+  styles = List.filled_by(style_count, _ => drawing.insert_group(0))
+  for first in 0..million by 4 { _ = drawing.insert_styled_boxes(styles, first, 4) }
+  drawing.store.trim()
+  before = memory_in_use()
+  layer = drawing.insert_styled_boxes(styles, million, 8000)
+  check(drawing.store.unlink(drawing.page, layer) == 8001, "the import is freed")
+  drawing.store.collect()
+  drawing.check_trim("8,000 boxes in {style_count} older styles", before, 3)
+  for style in styles {
+    sources = drawing.store.referrers(style)
+    check(sources.size == 5 * million / style_count + 1, "a style has its older referrers")
+  }
+}
+
 fn main() {
   trim_a_large_page()
   trim_large_groups()
@@ -127,4 +143,6 @@ fn main() {
   import_a_layer_beside("A layer beside groups of 100", Drawing.with_large_groups())
   import_into_full_groups()
   free_an_import_while_its_styles_are_cut()
+  import_a_few_styled_boxes(40_000)
+  import_a_few_styled_boxes(5)
 }
