@@ -194,7 +194,17 @@ fn main() {
   first = Env.args().get(0)?.to_int() else 0
   for seed in first..first + (Env.args().get(1)?.to_int() else 40) {
     var rng = random.new(seed)
-    (plan, job) = (Plan.draw(edit rng), Import.draw(edit rng))
+    var (plan, job) = (Plan.draw(edit rng), Import.draw(edit rng))
+
+    // A trim that adds a little for each older link only shows with a small import in a large
+    // drawing.
+    if seed % 5 == 0 {
+      box_count = 4 * plan.box_count
+      style_count = box_count / rng.between(20, 40)
+      plan = Plan { ..plan, box_count, style_count, styles_per_box: 4 }
+      job = Import { ..job, size: style_count / 4, styles_per_box: 4, cutting: :nothing }
+    }
+
     Console.print("Seed {seed}: {plan}, {job}")
     check_import(plan, job)
   }
