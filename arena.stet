@@ -1,5 +1,6 @@
 // Keeps the objects' values in reusable slots, and tells a live handle from a stale or foreign one.
 
+import ./pile { Pile }
 import ./spare { trim_list }
 
 // The highest u32 is never a slot, so the graph can use it to mean "nowhere".
@@ -23,7 +24,7 @@ fn Entry.is_vacant(self) -> Bool { @value is none and @generation != retired }
 pub type Arena<T: Owned> {
   pub readonly store_number: u32,
   entries: List<Entry<T>>,
-  vacant: List<Slot>,
+  vacant: Pile<Slot>,
 
   // The generation of each slot that has been trimmed off the end, with the lowest slot's last. A
   // slot that comes back carries on from there, or it would revive old handles.
@@ -31,27 +32,27 @@ pub type Arena<T: Owned> {
 
   pub readonly size: Size,
   pub readonly is_recording: Bool = false,
-  pub readonly record: List<Handle<T>> = [],  // What has been freed while recording.
+  pub readonly record: Pile<Handle<T>> = Pile.new(),  // What has been freed while recording.
 }
-  claim @is_recording or @record.is_empty()
+  claim @is_recording or @record.items.is_empty()
   claim @size == @entries.count(entry => entry.value is not none)
   claim @entries.size + @trimmed.size <= max_slots
   // A slot is only given out if it's empty, and only once.
-  claim every slot in @vacant { slot < @entries.size and @entries[slot].value is none }
-  claim every j in 0..@vacant.size {
-    every i in 0..j { @vacant[i] != @vacant[j] }
+  claim every slot in @vacant.items { slot < @entries.size and @entries[slot].value is none }
+  claim every j in 0..@vacant.items.size {
+    every i in 0..j { @vacant.items[i] != @vacant.items[j] }
   }
   // A retired slot is never used again.
-  claim every slot in @vacant { @entries[slot].generation != retired }
+  claim every slot in @vacant.items { @entries[slot].generation != retired }
   claim every entry in @entries { entry.value is none or entry.generation != retired }
   claim every generation in @trimmed { generation != retired }
   // No slot is lost.
   claim every slot, entry in @entries {
-    entry.value is not none or entry.generation == retired or @vacant.has(slot)
+    entry.value is not none or entry.generation == retired or @vacant.items.has(slot)
   }
 
 pub fn Arena.new(store_number: u32) -> Arena<T> {
-  Arena { store_number, entries: [], vacant: [], size: 0 }
+  Arena { store_number, entries: [], vacant: Pile.new(), size: 0 }
 }
 
 // Returns none if there's no slot left. A slot that's new is always the next in order.
@@ -142,10 +143,10 @@ pub fn Arena.free(edit self, slot: Slot) {
 
 pub fn Arena.set_recording(edit self, is_on: Bool) {
   @is_recording = is_on
-  if not is_on { @record = [] }
+  if not is_on { @record = Pile.new() }
 }
 
-pub fn Arena.take_record(edit self) -> List<Handle<T>> { replace(edit @record, []) }
+pub fn Arena.take_record(edit self) -> List<Handle<T>> { @record.take() }
 
 // Drops the vacant slots at the end, and returns how many slots are left.
 pub fn Arena.trim(edit self) -> Size {
@@ -165,18 +166,18 @@ pub fn Arena.trim(edit self) -> Size {
   }
 
   // The lowest slots are given out first, so that new objects don't get in the next trim's way.
-  @vacant = []
+  @vacant = Pile.new()
   for slot, entry in reverse @entries {
-    invariant every other in @vacant {
+    invariant every other in @vacant.items {
       slot <= other < @entries.size and @entries[other].is_vacant()
     }
 
     invariant every other in slot..@entries.size {
-      if @entries[other].is_vacant() { @vacant.has(Slot(other)) }
+      if @entries[other].is_vacant() { @vacant.items.has(Slot(other)) }
     }
 
-    invariant every j in 0..@vacant.size {
-      every i in 0..j { @vacant[i] != @vacant[j] }
+    invariant every j in 0..@vacant.items.size {
+      every i in 0..j { @vacant.items[i] != @vacant.items[j] }
     }
 
     if entry.is_vacant() { @vacant.push(Slot(slot)) }
@@ -184,7 +185,6 @@ pub fn Arena.trim(edit self) -> Size {
 
   trim_list(edit @entries)
   trim_list(edit @trimmed)
-  trim_list(edit @record)
   @entries.size
 }
 
@@ -227,7 +227,7 @@ pub spec fn Arena.only_trimmed(self, earlier: Arena<T>) -> Bool {
   @store_number == earlier.store_number
     and @size == earlier.size
     and @is_recording == earlier.is_recording
-    and @record == earlier.record
+    and @record.items == earlier.record.items
     and has_trimmed(@entries, @trimmed, earlier.entries, earlier.trimmed)
 }
 
@@ -250,7 +250,8 @@ spec fn has_trimmed<T: Owned>(
 pub spec fn Arena.has_recorded(self, earlier: Arena<T>) -> Bool {
   @is_recording == earlier.is_recording and every handle: Handle<T> {
     was_freed = earlier.get(handle) is not none and @get(handle) is none
-    @record.count_of(handle) == earlier.record.count_of(handle) + Int(@is_recording and was_freed)
+    @record.items.count_of(handle)
+      == earlier.record.items.count_of(handle) + Int(@is_recording and was_freed)
   }
 }
 

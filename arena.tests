@@ -1,3 +1,9 @@
+fn pile_of(slots: [Slot]) -> Pile<Slot> {
+  var pile = Pile<Slot>.new()
+  for slot in slots { pile.push(slot) }
+  pile
+}
+
 test "a freed slot is reused under a new handle" {
   var arena = Arena<Text>.new(1)
   first = try arena.insert("first")
@@ -9,7 +15,7 @@ test "a freed slot is reused under a new handle" {
 
 test "a slot is retired when it runs out of generations" {
   worn = Entry<Text> { generation: retired - 1 }
-  var arena = Arena<Text> { store_number: 1, entries: [worn], vacant: [0], size: 0 }
+  var arena = Arena<Text> { store_number: 1, entries: [worn], vacant: pile_of([0]), size: 0 }
   last = try arena.insert("last")
   arena.free(last.slot)
   next = try arena.insert("next")
@@ -33,7 +39,7 @@ test "a trimmed slot comes back at its own generation" {
 
 test "a trim doesn't bring a retired slot back" {
   entries = [Entry<Int> {}, Entry<Int> { generation: retired }, Entry<Int> {}]
-  var arena = Arena<Int> { store_number: 1, entries, vacant: [0, 2], size: 0 }
+  var arena = Arena<Int> { store_number: 1, entries, vacant: pile_of([0, 2]), size: 0 }
   expect arena.trim() == 2
   expect (try arena.insert(0)).slot == 0 and (try arena.insert(0)).slot == 2
 }

@@ -457,7 +457,8 @@ pub fn Store.discard(edit self, cut: Cut<T>) -> ignorable Size fails Refusal {
 // Turns the record of freed objects on or off. It starts off, and turning it off empties it.
 pub fn Store.record_freed(edit self, is_on: Bool) {
   claim never panics
-  claim @arena.is_recording == is_on and @arena.record == if is_on { old @arena.record } else { [] }
+  claim @arena.is_recording == is_on
+    and @arena.record.items == if is_on { old @arena.record.items } else { [] }
   claim @has_same_objects(old self) and @model() == (old self).model()
 
   @arena.set_recording(is_on)
@@ -466,7 +467,7 @@ pub fn Store.record_freed(edit self, is_on: Bool) {
 // Empties the record, and returns the handle of each object that was in it, in no particular order.
 pub fn Store.take_freed(edit self) -> List<Handle<T>> {
   claim never panics
-  claim result == old @arena.record and @arena.record.is_empty()
+  claim result == old @arena.record.items and @arena.record.items.is_empty()
   claim @arena.is_recording == old @arena.is_recording
   claim @has_same_objects(old self) and @model() == (old self).model()
 
@@ -479,7 +480,8 @@ pub fn Store.trim(edit self) {
   claim terminates
   claim never panics except [keep_suspects, mark_suspects]
   claim @has_same_objects(old self) and @model() == (old self).model()
-  claim @suspect_count() == (old self).suspect_count() and @arena.record == old @arena.record
+  claim @suspect_count() == (old self).suspect_count()
+    and @arena.record.items == old @arena.record.items
   claim @cuts.has_same_cuts(old @cuts)
 
   // An open cut is left with just the links that restoring it would put back.

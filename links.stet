@@ -7,6 +7,7 @@
 part proofs/links
 
 import ./arena { Slot }
+import ./pile { Pile }
 import ./shelf { Shelf }
 import ./spare { room_for, trim_list }
 
@@ -39,9 +40,9 @@ pub type Links {
 // The links that don't fit inline. Every call on a Links has to be given the same one.
 pub type Overflow {
   pool: List<Slot> = [],
-  vacant_blocks: List<List<Size>> = [],  // Where they start, with a list for each capacity.
+  vacant_blocks: List<Pile<Size>> = [],  // Where they start, with a list for each capacity.
   tables: List<Map<Slot, u32>> = [],     // Each has the number of links to each target.
-  vacant_tables: List<Size> = [],
+  vacant_tables: Pile<Size> = Pile.new(),
 
   // Whose each cell of the pool is, and each table. Nothing can have two owners, which is why a
   // change to one object's links leaves the others alone.
@@ -50,11 +51,13 @@ pub type Overflow {
 }
   claim @cell_owners.size == @pool.size and @table_owners.size == @tables.size
   claim every steps, starts in @vacant_blocks {
-    every at, start in starts {
+    every at, start in starts.items {
       owns(@cell_owners, start, steps * block_step, :vacant(steps, at))
     }
   }
-  claim every at, position in @vacant_tables { owns(@table_owners, position, 1, :vacant(0, at)) }
+  claim every at, position in @vacant_tables.items {
+    owns(@table_owners, position, 1, :vacant(0, at))
+  }
 
 pub fn Links.new(source: Slot) -> Links {
   Links { source: proof_only(source), cells: [source; inline_capacity] }
@@ -425,7 +428,7 @@ fn Overflow.take_block(edit self, capacity: Size, source: ProofOnly<Slot>) -> Si
 
   claim identical(@tables, old @tables) and @table_owners == old @table_owners
 
-  while @vacant_blocks.size <= capacity / block_step { @vacant_blocks.push([]) }
+  while @vacant_blocks.size <= capacity / block_step { @vacant_blocks.push(Pile.new()) }
   start = @vacant_blocks[capacity / block_step].pop() else {
     @pool.grow_by(capacity, 0)
     @pool.size - capacity
@@ -451,7 +454,7 @@ fn Overflow.keep_table(edit self, take table: Map<Slot, u32>, source: ProofOnly<
 }
 
 // Takes back the block or the table that some links were in. A block's contents are left as they
-// are.
+// are. So are a table's if it has shrunk, since freeing it would cost as much as it once held.
 fn Overflow.give_back(edit self, links: Links) {
   proved require links.is_kept_in(self) and links.place is not :cells
   claim not links.is_kept_in(self)
@@ -465,12 +468,12 @@ fn Overflow.give_back(edit self, links: Links) {
   position = links.position()
   if links.place is :block {
     steps = links.capacity / block_step
-    spec owner = Owner.vacant(steps, @vacant_blocks.get(steps)?.size else 0)
+    spec owner = Owner.vacant(steps, @vacant_blocks.get(steps)?.items.size else 0)
     @vacant_blocks[steps].push(position)
     @cell_owners = proof_only(given_to(@cell_owners, position, links.capacity, owner))
   } else {
-    spec owner = Owner.vacant(0, @vacant_tables.size)
-    @tables[position] = Map()
+    spec owner = Owner.vacant(0, @vacant_tables.items.size)
+    if @tables[position].size > max_block { @tables[position] = Map() }
     @vacant_tables.push(position)
     @table_owners = proof_only(given_to(@table_owners, position, 1, owner))
   }

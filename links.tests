@@ -71,6 +71,18 @@ test "blocks and hash tables are given back when they empty, and are used again"
   expect pool_sizes.size == 1 and overflow.tables.size == Int(size > max_block)
 }
 
+test "a table that has shrunk isn't freed with its last links, since it may once have been huge" {
+  left = each(3, 100)
+  var overflow = Overflow.new(), pair = Pair {}
+  for target in 0..200 { pair.add(edit overflow, Slot(target)) }
+  for target in left..200 { pair.remove(edit overflow, Slot(target)) }
+  pair.take_step(edit overflow, :clear)
+  expect overflow.tables[0].is_empty() == (left > max_block)
+
+  for target in 1000..1065 { pair.add(edit overflow, Slot(target)) }
+  expect overflow.tables.size == 1 and pair.links.sorted_targets(overflow) == pair.model
+}
+
 test "links that move to a new overflow take just the room that they need, and can still change" {
   (size, left) = each(
     (5, 5),
