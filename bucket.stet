@@ -1,0 +1,99 @@
+// A bag of up to a few thousand slots, which is searched from the start.
+//
+// A removal is only written down, and a few are then made together, so that the slots are brought
+// into the cache once for them all.
+
+import ./arena { Slot }
+
+// This is fixed, so that no call has to make up for more than a few others.
+const batch_size = 32
+
+pub type Bucket {
+  pub readonly slots: List<Slot> = [],  // This includes those that are waiting to be removed.
+  removed: List<Slot> = [],
+}
+
+pub fn Bucket.new(room: Size = 0) -> Bucket {
+  claim result.is_blank()
+
+  var slots = List<Slot>()
+  slots.reserve_exact(room)
+  Bucket { slots }
+}
+
+pub inline fn Bucket.add(edit self, slot: Slot) {
+  claim @slots.size == old @slots.size + 1
+  claim every other: Slot {
+    @times(other) == (old self).times(other) + Int(other == slot)
+  }
+
+  @slots.push(slot)
+}
+
+// A removal that might be the last is never left waiting, so an emptied bucket has no `slots`.
+pub fn Bucket.remove(edit self, slot: Slot) {
+  claim @slots.size <= old @slots.size
+  claim if (old self).is_valid() and (old self).times(slot) > 0 {
+    every other: Slot {
+      @times(other) == (old self).times(other) - Int(other == slot)
+    }
+  }
+
+  @removed.push(slot)
+  if @removed.size >= min(batch_size, @slots.size) {
+    remove_each(edit @slots, @removed)
+    @removed.clear()
+  }
+}
+
+// This keeps its room.
+pub fn Bucket.clear(edit self) {
+  claim @is_blank()
+
+  @slots.clear()
+  @removed.clear()
+}
+
+// Returns each slot as many times as it's in the bag.
+pub fn Bucket.list(self) -> List<Slot> {
+  claim result.size <= @slots.size
+  claim every slot: Slot { result.count_of(slot) == max(@times(slot), 0) }
+
+  var slots = copy @slots
+  remove_each(edit slots, @removed)
+  slots
+}
+
+fn remove_each(edit slots: List<Slot>, removed: [Slot]) {
+  claim has_removed(slots, old slots, removed)
+
+  for done, slot in removed {
+    invariant has_removed(slots, old slots, removed[..done])
+
+    proof count_of_positive(slots, slot)
+    if slots.find(slot) is some(at) { slots.swap_remove(at) }
+  }
+}
+
+pub spec fn Bucket.times(self, slot: Slot) -> Int {
+  opaque
+
+  claim result <= @slots.size
+
+  @slots.count_of(slot) - @removed.count_of(slot)
+}
+
+// Whether only slots that were in the bag have been removed.
+pub spec fn Bucket.is_valid(self) -> Bool {
+  every slot: Slot { @times(slot) >= 0 }
+}
+
+pub spec fn Bucket.is_blank(self) -> Bool {
+  @slots.is_empty() and every slot: Slot { @times(slot) == 0 }
+}
+
+spec fn has_removed(slots: [Slot], earlier: [Slot], removed: [Slot]) -> Bool {
+  slots.size <= earlier.size and every slot: Slot {
+    slots.count_of(slot) == max(earlier.count_of(slot) - removed.count_of(slot), 0)
+  }
+}
