@@ -11,7 +11,8 @@ None.
 4. A store refuses for good the handle of an object that it has freed, even when the slot has been
    reused.
 5. A call that's refused changes nothing.
-6. A collection costs no more than what its suspects reach, however large the drawing is.
+6. A collection costs no more than what its suspects reach, every time and not just on average,
+   however large the drawing is and whatever held objects they link to.
 7. No chain is so long that it overflows the call stack.
 8. A handle from a store with another number never finds, changes or frees anything in mine,
    whatever calls came before.

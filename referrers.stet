@@ -6,7 +6,7 @@
 import ./arena { Slot }
 import ./links { Links, Overflow, count_link, has_same_targets }
 import ./spare { trim_list, trim_map }
-import ./tally { Tally }
+import ./tally { Spares, Tally, spell_out }
 
 pub type Referrers {
   // These are stored backward, so what a Links calls its targets are the sources.
@@ -15,6 +15,7 @@ pub type Referrers {
 
   // The rest of the sources, for each target that has more than fit in a block.
   crowds: Map<Slot, Tally> = Map(),
+  spares: Spares = Spares.new(),
 }
   claim are_kept_in(@incoming, @overflow)
   claim every target, _ in @crowds { target < @incoming.size }
@@ -59,7 +60,7 @@ fn Referrers.add_to_crowd(edit self, source: Slot, target: Slot) {
   proved require @links_between(source, target) < 0xffff_ffff
   claim @has_changed_by(old self, 1, source, target)
 
-  @crowds.get_or_insert(target, Tally.new()).add(source)
+  @crowds.get_or_insert_by(target, () => Tally.new(edit @spares)).add(edit @spares, source)
 }
 
 // The link has to be there. Callers can't prove that the referrers are still exact unless it is.
@@ -78,8 +79,8 @@ pub fn Referrers.remove(edit self, source: Slot, target: Slot) {
   }
 
   if edit @crowds.get(target) is some(crowd) {
-    crowd.remove(source)
-    if crowd.is_empty() { @crowds.swap_remove(target) }
+    crowd.remove(edit @spares, source)
+    if crowd.is_empty() { @drop_crowd(target) }
   }
 }
 
@@ -96,7 +97,11 @@ pub inline fn Referrers.clear(edit self, target: Slot) {
 
   @incoming[target].clear(edit @overflow, target)
   proof others_are_kept(@incoming, @overflow, old @incoming, old @overflow, target)
-  @crowds.swap_remove(target)
+  @drop_crowd(target)
+}
+
+inline fn Referrers.drop_crowd(edit self, target: Slot) {
+  if @crowds.swap_remove(target) is some(crowd) { crowd.give_back(edit @spares) }
 }
 
 // Returns the source of each link to the target. Leaving out a source takes no longer if it has
@@ -109,7 +114,7 @@ pub fn Referrers.list(self, target: Slot, except: Set<Slot> = Set()) -> List<Slo
   }
 
   var sources = List<Slot>()
-  if @crowds.get(target) is some(crowd) { sources = crowd.list(except) }
+  if @crowds.get(target) is some(crowd) { sources = spell_out(crowd.runs(), except) }
   spec (in_crowd, others) = (sources, @sources(target))
   @incoming[target].each(@overflow, (_done, source) => {
     invariant 0 <= _done <= others.size and every slot: Slot {
@@ -141,6 +146,7 @@ pub fn Referrers.trim(edit self, slot_count: Size) {
   trim_list(edit @incoming)
   repack(edit @incoming, edit @overflow)
   @crowds.retain((target, _) => target < slot_count)
+  @spares = Spares.new()
   trim_crowds(edit @crowds)
 }
 
@@ -181,7 +187,7 @@ fn trim_crowds(edit crowds: Map<Slot, Tally>) {
     }
   }
 
-  for _, edit crowd in crowds { crowd.trim() }
+  for _, edit crowd in crowds { crowd = Tally.of(crowd.runs()) }
   trim_map(edit crowds)
 }
 

@@ -1,23 +1,100 @@
 // A large bag of slots, which is often changed and seldom read, such as a style's referrers.
 //
-// A change is only written down, and the changes are added up once there are enough to pay for it.
-// With a hash table here, the editing session took about 15% more time and memory.
+// No change costs more than a bucket or two, however large the tally is or was. It grows by
+// splitting one bucket and shrinks by merging one, which is known as linear hashing. With a Map
+// here, the editing session took about 15% more time and memory.
+
+part proofs/tally
 
 import ./arena { Slot }
-import ./spare { trim_list }
+import ./bucket { Bucket }
+import ./pile { Pile }
 
-// This saves a small tally from being added up after every addition.
-const min_additions = 64
+// A bucket has between these many slots on average. Smaller ones would be quicker to search, but
+// the runtime is slow to give back the pages of many small lists, so a trim would keep more.
+const max_load = 900
+const min_load = max_load / 4
 
-data Run { slot: Slot, times: u32 }
+// One slot mustn't fill its bucket, so once it has many copies there, the rest are only counted.
+// Looking takes a search, so it's only done at some of a bucket's sizes.
+const many_copies = 8
+const sizes_between_looks = 64
 
-pub type Tally { settled: List<Run> = [], added: List<Slot> = [], removed: List<Slot> = [] }
-  claim every slot: Slot { net_times(@settled, @added, @removed, slot) <= 0xffff_ffff }
+pub type Tally {
+  buckets: List<Bucket>,
+  stored: Int = 0,  // The total size of the buckets' lists.
+  surplus: Map<Slot, u32> = Map(),
+}
+  claim @buckets.size > 0 and @stored == total_size(@buckets) <= max_load * @buckets.size
+  claim every _, times in @surplus { times > 0 }
 
-pub fn Tally.new() -> Tally {
-  claim every slot: Slot { result.times(slot) == 0 }
+// Some copies of one slot.
+pub data Run { slot: Slot, times: u32 }
 
-  Tally {}
+// The buckets that tallies have finished with. If they were freed, the runtime would now and then
+// stall a collection to give their pages back to the system.
+pub type Spares { buckets: Pile<Bucket> = Pile.new() }
+  claim every bucket in @buckets.items { bucket.is_blank() }
+
+pub fn Spares.new() -> Spares { Spares {} }
+
+fn Spares.take(edit self) -> Bucket {
+  claim result.is_blank()
+
+  @buckets.pop() else Bucket.new()
+}
+
+fn Spares.keep(edit self, take bucket: Bucket) {
+  bucket.clear()
+  @buckets.push(bucket)
+}
+
+pub fn Tally.new(edit spares: Spares) -> Tally {
+  claim result.is_valid() and every slot: Slot { result.times(slot) == 0 }
+
+  Tally { buckets: [spares.take()] }
+}
+
+// Makes a tally that has no room to spare.
+pub fn Tally.of(runs: [Run]) -> Tally {
+  proved require every slot: Slot { times_in(runs, slot) <= 0xffff_ffff }
+  claim never panics
+  claim result.is_valid() and every slot: Slot { result.times(slot) == times_in(runs, slot) }
+
+  var tally = Tally { buckets: buckets_for(runs) }, spares = Spares.new()
+  for done, run in runs {
+    invariant tally.is_valid()
+      and every slot: Slot { tally.times(slot) == times_in(runs[..done], slot) }
+
+    proof one_more_run(runs, done)
+    if run.times == 1 {
+      tally.add_to_bucket(edit spares, run.slot)
+    } else if run.times > 1 {
+      tally.add_to_surplus(run)
+    }
+  }
+
+  tally
+}
+
+// Returns empty buckets, with just the room for the runs of one.
+fn buckets_for(runs: [Run]) -> List<Bucket> {
+  claim never panics
+  claim result.size > 0 and every bucket in result { bucket.is_blank() }
+
+  count = max(runs.count(run => run.times == 1).ceil_div(max_load), 1)
+  var sizes = List<Size>.filled(count, 0)
+  for done, run in runs {
+    invariant sizes.size == count and every size in sizes { size <= done }
+
+    if run.times == 1 { sizes[bucket_of(run.slot, count)] += 1 }
+  }
+
+  sizes.map(size => Bucket.new(size))
+}
+
+pub fn Tally.give_back(take self, edit spares: Spares) {
+  for bucket in take @buckets { spares.keep(bucket) }
 }
 
 pub fn Tally.is_empty(self) -> Bool {
@@ -25,111 +102,204 @@ pub fn Tally.is_empty(self) -> Bool {
     every slot: Slot { @times(slot) == 0 }
   }
 
-  @settled.is_empty() and @added.is_empty()
+  @stored == 0 and @surplus.is_empty()
 }
 
-pub fn Tally.add(edit self, slot: Slot) {
+pub fn Tally.add(edit self, edit spares: Spares, slot: Slot) {
   proved require @is_valid() and @times(slot) < 0xffff_ffff
-  claim every other: Slot {
-    @times(other) == (old self).times(other) + Int(other == slot)
-  }
+  claim never panics
+  claim @has_changed_by(old self, 1, slot)
 
-  @added.push(slot)
-  if @added.size > max(@settled.size, min_additions) { @settle() }
+  slots = @buckets[bucket_of(slot, @buckets.size)].slots
+  is_time_to_look = slots.size % sizes_between_looks == 0
+  if @surplus.has(slot)
+      or (is_time_to_look and slots.count(other => other == slot) >= many_copies) {
+    @add_to_surplus(Run { slot, times: 1 })
+  } else {
+    @add_to_bucket(edit spares, slot)
+  }
 }
 
-// At least half of the settled slots are always still in the bag, so reading it costs no more than
-// its different slots, however large it once was.
-pub fn Tally.remove(edit self, slot: Slot) {
+fn Tally.add_to_surplus(edit self, run: Run) {
+  proved require @is_valid() and run.times > 0 and @times(run.slot) + run.times <= 0xffff_ffff
+  claim never panics
+  claim @has_changed_by(old self, run.times, run.slot)
+
+  @surplus.get_or_insert(run.slot, 0) += run.times
+}
+
+inline fn Tally.add_to_bucket(edit self, edit spares: Spares, slot: Slot) {
+  proved require @is_valid() and @times(slot) < 0xffff_ffff
+  claim never panics
+  claim @has_changed_by(old self, 1, slot)
+
+  @buckets[bucket_of(slot, @buckets.size)].add(slot)
+  @stored += 1
+  if @stored > max_load * @buckets.size { @stored -= split(edit @buckets, edit spares) }
+}
+
+pub fn Tally.remove(edit self, edit spares: Spares, slot: Slot) {
   claim never panics
   claim if (old self).is_valid() and (old self).times(slot) > 0 {
-    every other: Slot {
-      @times(other) == (old self).times(other) - Int(other == slot)
-    }
+    @has_changed_by(old self, -1, slot)
   }
 
-  @removed.push(slot)
-  if @removed.size > @settled.size / 2 { @settle() }
+  if edit @surplus.get(slot) is some(times) {
+    times -= 1
+    if times == 0 { @surplus.swap_remove(slot) }
+    return
+  }
+
+  edit bucket = @buckets[bucket_of(slot, @buckets.size)]
+  @stored -= bucket.slots.size
+  bucket.remove(slot)
+  @stored += bucket.slots.size
+  if @stored < min_load * (@buckets.size - 1) { @stored -= merge(edit @buckets, edit spares) }
 }
 
-// Returns each slot as many times as it's in the bag.
-pub fn Tally.list(self, except: Set<Slot>) -> List<Slot> {
+// A slot may be in several runs.
+pub fn Tally.runs(self) -> List<Run> {
   proved require @is_valid()
   claim never panics
+  claim every slot: Slot { times_in(result, slot) == @times(slot) }
+
+  var runs = List<Run>()
+  runs.reserve(@stored)
+  for done, bucket in @buckets {
+    invariant every slot: Slot {
+      times_in(runs, slot)
+        == if bucket_of(slot, @buckets.size) < done { copies_in(@buckets, slot) } else { 0 }
+    }
+
+    push_each(edit runs, bucket.list())
+  }
+
+  for next, times in @surplus {
+    invariant every slot: Slot {
+      times_in(runs, slot) == if _rest.has(slot) { copies_in(@buckets, slot) } else { @times(slot) }
+    }
+
+    runs.push(Run { slot: next, times })
+  }
+
+  runs
+}
+
+fn push_each(edit runs: List<Run>, slots: [Slot]) {
   claim every slot: Slot {
-    result.count_of(slot) == if except.has(slot) { 0 } else { @times(slot) }
+    times_in(runs, slot) == times_in(old runs, slot) + slots.count_of(slot)
+  }
+
+  for slot in slots { runs.push(Run { slot, times: 1 }) }
+}
+
+// Returns each slot as many times as the runs have it.
+pub fn spell_out(runs: [Run], except: Set<Slot> = Set()) -> List<Slot> {
+  claim never panics
+  claim every slot: Slot {
+    result.count_of(slot) == if except.has(slot) { 0 } else { times_in(runs, slot) }
   }
 
   var slots = List<Slot>()
-  counts = @counts()
-  for next, times in counts {
+  for done, run in runs {
     invariant every slot: Slot {
-      slots.count_of(slot)
-        == if except.has(slot) or _rest.has(slot) { 0 } else { counts.get(slot) else 0 }
+      slots.count_of(slot) == if except.has(slot) { 0 } else { times_in(runs[..done], slot) }
     }
 
-    if not except.has(next) { slots.grow_by(times, next) }
+    if not except.has(run.slot) { slots.grow_by(run.times, run.slot) }
   }
 
   slots
 }
 
-// Forgets what was added and then removed. With nothing removed, settling would only take more
-// room.
-pub fn Tally.trim(edit self) {
+// Adds a bucket, which takes about half of its parent's slots. That makes the parent's waiting
+// removals, so it returns how much the lists have shrunk.
+fn split(edit buckets: List<Bucket>, edit spares: Spares) -> Size {
+  proved require are_in_their_buckets(buckets)
   claim never panics
-  claim if (old self).is_valid() {
-    every slot: Slot { @times(slot) == (old self).times(slot) }
+  claim buckets.size == old buckets.size + 1 and has_same_slots(buckets, old buckets)
+  claim result == total_size(old buckets) - total_size(buckets)
+
+  last = buckets.size
+  proof only_the_parent_is_split(last)
+  edit parent = buckets[parent_of(last)]
+  slots = parent.list()
+  dropped = parent.slots.size - slots.size
+  parent.clear()
+  var child = spares.take()
+  for done, next in slots {
+    invariant parent.slots.size + child.slots.size == done and every slot: Slot {
+      times = slots[..done].count_of(slot)
+      moved = if bucket_of(slot, last + 1) == last { times } else { 0 }
+      child.times(slot) == moved and parent.times(slot) == times - moved
+    }
+
+    if bucket_of(next, last + 1) == last { child.add(next) } else { parent.add(next) }
   }
 
-  if not @removed.is_empty() { @settle() }
-  trim_list(edit @settled)
+  buckets.push(child)
+  dropped
 }
 
-// Returns how many times each slot is in the bag. Some may be 0.
-fn Tally.counts(self) -> Map<Slot, Int> {
+// Gives the last bucket's slots back to its parent, and returns how much the lists have shrunk.
+fn merge(edit buckets: List<Bucket>, edit spares: Spares) -> Size {
+  proved require buckets.size > 1
   claim never panics
-  claim every slot: Slot { (result.get(slot) else 0) == @times(slot) }
+  claim buckets.size == old buckets.size - 1
+  claim if are_in_their_buckets(old buckets) { has_same_slots(buckets, old buckets) }
+  claim result == total_size(old buckets) - total_size(buckets)
 
-  var counts = Map<Slot, Int>()
-  counts.reserve(@settled.size + @added.size)
-  for run in @settled { counts.get_or_insert(run.slot, 0) += run.times }
-  for slot in @added { counts.get_or_insert(slot, 0) += 1 }
-  for slot in @removed { counts.get_or_insert(slot, 0) -= 1 }
-  counts
-}
+  last = buckets.size - 1
+  proof only_the_parent_is_split(last)
+  child = buckets.remove(last)
+  slots = child.list()
+  dropped = child.slots.size - slots.size
+  spares.keep(child)
+  edit parent = buckets[parent_of(last)]
+  spec was = parent
+  for done, next in slots {
+    invariant parent.slots.size == was.slots.size + done and every slot: Slot {
+      parent.times(slot) == was.times(slot) + slots[..done].count_of(slot)
+    }
 
-fn Tally.settle(edit self) {
-  claim never panics
-  claim every slot: Slot { @times(slot) == max((old self).times(slot), 0) }
-
-  counts = @counts()
-  var settled = List<Run>()
-  settled.reserve(counts.size)
-  for slot, times in counts {
-    if times > 0 { settled.push(Run { slot, times: u32(times) }) }
+    parent.add(next)
   }
 
-  self = Tally { settled }
+  dropped
 }
 
-pub spec fn Tally.times(self, slot: Slot) -> Int {
-  opaque
+fn bucket_of(slot: Slot, bucket_count: Size) -> Size {
+  require bucket_count > 0
+  claim never panics
 
-  claim result <= 0xffff_ffff
-
-  net_times(@settled, @added, @removed, slot)
+  bucket_of_hash(hash(slot), bucket_count)
 }
 
-// Whether only slots that were in the bag have been removed.
-pub spec fn Tally.is_valid(self) -> Bool {
-  every slot: Slot { @times(slot) >= 0 }
+// A bucket's number is the low bits of its slots' hashes, with one bit fewer until it's split.
+fn bucket_of_hash(bits: u32, bucket_count: Size) -> Size {
+  require bucket_count > 0
+  claim result < bucket_count
+
+  bucket = Int(bits) & (2 * top_bit(bucket_count) - 1)
+  if bucket < bucket_count { bucket } else { bucket - top_bit(bucket_count) }
 }
 
-spec fn net_times(settled: [Run], added: [Slot], removed: [Slot], slot: Slot) -> Int {
-  times_in(settled, slot) + added.count_of(slot) - removed.count_of(slot)
+fn parent_of(bucket: Size) -> Size {
+  require bucket > 0
+  claim result < bucket
+
+  bucket - top_bit(bucket)
 }
 
-spec fn times_in(runs: [Run], slot: Slot) -> Int {
-  runs.sum(run => if run.slot == slot { Int(run.times) } else { 0 })
+fn top_bit(n: Size) -> Size {
+  require n > 0
+
+  1 << (n.bit_width() - 1)
+}
+
+// Eight neighbors share a hash, so that a cut that goes through them seldom misses the cache.
+fn hash(slot: Slot) -> u32 {
+  var bits = (slot >> 3) *% 0x9e37_79b1
+  bits = (bits ^ (bits >> 16)) *% 0x85eb_ca6b
+  bits ^ (bits >> 13)
 }
