@@ -68,6 +68,9 @@ pub fn Overflow.new() -> Overflow { Overflow {} }
 // Whether one more link would be kept in a hash table.
 pub fn Links.needs_table(self) -> Bool { @size == max_block }
 
+// How many more links would fit without one.
+pub fn Links.room(self) -> u8 { max_block - @size }
+
 // Where the block starts in the pool, or which table it is.
 fn Links.position(self) -> Int {
   proved require @start() <= 1 << 56

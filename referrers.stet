@@ -4,9 +4,10 @@
 // would have twice as much to bring into the cache.
 
 import ./arena { Slot }
-import ./links { Links, Overflow, count_link, has_same_targets }
+import ./links { Links, Overflow, count_link, counts_leave_room, has_same_targets }
+import ./shelf { Shelf }
 import ./spare { trim_list, trim_map }
-import ./tally { Spares, Tally, spell_out }
+import ./tally { Run, Spares, Tally, fit_in, spell_out, times_in }
 
 pub type Referrers {
   // These are stored backward, so what a Links calls its targets are the sources.
@@ -144,10 +145,68 @@ pub fn Referrers.trim(edit self, slot_count: Size) {
 
   @incoming.truncate(slot_count)
   trim_list(edit @incoming)
-  repack(edit @incoming, edit @overflow)
   @crowds.retain((target, _) => target < slot_count)
+  @trim_crowds()
+  repack(edit @incoming, edit @overflow)
+}
+
+// Builds each crowd again. Its sources go in the target's block instead if they now fit there.
+fn Referrers.trim_crowds(edit self) {
+  proved require @is_valid()
+  claim never panics
+  claim @has_same_links(old self)
+
+  targets = @crowds.keys()
+  var shelf = Shelf<Run>.new()
+  for done, target in targets {
+    invariant shelf.lists.size == done and every at in 0..done {
+      every source: Slot {
+        times_in(shelf.lists[at], source) == @crowds[targets[at]].times(source)
+      }
+    }
+
+    shelf.put(@crowds[target].runs())
+  }
+
+  @crowds = Map()
   @spares = Spares.new()
-  trim_crowds(edit @crowds)
+  for done, next in targets {
+    invariant @is_valid() and @slot_count() == (old self).slot_count() and every target: Slot {
+      is_shelved = targets[done..].has(target)
+      (if is_shelved { not @crowds.has(target) }) and every source: Slot {
+        shelved = if is_shelved { (old @crowds).get(target)?.times(source) else 0 } else { 0 }
+        @links_between(source, target) == (old self).links_between(source, target) - shelved
+      }
+    }
+
+    @put_back(shelf.get(done), next)
+  }
+
+  trim_map(edit @crowds)
+}
+
+fn Referrers.put_back(edit self, runs: [Run], target: Slot) {
+  proved require @is_valid() and target < @slot_count() and not @crowds.has(target)
+  proved require every source: Slot { times_in(runs, source) <= 0xffff_ffff }
+  claim never panics
+  claim every other: Slot {
+    other == target or @crowds.has(other) == (old @crowds).has(other)
+  }
+
+  claim @is_valid() and @slot_count() == (old self).slot_count() and every from: Slot {
+    every to: Slot {
+      @links_between(from, to)
+        == (old self).links_between(from, to) + if to == target { times_in(runs, from) } else { 0 }
+    }
+  }
+
+  if fit_in(runs, @incoming[target].room()) {
+    proof counts_leave_room(@incoming[target], @overflow)
+    @incoming[target].add_all(edit @overflow, spell_out(runs))
+    proof others_are_kept(@incoming, @overflow, old @incoming, old @overflow, target)
+  } else {
+    @crowds[target] = Tally.of(runs)
+  }
 }
 
 // Moves all of the links to a new overflow, which has no vacant blocks or tables.
@@ -178,19 +237,6 @@ fn repack(edit incoming: [Links], edit overflow: Overflow) {
   overflow.trim()
 }
 
-fn trim_crowds(edit crowds: Map<Slot, Tally>) {
-  proved require every _, crowd in crowds { crowd.is_valid() }
-  claim never panics
-  claim every target: Slot {
-    crowds.has(target) == (old crowds).has(target) and every source: Slot {
-      crowds.get(target)?.times(source) == (old crowds).get(target)?.times(source)
-    }
-  }
-
-  for _, edit crowd in crowds { crowd = Tally.of(crowd.runs()) }
-  trim_map(edit crowds)
-}
-
 pub spec fn Referrers.slot_count(self) -> Int { @incoming.size }
 
 pub spec fn Referrers.is_valid(self) -> Bool {
@@ -217,6 +263,14 @@ spec fn sources_of(incoming: [Links], overflow: Overflow, target: Slot) -> [Slot
 
 spec fn are_kept_in(incoming: [Links], overflow: Overflow) -> Bool {
   every target, links in incoming { links.source == target and links.is_kept_in(overflow) }
+}
+
+spec fn Referrers.has_same_links(self, was: Referrers) -> Bool {
+  @is_valid() and @slot_count() == was.slot_count() and every source: Slot {
+    every target: Slot {
+      @links_between(source, target) == was.links_between(source, target)
+    }
+  }
 }
 
 pub spec fn Referrers.has_changed_by(

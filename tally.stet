@@ -212,6 +212,16 @@ pub fn spell_out(runs: [Run], except: Set<Slot> = Set()) -> List<Slot> {
   slots
 }
 
+// Whether the runs have no more than this many slots, counting repeats.
+pub fn fit_in(runs: [Run], room: u8) -> Bool {
+  claim never panics
+  claim if result {
+    every slot: Slot { times_in(runs, slot) <= room }
+  }
+
+  runs.size <= room and runs.sum(run => Int(run.times)) <= room
+}
+
 // Adds a bucket, which takes about half of its parent's slots. That makes the parent's waiting
 // removals, so it returns how much the lists have shrunk.
 fn split(edit buckets: List<Bucket>, edit spares: Spares) -> Size {

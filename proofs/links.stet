@@ -155,3 +155,12 @@ pub proof fn spare_cells_are_the_source(links: Links, overflow: Overflow) {
     links.cells[..].count_of(slot) == links.targets(overflow).count_of(slot) + spare
   }
 }
+
+pub proof fn counts_leave_room(links: Links, overflow: Overflow) {
+  require links.is_kept_in(overflow)
+  claim every target: Slot {
+    links.targets(overflow).count_of(target) + links.room() <= 0xffff_ffff
+  }
+
+  if links.place is :table { listed_counts(overflow.tables[links.start()]) }
+}
