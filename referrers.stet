@@ -146,6 +146,13 @@ pub fn Referrers.trim(edit self, slot_count: Size) {
   @incoming.truncate(slot_count)
   trim_list(edit @incoming)
   @crowds.retain((target, _) => target < slot_count)
+  prove every source: Slot {
+    every target: Slot {
+      @links_between(source, target)
+        == if target < slot_count { (old self).links_between(source, target) } else { 0 }
+    }
+  }
+
   @trim_crowds()
   repack(edit @incoming, edit @overflow)
 }
