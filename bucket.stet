@@ -70,7 +70,6 @@ fn remove_each(edit slots: List<Slot>, removed: [Slot]) {
   for done, slot in removed {
     invariant has_removed(slots, old slots, removed[..done])
 
-    proof count_of_positive(slots, slot)
     if slots.find(slot) is some(at) { slots.swap_remove(at) }
   }
 }

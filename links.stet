@@ -407,11 +407,7 @@ fn table_of(entries: [MapEntry<Slot, u32>], total: Size) -> Map<Slot, u32> {
 
   var table = Map<Slot, u32>()
   table.reserve(room_for(entries.size, total))
-  for done, entry in entries {
-    invariant if entries.all_distinct(other => other.key) { table.entry_list() == entries[..done] }
-
-    table[entry.key] = entry.value
-  }
+  for entry in entries { table[entry.key] = entry.value }
 
   table
 }

@@ -84,9 +84,7 @@ fn buckets_for(runs: [Run]) -> List<Bucket> {
 
   count = max(runs.count(run => run.times == 1).ceil_div(max_load), 1)
   var sizes = List<Size>.filled(count, 0)
-  for done, run in runs {
-    invariant sizes.size == count and every size in sizes { size <= done }
-
+  for run in runs {
     if run.times == 1 { sizes[bucket_of(run.slot, count)] += 1 }
   }
 

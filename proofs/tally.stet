@@ -72,6 +72,4 @@ proof fn one_hash_is_split(bits: u32, child: Size) {
 proof fn one_more_run(runs: [Run], at: Int) {
   require 0 <= at < runs.size
   claim times_in(runs[..at], runs[at].slot) + runs[at].times <= times_in(runs, runs[at].slot)
-
-  prove runs == runs[..at] + [runs[at]] + runs[at + 1..]
 }
