@@ -4,18 +4,23 @@
 // The most room to grow is one item in this many.
 const items_per_spare = 512
 
-// Below this many items, any room that a trim adds comes to less than a megabyte.
+// Below this many items, the room that a trim adds comes to less than a megabyte.
 const few_items = 16_384
 
-// Returns the capacity to leave a container with. `total` is its size and those of any others like
-// it. Unless that's few, the size is just rounded up, which can't go past a power of two or past
-// what an earlier trim left. One more item than that could double a hash table, or take a huge
-// page.
+// Below this many, copying them all is too quick to be worth any room.
+const very_few_items = 64
+
+// Returns the capacity to leave a container with. `total` counts its items and those of any others
+// that are trimmed with it.
+//
+// Rounding up can't go past a power of two, or past what an earlier trim left. But it leaves no
+// room if the size is round already. One more item could then double a hash table or take the
+// allocator's next size, so that's only added where the total is small.
 pub fn room_for(size: Size, total: Size) -> Int {
   claim never panics
 
   step = 1 << (size / (2 * items_per_spare)).bit_width()
-  (size + Int(total < few_items)).round_up(step)
+  (size + Int(very_few_items <= total < few_items)).round_up(step)
 }
 
 pub fn trim_list<T: Owned>(edit items: List<T>) {
