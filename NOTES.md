@@ -1,7 +1,10 @@
 # Notes
 
 ## Open questions
-None.
+1. **May the first trim of a copy go a little past a twentieth, at rare sizes?** A copy has no room to
+   grow, and a trim can't tell, so it adds up to one object in 512. At a few sizes in a thousand, that
+   takes a list into the allocator's next size. A copy of 701,600 objects went from 56 to 61 MB. With
+   no room at all, the first insert after each trim would copy the drawing, so the room stays.
 
 ## Rules that must always hold
 1. Nothing that I can still reach, from an object that I hold, is ever freed.

@@ -72,7 +72,7 @@ An object's count is its *holds*, which are your references from outside the sto
 - Links have no order. Keep a stacking order, or which end of a connector is which, in the value.
 - A handle belongs to its store's number, and is *foreign* to a store with any other. There `get` and `count` give none, `has` gives false, and the other calls fail with `:wrong_store`. That comes before any other refusal, at either end of a link, whether or not the object or its store is still there. Handles of different numbers are never equal.
 - **Use a fresh number for each drawing that's opened,** such as from a counter, and don't reuse a closed drawing's. Stores with the same number can't be told apart, so one may take the other's handle for its own.
-- A copy of a store keeps its number, and knows only the handles that were made before the copy. After that, the two give out the same handles for different objects. So if you undo by going back to a copy, drop every handle that was made since, such as those in the selection.
+- A copy of a store keeps its number, and knows only the handles that were made before the copy. After that, the two give out the same handles for different objects. So if you undo by going back to a copy, drop every handle and every cut that was made since, such as those in the selection and on the undo list. Don't restore or discard those cuts, since they may now name others.
 
 ### Cuts
 - **End each cut,** by restoring it or, when it drops off the undo list, discarding it. A `Cut` is only a name, which you can copy, compare and use as a key, so dropping one leaves its objects held. Cuts can end in any order, and one that has ended is refused with `:spent`.
@@ -85,56 +85,61 @@ An object's count is its *holds*, which are your references from outside the sto
 - A cut belongs to its store's number, as a handle does. A copy of a store has its own copy of each open cut and of the record, and knows only the cuts that were made before the copy.
 
 ### Trimming
-A store stays as large as it has ever been until you call `trim()`, such as when the editor is idle. That doesn't collect, so collect first to get a dead cycle's memory back. The objects, the suspects, the open cuts and the record stay as they are, and freed handles stay refused.
+A store stays as large as it has ever been until you call `trim()`, such as when the editor is idle. That doesn't collect, so collect first to get a dead cycle's memory back. The objects, the suspects and the record stay as they are, and freed handles stay refused. An open cut forgets the links of sources that have been freed, and restores just what it would have.
 
-Objects never move, so a trim only drops the slots above the last one in use. It also repacks the links of objects that have more than five in or out, and drops what collections and ended cuts have left. **It keeps:**
+Objects never move, so a trim only drops the slots above the last one in use. It also packs the links again, so that their memory depends on what's linked now and not on what once was, and drops what collections and ended cuts have left. It doesn't leave a drawing more than a twentieth larger, though NOTES.md has a rare case for a copy. **It keeps:**
 - **Every slot below an object that's still there,** at about 85 bytes each with Int values. So one object that was added after an import can keep nearly all of the import's memory, until it's freed and you trim again. New objects reuse those slots, and a trim puts the lowest first in line. A slot that's been retired, after 2^32 - 1 uses, keeps those below it for good.
 - 4 bytes for each slot that it drops, which is how that slot's old handles stay refused.
-- 12 bytes for each handle in the record, and for each link that an open cut took, even from an object that has been freed since.
-- A little room to grow, so that your next edit doesn't have to copy the drawing.
+- 12 bytes for each handle in the record, and for each link that an open cut could still restore.
+- Room to grow by up to one object in 512, so that your next edit seldom has to copy the drawing.
 
-These are from test/trim.stet, where each import is a million objects with Int values.
+These are from test/trim.stet and test/trim_older.stet, where each import is a million objects with Int values. They vary by 2 MB or so.
 
 | Deleted import | Before the trim | After |
 |-|-|-|
-| Groups of four | 88 MB | 4 to 6 MB |
-| The same, with a note that was added afterward and is still there | 88 MB | 83 MB |
-| Connectors, with five links each to 100,000 older boxes | 260 MB | about 4 MB |
-| Boxes that were cut and discarded, and are all in the record | 156 MB | 16 MB |
+| Groups of four | 88 MB | about 5 MB |
+| The same, with a note that was added afterward and is still there | 85 MB | 80 MB |
+| Connectors, with five links each to 100,000 older boxes | 256 MB | about 4 MB |
+| Boxes whose links to five older styles are in an open cut | 145 MB | about 4 MB |
+| Boxes that were cut and discarded, and are all in the record | 160 MB | 16 MB |
 
 Ten drawings that each import, delete and trim those groups peak at about 150 MB together. What's given back is free for the rest of your program. Stet's runtime may keep some of it ready for that, so the system's figure for the process can fall by less.
 
-A trim takes time in proportion to the largest that the drawing has been. That's about 10 ms once a million objects have been freed, and 100 to 200 ms if they're still there. It copies what it keeps, one list at a time, so it briefly needs more memory.
+A trim takes time in proportion to the largest that the drawing has been. That's about 10 ms once a million objects have been freed, and 50 to 150 ms if they're still there. It copies what it keeps, so it briefly needs more memory.
 
 ## Speed
+**All of the times and sizes in this file are for native builds.** For a large drawing in a browser, build as Wasm. Drawing and trimming a million objects under node peaks at about 0.3 GB as Wasm, and at 1 GB as JavaScript, where it's also several times slower and a copy of the store can run out of memory.
+
 Adding or removing a hold or a link takes constant time on average, plus the work of freeing, even on a page that links to 250,000 groups. Nothing recurses. Each link is kept at both of its ends. An object's first five links each way need no allocation, and an object with an Int value takes about 81 bytes. A handle takes 12 bytes wherever you keep one, including in a value. Freed slots are reused, and the store only shrinks when you trim it.
+
+**Collecting a small group is quick every time,** and not just on average, however large the drawing and whatever held objects the group links to. As a drawing of four million objects in one style is deleted a group at a time, the slowest collection takes under 0.1 ms. Making a drawing larger may pause to make room.
 
 On average, `referrers`, `cut`, `restore`, `discard` and `take_freed` cost only the objects and links that they list, hold, remove, restore or free, however large the drawing and however many cuts are open. A cut also takes a step for each pair of selected objects that are linked, to see that those links stay. An open cut keeps a handle for each link that it took, and an ended one keeps nothing.
 
 A collection has two rounds. The survey (survey.stet) visits all that the suspects reach, subtracts in one byte for each object, and usually shows that it's all alive. Only what it leaves in doubt has its real counts subtracted and restored (trial.stet). So survivors are usually visited once, and garbage twice.
 
-bench/ is an editing session in a drawing of a million objects. It takes about 1.8 s and 157 MB, including the editor's own work and lists, and the handles that it keeps in each value. Build it with `stet build bench/main.stet -o tmp/bench`. Most of its time is spent on cache misses, so it can take twice as long on a busy machine. Before the store kept referrers, it took 1.4 s and 117 MB.
+bench/ is an editing session in a drawing of a million objects. It takes about 1.8 s and 152 MB, including the editor's own work and lists, and the handles that it keeps in each value. Build it with `stet build bench/main.stet -o tmp/bench`. Most of its time is spent on cache misses, so it can take twice as long on a busy machine. Before the store kept referrers, it took 1.4 s and 117 MB.
 
 | Part of the session | Time |
 |-|-|
-| Draw ten pages | 95 ms |
+| Draw ten pages | 120 ms |
 | Make 1,000,000 edits among groups of 4 to 40, and collect after each | 1,400 ms |
-| Make 10,000 edits in a connected flowchart of 100,000, and collect after every 100 | 120 ms |
-| Close the pages, and collect after each | 210 ms |
+| Make 10,000 edits in a connected flowchart of 100,000, and collect after every 100 | 130 ms |
+| Close the pages, and collect after each | 170 ms |
 
 These times are the medians of three runs of test/scale.stet and test/undo.stet, each built as in `stet build test/scale.stet -o tmp/scale`.
 
 | Job | Time |
 |-|-|
 | Discard, collect and redraw a group of 4, among 1,000 objects | 0.3 µs |
-| The same among 1,000,000, where it also examines 4 objects but misses the cache | 1.3 µs |
-| Collect that whole drawing of 1,000,000 | 160 ms |
+| The same among 1,000,000, where it also examines 4 objects but misses the cache | 0.8 µs |
+| Collect that whole drawing of 1,000,000 | 80 ms |
 | Free a chain of 5,000,000 by counting | 80 ms |
 | Examine a two-way chain of 5,000,000 that survives | 50 ms |
-| Collect that chain | 170 ms |
-| Ask for a box's referrers, cut it, restore it and collect, among 1,000,000 | 0.5 µs |
-| Cut and restore a style that 1,000,000 boxes link to | 270 ms |
-| Cut and discard all of those boxes, and take the record | 570 ms |
+| Collect that chain | 140 ms |
+| Ask for a box's referrers, cut it, restore it and collect, among 1,000,000 | 0.4 µs |
+| Cut and restore a style that 1,000,000 boxes link to | 130 ms |
+| Cut and discard all of those boxes, and take the record | 320 ms |
 
 ## What's proved, and what's tested
 These rules are **proved** of the code that you run, for values of Int, Text and this package's example shapes. `stet prove` in your own program checks some of them again for your types, which can take a few minutes the first time.
@@ -147,7 +152,7 @@ Freeing:
 - The suspects are just the objects that have lost a reference since the last collection, and are still there. `examined` is the number of those and of all that they reach, stopping at held objects.
 - The number that a call says it freed is the fall in `size()`.
 - While the record is on, each call adds to it just the objects that it frees, once each. `take_freed` returns it and empties it.
-- **Trimming frees nothing. Each object that's there keeps its handle, its value, its holds and its links.** The suspects, the open cuts and the record stay as they were too.
+- **Trimming frees nothing. Each object that's there keeps its handle, its value, its holds and its links.** The suspects and the record stay as they were too. An open cut keeps its objects, and just those of its links whose source is still there.
 
 Values and links:
 - A new object's handle finds the value that was inserted, and the store never changes that value.
@@ -182,7 +187,8 @@ The claims are in cycles.stet and proved.stet. They speak of a plain list of hol
 - That no chain overflows the stack, and that a small group is cheap to collect in a large drawing. test/scale.stet frees, surveys, restores and collects chains of five million, compares a small group's time among a thousand and a million objects, and checks a random million-object graph against a full trace. test/session.stet checks that the editing session's answers add up to those of the first, plain version of the store.
 - That a restore near the limit doesn't panic, and is refused just when a count would end up above it (cycles.tests). That a restore leaves for `collect` a dead cycle that its own links complete.
 - That the cost of a small cut doesn't grow with the drawing or the open cuts (test/undo.stet), and that an ended cut leaves nothing behind (cuts.tests).
-- How much memory a trim gives back, and how long it takes (test/trim.stet).
+- That no single small collection stalls. test/stalls.stet times each step among one and four million objects, and tests/costs.tests limits what each allocates in random drawings.
+- How much memory a trim gives back or adds, and how long it takes. test/trim.stet and test/trim_older.stet have fixed cases, and test/trim_random.stet has random drawings and imports.
 - That a value's cleanup runs in the call that frees it, and that blocks and tables are used again.
 - That a copy of a store keeps its number, knows the earlier handles and cuts, and is independent of the original.
 - That a program which imports the package can compare handles and cuts, and that handles of different numbers are different keys (test/importer.sh).
