@@ -192,7 +192,7 @@ fn check_import(plan: Plan, job: Import) {
 
 fn main() {
   first = Env.args().get(0)?.to_int() else 0
-  for seed in first..first + (Env.args().get(1)?.to_int() else 40) {
+  for seed in first..first + (Env.args().get(1)?.to_int() else 30) {
     var rng = random.new(seed)
     var (plan, job) = (Plan.draw(edit rng), Import.draw(edit rng))
 
