@@ -5,6 +5,9 @@
    grow, and a trim can't tell, so it adds up to one object in 512. At a few sizes in a thousand, that
    takes a list into the allocator's next size. A copy of 701,600 objects went from 56 to 61 MB. With
    no room at all, the first insert after each trim would copy the drawing, so the room stays.
+2. **May a drawing's memory be measured once the runtime is idle?** Rules 16 and 17 assume so. For a
+   second or two, the runtime's figure includes up to 4 MB that has been freed, which is more than
+   they allow for noise. A trim that keeps 0.3 MB of 8,000 boxes can seem to keep 3.7 MB until then.
 
 ## Rules that must always hold
 1. Nothing that I can still reach, from an object that I hold, is ever freed.

@@ -103,7 +103,7 @@ These are from test/trim.stet and test/trim_older.stet, where each import is a m
 | Boxes whose links to five older styles are in an open cut | 145 MB | about 4 MB |
 | Boxes that were cut and discarded, and are all in the record | 160 MB | 16 MB |
 
-Ten drawings that each import, delete and trim those groups peak at about 150 MB together. What's given back is free for the rest of your program. Stet's runtime may keep some of it ready for that, so the system's figure for the process can fall by less.
+Ten drawings that each import, delete and trim those groups peak at about 150 MB together. What's given back is free for the rest of your program. Stet's runtime may keep some of it ready for that, so the system's figure for the process can fall by less. Even `runtime.read(:memory)` counts up to 4 MB of it for a second or two, so wait before you measure a small change.
 
 A trim takes time in proportion to the largest that the drawing has been. That's about 10 ms once a million objects have been freed, and 50 to 150 ms if they're still there. It copies what it keeps, so it briefly needs more memory.
 

@@ -69,10 +69,23 @@ fn keep_ten_drawings_open() {
   check(peak_memory() < 300 * megabyte, "the memory peaks below 300 MB")
 }
 
-// This leaves out the freed memory that the runtime keeps for the program to use again.
+// This leaves out the freed memory that the runtime keeps for the program to use again, but for up
+// to 4 MB of what was freed in the last second or two. So it may be too high, and is never too low.
 pub fn memory_in_use() -> Int {
   _ = tasks.sleep(30ms)  // The figure is sampled every 10 ms.
   runtime.read(:memory) else panic("there's no figure to read")
+}
+
+// This leaves out all of the freed memory.
+pub fn settled_memory() -> Int {
+  _ = tasks.sleep(3s)
+  memory_in_use()
+}
+
+// Is over the limit just when `settled_memory` is, but only waits where that could matter.
+pub fn memory_to_compare(limit: Int) -> Int {
+  figure = memory_in_use()
+  if figure <= limit { figure } else { settled_memory() }
 }
 
 // Trims a drawing from which an import has been deleted. `before` is the memory that was in use

@@ -3,7 +3,7 @@
 
 import cycles { Handle, Restoration, Store }
 import ./scale { check, million }
-import ./trim { megabyte, memory_in_use }
+import ./trim { megabyte, memory_in_use, memory_to_compare, settled_memory }
 
 type Object = Handle<Int>
 
@@ -27,7 +27,7 @@ fn Drawing.insert_group(edit self, size: Size) -> Object {
 // `before` is the memory that was in use at the point that the limit counts from.
 fn Drawing.check_trim(edit self, job: Str, before: Int, most_megabytes: Int) {
   @store.trim()
-  growth = memory_in_use() - before
+  growth = memory_to_compare(before + most_megabytes * megabyte) - before
   Console.print("{job}: {before / megabyte} MB before, and {growth / 1000} kB more after the trim")
   check(growth <= most_megabytes * megabyte, "it's at most {most_megabytes} MB larger")
   check(@store.has(@page), "the drawing is still open")
@@ -125,7 +125,7 @@ fn import_a_few_styled_boxes(style_count: Size) {
   styles = List.filled_by(style_count, _ => drawing.insert_group(0))
   for first in 0..million by 4 { _ = drawing.insert_styled_boxes(styles, first, 4) }
   drawing.store.trim()
-  before = memory_in_use()
+  before = settled_memory()  // What the trim has just freed could be more than the whole limit.
   layer = drawing.insert_styled_boxes(styles, million, 8000)
   check(drawing.store.unlink(drawing.page, layer) == 8001, "the import is freed")
   drawing.store.collect()

@@ -3,9 +3,8 @@
 
 import cycles { Handle, Store }
 import random
-import tasks
 import ./scale { check }
-import ./trim { megabyte, memory_in_use }
+import ./trim { megabyte, memory_in_use, memory_to_compare }
 
 const noise = 2 * megabyte
 
@@ -97,10 +96,11 @@ fn Drawing.insert_box(edit self, owner: Object, n: Int, style_count: Size) -> Ob
 // Returns the memory that's in use afterward.
 fn Drawing.trim(edit self) -> Int {
   found = memory_in_use()
+  limit = found + found / 20 + noise
   @store.trim()
-  left = memory_in_use()
+  left = memory_to_compare(limit)
   Console.print("  A trim finds {found / 1000} kB, and leaves {left / 1000} kB")
-  check(left <= found + found / 20 + noise, "a trim adds no more than a twentieth")
+  check(left <= limit, "a trim adds no more than a twentieth")
   check(@store.has(@page), "the drawing is still open")
   left
 }
@@ -178,16 +178,12 @@ fn check_import(plan: Plan, job: Import) {
   drawing.cut_styles(job)
   drawing.store.discard(drawing.store.cut(added.take()))
   drawing.store.collect()
-  var kept = drawing.trim() - plain
-  if kept > taken / 4 + noise {
-    // For a second or two, the runtime's figure can include 3 MB that has just been freed.
-    _ = tasks.sleep(3s)
-    kept = memory_in_use() - plain
-    check(drawing.store.has(drawing.page), "the drawing is still open")
-  }
-
+  _ = drawing.trim()
+  most_kept = taken / 4 + noise
+  kept = memory_to_compare(plain + most_kept) - plain
   Console.print("  The import took {taken / 1000} kB, and {kept / 1000} kB of that is kept")
-  check(kept <= taken / 4 + noise, "at least three quarters of the import comes back")
+  check(kept <= most_kept, "at least three quarters of the import comes back")
+  check(drawing.store.has(drawing.page), "the drawing is still open")
 }
 
 fn main() {
