@@ -87,7 +87,7 @@ An object's count is its *holds*, which are your references from outside the sto
 ### Trimming
 A store stays as large as it has ever been until you call `trim()`, such as when the editor is idle. That doesn't collect, so collect first to get a dead cycle's memory back. The objects, the suspects and the record stay as they are, and freed handles stay refused. An open cut forgets the links of sources that have been freed, and restores just what it would have.
 
-Objects never move, so a trim only drops the slots above the last one in use. It also packs the links again, so that their memory depends on what's linked now and not on what once was, and drops what collections and ended cuts have left. It doesn't leave a drawing more than a twentieth larger, though NOTES.md has a rare case for a copy. **It keeps:**
+Objects never move, so a trim only drops the slots above the last one in use. It also packs the links again, so that their memory depends on what's linked now and not on what once was, and drops what collections and ended cuts have left. It doesn't leave a drawing more than a twentieth larger, except that the first trim of a copy may go a little past that at a few sizes in a thousand. **It keeps:**
 - **Every slot below an object that's still there,** at about 85 bytes each with Int values. So one object that was added after an import can keep nearly all of the import's memory, until it's freed and you trim again. New objects reuse those slots, and a trim puts the lowest first in line. A slot that's been retired, after 2^32 - 1 uses, keeps those below it for good.
 - 4 bytes for each slot that it drops, which is how that slot's old handles stay refused.
 - 12 bytes for each handle in the record, and for each link that an open cut could still restore.
