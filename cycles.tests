@@ -84,6 +84,16 @@ test "a caller can't give up a reference that it doesn't have" {
   expect store.count(box) == 1 and store.count(group) == 1
 }
 
+test "a refusal says which reference is missing" {
+  var store = Store<Text>.new(1), messages = List<Text>()
+  page = store.insert("page")
+  box = store.insert_under(page, "box")
+  _ = store.release(box) catch refusal { messages.push("{refusal}") }
+  _ = store.unlink(box, page) catch refusal { messages.push("{refusal}") }
+  expect messages
+    == ["the object has no hold to release", "there is no link from the source to the target"]
+}
+
 test "an object that survives losing a reference is a suspect, once, until it's freed" {
   var store = Store<Text>.new(1)
   group = store.insert("group")
@@ -177,6 +187,20 @@ test "a collection visits only what the suspects reach, and stops at what's held
   expect store.collect() == Collection { examined: 3, freed: 3 }
 }
 
+test "the slots of a large dead group are as good as new" {
+  var store = Store<Int>.new(1)
+  page = store.insert(0)
+  group = store.insert_under(page, 0)
+  for n in 0..3000 { store.link(store.insert_under(group, n), group) }
+  expect store.unlink(page, group) == 0
+  expect store.collect() == Collection { examined: 3001, freed: 3001 }
+
+  for box in List.filled_by(3001, n => store.insert_under(page, n)) {
+    expect store.count(box) == 1 and store.targets(box).is_empty()
+    expect store.referrers(box) == [page]
+  }
+}
+
 port Textures {
   unload(id: Int)
 }
@@ -189,16 +213,45 @@ FakeTextures is Textures {
 
 unique type Picture { texture: Int } cleanup Textures.unload(texture)
 
+fn unloaded() -> List<Int> { Textures.unload.calls.map(call => call.args.id) }
+
 test "a value is dropped by the call that frees it" with Textures = FakeTextures {} {
   var store = Store<Picture>.new(1)
   looped = store.insert(Picture { texture: 1 })
   store.link(looped, looped)
   store.release(looped)
   store.release(store.insert(Picture { texture: 2 }))
-  expect Textures.unload.calls.map(call => call.args.id) == [2]
+  expect unloaded() == [2]
   store.collect()
-  expect Textures.unload.calls.map(call => call.args.id) == [2, 1]
+  expect unloaded() == [2, 1]
   expect store.size() == 0
+}
+
+test "a cut's values are dropped by the call that ends it" with Textures = FakeTextures {} {
+  var store = Store<Picture>.new(1)
+  page = store.insert(Picture { texture: 0 })
+  box = store.insert_under(page, Picture { texture: 1 })
+  note = store.insert(Picture { texture: 2 })
+  (box_cut, note_cut) = (store.cut([box]), store.cut([note]))
+  expect store.release(note) == 0 and unloaded().is_empty()
+  expect store.discard(box_cut) == 1 and unloaded() == [1]
+  expect store.restore(note_cut) == Restoration { restored: 0, freed: 1 } and unloaded() == [1, 2]
+  expect store.has(page)
+}
+
+test "dropping a store drops each value once, even if it's cut or garbage"
+    with Textures = FakeTextures {} {
+  var store = Store<Picture>.new(1)
+  page = store.insert(Picture { texture: 0 })
+  [a, b, c] = [1, 2, 3].map(texture => store.insert_under(page, Picture { texture })) else {
+    panic("there are three")
+  }
+
+  _ = store.cut([a])
+  store.link(b, b)
+  expect store.unlink(page, b) == 0 and store.unlink(page, c) == 1 and unloaded() == [3]
+  _ = take store
+  expect unloaded().sorted() == [0, 1, 2, 3]
 }
 
 test "a trim runs no value's cleanup" with Textures = FakeTextures {} {
@@ -206,7 +259,7 @@ test "a trim runs no value's cleanup" with Textures = FakeTextures {} {
   kept = store.insert(Picture { texture: 1 })
   store.release(store.insert(Picture { texture: 2 }))
   store.trim()
-  expect Textures.unload.calls.map(call => call.args.id) == [2] and store.get(kept)?.texture == 1
+  expect unloaded() == [2] and store.get(kept)?.texture == 1
 }
 
 test "a full count refuses more references, and doesn't wrap" {

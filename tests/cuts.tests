@@ -115,3 +115,15 @@ test "a copy has its own copy of a cut, and a store with another number refuses 
   expect other.restore(cut) fails :wrong_store
   expect other.discard(cut) fails :wrong_store
 }
+
+test "a cut keeps a dead cycle from being collected until it's restored" {
+  var store = Store<Text>.new(1)
+  p = store.insert("P")
+  a = store.insert_under(p, "A")
+  store.link(store.insert_under(a, "B"), a)
+  expect store.unlink(p, a) == 0
+  cut = store.cut([a])
+  expect store.collect() == Collection { examined: 1, freed: 0 }
+  expect store.restore(cut) == Restoration { restored: 1, freed: 0 }
+  expect store.collect() == Collection { examined: 2, freed: 2 }
+}

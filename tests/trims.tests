@@ -126,3 +126,56 @@ test "repeated links to a style outlast trims, and a cut that loses a source" {
   store.trim()
   expect store.restore(cut) == Restoration { restored: 53, freed: 0 } and store.count(style) == 53
 }
+
+test "a copy's trim forgets a freed source's links in just its own cut" {
+  var store = Store<Text>.new(1)
+  a = store.insert_under(store.insert("P"), "A")
+  n = store.insert("N")
+  store.link(n, a)
+  cut = store.cut([a])
+  var snapshot = copy store
+  expect snapshot.release(n) == 1
+  snapshot.trim()
+  expect snapshot.restore(cut).restored == 1 and snapshot.count(a) == 1
+  store.trim()
+  expect store.restore(cut).restored == 2 and store.count(a) == 2
+}
+
+test "a long record outlasts a trim, and a copy has its own" {
+  var store = Store<Text>.new(1)
+  page = store.insert("P")
+  store.record_freed(true)
+  boxes = insert_boxes(edit store, page, 10_000)
+  unlink_boxes(edit store, page, boxes)
+  var stores = [copy store, store]
+  stores[1].trim()
+  for edit either in stores {
+    freed = either.take_freed()
+    expect freed.size == 10_000 and Set.of(freed) == Set.of(boxes)
+    expect either.take_freed().is_empty()
+  }
+}
+
+test "a trimmed style's many double links can be removed, cut and restored" {
+  var store = Store<Text>.new(1)
+  page = store.insert("P")
+  style = store.insert_under(page, "S")
+  boxes = insert_boxes(edit store, page, 3000)
+  for box in boxes {
+    for _ in 0..2 { store.link(box, style) }
+  }
+
+  store.trim()
+  for box in boxes[..1000] { store.unlink(box, style) }
+  cut = store.cut([style])
+  unlink_boxes(edit store, page, boxes[2000..])
+  expect store.restore(cut) == Restoration { restored: 3001, freed: 0 }
+
+  sources = store.referrers(style)
+  expect store.count(style) == 3001 and sources.size == 3001
+  var times = Map<Object, Int>()
+  for source in sources { times.increment(source) }
+  expect times.get(page) == 1
+  expect boxes[..1000].all(box => times.get(box) == 1)
+  expect boxes[1000..2000].all(box => times.get(box) == 2)
+}
