@@ -2,23 +2,8 @@
 
 import cycles { Collection, Handle, Store }
 import random
-
-pub const million = 1_000_000
-
-// Each job takes well under a second when it's optimized.
-const time_limit = 30s
-
-pub fn check(holds: Bool, what: Str) {
-  if not holds { panic("expected that {what}") }
-}
-
-pub fn timed<E>(job: Str, steps: Int, work: fn() fails E) fails E {
-  start = Clock.monotonic()
-  work()
-  elapsed = Clock.monotonic() - start
-  Console.print("{job}: {elapsed.ms()} ms, or {elapsed.micros() * 1000 / steps} ns each")
-  check(elapsed < time_limit, "it takes less than {time_limit}")
-}
+import ./support/checks { check, million }
+import ./support/timing { compare_small_and_large, timed }
 
 // Returns the first object, which is the only one that's held.
 fn insert_chain(edit store: Store<Int>, length: Size, has_back_links: Bool) -> Handle<Int> {
@@ -124,29 +109,10 @@ fn Drawing.new(objects: Size) -> Drawing {
 }
 
 // Each group takes the last one's slots, so it's in the cache however large the drawing is.
-fn Drawing.time_small_groups(edit self) -> Duration {
-  start = Clock.monotonic()
-  for _ in 0..200 {
-    group = insert_group(edit @store, @page)
-    @store.unlink(@page, group)
-    check(@store.collect().freed == 4, "the group is freed")
-  }
-
-  Clock.monotonic() - start
-}
-
-// The two should take the same time. They take turns, and only the best of many short runs counts,
-// so that a busy machine can't tip the balance.
-fn compare_small_and_large() {
-  var small = Drawing.new(1000), large = Drawing.new(million)
-  var in_small = time_limit, in_large = time_limit
-  for _ in 0..100 {
-    in_small = min(in_small, small.time_small_groups())
-    in_large = min(in_large, large.time_small_groups())
-  }
-
-  Console.print("Small groups take {in_small} among 1000, and {in_large} among {million}")
-  check(in_large < in_small * 5, "a small group's cost doesn't grow with the drawing")
+fn draw_and_collect_a_group(edit drawing: Drawing) {
+  group = insert_group(edit drawing.store, drawing.page)
+  drawing.store.unlink(drawing.page, group)
+  check(drawing.store.collect().freed == 4, "the group is freed")
 }
 
 // Returns the count that a full trace finds for each object, which is 0 if it isn't reached.
@@ -196,6 +162,6 @@ fn main() {
   restore_long_chain(5 * million)
   replace_groups(1000)
   replace_groups(million)
-  compare_small_and_large()
+  compare_small_and_large("Small groups", Drawing.new, draw_and_collect_a_group)
   random_tangle(million)
 }

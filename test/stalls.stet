@@ -2,7 +2,8 @@
 // slowest.
 
 import cycles { Collection, Handle, Store }
-import ./scale { check, million }
+import ./support/checks { check, million }
+import ./support/timing { keep_best_time }
 
 const step_limit = 5ms
 
@@ -20,12 +21,6 @@ fn Drawing.insert_member(edit self, owner: Handle<Int>) -> Handle<Int> {
   @store.link(member, owner)
   @store.link(member, @style)
   member
-}
-
-fn keep_best_time<E>(edit best: Duration, step: fn() fails E) fails E {
-  start = Clock.monotonic()
-  step()
-  best = min(best, Clock.monotonic() - start)
 }
 
 // Each step's time is its best of three runs, so that a busy machine can't fail the test.

@@ -1,12 +1,9 @@
 // Checks how much of a deleted import's memory a trim gives back, and prints the figures.
 
 import cycles { Cut, Handle, Store }
-import runtime
-import tasks
-import unix { Process }
-import ./scale { check, million }
-
-pub const megabyte = 1_000_000
+import ./support/checks { check, million }
+import ./support/memory { megabyte, memory_in_use, peak_memory }
+import ./support/timing { time_of }
 
 type Object = Handle<Int>
 
@@ -47,19 +44,12 @@ fn Drawing.delete_groups(edit self, layer: Object) {
   check(@store.collect().freed == million, "the collection frees the groups")
 }
 
-fn peak_memory() -> Int {
-  :ok(_, _, peak) = Process.resource_usage() else panic("there's no peak to read")
-  peak
-}
-
 fn keep_ten_drawings_open() {
   var drawings = List<Drawing>(), slowest = 0s
   for _ in 0..10 {
     var drawing = Drawing.new(1)
     drawing.delete_groups(drawing.import_groups())
-    start = Clock.monotonic()
-    drawing.store.trim()
-    slowest = max(slowest, Clock.monotonic() - start)
+    slowest = max(slowest, time_of(() => drawing.store.trim()))
     drawings.push(drawing)
   }
 
@@ -67,25 +57,6 @@ fn keep_ten_drawings_open() {
   check(drawings.all(drawing => drawing.store.size() == 2), "two objects are left in each")
   check(slowest < 1s, "a trim takes under a second")
   check(peak_memory() < 300 * megabyte, "the memory peaks below 300 MB")
-}
-
-// This leaves out the freed memory that the runtime keeps for the program to use again, but for up
-// to 4 MB of what was freed in the last second or two. So it may be too high, and is never too low.
-pub fn memory_in_use() -> Int {
-  _ = tasks.sleep(30ms)  // The figure is sampled every 10 ms.
-  runtime.read(:memory) else panic("there's no figure to read")
-}
-
-// This leaves out all of the freed memory.
-pub fn settled_memory() -> Int {
-  _ = tasks.sleep(3s)
-  memory_in_use()
-}
-
-// Is over the limit just when `settled_memory` is, but only waits where that could matter.
-pub fn memory_to_compare(limit: Int) -> Int {
-  figure = memory_in_use()
-  if figure <= limit { figure } else { settled_memory() }
 }
 
 // Trims a drawing from which an import has been deleted. `before` is the memory that was in use
@@ -153,7 +124,8 @@ fn import_links_to_old_boxes() {
   drawing.check_trim("Connectors to {box_count} older boxes", before)
 }
 
-// The styles have so many older referrers that the import's don't make their tallies settle.
+// Each style has four times as many older referrers as the import adds, so its tally is still large
+// once the import has gone.
 fn import_links_to_popular_styles() {
   var drawing = Drawing.new(million)
   styles = List.filled_by(5, _ => drawing.insert_member(drawing.page))

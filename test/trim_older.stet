@@ -2,8 +2,9 @@
 // limit includes 2 MB for noise.
 
 import cycles { Handle, Restoration, Store }
-import ./scale { check, million }
-import ./trim { megabyte, memory_in_use, memory_to_compare, settled_memory }
+import ./support/checks { check, million }
+import ./support/memory { megabyte, memory_in_use, memory_to_compare, settled_memory }
+import ./support/timing { keep_best_time }
 
 type Object = Handle<Int>
 
@@ -50,9 +51,7 @@ fn trim_a_large_page() {
   for _ in 0..3 {
     var drawing = Drawing.with_large_page()
     drawing.check_trim("A page of 1,040,000", memory_in_use(), 7)
-    start = Clock.monotonic()
-    drawing.insert_boxes(drawing.page, 1)
-    best = min(best, Clock.monotonic() - start)
+    keep_best_time(edit best, () => drawing.insert_boxes(drawing.page, 1))
     check(drawing.store.size() == 1_040_002, "the box is added")
   }
 

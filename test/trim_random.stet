@@ -3,8 +3,8 @@
 
 import cycles { Handle, Store }
 import random
-import ./scale { check }
-import ./trim { megabyte, memory_in_use, memory_to_compare }
+import ./support/checks { check }
+import ./support/memory { megabyte, memory_in_use, memory_to_compare }
 
 const noise = 2 * megabyte
 

@@ -1,7 +1,8 @@
 // Checks that deleting and undoing stay cheap at full size, and prints how long each job takes.
 
 import cycles { Handle, Restoration, Store }
-import ./scale { check, million, timed }
+import ./support/checks { check, million }
+import ./support/timing { compare_small_and_large, timed }
 
 // A held page, with a style and boxes under it. Each box links to the page and to the style.
 type Drawing { store: Store<Int>, page: Handle<Int>, style: Handle<Int>, boxes: List<Handle<Int>> }
@@ -47,7 +48,7 @@ fn cut_boxes_and_their_style() {
   check(store.referrers(style) == [page], "the boxes no longer point at the style")
 }
 
-// Gives the new calls much that they mustn't pay for: open cuts, links to the style that are gone,
+// This has much that a small cut mustn't pay for: open cuts, links to the style that are gone,
 // links from the style to itself, and a record that was once long.
 fn Drawing.cluttered(size: Size) -> Drawing {
   var Drawing { store, page, style, boxes } = Drawing.new(size)
@@ -64,36 +65,16 @@ fn Drawing.cluttered(size: Size) -> Drawing {
   Drawing { store, page, style, boxes }
 }
 
-fn Drawing.time_small_cuts(edit self) -> Duration {
-  start = Clock.monotonic()
-  for _ in 0..200 {
-    check(@store.referrers(@page).is_empty(), "nothing points at the page")
-    check(@store.restore(@store.cut([@style])).restored == 1, "the page's link is restored")
-    box = @store.insert_under(@page, 0)
-    @store.discard(@store.cut([box]))
-    check(@store.take_freed() == [box], "the box is recorded")
-  }
-
-  Clock.monotonic() - start
-}
-
-// As in scale.stet, the two take turns, and only the best of many short runs counts.
-fn compare_small_and_large() {
-  var small = Drawing.cluttered(1000), large = Drawing.cluttered(million)
-  var in_small = 1h, in_large = 1h
-  for _ in 0..100 {
-    in_small = min(in_small, small.time_small_cuts())
-    in_large = min(in_large, large.time_small_cuts())
-  }
-
-  Console.print("Small cuts take {in_small} among 1000, and {in_large} among {million}")
-  check(
-    in_large < in_small * 5,
-    "a small cut's cost doesn't grow with the drawing or the open cuts",
-  )
+fn make_small_cuts(edit drawing: Drawing) {
+  edit store = drawing.store
+  check(store.referrers(drawing.page).is_empty(), "nothing points at the page")
+  check(store.restore(store.cut([drawing.style])).restored == 1, "the page's link is restored")
+  box = store.insert_under(drawing.page, 0)
+  store.discard(store.cut([box]))
+  check(store.take_freed() == [box], "the box is recorded")
 }
 
 fn main() {
   cut_boxes_and_their_style()
-  compare_small_and_large()
+  compare_small_and_large("Small cuts", Drawing.cluttered, make_small_cuts)
 }
