@@ -1,12 +1,13 @@
 // Checks the store at full size, and prints how long each job takes.
 
-import cycles { Collection, Handle, Store }
+import cycles { Collection, Store }
 import random
 import ./support/checks { check, million }
+import ./support/drawing { Drawing, Object }
 import ./support/timing { compare_small_and_large, timed }
 
 // Returns the first object, which is the only one that's held.
-fn insert_chain(edit store: Store<Int>, length: Size, has_back_links: Bool) -> Handle<Int> {
+fn insert_chain(edit store: Store<Int>, length: Size, has_back_links: Bool) -> Object {
   first = store.insert(0)
   var last = first
   for n in 1..length {
@@ -59,58 +60,37 @@ fn restore_long_chain(length: Size) {
   check(store.count(last) == 1 and store.count(anchor) == 2, "the counts are given back")
 }
 
-fn insert_member(edit store: Store<Int>, group: Handle<Int>) -> Handle<Int> {
-  member = store.insert_under(group, 0)
-  store.link(member, group)
-  member
-}
-
-// Adds four objects: a group, its two boxes, and a connector between them.
-fn insert_group(edit store: Store<Int>, page: Handle<Int>) -> Handle<Int> {
-  group = insert_member(edit store, page)
-  connector = insert_member(edit store, group)
-  for _ in 0..2 {
-    box = insert_member(edit store, group)
-    store.link(box, connector)
-    store.link(connector, box)
-  }
-
-  group
-}
-
 // Every group is on one page, and points back at it.
 fn replace_groups(objects: Size) {
-  var store = Store<Int>.new(1), rng = random.new(1)
-  page = store.insert(0)
-  var groups = List.filled_by(objects / 4, _ => insert_group(edit store, page))
+  var drawing = Drawing.new(), rng = random.new(1)
+  page = drawing.page
+  var groups = List.filled_by(objects / 4, _ => drawing.insert_connected_group(page))
   rounds = 250_000
   timed("Discard, collect and redraw a group of 4 among {objects}", rounds, () => {
     for _ in 0..rounds {
       at = rng.below(groups.size)
-      store.unlink(page, groups[at])
-      check(store.collect() == Collection { examined: 4, freed: 4 }, "only the group is examined")
-      groups[at] = insert_group(edit store, page)
+      drawing.store.unlink(page, groups[at])
+      collection = drawing.store.collect()
+      check(collection == Collection { examined: 4, freed: 4 }, "only the group is examined")
+      groups[at] = drawing.insert_connected_group(page)
     }
   })
 
-  store.release(page)
+  drawing.store.release(page)
   timed("Collect that whole drawing", objects, () => {
-    check(store.collect().freed == objects + 1, "everything is freed")
+    check(drawing.store.collect().freed == objects + 1, "everything is freed")
   })
 }
 
-type Drawing { store: Store<Int>, page: Handle<Int> }
-
-fn Drawing.new(objects: Size) -> Drawing {
-  var store = Store<Int>.new(1)
-  page = store.insert(0)
-  for _ in 0..objects / 4 { _ = insert_group(edit store, page) }
-  Drawing { store, page }
+fn draw_groups(objects: Size) -> Drawing {
+  var drawing = Drawing.new()
+  for _ in 0..objects / 4 { _ = drawing.insert_connected_group(drawing.page) }
+  drawing
 }
 
 // Each group takes the last one's slots, so it's in the cache however large the drawing is.
 fn draw_and_collect_a_group(edit drawing: Drawing) {
-  group = insert_group(edit drawing.store, drawing.page)
+  group = drawing.insert_connected_group(drawing.page)
   drawing.store.unlink(drawing.page, group)
   check(drawing.store.collect().freed == 4, "the group is freed")
 }
@@ -162,6 +142,6 @@ fn main() {
   restore_long_chain(5 * million)
   replace_groups(1000)
   replace_groups(million)
-  compare_small_and_large("Small groups", Drawing.new, draw_and_collect_a_group)
+  compare_small_and_large("Small groups", draw_groups, draw_and_collect_a_group)
   random_tangle(million)
 }

@@ -1,35 +1,28 @@
 // Checks that no single step stalls as a large drawing is deleted a group at a time, and prints the
 // slowest.
 
-import cycles { Collection, Handle, Store }
+import cycles { Collection }
 import ./support/checks { check, million }
+import ./support/drawing { Drawing, Object }
 import ./support/timing { keep_best_time }
 
 const step_limit = 5ms
 
-type Drawing { store: Store<Int>, page: Handle<Int>, style: Handle<Int> }
-
 // The group and its three boxes each link to their owner and to the style.
-fn Drawing.insert_group(edit self) -> Handle<Int> {
-  group = @insert_member(@page)
-  for _ in 0..3 { _ = @insert_member(group) }
+fn insert_group(edit drawing: Drawing) -> Object {
+  group = drawing.insert_styled_member(drawing.page)
+  for _ in 0..3 { _ = drawing.insert_styled_member(group) }
   group
-}
-
-fn Drawing.insert_member(edit self, owner: Handle<Int>) -> Handle<Int> {
-  member = @store.insert_under(owner, 0)
-  @store.link(member, owner)
-  @store.link(member, @style)
-  member
 }
 
 // Each step's time is its best of three runs, so that a busy machine can't fail the test.
 fn delete_groups(group_count: Size, redraws: Bool) {
   var unlinks = List.filled(group_count, 1h), collections = copy unlinks, drawings = copy unlinks
   for _ in 0..3 {
-    var store = Store<Int>.new(1)
-    var drawing = Drawing { page: store.insert(0), style: store.insert(0), store }
-    for at, group in List.filled_by(group_count, _ => drawing.insert_group()) {
+    var drawing = Drawing.new()
+    style = drawing.store.insert(0)
+    drawing.styles = [style]
+    for at, group in List.filled_by(group_count, _ => insert_group(edit drawing)) {
       keep_best_time(edit unlinks[at], () => {
         check(drawing.store.unlink(drawing.page, group) == 0, "the unlink frees nothing")
       })
@@ -39,12 +32,12 @@ fn delete_groups(group_count: Size, redraws: Bool) {
         check(collection == Collection { examined: 4, freed: 4 }, "just the group is collected")
       })
 
-      keep_best_time(edit drawings[at], () => if redraws { _ = drawing.insert_group() })
+      keep_best_time(edit drawings[at], () => if redraws { _ = insert_group(edit drawing) })
     }
 
     left = if redraws { 4 * group_count } else { 0 }
     check(drawing.store.size() == left + 2, "the page, the style and any new groups are left")
-    check(drawing.store.referrers(drawing.style).size == left, "each of those links to the style")
+    check(drawing.store.referrers(style).size == left, "each of those links to the style")
   }
 
   check_steps("unlink among {group_count} groups", unlinks)

@@ -1,28 +1,22 @@
 // Checks that deleting and undoing stay cheap at full size, and prints how long each job takes.
 
-import cycles { Handle, Restoration, Store }
+import cycles { Restoration }
 import ./support/checks { check, million }
+import ./support/drawing { Drawing }
 import ./support/timing { compare_small_and_large, timed }
 
-// A held page, with a style and boxes under it. Each box links to the page and to the style.
-type Drawing { store: Store<Int>, page: Handle<Int>, style: Handle<Int>, boxes: List<Handle<Int>> }
-
-fn Drawing.new(size: Size) -> Drawing {
-  var store = Store<Int>.new(1)
-  page = store.insert(0)
-  style = store.insert_under(page, 0)
-  boxes = List.filled_by(size, n => store.insert_under(page, n))
-  for box in boxes {
-    store.link(box, page)
-    store.link(box, style)
-  }
-
-  Drawing { store, page, style, boxes }
+// The page has one style and the boxes under it. Each box links to the page and to the style.
+fn draw_styled_boxes(count: Size) -> Drawing {
+  var drawing = Drawing.new()
+  drawing.add_styles(1)
+  drawing.boxes = List.filled_by(count, _ => drawing.insert_styled_member(drawing.page))
+  drawing
 }
 
 fn cut_boxes_and_their_style() {
   start = Clock.monotonic()
-  var Drawing { store, page, style, boxes } = Drawing.new(million)
+  var Drawing { store, page, styles, boxes, .. } = draw_styled_boxes(million)
+  style = styles[0]
   timed("Find a box's referrers, cut it, restore it and collect", 100_000, () => {
     for at in 0..million by 10 {
       check(store.referrers(boxes[at]) == [page], "only the page points at a box")
@@ -50,25 +44,27 @@ fn cut_boxes_and_their_style() {
 
 // This has much that a small cut mustn't pay for: open cuts, links to the style that are gone,
 // links from the style to itself, and a record that was once long.
-fn Drawing.cluttered(size: Size) -> Drawing {
-  var Drawing { store, page, style, boxes } = Drawing.new(size)
+fn draw_clutter(box_count: Size) -> Drawing {
+  var drawing = draw_styled_boxes(box_count)
+  edit store = drawing.store
+  style = drawing.styles[0]
   store.record_freed(true)
-  for box in boxes {
+  for box in drawing.boxes {
     _ = store.cut([box])
     store.unlink(box, style)
-    store.unlink(box, page)
+    store.unlink(box, drawing.page)
     store.link(style, style)
     store.release(store.insert(0))
   }
 
   _ = store.take_freed()
-  Drawing { store, page, style, boxes }
+  drawing
 }
 
 fn make_small_cuts(edit drawing: Drawing) {
   edit store = drawing.store
   check(store.referrers(drawing.page).is_empty(), "nothing points at the page")
-  check(store.restore(store.cut([drawing.style])).restored == 1, "the page's link is restored")
+  check(store.restore(store.cut(drawing.styles)).restored == 1, "the page's link is restored")
   box = store.insert_under(drawing.page, 0)
   store.discard(store.cut([box]))
   check(store.take_freed() == [box], "the box is recorded")
@@ -76,5 +72,5 @@ fn make_small_cuts(edit drawing: Drawing) {
 
 fn main() {
   cut_boxes_and_their_style()
-  compare_small_and_large("Small cuts", Drawing.cluttered, make_small_cuts)
+  compare_small_and_large("Small cuts", draw_clutter, make_small_cuts)
 }
