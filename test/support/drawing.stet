@@ -20,11 +20,30 @@ pub fn Drawing.new() -> Drawing {
   Drawing { page: store.insert(0), store }
 }
 
+pub fn Drawing.with_large_page() -> Drawing {
+  var drawing = Drawing.new()
+  drawing.insert_boxes(drawing.page, 1_040_000)
+  drawing
+}
+
+pub fn Drawing.with_large_groups() -> Drawing {
+  var drawing = Drawing.new()
+  for _ in 0..10_000 { _ = drawing.insert_plain_group(100) }
+  drawing
+}
+
 // A box has one link, from its owner.
 pub fn Drawing.insert_box(edit self, owner: Object) -> Object { @store.insert_under(owner, 0) }
 
 pub fn Drawing.insert_boxes(edit self, owner: Object, count: Size) {
   for _ in 0..count { _ = @insert_box(owner) }
+}
+
+// Adds a group under the page, with boxes under it. Nothing links back.
+pub fn Drawing.insert_plain_group(edit self, box_count: Size) -> Object {
+  group = @insert_box(@page)
+  @insert_boxes(group, box_count)
+  group
 }
 
 // A member is a box that links back to its owner.

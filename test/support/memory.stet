@@ -1,8 +1,10 @@
-// Reads how much memory the script is using.
+// Reads how much memory the script is using, and how a trim changes that.
 
 import runtime
 import tasks
 import unix { Process }
+import ./checks { check }
+import ./drawing { Drawing }
 
 pub const megabyte = 1_000_000
 
@@ -28,4 +30,19 @@ pub fn memory_to_compare(limit: Int) -> Int {
 pub fn peak_memory() -> Int {
   :ok(_, _, peak) = Process.resource_usage() else panic("there's no peak to read")
   peak
+}
+
+// Trims a drawing, and checks that no more than `most_megabytes` is in use beyond the earlier
+// reading `before`. That limit includes 2 MB for noise.
+pub fn trim_within(edit drawing: Drawing, job: Str, before: Int, most_megabytes: Int) {
+  drawing.store.trim()
+  growth = memory_to_compare(before + most_megabytes * megabyte) - before
+  Console.print("{job}: {before / megabyte} MB before, and {growth / 1000} kB more after the trim")
+  check(growth <= most_megabytes * megabyte, "it's at most {most_megabytes} MB larger")
+  check_is_open(drawing)
+}
+
+// Call this after a reading, so that the drawing can't have been dropped before it.
+pub fn check_is_open(drawing: Drawing) {
+  check(drawing.store.has(drawing.page), "the drawing is still open")
 }
