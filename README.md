@@ -93,7 +93,7 @@ Objects never move, so a trim only drops the slots above the last one in use. It
 - 12 bytes for each handle in the record, and for each link that an open cut could still restore.
 - Room to grow by up to one object in 512, so that your next edit seldom has to copy the drawing.
 
-These are from test/trim.stet and test/trim_older.stet, where each import is a million objects with Int values. They vary by 2 MB or so.
+These are from test/trim_imports.stet and test/trim_growth.stet, where each import is a million objects with Int values. They vary by 2 MB or so.
 
 | Deleted import | Before the trim | After |
 |-|-|-|
@@ -188,7 +188,7 @@ The claims are in cycles.stet and proved.stet. They speak of a plain list of hol
 - That a restore near the limit doesn't panic, and is refused just when a count would end up above it (cycles.tests). That a restore leaves for `collect` a dead cycle that its own links complete.
 - That the cost of a small cut doesn't grow with the drawing or the open cuts (test/undo.stet), and that an ended cut leaves nothing behind (cuts.tests).
 - That no single small collection stalls. test/stalls.stet times each step among one and four million objects, and tests/costs.tests limits what each allocates in random drawings.
-- How much memory a trim gives back or adds, and how long it takes. test/trim.stet and test/trim_older.stet have fixed cases, and test/trim_random.stet has random drawings and imports.
+- How much memory a trim gives back or adds, and how long it takes. test/trim_imports.stet and test/trim_growth.stet have fixed cases, and test/trim_random.stet has random drawings and imports.
 - That a value's cleanup runs in the call that frees it, and that blocks and tables are used again.
 - That a copy of a store keeps its number, knows the earlier handles and cuts, and is independent of the original.
 - That a program which imports the package can compare handles and cuts, and that handles of different numbers are different keys (test/importer.sh).

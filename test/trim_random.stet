@@ -1,14 +1,12 @@
 // Checks the rules about a trim's memory on random drawings. To try more of them than the gate
 // does, give the first seed and the number of seeds as arguments.
 
-import cycles { Handle, Store }
 import random
 import ./support/checks { check }
-import ./support/memory { megabyte, memory_in_use, memory_to_compare }
+import ./support/drawing { Drawing, Object }
+import ./support/memory { check_is_open, megabyte, memory_in_use, memory_to_compare }
 
 const noise = 2 * megabyte
-
-type Object = Handle<Int>
 
 // How much room a drawing has to spare depends on what was last done with it.
 type History = drawn | trimmed | trimmed_and_grown | copied
@@ -32,7 +30,7 @@ fn pick_size(edit rng: random.Rng, low_bits: Int, high_bits: Int) -> Size {
   pick(edit rng, [power, power - power / 100, power + rng.below(power)])
 }
 
-fn Plan.draw(edit rng: random.Rng) -> Plan {
+fn Plan.pick(edit rng: random.Rng) -> Plan {
   box_count = pick_size(edit rng, 17, 18)
   Plan {
     box_count,
@@ -44,29 +42,16 @@ fn Plan.draw(edit rng: random.Rng) -> Plan {
   }
 }
 
-type Drawing {
-  plan: Plan,
-  store: Store<Int>,
-  page: Object,
-  styles: List<Object> = [],
-  groups: List<Object> = [],
-  boxes: List<Object> = [],
-}
-
-fn Drawing.new(plan: Plan) -> Drawing {
-  var store = Store<Int>.new(1)
-  var drawing = Drawing { plan, page: store.insert(0), store }
-  for _ in 0..plan.style_count {
-    drawing.styles.push(drawing.store.insert_under(drawing.page, 0))
-  }
-
-  while drawing.boxes.size < plan.box_count { drawing.add_box() }
-  match plan.history {
+fn Plan.draw(self) -> Drawing {
+  var drawing = Drawing.new()
+  drawing.add_styles(@style_count)
+  while drawing.boxes.size < @box_count { @add_box(edit drawing) }
+  match @history {
     :drawn => {}
-    :trimmed => _ = drawing.trim()
+    :trimmed => _ = trim_within_a_twentieth(edit drawing)
     :trimmed_and_grown => {
-      _ = drawing.trim()
-      for _ in 0..plan.box_count / 200 { drawing.add_box() }
+      _ = trim_within_a_twentieth(edit drawing)
+      for _ in 0..@box_count / 200 { @add_box(edit drawing) }
     }
     :copied => {
       var snapshot = copy drawing.store
@@ -77,31 +62,27 @@ fn Drawing.new(plan: Plan) -> Drawing {
   drawing
 }
 
-fn Drawing.add_box(edit self) {
-  n = @boxes.size
-  if n % @plan.group_size == 0 { @groups.push(@store.insert_under(@page, 0)) }
-  @boxes.push(@insert_box(@groups[n / @plan.group_size], n, @plan.styles_per_box))
+fn Plan.add_box(self, edit drawing: Drawing) {
+  n = drawing.boxes.size
+  if n % @group_size == 0 { drawing.groups.push(drawing.insert_box(drawing.page)) }
+  box = @insert_box(edit drawing, drawing.groups[n / @group_size])
+  drawing.link_to_next_styles(box, n, @styles_per_box)
+  drawing.boxes.push(box)
 }
 
-fn Drawing.insert_box(edit self, owner: Object, n: Int, style_count: Size) -> Object {
-  box = @store.insert_under(owner, 0)
-  if @plan.has_back_links { @store.link(box, owner) }
-  for k in 0..style_count {
-    @store.link(box, @styles[(n * style_count + k) % @styles.size])
-  }
-
-  box
+fn Plan.insert_box(self, edit drawing: Drawing, owner: Object) -> Object {
+  if @has_back_links { drawing.insert_member(owner) } else { drawing.insert_box(owner) }
 }
 
 // Returns the memory that's in use afterward.
-fn Drawing.trim(edit self) -> Int {
+fn trim_within_a_twentieth(edit drawing: Drawing) -> Int {
   found = memory_in_use()
   limit = found + found / 20 + noise
-  @store.trim()
+  drawing.store.trim()
   left = memory_to_compare(limit)
   Console.print("  A trim finds {found / 1000} kB, and leaves {left / 1000} kB")
   check(left <= limit, "a trim adds no more than a twentieth")
-  check(@store.has(@page), "the drawing is still open")
+  check_is_open(drawing)
   left
 }
 
@@ -117,7 +98,7 @@ data Import {
   is_restored: Bool,
 }
 
-fn Import.draw(edit rng: random.Rng) -> Import {
+fn Import.pick(edit rng: random.Rng) -> Import {
   Import {
     size: pick_size(edit rng, 12, 17),
     is_in_groups: rng.chance(0.5),
@@ -129,68 +110,73 @@ fn Import.draw(edit rng: random.Rng) -> Import {
 }
 
 // Returns all that it adds.
-fn Drawing.import_boxes(edit self, job: Import) -> List<Object> {
-  layer = @store.insert_under(@page, 0)
+fn Import.add_to(self, edit drawing: Drawing, plan: Plan) -> List<Object> {
+  layer = drawing.insert_box(drawing.page)
   var added: List<Object> = [layer]
-  for n in 0..job.size {
-    owner = if job.is_in_groups { @groups[n % @groups.size] } else { layer }
-    box = @insert_box(owner, n, job.styles_per_box)
-    for k in 0..job.links_from_older_boxes { @store.link(@boxes[(2 * n + k) % @boxes.size], box) }
+  for n in 0..@size {
+    owner = if @is_in_groups { drawing.groups[n % drawing.groups.size] } else { layer }
+    box = plan.insert_box(edit drawing, owner)
+    drawing.link_to_next_styles(box, n, @styles_per_box)
+    for k in 0..@links_from_older_boxes {
+      drawing.store.link(drawing.boxes[(2 * n + k) % drawing.boxes.size], box)
+    }
+
     added.push(box)
   }
 
   added
 }
 
-fn Drawing.cut_styles(edit self, job: Import) {
-  cuts = match job.cutting {
+fn Import.cut_styles(self, edit drawing: Drawing) {
+  edit store = drawing.store
+  cuts = match @cutting {
     :nothing => []
-    :all_styles => [@store.cut(@styles)].list()
-    :each_style => @styles.map(style => @store.cut([style]))
-    :every_other_style => @styles.chunks(2).map(pair => @store.cut(pair[..1]))
+    :all_styles => [store.cut(drawing.styles)].list()
+    :each_style => drawing.styles.map(style => store.cut([style]))
+    :every_other_style => drawing.styles.chunks(2).map(pair => store.cut(pair[..1]))
   }
 
-  if job.is_restored {
-    for cut in cuts { @store.restore(cut) }
+  if @is_restored {
+    for cut in cuts { store.restore(cut) }
   }
 }
 
 fn memory_without_import(plan: Plan, job: Import) -> Int {
-  var drawing = Drawing.new(plan)
-  drawing.cut_styles(job)
-  drawing.trim()
+  var drawing = plan.draw()
+  job.cut_styles(edit drawing)
+  trim_within_a_twentieth(edit drawing)
 }
 
 // This is trimmed too, so that the import isn't credited with the room that lists take as they
 // grow.
 fn memory_with_import(plan: Plan, job: Import) -> Int {
-  var drawing = Drawing.new(plan)
-  _ = drawing.import_boxes(job)
-  drawing.cut_styles(job)
-  drawing.trim()
+  var drawing = plan.draw()
+  _ = job.add_to(edit drawing, plan)
+  job.cut_styles(edit drawing)
+  trim_within_a_twentieth(edit drawing)
 }
 
 fn check_import(plan: Plan, job: Import) {
   plain = memory_without_import(plan, job)
   taken = memory_with_import(plan, job) - plain
-  var drawing = Drawing.new(plan)
-  var added = drawing.import_boxes(job)
-  drawing.cut_styles(job)
+  var drawing = plan.draw()
+  var added = job.add_to(edit drawing, plan)
+  job.cut_styles(edit drawing)
   drawing.store.discard(drawing.store.cut(added.take()))
   drawing.store.collect()
-  _ = drawing.trim()
+  _ = trim_within_a_twentieth(edit drawing)
   most_kept = taken / 4 + noise
   kept = memory_to_compare(plain + most_kept) - plain
   Console.print("  The import took {taken / 1000} kB, and {kept / 1000} kB of that is kept")
   check(kept <= most_kept, "at least three quarters of the import comes back")
-  check(drawing.store.has(drawing.page), "the drawing is still open")
+  check_is_open(drawing)
 }
 
 fn main() {
   first = Env.args().get(0)?.to_int() else 0
   for seed in first..first + (Env.args().get(1)?.to_int() else 30) {
     var rng = random.new(seed)
-    var (plan, job) = (Plan.draw(edit rng), Import.draw(edit rng))
+    var (plan, job) = (Plan.pick(edit rng), Import.pick(edit rng))
 
     // A trim that adds a little for each older link only shows with a small import in a large
     // drawing.
