@@ -16,7 +16,7 @@ import ./arena { Arena, Handle, Slot, are_below }
 import ./cuts {
   Selected, has_no_repeats, just_one_selected, links_taken, one_more_selected, times_selected,
 }
-import ./links { Links, Overflow, count_link, inline_capacity, spare_cells_are_the_source }
+import ./links { Links, Overflow, count_link, inline_capacity, unused_cells_are_the_object }
 import ./marks { Mark, Meaning, blank, mark_of, only_suspects_differ }
 import ./model {
   Model, as_many_is_all, cycles_stay, cycles_still_stay, every_slot, examined_is_closed,
@@ -31,7 +31,7 @@ import ./suspects { Suspects, is_change_of_one, keep_suspects, mark_suspects }
 type Node {
   count: u32 = 0,  // All of the references to the object. It's 0 in a vacant slot.
   holds: u32 = 0,  // Those of them that come from outside the store.
-  links: Links,
+  links: Links,    // Its peers are the object's targets.
 }
 
 pub type Graph {
@@ -223,7 +223,7 @@ inline fn Graph.drop_link(edit self, source: Slot, target: Slot) -> Bool {
   }
 
   proof count_of_positive(targets_of(@nodes, @overflow, source), target)
-  if not @nodes[source].links.remove(edit @overflow, source, target) { return false }
+  if not @nodes[source].links.remove(edit @overflow, object: source, peer: target) { return false }
   prove @referrers.links_between(source, target) > 0
   @referrers.remove(source, target)
   decrement(edit @nodes, edit @marks, edit @suspects, edit @pending, target)
@@ -294,7 +294,7 @@ inline fn Graph.decrement_targets(edit self, source: Slot) {
   claim @has_decremented(old self, targets_of(old @nodes, @overflow, source))
 
   links = @nodes[source].links
-  spec targets = links.targets(@overflow)
+  spec targets = links.peers(@overflow)
   prove links.is_kept_in(@overflow)
   links.each(@overflow, (_done, target) => {
     invariant 0 <= _done <= targets.size and @has_decremented(old self, targets[.._done])

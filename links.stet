@@ -1,4 +1,6 @@
-// The objects that one object points at. A target may be there several times, and there's no order.
+// One object's links in one direction. Its peers are the objects at their other ends, so they're
+// its targets in graph.stet, and its sources in referrers.stet. A peer may be there several times,
+// and there's no order.
 //
 // Most objects have a few links, which are kept inline. A group's are in one block of a shared
 // pool, which is a cache miss away. More than that go in a hash table, so that taking one member
@@ -21,12 +23,12 @@ pub type Place = cells | block | table
 
 pub type Links {
   pub readonly place: Place = :cells,
-  pub readonly size: u8 = 0,  // With a table, this just stays at `max_block`.
-  capacity: u8 = 0,           // This is only used with a block.
-  pub readonly source: ProofOnly<Slot>,
+  pub readonly size: u8 = 0,             // With a table, this just stays at `max_block`.
+  capacity: u8 = 0,                      // This is only used with a block.
+  pub readonly object: ProofOnly<Slot>,  // Whose links these are.
 
-  // The targets, and then the source's own slot in each spare cell, so that a traversal can go
-  // through them all. If the targets are elsewhere, the first two cells are the halves of their
+  // The peers, and then the object's own slot in each unused cell, so that a traversal can go
+  // through them all. If the peers are elsewhere, the first two cells are the halves of their
   // position.
   pub readonly cells: [Slot; inline_capacity],
 }
@@ -41,7 +43,7 @@ pub type Links {
 pub type Overflow {
   pool: List<Slot> = [],
   vacant_blocks: List<Pile<Size>> = [],  // Where they start, with a list for each capacity.
-  tables: List<Map<Slot, u32>> = [],     // Each has the number of links to each target.
+  tables: List<Map<Slot, u32>> = [],     // Each has the number of links to each peer.
   vacant_tables: Pile<Size> = Pile.new(),
 
   // Whose each cell of the pool is, and each table. Nothing can have two owners, which is why a
@@ -59,8 +61,8 @@ pub type Overflow {
     owns(@table_owners, position, 1, :vacant(0, at))
   }
 
-pub fn Links.new(source: Slot) -> Links {
-  Links { source: proof_only(source), cells: [source; inline_capacity] }
+pub fn Links.new(object: Slot) -> Links {
+  Links { object: proof_only(object), cells: [object; inline_capacity] }
 }
 
 pub fn Overflow.new() -> Overflow { Overflow {} }
@@ -91,7 +93,7 @@ pub fn Links.block(self, overflow: Overflow) -> [Slot] {
   require @place is :block
   proved require @is_kept_in(overflow)
   claim never panics
-  claim result == @targets(overflow)
+  claim result == @peers(overflow)
 
   overflow.pool[@position()..@position() + @size]
 }
@@ -104,60 +106,60 @@ pub fn Links.prefetch(self, overflow: Overflow) {
   overflow.pool.prefetch(@position() + @size - 1)
 }
 
-pub inline fn Links.add(edit self, edit overflow: Overflow, target: Slot) {
+pub inline fn Links.add(edit self, edit overflow: Overflow, peer: Slot) {
   proved require @is_kept_in(overflow)
-  proved require @targets(overflow).count_of(target) < 0xffff_ffff
+  proved require @peers(overflow).count_of(peer) < 0xffff_ffff
   claim never panics
   claim @is_edit_of(old self, overflow, old overflow)
-  claim is_one_more(@targets(overflow), (old self).targets(old overflow), target)
+  claim is_one_more(@peers(overflow), (old self).peers(old overflow), peer)
 
   if @place is :cells and @size < inline_capacity {
-    @cells[@size] = target
+    @cells[@size] = peer
     @size += 1
   } else if @place is :block and @size < @capacity {
-    overflow.pool[@position() + @size] = target
+    overflow.pool[@position() + @size] = peer
     @size += 1
   } else {
-    @grow_and_add(edit overflow, target)
+    @grow_and_add(edit overflow, peer)
   }
 }
 
-fn Links.grow_and_add(edit self, edit overflow: Overflow, target: Slot) {
+fn Links.grow_and_add(edit self, edit overflow: Overflow, peer: Slot) {
   proved require @is_kept_in(overflow)
   proved require @place is :table or @size == max(@capacity, inline_capacity)
-  proved require @targets(overflow).count_of(target) < 0xffff_ffff
+  proved require @peers(overflow).count_of(peer) < 0xffff_ffff
   claim never panics
   claim @is_edit_of(old self, overflow, old overflow)
-  claim is_one_more(@targets(overflow), (old self).targets(old overflow), target)
+  claim is_one_more(@peers(overflow), (old self).peers(old overflow), peer)
 
   if @place is :block and @size == max_block { @move_to_table(edit overflow) }
   if @place is :table {
-    add_to_table(edit overflow.tables[@position()], target)
+    add_to_table(edit overflow.tables[@position()], peer)
   } else {
-    @move_to_larger_block(edit overflow, target)
+    @move_to_larger_block(edit overflow, peer)
   }
 }
 
-inline fn add_to_table(edit table: Map<Slot, u32>, target: Slot) {
-  proved require listed(table).count_of(target) < 0xffff_ffff
+inline fn add_to_table(edit table: Map<Slot, u32>, peer: Slot) {
+  proved require listed(table).count_of(peer) < 0xffff_ffff
   claim never panics
-  claim is_one_more(listed(table), listed(old table), target)
+  claim is_one_more(listed(table), listed(old table), peer)
   claim if has_no_zeros(old table) { has_no_zeros(table) }
 
   proof listed_counts(table)
-  table.get_or_insert(target, 0) += 1
+  table.get_or_insert(peer, 0) += 1
   proof listed_counts(table)
 }
 
 // The new link takes the first of the new cells.
-inline fn Links.move_to_larger_block(edit self, edit overflow: Overflow, target: Slot) {
+inline fn Links.move_to_larger_block(edit self, edit overflow: Overflow, peer: Slot) {
   proved require @is_kept_in(overflow)
   proved require @place is not :table and @size == max(@capacity, inline_capacity) < max_block
   claim @is_edit_of(old self, overflow, old overflow)
-  claim @targets(overflow) == (old self).targets(old overflow) + [target]
+  claim @peers(overflow) == (old self).peers(old overflow) + [peer]
 
   capacity = @capacity + block_step
-  start = overflow.take_block(capacity, @source)
+  start = overflow.take_block(capacity, @object)
   if @place is :cells {
     overflow.pool[start..start + inline_capacity].copy_from(@cells)
   } else {
@@ -165,7 +167,7 @@ inline fn Links.move_to_larger_block(edit self, edit overflow: Overflow, target:
     overflow.give_back(self)
   }
 
-  overflow.pool[start + @size] = target
+  overflow.pool[start + @size] = peer
   @set_position(start)
   @place = :block
   @capacity = capacity
@@ -175,166 +177,166 @@ inline fn Links.move_to_larger_block(edit self, edit overflow: Overflow, target:
 fn Links.move_to_table(edit self, edit overflow: Overflow) {
   proved require @is_kept_in(overflow) and @place is :block and @size == max_block
   claim @is_edit_of(old self, overflow, old overflow) and @place is :table
-  claim every target: Slot {
-    @targets(overflow).count_of(target) == (old self).targets(old overflow).count_of(target)
+  claim every peer: Slot {
+    @peers(overflow).count_of(peer) == (old self).peers(old overflow).count_of(peer)
   }
 
   var table = Map<Slot, u32>()
   block = @block(overflow)
-  for at, target in block {
+  for at, peer in block {
     invariant every other: Slot { listed(table).count_of(other) == block[..at].count_of(other) }
 
-    add_to_table(edit table, target)
+    add_to_table(edit table, peer)
   }
 
   overflow.give_back(self)
-  @set_position(overflow.keep_table(table, @source))
+  @set_position(overflow.keep_table(table, @object))
   @place = :table
 }
 
-// Removes one link to the target, or returns false if there's none.
-pub fn Links.remove(edit self, edit overflow: Overflow, source: Slot, target: Slot) -> Bool {
-  proved require @is_kept_in(overflow) and source == @source
-  claim result == (old self).targets(old overflow).has(target)
+// Removes one link to the peer, or returns false if there's none.
+pub fn Links.remove(edit self, edit overflow: Overflow, object: Slot, peer: Slot) -> Bool {
+  proved require @is_kept_in(overflow) and object == @object
+  claim result == (old self).peers(old overflow).has(peer)
   claim if result {
     @is_edit_of(old self, overflow, old overflow)
-      and is_one_more((old self).targets(old overflow), @targets(overflow), target)
+      and is_one_more((old self).peers(old overflow), @peers(overflow), peer)
   } else {
     identical(self, old self) and identical(overflow, old overflow)
   }
 
   match @place {
     :cells => {
-      at = @cells[..@size].find(target) else return false
+      at = @cells[..@size].find(peer) else return false
       @size -= 1
       @cells[at] = @cells[@size]
-      @cells[@size] = source
+      @cells[@size] = object
     }
     :block => {
       start = @position()
-      at = @block(overflow).find(target) else return false
+      at = @block(overflow).find(peer) else return false
       overflow.pool[start + at] = overflow.pool[start + @size - 1]
       if @size - 1 > inline_capacity {
         @size -= 1
       } else {
-        @clear(edit overflow, source)
+        @clear(edit overflow, object)
         @cells.copy_from(overflow.pool[start..start + inline_capacity])
         @size = inline_capacity
       }
     }
     :table => {
       edit table = overflow.tables[@position()]
-      if not remove_from_table(edit table, target) { return false }
-      if table.is_empty() { @clear(edit overflow, source) }
+      if not remove_from_table(edit table, peer) { return false }
+      if table.is_empty() { @clear(edit overflow, object) }
     }
   }
 
   true
 }
 
-inline fn remove_from_table(edit table: Map<Slot, u32>, target: Slot) -> Bool {
-  claim result == listed(old table).has(target)
+inline fn remove_from_table(edit table: Map<Slot, u32>, peer: Slot) -> Bool {
+  claim result == listed(old table).has(peer)
   claim if has_no_zeros(old table) { has_no_zeros(table) }
   claim if result {
-    is_one_more(listed(old table), listed(table), target)
+    is_one_more(listed(old table), listed(table), peer)
   } else {
     identical(table, old table)
   }
 
   proof listed_counts(table)
-  edit times = table.get(target) else return false
+  edit times = table.get(peer) else return false
   times -= 1
-  if times == 0 { table.swap_remove(target) }
+  if times == 0 { table.swap_remove(peer) }
   proof listed_counts(table)
   true
 }
 
-pub inline fn Links.clear(edit self, edit overflow: Overflow, source: Slot) {
-  proved require @is_kept_in(overflow) and source == @source
-  claim @is_edit_of(old self, overflow, old overflow) and @targets(overflow).is_empty()
+pub inline fn Links.clear(edit self, edit overflow: Overflow, object: Slot) {
+  proved require @is_kept_in(overflow) and object == @object
+  claim @is_edit_of(old self, overflow, old overflow) and @peers(overflow).is_empty()
 
   if @place is not :cells { overflow.give_back(self) }
-  self = Links.new(source)
+  self = Links.new(object)
 }
 
 // Moves the links to another overflow, where they take no more room than they need. So they leave a
 // table that they've shrunk out of.
-pub fn Links.move_to(edit self, edit fresh: Overflow, edit stale: Overflow, source: Slot) {
-  proved require @is_kept_in(stale) and source == @source
+pub fn Links.move_to(edit self, edit fresh: Overflow, edit stale: Overflow, object: Slot) {
+  proved require @is_kept_in(stale) and object == @object
   claim never panics
-  claim @is_edit_of(old self, fresh, old fresh) and stale.keeps_all_but(@source, old stale)
-  claim has_same_targets(@targets(fresh), (old self).targets(old stale))
+  claim @is_edit_of(old self, fresh, old fresh) and stale.keeps_all_but(@object, old stale)
+  claim has_same_peers(@peers(fresh), (old self).peers(old stale))
 
-  if @place is :table { @leave_table(edit stale, source) }
+  if @place is :table { @leave_table(edit stale, object) }
   match @place {
     :cells => {}
     :block => {
       capacity = Int(@size).round_up(block_step)
-      start = fresh.take_block(capacity, @source)
+      start = fresh.take_block(capacity, @object)
       fresh.pool[start..start + @size].copy_from(@block(stale))
       @set_position(start)
       @capacity = u8(capacity)
     }
     :table => {
       table = replace(edit stale.tables[@position()], Map())
-      @set_position(fresh.keep_table(table, @source))
+      @set_position(fresh.keep_table(table, @object))
     }
   }
 }
 
 // Moves the links out of their table, if a block or the cells would take less room.
-fn Links.leave_table(edit self, edit overflow: Overflow, source: Slot) {
-  proved require @is_kept_in(overflow) and @place is :table and source == @source
+fn Links.leave_table(edit self, edit overflow: Overflow, object: Slot) {
+  proved require @is_kept_in(overflow) and @place is :table and object == @object
   claim never panics
   claim @is_edit_of(old self, overflow, old overflow)
-  claim has_same_targets(@targets(overflow), (old self).targets(old overflow))
+  claim has_same_peers(@peers(overflow), (old self).peers(old overflow))
 
   table = overflow.tables[@position()]
   if not is_smaller_as_list(table) { return }
   proof listed_counts(table)
-  targets = list_of(table)
-  @clear(edit overflow, source)
-  @add_all(edit overflow, targets)
+  peers = list_of(table)
+  @clear(edit overflow, object)
+  @add_all(edit overflow, peers)
 }
 
 // Whether a table's links would fit in a block, and take less room there. They may not if they have
-// few different targets. A table takes the room of at least 6 cells for each, and 12 more.
+// few different peers. A table takes the room of at least 6 cells for each, and 12 more.
 fn is_smaller_as_list(table: Map<Slot, u32>) -> Bool {
   table.size <= max_block
     and table.values().sum(times => Int(times)) <= min(max_block, 6 * table.size + 12)
 }
 
 fn list_of(table: Map<Slot, u32>) -> List<Slot> {
-  claim every target: Slot { result.count_of(target) == (table.get(target) else 0) }
+  claim every peer: Slot { result.count_of(peer) == (table.get(peer) else 0) }
 
-  var targets = List<Slot>()
+  var peers = List<Slot>()
   for next, times in table {
-    invariant every target: Slot {
-      targets.count_of(target) == if _rest.has(target) { 0 } else { table.get(target) else 0 }
+    invariant every peer: Slot {
+      peers.count_of(peer) == if _rest.has(peer) { 0 } else { table.get(peer) else 0 }
     }
 
-    targets.grow_by(times, next)
+    peers.grow_by(times, next)
   }
 
-  targets
+  peers
 }
 
 pub fn Links.add_all(edit self, edit overflow: Overflow, more: [Slot]) {
   proved require @is_kept_in(overflow)
-  proved require every target: Slot {
-    @targets(overflow).count_of(target) + more.count_of(target) <= 0xffff_ffff
+  proved require every peer: Slot {
+    @peers(overflow).count_of(peer) + more.count_of(peer) <= 0xffff_ffff
   }
 
   claim never panics
   claim @is_edit_of(old self, overflow, old overflow)
-  claim has_same_targets(@targets(overflow), (old self).targets(old overflow) + more)
+  claim has_same_peers(@peers(overflow), (old self).peers(old overflow) + more)
 
-  for done, target in more {
+  for done, peer in more {
     invariant @is_edit_of(old self, overflow, old overflow)
-    invariant has_same_targets(@targets(overflow), (old self).targets(old overflow) + more[..done])
+    invariant has_same_peers(@peers(overflow), (old self).peers(old overflow) + more[..done])
 
-    prove more[..done + 1].count_of(target) <= more.count_of(target)
-    @add(edit overflow, target)
+    prove more[..done + 1].count_of(peer) <= more.count_of(peer)
+    @add(edit overflow, peer)
   }
 }
 
@@ -344,8 +346,8 @@ pub inline fn Links.each<E>(self, overflow: Overflow, visit: fn(Int, Slot) fails
   proved require @is_kept_in(overflow)
 
   match @place {
-    :cells => for done, target in @cells[..@size] { visit(done, target) }
-    :block => for done, target in @block(overflow) { visit(done, target) }
+    :cells => for done, peer in @cells[..@size] { visit(done, peer) }
+    :block => for done, peer in @block(overflow) { visit(done, peer) }
     :table => {
       table = overflow.tables[@position()]
       spec entries = table.entry_list()
@@ -353,18 +355,18 @@ pub inline fn Links.each<E>(self, overflow: Overflow, visit: fn(Int, Slot) fails
       for at in 0..table.size {
         invariant done == spelled_out(entries[..at]).size
 
-        target = table.key_at(at)
+        peer = table.key_at(at)
         proof entry_is_spelled_out(entries, at)
         for repeat in 0..table.value_at(at) {
           invariant done == spelled_out(entries[..at]).size + repeat
 
-          prove done < @targets(overflow).size and @targets(overflow)[done] == target
-          visit(done, target)
+          prove done < @peers(overflow).size and @peers(overflow)[done] == peer
+          visit(done, peer)
           done = count_link(done)
         }
       }
 
-      prove done == @targets(overflow).size
+      prove done == @peers(overflow).size
     }
   }
 }
@@ -413,9 +415,9 @@ fn table_of(entries: [MapEntry<Slot, u32>], total: Size) -> Map<Slot, u32> {
 }
 
 // Returns where the block starts.
-fn Overflow.take_block(edit self, capacity: Size, source: ProofOnly<Slot>) -> Size {
+fn Overflow.take_block(edit self, capacity: Size, object: ProofOnly<Slot>) -> Size {
   proved require capacity % block_step == 0
-  claim owns(@cell_owners, result, capacity, :object(source))
+  claim owns(@cell_owners, result, capacity, :object(object))
   claim @vacant_blocks.size >= max(old @vacant_blocks.size, capacity / block_step + 1)
   claim @pool.size >= old @pool.size and every cell, owner in old @cell_owners {
     if owner is :object(_) {
@@ -433,14 +435,14 @@ fn Overflow.take_block(edit self, capacity: Size, source: ProofOnly<Slot>) -> Si
     @pool.size - capacity
   }
 
-  @cell_owners = proof_only(given_to(@cell_owners, start, capacity, :object(source)))
+  @cell_owners = proof_only(given_to(@cell_owners, start, capacity, :object(object)))
   start
 }
 
 // Returns the table's position.
-fn Overflow.keep_table(edit self, take table: Map<Slot, u32>, source: ProofOnly<Slot>) -> Size {
-  claim owns(@table_owners, result, 1, :object(source)) and identical(@tables[result], table)
-  claim @keeps_all_but(source, old self)
+fn Overflow.keep_table(edit self, take table: Map<Slot, u32>, object: ProofOnly<Slot>) -> Size {
+  claim owns(@table_owners, result, 1, :object(object)) and identical(@tables[result], table)
+  claim @keeps_all_but(object, old self)
 
   position = @vacant_tables.pop() else {
     @tables.push(Map())
@@ -448,7 +450,7 @@ fn Overflow.keep_table(edit self, take table: Map<Slot, u32>, source: ProofOnly<
   }
 
   @tables[position] = table
-  @table_owners = proof_only(given_to(@table_owners, position, 1, :object(source)))
+  @table_owners = proof_only(given_to(@table_owners, position, 1, :object(object)))
   position
 }
 
@@ -457,7 +459,7 @@ fn Overflow.keep_table(edit self, take table: Map<Slot, u32>, source: ProofOnly<
 fn Overflow.give_back(edit self, links: Links) {
   proved require links.is_kept_in(self) and links.place is not :cells
   claim not links.is_kept_in(self)
-  claim @keeps_all_but(links.source, old self) and @pool == old @pool
+  claim @keeps_all_but(links.object, old self) and @pool == old @pool
   claim if links.place is :block {
     every cell, owner in old @cell_owners {
       links.start() <= cell < links.start() + links.capacity or @cell_owners[cell] == owner

@@ -4,14 +4,13 @@
 // would have twice as much to bring into the cache.
 
 import ./arena { Slot }
-import ./links { Links, Overflow, count_link, counts_leave_room, has_same_targets }
+import ./links { Links, Overflow, count_link, counts_leave_room, has_same_peers }
 import ./shelf { Shelf }
 import ./spare { trim_list, trim_map }
 import ./tally { Run, Spares, Tally, fit_in, spell_out, times_in }
 
 pub type Referrers {
-  // These are stored backward, so what a Links calls its targets are the sources.
-  incoming: List<Links> = [],
+  incoming: List<Links> = [],  // Each target's links, whose peers are their sources.
   overflow: Overflow = Overflow.new(),
 
   // The rest of the sources, for each target that has more than fit in a block.
@@ -74,7 +73,7 @@ pub fn Referrers.remove(edit self, source: Slot, target: Slot) {
   }
 
   proof count_of_positive(@sources(target), source)
-  if @incoming[target].remove(edit @overflow, target, source) {
+  if @incoming[target].remove(edit @overflow, object: target, peer: source) {
     proof others_are_kept(@incoming, @overflow, old @incoming, old @overflow, target)
     return
   }
@@ -222,7 +221,7 @@ fn repack(edit incoming: [Links], edit overflow: Overflow) {
   claim never panics
   claim incoming.size == old incoming.size and are_kept_in(incoming, overflow)
   claim every target: Slot {
-    has_same_targets(
+    has_same_peers(
       sources_of(incoming, overflow, target),
       sources_of(old incoming, old overflow, target),
     )
@@ -265,11 +264,11 @@ spec fn Referrers.sources(self, target: Slot) -> [Slot] { sources_of(@incoming, 
 spec fn sources_of(incoming: [Links], overflow: Overflow, target: Slot) -> [Slot] {
   opaque
 
-  if target < incoming.size { incoming[target].targets(overflow) } else { [] }
+  if target < incoming.size { incoming[target].peers(overflow) } else { [] }
 }
 
 spec fn are_kept_in(incoming: [Links], overflow: Overflow) -> Bool {
-  every target, links in incoming { links.source == target and links.is_kept_in(overflow) }
+  every target, links in incoming { links.object == target and links.is_kept_in(overflow) }
 }
 
 spec fn Referrers.has_same_links(self, was: Referrers) -> Bool {
@@ -310,8 +309,8 @@ proof fn others_are_kept(
   }
 
   claim are_kept_in(incoming, overflow)
-  claim sources_of(incoming, overflow, target) == incoming[target].targets(overflow)
-  claim sources_of(earlier, earlier_overflow, target) == earlier[target].targets(earlier_overflow)
+  claim sources_of(incoming, overflow, target) == incoming[target].peers(overflow)
+  claim sources_of(earlier, earlier_overflow, target) == earlier[target].peers(earlier_overflow)
   claim every other: Slot {
     other == target
       or sources_of(incoming, overflow, other) == sources_of(earlier, earlier_overflow, other)

@@ -78,7 +78,7 @@ spec fn is_root(model: Model, marks: [Mark], slot: Slot) -> Bool {
 spec fn stores_links(nodes: [Node], overflow: Overflow, model: Model) -> Bool {
   every source: Slot {
     (if source < nodes.size {
-      nodes[source].links.source == source and nodes[source].links.is_kept_in(overflow)
+      nodes[source].links.object == source and nodes[source].links.is_kept_in(overflow)
     })
       and every target: Slot {
         targets_of(nodes, overflow, source).count_of(target) == model.links_between(source, target)
@@ -124,7 +124,7 @@ spec fn node_holds(nodes: [Node], slot: Slot) -> Int {
 }
 
 spec fn targets_of(nodes: [Node], overflow: Overflow, slot: Slot) -> [Slot] {
-  if slot < nodes.size { nodes[slot].links.targets(overflow) } else { [] }
+  if slot < nodes.size { nodes[slot].links.peers(overflow) } else { [] }
 }
 
 spec fn only_counts_differ(nodes: [Node], earlier: [Node]) -> Bool {

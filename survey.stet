@@ -109,7 +109,7 @@ fn survey(
   }
 }
 
-// It's faster to go through every cell than to guess how many are in use. The spare ones point at
+// It's faster to go through every cell than to guess how many are in use. The unused ones point at
 // this object, and so are added to its balance to make up for being subtracted.
 inline fn visit_cells(
   nodes: [Node],
@@ -131,7 +131,7 @@ inline fn visit_cells(
   marks[slot].add_references(Int(node.count) + inline_capacity - node.links.size)
   spec credited = marks
   spec cells = node.links.cells[..]
-  proof spare_cells_are_the_source(node.links, overflow)
+  proof unused_cells_are_the_object(node.links, overflow)
   proof targets_have_slots(nodes, overflow, model, slot)
   prove are_below(cells, nodes.size)
   for k in 0..inline_capacity {
@@ -158,7 +158,7 @@ inline fn visit_overflow(
   node = nodes[slot]
   marks[slot].add_references(node.count)
   spec credited = marks
-  spec targets = node.links.targets(overflow)
+  spec targets = node.links.peers(overflow)
   proof targets_have_slots(nodes, overflow, model, slot)
   if node.links.place is :block {
     follow_all(nodes, edit marks, edit on_trial, node.links.block(overflow))

@@ -52,7 +52,7 @@ fn Graph.subtract_internal_references(edit self) -> Size {
     proof one_more_source(@model, @on_trial[..at + 1], @on_trial[..at], source)
     spec before = @nodes
     links = @nodes[source].links
-    spec targets = links.targets(@overflow)
+    spec targets = links.peers(@overflow)
     links.each(@overflow, (_done, target) => {
       invariant 0 <= _done <= targets.size and has_added(@nodes, before, -1, targets[.._done])
       invariant unreferenced == emptied.size and lists_the_emptied(emptied, @nodes, @model)
@@ -141,7 +141,7 @@ inline fn restore_links(
   claim has_restored(nodes, marks, pending, old nodes, old marks, old pending, model, survivor)
 
   links = nodes[survivor].links
-  spec targets = links.targets(overflow)
+  spec targets = links.peers(overflow)
   proof targets_have_slots(nodes, overflow, model, survivor)
   links.each(overflow, (_done, target) => {
     invariant 0 <= _done <= targets.size and has_added(nodes, old nodes, 1, targets[.._done])

@@ -16,7 +16,7 @@ proof fn only_one_was_edited(
   require source < nodes.size == earlier_nodes.size
   require nodes[source].links.is_edit_of(earlier_nodes[source].links, overflow, earlier_overflow)
   require every target: Slot {
-    nodes[source].links.targets(overflow).count_of(target) == model.links_between(source, target)
+    nodes[source].links.peers(overflow).count_of(target) == model.links_between(source, target)
   }
 
   require every other in 0..nodes.size {

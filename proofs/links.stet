@@ -2,8 +2,8 @@
 
 part of links
 
-// The target of each link, in the order that `each` visits them.
-pub spec fn Links.targets(self, overflow: Overflow) -> [Slot] {
+// The peer of each link, in the order that `each` visits them.
+pub spec fn Links.peers(self, overflow: Overflow) -> [Slot] {
   match @place {
     :cells => @cells[..@size]
     :block => if @start() + @size <= overflow.pool.size {
@@ -15,10 +15,10 @@ pub spec fn Links.targets(self, overflow: Overflow) -> [Slot] {
   }
 }
 
-// Whether `more` has the links that `fewer` has, in any order, and one more to this target.
-pub spec fn is_one_more(more: [Slot], fewer: [Slot], target: Slot) -> Bool {
+// Whether `more` has the links that `fewer` has, in any order, and one more to this peer.
+pub spec fn is_one_more(more: [Slot], fewer: [Slot], peer: Slot) -> Bool {
   every other: Slot {
-    more.count_of(other) == fewer.count_of(other) + Int(other == target)
+    more.count_of(other) == fewer.count_of(other) + Int(other == peer)
   }
 }
 
@@ -34,10 +34,10 @@ spec fn spelled_out(entries: [MapEntry<Slot, u32>]) -> [Slot] {
   entries.flat_map(entry => copies(entry.key, entry.value))
 }
 
-spec fn copies(target: Slot, times: Int) -> [Slot] {
-  claim result.size == max(times, 0) and every slot in result { slot == target }
+spec fn copies(peer: Slot, times: Int) -> [Slot] {
+  claim result.size == max(times, 0) and every slot in result { slot == peer }
 
-  if times <= 0 { [] } else { copies(target, times - 1) + [target] }
+  if times <= 0 { [] } else { copies(peer, times - 1) + [peer] }
 }
 
 // A vacant block belongs to its entry in `vacant_blocks`, and a vacant table to its own entry.
@@ -64,29 +64,29 @@ spec fn given_to(owners: [Owner], start: Int, size: Int, owner: Owner) -> [Owner
   })
 }
 
-// Whether the source owns its block or its table, or else is in each of its spare cells.
+// Whether the object owns its block or its table, or else is in each of its unused cells.
 pub spec fn Links.is_kept_in(self, overflow: Overflow) -> Bool {
   match @place {
-    :cells => every at in @size..inline_capacity { @cells[at] == @source }
-    :block => owns(overflow.cell_owners, @start(), @capacity, :object(@source))
+    :cells => every at in @size..inline_capacity { @cells[at] == @object }
+    :block => owns(overflow.cell_owners, @start(), @capacity, :object(@object))
       and @capacity / block_step < overflow.vacant_blocks.size
-    :table => owns(overflow.table_owners, @start(), 1, :object(@source))
+    :table => owns(overflow.table_owners, @start(), 1, :object(@object))
       and has_no_zeros(overflow.tables[@start()])
   }
 }
 
 // Whether every other object still has the cells and tables that it had, with the same contents.
-pub spec fn Overflow.keeps_all_but(self, source: Slot, earlier: Overflow) -> Bool {
+pub spec fn Overflow.keeps_all_but(self, object: Slot, earlier: Overflow) -> Bool {
   @pool.size >= earlier.pool.size
     and @tables.size >= earlier.tables.size
     and @vacant_blocks.size >= earlier.vacant_blocks.size
     and (every at, owner in earlier.cell_owners {
-      if owner is :object(other) and other != source {
+      if owner is :object(other) and other != object {
         @cell_owners[at] == owner and @pool[at] == earlier.pool[at]
       }
     })
     and every at, owner in earlier.table_owners {
-      if owner is :object(other) and other != source {
+      if owner is :object(other) and other != object {
         @table_owners[at] == owner and identical(@tables[at], earlier.tables[at])
       }
     }
@@ -94,44 +94,42 @@ pub spec fn Overflow.keeps_all_but(self, source: Slot, earlier: Overflow) -> Boo
 
 // Whether these are still the same object's links, and no other object's were touched.
 pub spec fn Links.is_edit_of(self, was: Links, overflow: Overflow, earlier: Overflow) -> Bool {
-  @source == was.source and @is_kept_in(overflow) and overflow.keeps_all_but(@source, earlier)
+  @object == was.object and @is_kept_in(overflow) and overflow.keeps_all_but(@object, earlier)
 }
 
-// Whether these are still the same object's links to the same targets, wherever they're now kept.
+// Whether these are still the same object's links to the same peers, wherever they're now kept.
 pub spec fn Links.is_same_as(self, was: Links, overflow: Overflow, earlier: Overflow) -> Bool {
-  @source == was.source
+  @object == was.object
     and @is_kept_in(overflow)
-    and has_same_targets(@targets(overflow), was.targets(earlier))
+    and has_same_peers(@peers(overflow), was.peers(earlier))
 }
 
-pub spec fn has_same_targets(targets: [Slot], earlier: [Slot]) -> Bool {
-  every target: Slot { targets.count_of(target) == earlier.count_of(target) }
+pub spec fn has_same_peers(peers: [Slot], earlier: [Slot]) -> Bool {
+  every peer: Slot { peers.count_of(peer) == earlier.count_of(peer) }
 }
 
 proof fn listed_counts(table: Map<Slot, u32>) {
-  claim every target: Slot { listed(table).count_of(target) == (table.get(target) else 0) }
+  claim every peer: Slot { listed(table).count_of(peer) == (table.get(peer) else 0) }
 
-  prove every target: Slot { listed(table).count_of(target) == (table.get(target) else 0) } by {
-    spelled_out_counts(table.entry_list(), target)
+  prove every peer: Slot { listed(table).count_of(peer) == (table.get(peer) else 0) } by {
+    spelled_out_counts(table.entry_list(), peer)
   }
 }
 
-proof fn spelled_out_counts(entries: [MapEntry<Slot, u32>], target: Slot) {
+proof fn spelled_out_counts(entries: [MapEntry<Slot, u32>], peer: Slot) {
   require entries.all_distinct(entry => entry.key)
   claim every entry in entries {
-    if entry.key == target { spelled_out(entries).count_of(target) == entry.value }
+    if entry.key == peer { spelled_out(entries).count_of(peer) == entry.value }
   }
 
-  claim if every entry in entries { entry.key != target } {
-    spelled_out(entries).count_of(target) == 0
-  }
+  claim if every entry in entries { entry.key != peer } { spelled_out(entries).count_of(peer) == 0 }
 
   decreases entries.size
 
   if entries.last() is some(last) {
     rest = entries[..entries.size - 1]
-    spelled_out_counts(rest, target)
-    copies_count(last.key, last.value, target)
+    spelled_out_counts(rest, peer)
+    copies_count(last.key, last.value, peer)
   }
 }
 
@@ -144,22 +142,22 @@ proof fn entry_is_spelled_out(entries: [MapEntry<Slot, u32>], at: Int) {
   claim every k in start..end { spelled_out(entries)[k] == entries[at].key }
 }
 
-proof fn copies_count(target: Slot, times: Int, other: Slot) {
-  claim copies(target, times).count_of(other) == if other == target { max(times, 0) } else { 0 }
+proof fn copies_count(peer: Slot, times: Int, other: Slot) {
+  claim copies(peer, times).count_of(other) == if other == peer { max(times, 0) } else { 0 }
 }
 
-pub proof fn spare_cells_are_the_source(links: Links, overflow: Overflow) {
+pub proof fn unused_cells_are_the_object(links: Links, overflow: Overflow) {
   require links.place is :cells, links.is_kept_in(overflow)
   claim every slot: Slot {
-    spare = if slot == links.source { inline_capacity - links.size } else { 0 }
-    links.cells[..].count_of(slot) == links.targets(overflow).count_of(slot) + spare
+    unused = if slot == links.object { inline_capacity - links.size } else { 0 }
+    links.cells[..].count_of(slot) == links.peers(overflow).count_of(slot) + unused
   }
 }
 
 pub proof fn counts_leave_room(links: Links, overflow: Overflow) {
   require links.is_kept_in(overflow)
-  claim every target: Slot {
-    links.targets(overflow).count_of(target) + links.room() <= 0xffff_ffff
+  claim every peer: Slot {
+    links.peers(overflow).count_of(peer) + links.room() <= 0xffff_ffff
   }
 
   if links.place is :table { listed_counts(overflow.tables[links.start()]) }
