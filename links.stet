@@ -23,7 +23,7 @@ pub type Place = cells | block | table
 
 pub type Links {
   pub readonly place: Place = :cells,
-  pub readonly size: u8 = 0,             // With a table, this just stays at `max_block`.
+  pub readonly used_cells: u8 = 0,       // One for each link, unless they're in a table.
   capacity: u8 = 0,                      // This is only used with a block.
   pub readonly object: ProofOnly<Slot>,  // Whose links these are.
 
@@ -34,9 +34,10 @@ pub type Links {
 }
   // The links fit in the place where they are, and are only in a block if they don't fit inline.
   claim match @place {
-    :cells => @size <= inline_capacity and @capacity == 0
-    :block => inline_capacity < @size <= @capacity <= max_block and @capacity % block_step == 0
-    :table => @size == max_block
+    :cells => @used_cells <= inline_capacity and @capacity == 0
+    :block =>
+      inline_capacity < @used_cells <= @capacity <= max_block and @capacity % block_step == 0
+    :table => @used_cells == 0
   }
 
 // The links that don't fit inline. Every call on a Links has to be given the same one.
@@ -68,10 +69,12 @@ pub fn Links.new(object: Slot) -> Links {
 pub fn Overflow.new() -> Overflow { Overflow {} }
 
 // Whether one more link would be kept in a hash table.
-pub fn Links.needs_table(self) -> Bool { @size == max_block }
+pub fn Links.needs_table(self) -> Bool { @place is :table or @used_cells == max_block }
 
 // How many more links would fit without one.
-pub fn Links.room(self) -> u8 { max_block - @size }
+pub fn Links.room(self) -> u8 {
+  if @place is :table { 0 } else { max_block - @used_cells }
+}
 
 // Where the block starts in the pool, or which table it is.
 fn Links.position(self) -> Int {
@@ -95,15 +98,15 @@ pub fn Links.block(self, overflow: Overflow) -> [Slot] {
   claim never panics
   claim result == @peers(overflow)
 
-  overflow.pool[@position()..@position() + @size]
+  overflow.pool[@position()..@position() + @used_cells]
 }
 
-pub fn Links.prefetch(self, overflow: Overflow) {
-  proved require @is_kept_in(overflow) and @place is not :cells
+pub fn Links.prefetch_block(self, overflow: Overflow) {
+  proved require @is_kept_in(overflow) and @place is :block
   claim never panics
 
   overflow.pool.prefetch(@position())
-  overflow.pool.prefetch(@position() + @size - 1)
+  overflow.pool.prefetch(@position() + @used_cells - 1)
 }
 
 pub inline fn Links.add(edit self, edit overflow: Overflow, peer: Slot) {
@@ -113,12 +116,12 @@ pub inline fn Links.add(edit self, edit overflow: Overflow, peer: Slot) {
   claim @is_edit_of(old self, overflow, old overflow)
   claim is_one_more(@peers(overflow), (old self).peers(old overflow), peer)
 
-  if @place is :cells and @size < inline_capacity {
-    @cells[@size] = peer
-    @size += 1
-  } else if @place is :block and @size < @capacity {
-    overflow.pool[@position() + @size] = peer
-    @size += 1
+  if @place is :cells and @used_cells < inline_capacity {
+    @cells[@used_cells] = peer
+    @used_cells += 1
+  } else if @place is :block and @used_cells < @capacity {
+    overflow.pool[@position() + @used_cells] = peer
+    @used_cells += 1
   } else {
     @grow_and_add(edit overflow, peer)
   }
@@ -126,13 +129,13 @@ pub inline fn Links.add(edit self, edit overflow: Overflow, peer: Slot) {
 
 fn Links.grow_and_add(edit self, edit overflow: Overflow, peer: Slot) {
   proved require @is_kept_in(overflow)
-  proved require @place is :table or @size == max(@capacity, inline_capacity)
+  proved require @place is :table or @used_cells == max(@capacity, inline_capacity)
   proved require @peers(overflow).count_of(peer) < 0xffff_ffff
   claim never panics
   claim @is_edit_of(old self, overflow, old overflow)
   claim is_one_more(@peers(overflow), (old self).peers(old overflow), peer)
 
-  if @place is :block and @size == max_block { @move_to_table(edit overflow) }
+  if @place is :block and @used_cells == max_block { @move_to_table(edit overflow) }
   if @place is :table {
     add_to_table(edit overflow.tables[@position()], peer)
   } else {
@@ -154,7 +157,7 @@ inline fn add_to_table(edit table: Map<Slot, u32>, peer: Slot) {
 // The new link takes the first of the new cells.
 inline fn Links.move_to_larger_block(edit self, edit overflow: Overflow, peer: Slot) {
   proved require @is_kept_in(overflow)
-  proved require @place is not :table and @size == max(@capacity, inline_capacity) < max_block
+  proved require @place is not :table and @used_cells == max(@capacity, inline_capacity) < max_block
   claim @is_edit_of(old self, overflow, old overflow)
   claim @peers(overflow) == (old self).peers(old overflow) + [peer]
 
@@ -163,19 +166,19 @@ inline fn Links.move_to_larger_block(edit self, edit overflow: Overflow, peer: S
   if @place is :cells {
     overflow.pool[start..start + inline_capacity].copy_from(@cells)
   } else {
-    overflow.pool.copy_items(@position(), start, @size)
+    overflow.pool.copy_items(@position(), start, @used_cells)
     overflow.give_back(self)
   }
 
-  overflow.pool[start + @size] = peer
+  overflow.pool[start + @used_cells] = peer
   @set_position(start)
   @place = :block
   @capacity = capacity
-  @size += 1
+  @used_cells += 1
 }
 
 fn Links.move_to_table(edit self, edit overflow: Overflow) {
-  proved require @is_kept_in(overflow) and @place is :block and @size == max_block
+  proved require @is_kept_in(overflow) and @place is :block and @used_cells == max_block
   claim @is_edit_of(old self, overflow, old overflow) and @place is :table
   claim every peer: Slot {
     @peers(overflow).count_of(peer) == (old self).peers(old overflow).count_of(peer)
@@ -192,6 +195,7 @@ fn Links.move_to_table(edit self, edit overflow: Overflow) {
   overflow.give_back(self)
   @set_position(overflow.keep_table(table, @object))
   @place = :table
+  @used_cells = 0
 }
 
 // Removes one link to the peer, or returns false if there's none.
@@ -207,21 +211,21 @@ pub fn Links.remove(edit self, edit overflow: Overflow, object: Slot, peer: Slot
 
   match @place {
     :cells => {
-      at = @cells[..@size].find(peer) else return false
-      @size -= 1
-      @cells[at] = @cells[@size]
-      @cells[@size] = object
+      at = @cells[..@used_cells].find(peer) else return false
+      @used_cells -= 1
+      @cells[at] = @cells[@used_cells]
+      @cells[@used_cells] = object
     }
     :block => {
       start = @position()
       at = @block(overflow).find(peer) else return false
-      overflow.pool[start + at] = overflow.pool[start + @size - 1]
-      if @size - 1 > inline_capacity {
-        @size -= 1
+      overflow.pool[start + at] = overflow.pool[start + @used_cells - 1]
+      if @used_cells - 1 > inline_capacity {
+        @used_cells -= 1
       } else {
         @clear(edit overflow, object)
         @cells.copy_from(overflow.pool[start..start + inline_capacity])
-        @size = inline_capacity
+        @used_cells = inline_capacity
       }
     }
     :table => {
@@ -271,9 +275,9 @@ pub fn Links.move_to(edit self, edit fresh: Overflow, edit stale: Overflow, obje
   match @place {
     :cells => {}
     :block => {
-      capacity = Int(@size).round_up(block_step)
+      capacity = Int(@used_cells).round_up(block_step)
       start = fresh.take_block(capacity, @object)
-      fresh.pool[start..start + @size].copy_from(@block(stale))
+      fresh.pool[start..start + @used_cells].copy_from(@block(stale))
       @set_position(start)
       @capacity = u8(capacity)
     }
@@ -346,7 +350,7 @@ pub inline fn Links.each<E>(self, overflow: Overflow, visit: fn(Int, Slot) fails
   proved require @is_kept_in(overflow)
 
   match @place {
-    :cells => for done, peer in @cells[..@size] { visit(done, peer) }
+    :cells => for done, peer in @cells[..@used_cells] { visit(done, peer) }
     :block => for done, peer in @block(overflow) { visit(done, peer) }
     :table => {
       table = overflow.tables[@position()]

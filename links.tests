@@ -65,6 +65,18 @@ test "blocks and hash tables are given back when they empty, and are used again"
   expect pool_sizes.size == 1 and overflow.tables.size == Int(size > max_block)
 }
 
+test "links have no room left once they fill a block, or while they're in a table" {
+  var overflow = Overflow.new(), pair = Pair {}
+  for count in 0..100 {
+    expect pair.links.room() == max(max_block - count, 0)
+    expect pair.links.needs_table() == (count >= max_block)
+    pair.add(edit overflow, Slot(count))
+  }
+
+  for peer in 1..100 { pair.remove(edit overflow, Slot(peer)) }
+  expect pair.links.room() == 0 and pair.links.needs_table()
+}
+
 test "a table that has shrunk isn't freed with its last links, since it may once have been huge" {
   left = each(3, 100)
   var overflow = Overflow.new(), pair = Pair {}

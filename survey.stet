@@ -9,7 +9,7 @@
 part of graph
 
 // A block with more links than this is worth waiting for, since it brings in a group's members all
-// at once. Smaller ones are fetched while other objects are visited.
+// at once. So is a table. Smaller blocks are fetched while other objects are visited.
 const large_block = 8
 
 // Clears the suspects, and leaves on trial all of the garbage and perhaps some survivors. Returns
@@ -81,9 +81,10 @@ fn survey(
       next += 1
       node = nodes[slot]
       if node.links.place is not :cells {
-        node.links.prefetch(overflow)
         postponed.push(slot)
-        if node.links.size > large_block { break }
+        if node.links.place is :table { break }
+        node.links.prefetch_block(overflow)
+        if node.links.used_cells > large_block { break }
         continue
       }
 
@@ -128,7 +129,7 @@ inline fn visit_cells(
   }
 
   node = nodes[slot]
-  marks[slot].add_references(Int(node.count) + inline_capacity - node.links.size)
+  marks[slot].add_references(Int(node.count) + inline_capacity - node.links.used_cells)
   spec credited = marks
   spec cells = node.links.cells[..]
   proof unused_cells_are_the_object(node.links, overflow)

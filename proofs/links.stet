@@ -5,9 +5,9 @@ part of links
 // The peer of each link, in the order that `each` visits them.
 pub spec fn Links.peers(self, overflow: Overflow) -> [Slot] {
   match @place {
-    :cells => @cells[..@size]
-    :block => if @start() + @size <= overflow.pool.size {
-      overflow.pool[@start()..@start() + @size]
+    :cells => @cells[..@used_cells]
+    :block => if @start() + @used_cells <= overflow.pool.size {
+      overflow.pool[@start()..@start() + @used_cells]
     } else {
       []
     }
@@ -67,7 +67,7 @@ spec fn given_to(owners: [Owner], start: Int, size: Int, owner: Owner) -> [Owner
 // Whether the object owns its block or its table, or else is in each of its unused cells.
 pub spec fn Links.is_kept_in(self, overflow: Overflow) -> Bool {
   match @place {
-    :cells => every at in @size..inline_capacity { @cells[at] == @object }
+    :cells => every at in @used_cells..inline_capacity { @cells[at] == @object }
     :block => owns(overflow.cell_owners, @start(), @capacity, :object(@object))
       and @capacity / block_step < overflow.vacant_blocks.size
     :table => owns(overflow.table_owners, @start(), 1, :object(@object))
@@ -149,7 +149,7 @@ proof fn copies_count(peer: Slot, times: Int, other: Slot) {
 pub proof fn unused_cells_are_the_object(links: Links, overflow: Overflow) {
   require links.place is :cells, links.is_kept_in(overflow)
   claim every slot: Slot {
-    unused = if slot == links.object { inline_capacity - links.size } else { 0 }
+    unused = if slot == links.object { inline_capacity - links.used_cells } else { 0 }
     links.cells[..].count_of(slot) == links.peers(overflow).count_of(slot) + unused
   }
 }
