@@ -1,0 +1,104 @@
+// Gives back the memory that links no longer need, by moving them to a new overflow.
+
+part of links
+
+// Moves the links to another overflow, where they take no more room than they need. So they leave a
+// table that they've shrunk out of.
+pub fn Links.move_to(edit self, edit fresh: Overflow, edit stale: Overflow, object: Slot) {
+  proved require @is_kept_in(stale) and object == @object
+  claim never panics
+  claim @is_edit_of(old self, fresh, old fresh) and stale.keeps_all_but(@object, old stale)
+  claim has_same_peers(@peers(fresh), (old self).peers(old stale))
+
+  if @place is :table { @leave_table(edit stale, object) }
+  match @place {
+    :cells => {}
+    :block => {
+      capacity = Int(@used_cells).round_up(block_step)
+      start = fresh.take_block(capacity, @object)
+      fresh.pool[start..start + @used_cells].copy_from(@block(stale))
+      @set_position(start)
+      @capacity = u8(capacity)
+    }
+    :table => {
+      table = replace(edit stale.tables[@position()], Map())
+      @set_position(fresh.keep_table(table, @object))
+    }
+  }
+}
+
+// Moves the links out of their table, if a block or the cells would take less room.
+fn Links.leave_table(edit self, edit overflow: Overflow, object: Slot) {
+  proved require @is_kept_in(overflow) and @place is :table and object == @object
+  claim never panics
+  claim @is_edit_of(old self, overflow, old overflow)
+  claim has_same_peers(@peers(overflow), (old self).peers(old overflow))
+
+  table = overflow.tables[@position()]
+  if not is_smaller_as_list(table) { return }
+  proof listed_counts(table)
+  peers = list_of(table)
+  @clear(edit overflow, object)
+  @add_all(edit overflow, peers)
+}
+
+// Whether a table's links would fit in a block, and take less room there. They may not if they have
+// few different peers. A table takes the room of at least 6 cells for each, and 12 more.
+fn is_smaller_as_list(table: Map<Slot, u32>) -> Bool {
+  table.size <= max_block
+    and table.values().sum(times => Int(times)) <= min(max_block, 6 * table.size + 12)
+}
+
+fn list_of(table: Map<Slot, u32>) -> List<Slot> {
+  claim every peer: Slot { result.count_of(peer) == (table.get(peer) else 0) }
+
+  var peers = List<Slot>()
+  for next, times in table {
+    invariant every peer: Slot {
+      peers.count_of(peer) == if _rest.has(peer) { 0 } else { table.get(peer) else 0 }
+    }
+
+    peers.grow_by(times, next)
+  }
+
+  peers
+}
+
+// Gives back the room that was set aside as it grew.
+pub fn Overflow.trim(edit self) {
+  claim never panics
+  claim every links: Links {
+    if links.is_kept_in(old self) { links.is_same_as(links, self, old self) }
+  }
+
+  trim_list(edit @pool)
+  rebuild(edit @tables)
+}
+
+fn rebuild(edit tables: List<Map<Slot, u32>>) {
+  claim never panics
+  claim tables.size == old tables.size
+    and every at, table in tables { table.entry_list() == (old tables)[at].entry_list() }
+
+  var shelf = Shelf<MapEntry<Slot, u32>>.new()
+  for done, table in tables {
+    invariant shelf.lists.size == done
+      and every at in 0..done { shelf.lists[at] == tables[at].entry_list() }
+
+    shelf.put(table.entry_list())
+  }
+
+  for edit table in tables { table = Map() }
+  trim_list(edit tables)
+  for at, edit table in tables { table = table_of(shelf.get(at), shelf.item_count()) }
+}
+
+fn table_of(entries: [MapEntry<Slot, u32>], total: Size) -> Map<Slot, u32> {
+  claim if entries.all_distinct(entry => entry.key) { result.entry_list() == entries }
+
+  var table = Map<Slot, u32>()
+  table.reserve(room_for(entries.size, total))
+  for entry in entries { table[entry.key] = entry.value }
+
+  table
+}
