@@ -16,7 +16,9 @@ import ./arena { Arena, Handle, Slot, are_below }
 import ./cuts {
   Selected, has_no_repeats, just_one_selected, links_taken, one_more_selected, times_selected,
 }
-import ./links { Links, Overflow, count_link, inline_capacity, unused_cells_are_the_object }
+import ./links {
+  HasLinks, Links, Overflow, count_link, inline_capacity, repack, unused_cells_are_the_object,
+}
 import ./marks { Mark, Meaning, blank, mark_of, only_suspects_differ }
 import ./model {
   Model, as_many_is_all, cycles_stay, cycles_still_stay, every_slot, examined_is_closed,

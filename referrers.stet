@@ -4,7 +4,7 @@
 // would have twice as much to bring into the cache.
 
 import ./arena { Slot }
-import ./links { Links, Overflow, count_link, counts_leave_room, has_same_peers }
+import ./links { Links, Overflow, count_link, counts_leave_room, repack }
 import ./shelf { Shelf }
 import ./spare { trim_list, trim_map }
 import ./tally { Run, Spares, Tally, fit_in, spell_out, times_in }
@@ -213,34 +213,6 @@ fn Referrers.put_back(edit self, runs: [Run], target: Slot) {
   } else {
     @crowds[target] = Tally.of(runs)
   }
-}
-
-// Moves all of the links to a new overflow, which has no vacant blocks or tables.
-fn repack(edit incoming: [Links], edit overflow: Overflow) {
-  proved require are_kept_in(incoming, overflow)
-  claim never panics
-  claim incoming.size == old incoming.size and are_kept_in(incoming, overflow)
-  claim every target: Slot {
-    has_same_peers(
-      sources_of(incoming, overflow, target),
-      sources_of(old incoming, old overflow, target),
-    )
-  }
-
-  var stale = replace(edit overflow, Overflow.new())
-  for at in 0..incoming.size {
-    invariant incoming.size == old incoming.size and every target, links in incoming {
-      links.is_same_as(
-        (old incoming)[target],
-        if target < at { overflow } else { stale },
-        old overflow,
-      )
-    }
-
-    incoming[at].move_to(edit overflow, edit stale, Slot(at))
-  }
-
-  overflow.trim()
 }
 
 pub spec fn Referrers.slot_count(self) -> Int { @incoming.size }

@@ -2,9 +2,48 @@
 
 part of links
 
+// The item that a list keeps for each slot. It's a Links, or a record that has one.
+pub trait HasLinks {
+  get_links(self) -> Links
+  set_links(edit self, links: Links)
+  spec has_same_other_fields(self, was: Self) -> Bool
+}
+
+pub Links is HasLinks {
+  fn get_links(self) -> Links { self }
+  fn set_links(edit self, links: Links) { self = links }
+  spec fn has_same_other_fields(self, _was: Links) -> Bool { true }
+}
+
+// Moves every slot's links to a new overflow, which has no vacant blocks or tables.
+pub fn repack<T: HasLinks>(edit items: [T], edit overflow: Overflow) {
+  proved require every slot, item in items {
+    item.get_links().object == slot and item.get_links().is_kept_in(overflow)
+  }
+
+  claim never panics
+  claim items.size == old items.size and every slot, item in items {
+    is_same_item(item, (old items)[slot], overflow, old overflow)
+  }
+
+  var stale = replace(edit overflow, Overflow.new())
+  for at in 0..items.size {
+    invariant items.size == old items.size and every slot, item in items {
+      is_same_item(item, (old items)[slot], if slot < at { overflow } else { stale }, old overflow)
+    }
+
+    var links = items[at].get_links()
+    if links.place is :cells { continue }
+    links.move_to(edit overflow, edit stale, Slot(at))
+    items[at].set_links(links)
+  }
+
+  overflow.trim()
+}
+
 // Moves the links to another overflow, where they take no more room than they need. So they leave a
 // table that they've shrunk out of.
-pub fn Links.move_to(edit self, edit fresh: Overflow, edit stale: Overflow, object: Slot) {
+fn Links.move_to(edit self, edit fresh: Overflow, edit stale: Overflow, object: Slot) {
   proved require @is_kept_in(stale) and object == @object
   claim never panics
   claim @is_edit_of(old self, fresh, old fresh) and stale.keeps_all_but(@object, old stale)
@@ -65,7 +104,7 @@ fn list_of(table: Map<Slot, u32>) -> List<Slot> {
 }
 
 // Gives back the room that was set aside as it grew.
-pub fn Overflow.trim(edit self) {
+fn Overflow.trim(edit self) {
   claim never panics
   claim every links: Links {
     if links.is_kept_in(old self) { links.is_same_as(links, self, old self) }

@@ -18,30 +18,14 @@ pub fn Graph.trim(edit self, slot_count: Size) {
   trim_list(edit @marks)
   @on_trial = []
   @pending = []
-  repack(edit @nodes, edit @overflow, @model)
+  repack(edit @nodes, edit @overflow)
   proof stays_covered(@model, @marks, @model, old @marks)
 }
 
-// Moves all of the links to a new overflow, which has no vacant blocks or tables.
-fn repack(edit nodes: [Node], edit overflow: Overflow, model: ProofOnly<Model>) {
-  proved require stores_links(nodes, overflow, model) and nodes.size <= 0xffff_ffff
-  claim never panics
-  claim nodes.size == old nodes.size and stores_links(nodes, overflow, model)
-  claim every slot, was in old nodes {
-    nodes[slot].count == was.count and nodes[slot].holds == was.holds
+Node is HasLinks {
+  fn get_links(self) -> Links { @links }
+  fn set_links(edit self, links: Links) { @links = links }
+  spec fn has_same_other_fields(self, was: Node) -> Bool {
+    @count == was.count and @holds == was.holds
   }
-
-  var stale = replace(edit overflow, Overflow.new())
-  for at in 0..nodes.size {
-    invariant nodes.size == old nodes.size and every slot, node in nodes {
-      was = (old nodes)[slot]
-      node.count == was.count
-        and node.holds == was.holds
-        and node.links.is_same_as(was.links, if slot < at { overflow } else { stale }, old overflow)
-    }
-
-    nodes[at].links.move_to(edit overflow, edit stale, Slot(at))
-  }
-
-  overflow.trim()
 }

@@ -104,6 +104,17 @@ pub spec fn Links.is_same_as(self, was: Links, overflow: Overflow, earlier: Over
     and has_same_peers(@peers(overflow), was.peers(earlier))
 }
 
+// The same, for an item that has links and other fields.
+pub spec fn is_same_item<T: HasLinks>(
+  item: T,
+  was: T,
+  overflow: Overflow,
+  earlier: Overflow,
+) -> Bool {
+  item.has_same_other_fields(was)
+    and item.get_links().is_same_as(was.get_links(), overflow, earlier)
+}
+
 pub spec fn has_same_peers(peers: [Slot], earlier: [Slot]) -> Bool {
   every peer: Slot { peers.count_of(peer) == earlier.count_of(peer) }
 }
