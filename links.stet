@@ -13,6 +13,7 @@ part proofs/links
 
 import ./arena { Slot }
 import ./pile { Pile }
+import ./runs { fit_in, runs_of, spell_out }
 import ./shelf { Shelf }
 import ./spare { room_for, trim_list }
 

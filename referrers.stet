@@ -5,9 +5,10 @@
 
 import ./arena { Slot }
 import ./links { Links, Overflow, count_link, counts_leave_room, repack }
+import ./runs { Run, fit_in, spell_out, times_in }
 import ./shelf { Shelf }
 import ./spare { trim_list, trim_map }
-import ./tally { Run, Spares, Tally, fit_in, spell_out, times_in }
+import ./tally { Spares, Tally }
 
 pub type Referrers {
   incoming: List<Links> = [],  // Each target's links, whose peers are their sources.

@@ -74,33 +74,15 @@ fn Links.leave_table(edit self, edit overflow: Overflow, object: Slot) {
   claim has_same_peers(@peers(overflow), (old self).peers(old overflow))
 
   table = overflow.tables[@position()]
-  if not is_smaller_as_list(table) { return }
+  if table.size > max_block { return }
+
+  // A table takes the room of at least 6 cells for each of its peers, and 12 more. So it's smaller
+  // than a block if it has many links to a few peers.
+  runs = runs_of(table)
+  if not fit_in(runs, u8(min(max_block, 6 * table.size + 12))) { return }
   proof listed_counts(table)
-  peers = list_of(table)
   @clear(edit overflow, object)
-  @add_all(edit overflow, peers)
-}
-
-// Whether a table's links would fit in a block, and take less room there. They may not if they have
-// few different peers. A table takes the room of at least 6 cells for each, and 12 more.
-fn is_smaller_as_list(table: Map<Slot, u32>) -> Bool {
-  table.size <= max_block
-    and table.values().sum(times => Int(times)) <= min(max_block, 6 * table.size + 12)
-}
-
-fn list_of(table: Map<Slot, u32>) -> List<Slot> {
-  claim every peer: Slot { result.count_of(peer) == (table.get(peer) else 0) }
-
-  var peers = List<Slot>()
-  for next, times in table {
-    invariant every peer: Slot {
-      peers.count_of(peer) == if _rest.has(peer) { 0 } else { table.get(peer) else 0 }
-    }
-
-    peers.grow_by(times, next)
-  }
-
-  peers
+  @add_all(edit overflow, spell_out(runs))
 }
 
 // Gives back the room that was set aside as it grew.

@@ -9,6 +9,7 @@ part proofs/tally
 import ./arena { Slot }
 import ./bucket { Bucket }
 import ./pile { Pile }
+import ./runs { Run, one_more_run, runs_of, times_in }
 
 // A bucket has between these many slots on average. Smaller ones would be quicker to search, but
 // the runtime is slow to give back the pages of many small lists, so a trim would keep more.
@@ -27,9 +28,6 @@ pub type Tally {
 }
   claim @buckets.size > 0 and @stored == total_size(@buckets) <= max_load * @buckets.size
   claim every _, times in @surplus { times > 0 }
-
-// Some copies of one slot.
-pub data Run { slot: Slot, times: u32 }
 
 // The buckets that tallies have finished with. If they were freed, the runtime would now and then
 // stall a collection to give their pages back to the system.
@@ -155,7 +153,6 @@ pub fn Tally.remove(edit self, edit spares: Spares, slot: Slot) {
   if @stored < min_load * (@buckets.size - 1) { @stored -= merge(edit @buckets, edit spares) }
 }
 
-// A slot may be in several runs.
 pub fn Tally.runs(self) -> List<Run> {
   proved require @is_valid()
   claim never panics
@@ -172,14 +169,7 @@ pub fn Tally.runs(self) -> List<Run> {
     push_each(edit runs, bucket.list())
   }
 
-  for next, times in @surplus {
-    invariant every slot: Slot {
-      times_in(runs, slot) == if _rest.has(slot) { copies_in(@buckets, slot) } else { @times(slot) }
-    }
-
-    runs.push(Run { slot: next, times })
-  }
-
+  runs.append(runs_of(@surplus))
   runs
 }
 
@@ -189,35 +179,6 @@ fn push_each(edit runs: List<Run>, slots: [Slot]) {
   }
 
   for slot in slots { runs.push(Run { slot, times: 1 }) }
-}
-
-// Returns each slot as many times as the runs have it.
-pub fn spell_out(runs: [Run], except: Set<Slot> = Set()) -> List<Slot> {
-  claim never panics
-  claim every slot: Slot {
-    result.count_of(slot) == if except.has(slot) { 0 } else { times_in(runs, slot) }
-  }
-
-  var slots = List<Slot>()
-  for done, run in runs {
-    invariant every slot: Slot {
-      slots.count_of(slot) == if except.has(slot) { 0 } else { times_in(runs[..done], slot) }
-    }
-
-    if not except.has(run.slot) { slots.grow_by(run.times, run.slot) }
-  }
-
-  slots
-}
-
-// Whether the runs have no more than this many slots, counting repeats.
-pub fn fit_in(runs: [Run], room: u8) -> Bool {
-  claim never panics
-  claim if result {
-    every slot: Slot { times_in(runs, slot) <= room }
-  }
-
-  runs.size <= room and runs.sum(run => Int(run.times)) <= room
 }
 
 // Adds a bucket, which takes about half of its parent's slots. That makes the parent's waiting

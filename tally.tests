@@ -1,4 +1,5 @@
 import random
+import ./runs { spell_out }
 
 fn Tally.sorted(self) -> List<Slot> { spell_out(@runs()).sorted() }
 

@@ -25,10 +25,6 @@ pub spec fn Tally.has_changed_by(self, was: Tally, change: Int, slot: Slot) -> B
   }
 }
 
-pub spec fn times_in(runs: [Run], slot: Slot) -> Int {
-  runs.sum(run => if run.slot == slot { Int(run.times) } else { 0 })
-}
-
 spec fn copies_in(buckets: [Bucket], slot: Slot) -> Int {
   if not has_buckets(buckets) { return 0 }
   buckets[bucket_of(slot, buckets.size)].times(slot)
@@ -67,9 +63,4 @@ proof fn one_hash_is_split(bits: u32, child: Size) {
 
   spec later = bucket_of_hash(bits, child + 1)
   claim bucket_of_hash(bits, child) == if later == child { parent_of(child) } else { later } by bits
-}
-
-proof fn one_more_run(runs: [Run], at: Int) {
-  require 0 <= at < runs.size
-  claim times_in(runs[..at], runs[at].slot) + runs[at].times <= times_in(runs, runs[at].slot)
 }
