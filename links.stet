@@ -14,8 +14,7 @@ part proofs/links
 import ./arena { Slot }
 import ./pile { Pile }
 import ./runs { fit_in, runs_of, spell_out }
-import ./shelf { Shelf }
-import ./spare { room_for, trim_list }
+import ./spare { trim_list, trim_maps }
 
 // With five, a Links takes 24 bytes.
 pub const inline_capacity = 5

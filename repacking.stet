@@ -93,33 +93,5 @@ fn Overflow.trim(edit self) {
   }
 
   trim_list(edit @pool)
-  rebuild(edit @tables)
-}
-
-fn rebuild(edit tables: List<Map<Slot, u32>>) {
-  claim never panics
-  claim tables.size == old tables.size
-    and every at, table in tables { table.entry_list() == (old tables)[at].entry_list() }
-
-  var shelf = Shelf<MapEntry<Slot, u32>>.new()
-  for done, table in tables {
-    invariant shelf.lists.size == done
-      and every at in 0..done { shelf.lists[at] == tables[at].entry_list() }
-
-    shelf.put(table.entry_list())
-  }
-
-  for edit table in tables { table = Map() }
-  trim_list(edit tables)
-  for at, edit table in tables { table = table_of(shelf.get(at), shelf.item_count()) }
-}
-
-fn table_of(entries: [MapEntry<Slot, u32>], total: Size) -> Map<Slot, u32> {
-  claim if entries.all_distinct(entry => entry.key) { result.entry_list() == entries }
-
-  var table = Map<Slot, u32>()
-  table.reserve(room_for(entries.size, total))
-  for entry in entries { table[entry.key] = entry.value }
-
-  table
+  trim_maps(edit @tables)
 }

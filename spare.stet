@@ -1,6 +1,8 @@
 // Gives back a container's spare capacity, but for a little room to grow. With no room at all, the
 // first edit after each trim would have to copy a whole drawing.
 
+import ./shelf { Shelf }
+
 // The most room to grow is one item in this many.
 const items_per_spare = 512
 
@@ -36,7 +38,41 @@ pub fn trim_list<T: Owned>(edit items: List<T>) {
 pub fn trim_map<K: Key + Copy, V: Owned + Copy>(edit map: Map<K, V>) {
   claim identical(map.entry_list(), (old map).entry_list())
 
-  entries = replace(edit map, Map()).into_list()
-  map.reserve(room_for(entries.size, entries.size))
-  for (key, value) in take entries { map[key] = value }
+  size = map.size
+  map = map_of(replace(edit map, Map()).into_list(), total: size)
+}
+
+// Trims a list and all of its maps, which are built again together. shelf.stet says why.
+pub fn trim_maps<K: Key + Copy + Owned, V: Owned + Copy>(edit maps: List<Map<K, V>>) {
+  claim never panics
+  claim maps.size == old maps.size
+    and every at, map in maps { identical(map.entry_list(), (old maps)[at].entry_list()) }
+
+  var shelf = Shelf<(K, V)>.new()
+  for done, map in maps {
+    invariant shelf.lists.size == done
+      and every at in 0..done { has_pairs(maps[at], shelf.lists[at]) }
+
+    shelf.put(map.map((key, value) => (key, value)))
+  }
+
+  for edit map in maps { map = Map() }
+  trim_list(edit maps)
+  for at, edit map in maps { map = map_of(shelf.get(at), total: shelf.item_count()) }
+}
+
+fn map_of<K: Key + Copy, V: Owned + Copy>(take pairs: List<(K, V)>, total: Size) -> Map<K, V> {
+  claim if (old pairs).all_distinct(pair => pair.0) { has_pairs(result, old pairs) }
+
+  var map = Map<K, V>()
+  map.reserve(room_for(pairs.size, total))
+  for (key, value) in take pairs { map[key] = value }
+
+  map
+}
+
+// Whether these are a map's keys and values, in its order.
+spec fn has_pairs<K: Key + Copy, V: Owned + Copy>(map: Map<K, V>, pairs: [(K, V)]) -> Bool {
+  pairs.size == map.size
+    and every at, entry in map.entry_list() { identical(pairs[at], (entry.key, entry.value)) }
 }

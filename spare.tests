@@ -12,3 +12,15 @@ test "the room to grow is small, and is no more than growing or an earlier trim 
     if count <= 1 << bits { expect room <= 1 << bits }
   }
 }
+
+test "trimmed maps keep their entries, in order" (lists: List<List<(u8, Int)>>) {
+  maps = lists.map(pairs => Map.of_pairs(pairs))
+  var together = copy maps
+  trim_maps(edit together)
+  expect together.size == maps.size
+  for at, map in maps {
+    var alone = copy map
+    trim_map(edit alone)
+    expect alone.entry_list() == map.entry_list() and together[at].entry_list() == map.entry_list()
+  }
+}
