@@ -177,13 +177,13 @@ Handles and refusals:
 **Where the proofs stop:**
 - **They follow one store through its calls, and don't tell apart stores with the same number, such as copies.** If you go back to a copy, a handle or a cut that was made since may name another object or cut, and isn't refused. So drop them all, including the cuts on your undo list.
 - They set no limit on time or memory, and don't cover running out of memory, or your own code in a cleanup or a visit.
-- They don't rule out a panic as `release`, `unlink`, `cut`, `restore`, `discard` or `trim` tidies the list of suspects, or in a restore that takes a count near its limit of 2^32 - 1. Those are only tested.
+- They don't rule out a panic in a restore that takes a count near its limit of 2^32 - 1. That's only tested.
 - Nor do they rule one out when one object has 2^63 links or one cut has 2^56, or after 2^63 cuts.
 
 The claims are in cycles.stet and proved.stet. They speak of a plain list of holds and links (model.stet), which is proved to be what the store really has. rules.stet says what's true between calls, and proofs/ has the lemmas.
 
 **Only tested:**
-- That tidying the list of suspects doesn't panic (suspects.tests), and that `each` stops when a visit fails. tests/ compares the store with a separate, plain model on generated calls, long random sessions and every graph of three objects.
+- That `each` stops when a visit fails. tests/ compares the store with a separate, plain model on generated calls, long random sessions and every graph of three objects.
 - That no chain overflows the stack, and that a small group is cheap to collect in a large drawing. test/scale.stet frees, surveys, restores and collects chains of five million, compares a small group's time among a thousand and a million objects, and checks a random million-object graph against a full trace. test/session.stet checks that the editing session's answers add up to those of the first, plain version of the store.
 - That a restore near the limit doesn't panic, and is refused just when a count would end up above it (cycles.tests). That a restore leaves for `collect` a dead cycle that its own links complete.
 - That the cost of a small cut doesn't grow with the drawing or the open cuts (test/undo.stet), and that an ended cut leaves nothing behind (cuts.tests).

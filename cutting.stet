@@ -9,7 +9,7 @@ pub data Restoration { restored: Size, freed: Size }
 // changes nothing.
 pub fn Graph.cut<T: Owned>(edit self, arena: Arena<T>, slots: Set<Slot>) -> List<Selected<T>>? {
   proved require @is_sound() and @matches(arena) and are_in_use(@model, slots)
-  claim never panics except [count_link, Suspects.remove, keep_suspects, mark_suspects]
+  claim never panics except [count_link]
   claim (result is not none) == (old @model).has_room_to_cut(slots)
   claim if result is some(selection) {
     @has_cut(old self, slots, selection) and is_plan(selection, old @model, arena, slots)
@@ -68,7 +68,7 @@ fn Graph.trade_links_for_hold(edit self, sources: [Slot], target: Slot) {
     and @model.references(target) > 0
     and has_links(@model, sources, target)
   proved require sources.size > 0 or @model.references(target) < 0xffff_ffff
-  claim never panics except [Suspects.remove, keep_suspects, mark_suspects]
+  claim never panics
   claim @has_traded(old self, 1, -1, sources, target)
 
   early = Int(@is_saturated(target))
@@ -81,7 +81,7 @@ fn Graph.trade_links_for_hold(edit self, sources: [Slot], target: Slot) {
 fn Graph.drop_links(edit self, sources: [Slot], target: Slot) {
   proved require @is_sound() and has_links(@model, sources, target)
   proved require @model.is_held(target) or sources.size < @model.references(target)
-  claim never panics except [Suspects.remove, keep_suspects, mark_suspects]
+  claim never panics
   claim @has_traded(old self, 0, -1, sources, target)
 
   for at, source in sources {
@@ -102,14 +102,7 @@ pub fn Graph.restore<T: Owned>(
   selection: [Selected<T>],
 ) -> Restoration {
   proved require @is_sound() and @matches(arena) and has_holds_for(@model, selection)
-  claim never panics except [
-    count_link,
-    Suspects.remove,
-    keep_suspects,
-    mark_suspects,
-    count_restorable,
-    out_of_room,
-  ]
+  claim never panics except [count_link, count_restorable, out_of_room]
   claim @has_let_go(old self, selection) and @matches(arena)
   claim has_put_back(@model, old @model, old arena, selection)
   claim arena.only_freed(old arena) and result.freed == old arena.size - arena.size
@@ -135,7 +128,7 @@ pub fn Graph.restore<T: Owned>(
 // Returns how many objects that freed.
 fn Graph.restore_one<T: Owned>(edit self, edit arena: Arena<T>, object: Selected<T>) -> Size {
   proved require @is_sound() and @matches(arena) and @model.is_held(object.slot)
-  claim never panics except [count_link, Suspects.remove, keep_suspects, mark_suspects, out_of_room]
+  claim never panics except [count_link, out_of_room]
   claim @has_let_go(old self, [object]) and @matches(arena)
   claim has_put_back(@model, old @model, old arena, [object])
   claim arena.only_freed(old arena) and result == old arena.size - arena.size
@@ -197,7 +190,7 @@ fn Graph.add_links(edit self, sources: [Slot], target: Slot) {
 // Gives up the cut's holds, and returns how many objects that freed.
 pub fn Graph.discard<T: Owned>(edit self, edit arena: Arena<T>, selection: [Selected<T>]) -> Size {
   proved require @is_sound() and @matches(arena) and has_holds_for(@model, selection)
-  claim never panics except [count_link, Suspects.remove, keep_suspects, mark_suspects]
+  claim never panics except [count_link]
   claim @has_let_go(old self, selection) and @matches(arena)
   claim has_put_back(@model, old @model, old arena, []) and @has_noted_suspects(old self)
   claim arena.only_freed(old arena) and result == old arena.size - arena.size

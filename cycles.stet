@@ -8,7 +8,6 @@ import ./cuts { Cuts, count_cut, each_is_selected, links_taken, order_is_ignored
 import ./graph { Graph, no_suspects_mean_no_garbage, suspects_are_counted }
 import ./links
 import ./model { Model, every_slot, the_rest_has_all_reachable }
-import ./suspects { Suspects, keep_suspects, mark_suspects }
 
 // Names an object, but doesn't keep it alive. It belongs to the number of the store that gave it
 // out, and is foreign to a store with any other.
@@ -177,7 +176,7 @@ pub fn Store.hold(edit self, handle: Handle<T>) fails Refusal {
 // Gives up one hold, though never a cut's, and returns the number of objects that this freed.
 pub fn Store.release(edit self, handle: Handle<T>) -> ignorable Size fails Refusal {
   claim terminates
-  claim never panics except [links.count_link, Suspects.remove, keep_suspects, mark_suspects]
+  claim never panics except [links.count_link]
   spec left = (old self).model().without_hold(handle.slot)
   claim (fails :wrong_store) == (old self).is_foreign(handle)
   claim ((fails :wrong_store) or (fails :freed)) == not (old self).has(handle)
@@ -225,7 +224,7 @@ pub inline fn Store.link(edit self, source: Handle<T>, target: Handle<T>) fails 
 pub fn Store.unlink(edit self, source: Handle<T>, target: Handle<T>) -> ignorable Size
     fails Refusal {
   claim terminates
-  claim never panics except [links.count_link, Suspects.remove, keep_suspects, mark_suspects]
+  claim never panics except [links.count_link]
   spec left = (old self).model().without_link(source.slot, target.slot)
   claim (fails :wrong_store) == ((old self).is_foreign(source) or (old self).is_foreign(target))
   claim ((fails :wrong_store) or (fails :freed))
@@ -318,13 +317,7 @@ pub fn Store.collect(edit self) -> ignorable Collection {
 // selected object until it's restored or discarded, so this frees nothing.
 pub fn Store.cut(edit self, selection: [Handle<T>]) -> Cut<T> fails Refusal {
   claim terminates
-  claim never panics except [
-    links.count_link,
-    Suspects.remove,
-    keep_suspects,
-    mark_suspects,
-    count_cut,
-  ]
+  claim never panics except [links.count_link, count_cut]
   spec are_all_there = every handle in selection { (old self).has(handle) }
   claim (fails :wrong_store) == any handle in selection { (old self).is_foreign(handle) }
   claim ((fails :wrong_store) or (fails :freed)) == not are_all_there
@@ -384,9 +377,6 @@ pub fn Store.restore(edit self, cut: Cut<T>) -> ignorable Restoration fails Refu
   claim terminates
   claim never panics except [
     links.count_link,
-    Suspects.remove,
-    keep_suspects,
-    mark_suspects,
     graph.count_restorable,
     graph.out_of_room,
     graph.Rehearsal.drop_link_to,
@@ -434,7 +424,7 @@ pub fn Store.restore(edit self, cut: Cut<T>) -> ignorable Restoration fails Refu
 // this freed.
 pub fn Store.discard(edit self, cut: Cut<T>) -> ignorable Size fails Refusal {
   claim terminates
-  claim never panics except [links.count_link, Suspects.remove, keep_suspects, mark_suspects]
+  claim never panics except [links.count_link]
   claim (fails :wrong_store) == (old @cuts).is_foreign(cut)
   claim succeeds == (old self).is_open(cut)
   claim succeeds or (fails :wrong_store) or (fails :spent)
@@ -478,7 +468,7 @@ pub fn Store.take_freed(edit self) -> List<Handle<T>> {
 // in use. This never runs unless it's called, and it neither frees nor collects.
 pub fn Store.trim(edit self) {
   claim terminates
-  claim never panics except [keep_suspects, mark_suspects]
+  claim never panics
   claim @has_same_objects(old self) and @model() == (old self).model()
   claim @suspect_count() == (old self).suspect_count()
     and @arena.record.items == old @arena.record.items

@@ -246,7 +246,7 @@ inline fn Graph.drop_link(edit self, source: Slot, target: Slot) -> Bool {
 // Frees the objects that have lost their last reference, and any that this leaves with none.
 fn Graph.free_pending<T: Owned>(edit self, edit arena: Arena<T>) -> Size {
   proved require @is_consistent() and @matches(arena)
-  claim never panics except [count_link, Suspects.remove, keep_suspects, mark_suspects]
+  claim never panics except [count_link]
   claim @has_noted_suspects(old self) and @model.has_no_more_references(old @model)
   claim @is_sound() and @matches(arena) and @model.is_rest_of(old @model)
   claim @model.keeps_cycles(old @model)
@@ -292,7 +292,7 @@ inline fn Graph.clear_next_pending(edit self) -> Slot {
 inline fn Graph.decrement_targets(edit self, source: Slot) {
   proved require @suspects.agrees_with(@marks)
   proved require source < @slot_count() and has_exact_counts(@nodes, @model)
-  claim never panics except [count_link, Suspects.remove, keep_suspects, mark_suspects]
+  claim never panics except [count_link]
   claim @has_decremented(old self, targets_of(old @nodes, @overflow, source))
 
   links = @nodes[source].links
@@ -351,7 +351,8 @@ inline fn decrement(
   edit dead: List<Slot>,
   slot: Slot,
 ) {
-  claim if (old suspects).agrees_with(old marks) { suspects.agrees_with(marks) }
+  proved require suspects.agrees_with(marks) and slot < marks.size
+  claim suspects.agrees_with(marks)
   claim only_counts_differ(nodes, old nodes)
   claim every other: Slot {
     node_count(nodes, other) == node_count(old nodes, other) - Int(other == slot)

@@ -36,7 +36,9 @@ pub fn Suspects.add(edit self, edit marks: [Mark], slot: Slot) {
 }
 
 pub fn Suspects.remove(edit self, edit marks: [Mark], slot: Slot) {
-  claim if (old self).agrees_with(old marks) { @agrees_with(marks) }
+  proved require @agrees_with(marks) and slot < marks.size
+  claim never panics
+  claim @agrees_with(marks)
   claim is_change_of_one(marks, old marks, slot, false)
 
   if not marks[slot].acquit() { return }
@@ -44,14 +46,14 @@ pub fn Suspects.remove(edit self, edit marks: [Mark], slot: Slot) {
   @members = proof_only(@members.without(@members.find(slot) else 0))
   if @entries.size > 2 * @size {
     sweep(edit @entries, edit marks)
-    prove if (old self).agrees_with(old marks) { is_permutation(@entries, @members) }
+    prove is_permutation(@entries, @members)
   }
 }
 
 // Afterward, no entry is left for a slot that has been freed.
 pub fn Suspects.trim(edit self, edit marks: [Mark]) {
   proved require @agrees_with(marks)
-  claim never panics except [keep_suspects, mark_suspects]
+  claim never panics
   claim @members == old @members and marks.size == old marks.size
   claim every slot: Slot { mark_of(marks, slot) == mark_of(old marks, slot) }
   claim @agrees_with(marks)
@@ -70,6 +72,8 @@ pub spec fn is_change_of_one(marks: [Mark], earlier: [Mark], slot: Slot, is_susp
 }
 
 fn sweep(edit entries: List<Slot>, edit marks: [Mark]) {
+  proved require are_below(entries, marks.size)
+  claim never panics
   claim marks.size == old marks.size
   claim every slot: Slot {
     was = mark_of(old marks, slot)

@@ -6,7 +6,7 @@ part of graph
 pub fn Graph.trim(edit self, slot_count: Size) {
   proved require @is_sound() and slot_count <= min(@slot_count(), 0xffff_ffff)
   proved require every slot: Slot { slot < slot_count or @model.references(slot) == 0 }
-  claim never panics except [keep_suspects, mark_suspects]
+  claim never panics
   claim @is_sound() and @slot_count() == slot_count
   claim @model == old @model and @suspect_slots() == (old self).suspect_slots()
 
