@@ -412,6 +412,9 @@ pub fn Store.restore(edit self, cut: Cut<T>) -> ignorable Restoration fails Refu
   prove every object in kept { @model().is_held(object.slot) }
   doomed = @graph.plan_restore(@arena, kept) else fail :too_many_references
   var selection = @cuts.end(cut)
+
+  // `doomed` is empty unless a count only has room once the restore has freed some objects, and so
+  // dropped their links. Those go first, in the order that they're freed, or it could overflow.
   if not doomed.is_empty() {
     selection.sort_by_int(object => doomed.position(object.slot) else doomed.size)
   }

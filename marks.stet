@@ -2,6 +2,7 @@
 
 import ./arena { Slot }
 
+// trial.stet borrows this during a collection, once there are no suspects.
 const suspect_bit: u8 = 1
 const reached_bit: u8 = 2
 const alive_bit: u8 = 4

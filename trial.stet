@@ -74,6 +74,19 @@ fn Graph.subtract_internal_references(edit self) -> Size {
   unreferenced
 }
 
+// An object on trial is undecided until it's found to be alive. A mark has no bit of its own for
+// that, so these three borrow the suspects' bit. It's free because the survey has cleared every
+// suspect, and `keep_undecided` clears it again. Nothing here makes an object a real suspect.
+
+inline fn mark_undecided(slots: [Slot], edit marks: [Mark]) { mark_suspects(slots, edit marks) }
+
+// Returns whether the object was undecided until now.
+inline fn decide_alive(edit mark: Mark) -> Bool { mark.acquit() }
+
+inline fn keep_undecided(edit slots: List<Slot>, edit marks: [Mark]) {
+  keep_suspects(edit slots, edit marks)
+}
+
 // An object that still has a reference is alive. This takes it and all that it reaches off trial,
 // and gives back the references that were subtracted for their links.
 fn Graph.restore_survivors(edit self) {
@@ -86,29 +99,34 @@ fn Graph.restore_survivors(edit self) {
   claim has_subtracted(@nodes, @model, @on_trial) and is_reachable_but_for(@model, @on_trial)
   claim have_no_count(@nodes, @on_trial)
 
-  mark_suspects(@on_trial, edit @marks)
-  proof same_sources(@model, @on_trial, marked(@marks) + @pending)
+  mark_undecided(@on_trial, edit @marks)
+  proof same_sources(@model, @on_trial, undecided(@marks) + @pending)
   for at, slot in @on_trial {
-    invariant only_counts_differ(@nodes, old @nodes) and only_suspects_differ(@marks, old @marks)
+    invariant only_counts_differ(@nodes, old @nodes) and only_undecided_differ(@marks, old @marks)
     invariant is_restoring(@nodes, @marks, @model, @on_trial, @pending) and @pending.is_empty()
-    invariant marked_have_no_count(@nodes, @marks, @on_trial[..at])
+    invariant undecided_have_no_count(@nodes, @marks, @on_trial[..at])
 
     spec before = @marks
-    if @nodes[slot].count == 0 or not @marks[slot].acquit() { continue }
+    if @nodes[slot].count == 0 or not decide_alive(edit @marks[slot]) { continue }
     @pending.push(slot)
     proof a_count_means_alive(@nodes, @marks, before, @model, @on_trial, slot)
     loop {
-      invariant only_counts_differ(@nodes, old @nodes) and only_suspects_differ(@marks, old @marks)
+      invariant only_counts_differ(@nodes, old @nodes) and only_undecided_differ(@marks, old @marks)
 
-      // A marked object that's been passed over has no count, since gaining one takes its mark off.
+      // An undecided object that's been passed over has no count, since gaining one decides it.
       invariant is_restoring(@nodes, @marks, @model, @on_trial, @pending)
-        and marked_have_no_count(@nodes, @marks, @on_trial[..at + 1])
-      decreases (marked(@marks) + @pending).size
+        and undecided_have_no_count(@nodes, @marks, @on_trial[..at + 1])
+      decreases (undecided(@marks) + @pending).size
 
       spec (was_nodes, was_marks, was_pending) = (@nodes, @marks, @pending)
       survivor = @pending.pop() else break
       spec rest = @pending
-      proof one_more_source(@model, marked(@marks) + was_pending, marked(@marks) + rest, survivor)
+      proof one_more_source(
+        @model,
+        undecided(@marks) + was_pending,
+        undecided(@marks) + rest,
+        survivor,
+      )
       restore_links(edit @nodes, @overflow, edit @marks, edit @pending, survivor, @model)
       proof restoring_goes_on(
         @nodes, @marks, @pending, was_nodes, was_marks, rest, @model, @on_trial, survivor,
@@ -117,11 +135,11 @@ fn Graph.restore_survivors(edit self) {
   }
 
   spec restored = @marks
-  keep_suspects(edit @on_trial, edit @marks)
-  proof same_sources(@model, @on_trial, marked(restored) + @pending)
+  keep_undecided(edit @on_trial, edit @marks)
+  proof same_sources(@model, @on_trial, undecided(restored) + @pending)
 }
 
-// Gives back a survivor's references, and queues each target that's still on trial.
+// Gives back a survivor's references, and queues each target that was undecided.
 inline fn restore_links(
   edit nodes: [Node],
   overflow: Overflow,
@@ -137,7 +155,7 @@ inline fn restore_links(
   }
 
   claim never panics except [count_link]
-  claim only_counts_differ(nodes, old nodes) and only_suspects_differ(marks, old marks)
+  claim only_counts_differ(nodes, old nodes) and only_undecided_differ(marks, old marks)
   claim has_restored(nodes, marks, pending, old nodes, old marks, old pending, model, survivor)
 
   links = nodes[survivor].links
@@ -146,9 +164,9 @@ inline fn restore_links(
   links.each(overflow, (_done, target) => {
     invariant 0 <= _done <= targets.size and has_added(nodes, old nodes, 1, targets[.._done])
     invariant every slot: Slot {
-      was_marked = mark_of(old marks, slot).is_suspect
-      is_found = was_marked and targets[.._done].count_of(slot) > 0
-      mark_of(marks, slot).is_suspect == (was_marked and not is_found)
+      was_undecided = is_undecided(old marks, slot)
+      is_found = was_undecided and targets[.._done].count_of(slot) > 0
+      is_undecided(marks, slot) == (was_undecided and not is_found)
         and pending.count_of(slot) == (old pending).count_of(slot) + Int(is_found)
     }
 
@@ -156,7 +174,7 @@ inline fn restore_links(
     prove targets[.._done + 1].count_of(target) <= targets.count_of(target)
     prove node_count(nodes, target) < model.references(target)
     nodes[target].count += 1
-    if marks[target].acquit() { pending.push(target) }
+    if decide_alive(edit marks[target]) { pending.push(target) }
   })
 }
 

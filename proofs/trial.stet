@@ -27,20 +27,25 @@ spec fn lists_the_emptied(slots: [Slot], nodes: [Node], model: Model) -> Bool {
   }
 }
 
-// While survivors are restored, the objects that haven't been found alive are marked as suspects.
-spec fn marked(marks: [Mark]) -> [Slot] {
-  opaque
+// These two give the trial's meaning to the bit that it borrows from the suspects.
 
-  claim every slot: Slot {
-    result.count_of(slot) == Int(mark_of(marks, slot).is_suspect)
-  }
+spec fn is_undecided(marks: [Mark], slot: Slot) -> Bool { mark_of(marks, slot).is_suspect }
 
-  every_slot().filter(slot => mark_of(marks, slot).is_suspect)
+spec fn only_undecided_differ(marks: [Mark], earlier: [Mark]) -> Bool {
+  only_suspects_differ(marks, earlier)
 }
 
-spec fn marked_have_no_count(nodes: [Node], marks: [Mark], slots: [Slot]) -> Bool {
+spec fn undecided(marks: [Mark]) -> [Slot] {
+  opaque
+
+  claim every slot: Slot { result.count_of(slot) == Int(is_undecided(marks, slot)) }
+
+  every_slot().filter(slot => is_undecided(marks, slot))
+}
+
+spec fn undecided_have_no_count(nodes: [Node], marks: [Mark], slots: [Slot]) -> Bool {
   every slot: Slot {
-    if slots.count_of(slot) > 0 and mark_of(marks, slot).is_suspect { node_count(nodes, slot) == 0 }
+    if slots.count_of(slot) > 0 and is_undecided(marks, slot) { node_count(nodes, slot) == 0 }
   }
 }
 
@@ -53,12 +58,13 @@ spec fn is_restoring(
   on_trial: [Slot],
   pending: [Slot],
 ) -> Bool {
-  has_subtracted(nodes, model, marked(marks) + pending) and every slot: Slot {
-    is_marked = mark_of(marks, slot).is_suspect
-    Int(is_marked) + pending.count_of(slot)
+  has_subtracted(nodes, model, undecided(marks) + pending) and every slot: Slot {
+    Int(is_undecided(marks, slot)) + pending.count_of(slot)
         <= on_trial.count_of(slot)
         <= Int(model.references(slot) > 0)
-      and if model.references(slot) > 0 and not is_marked { model.is_reachable(slot) }
+      and if model.references(slot) > 0 and not is_undecided(marks, slot) {
+        model.is_reachable(slot)
+      }
   }
 }
 
@@ -74,10 +80,10 @@ spec fn has_restored(
 ) -> Bool {
   every slot: Slot {
     times = model.links_between(source, slot)
-    was_marked = mark_of(was_marks, slot).is_suspect
+    was_undecided = is_undecided(was_marks, slot)
     node_count(nodes, slot) == node_count(was_nodes, slot) + times
-      and mark_of(marks, slot).is_suspect == (was_marked and times == 0)
-      and pending.count_of(slot) == was_pending.count_of(slot) + Int(was_marked and times > 0)
+      and is_undecided(marks, slot) == (was_undecided and times == 0)
+      and pending.count_of(slot) == was_pending.count_of(slot) + Int(was_undecided and times > 0)
   }
 }
 
@@ -91,13 +97,13 @@ proof fn a_count_means_alive(
   slot: Slot,
 ) {
   require is_restoring(nodes, was_marks, model, on_trial, []), has_no_stray_links(model)
-  require mark_of(was_marks, slot).is_suspect, node_count(nodes, slot) > 0
+  require is_undecided(was_marks, slot), node_count(nodes, slot) > 0
   require is_change_of_one(marks, was_marks, slot, false)
   claim is_restoring(nodes, marks, model, on_trial, [slot])
 
-  links_left_over(model, marked(was_marks) + [], slot)
+  links_left_over(model, undecided(was_marks) + [], slot)
   reachable_is_closed(model)
-  same_sources(model, marked(was_marks) + [], marked(marks) + [slot])
+  same_sources(model, undecided(was_marks) + [], undecided(marks) + [slot])
 }
 
 proof fn restoring_goes_on(
@@ -114,11 +120,16 @@ proof fn restoring_goes_on(
   require is_restoring(was_nodes, was_marks, model, on_trial, rest + [survivor])
   require has_restored(nodes, marks, pending, was_nodes, was_marks, rest, model, survivor)
   claim is_restoring(nodes, marks, model, on_trial, pending)
-  claim (marked(marks) + pending).size <= (marked(was_marks) + rest).size
+  claim (undecided(marks) + pending).size <= (undecided(was_marks) + rest).size
 
-  fewer_is_shorter(marked(marks) + pending, marked(was_marks) + rest)
+  fewer_is_shorter(undecided(marks) + pending, undecided(was_marks) + rest)
   reachable_is_closed(model)
-  one_more_source(model, marked(was_marks) + (rest + [survivor]), marked(marks) + pending, survivor)
+  one_more_source(
+    model,
+    undecided(was_marks) + (rest + [survivor]),
+    undecided(marks) + pending,
+    survivor,
+  )
 }
 
 // Whether the links of just these objects have been taken out of the model.
