@@ -1,7 +1,7 @@
 // Keeps the objects' values in reusable slots, and tells a live handle from a stale or foreign one.
 
+import ./capacities { trim_list }
 import ./pile { Pile }
-import ./spare { trim_list }
 
 // The highest u32 is never a slot, so the graph can use it to mean "nowhere".
 const max_slots = 0xffff_ffff

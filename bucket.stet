@@ -13,11 +13,11 @@ pub type Bucket {
   removed: List<Slot> = [],
 }
 
-pub fn Bucket.new(room: Size = 0) -> Bucket {
+pub fn Bucket.new(capacity: Size = 0) -> Bucket {
   claim result.is_blank()
 
   var slots = List<Slot>()
-  slots.reserve_exact(room)
+  slots.reserve_exact(capacity)
   Bucket { slots }
 }
 
@@ -46,7 +46,7 @@ pub fn Bucket.remove(edit self, slot: Slot) {
   }
 }
 
-// This keeps its room.
+// This keeps its capacity.
 pub fn Bucket.clear(edit self) {
   claim @is_blank()
 

@@ -1,7 +1,7 @@
 // Remembers the open cuts: which objects each holds, and which links it took.
 
 import ./arena { Arena, Handle, Slot }
-import ./spare { trim_map }
+import ./capacities { trim_map }
 
 // The serial is the number of cuts that the store had made before, so it's never used again.
 pub type Cut<T> { store_number: u32, serial: Int }
@@ -120,7 +120,7 @@ fn forget_the_freed<T: Owned>(edit selection: [Selected<T>], arena: Arena<T>) {
     proof one_more_selected(old selection, done)
     if arena.count_live(object.sources) < object.sources.size {
       live = object.sources.filter(source => arena.get(source) is not none)
-      object.sources = copy live[..]  // A copy has no room to spare.
+      object.sources = copy live[..]  // A copy has no unused capacity.
     }
 
     proof one_more_selected(selection, done)

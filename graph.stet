@@ -13,6 +13,7 @@ part proofs/survey
 part proofs/trial
 
 import ./arena { Arena, Handle, Slot, are_below }
+import ./capacities { trim_list }
 import ./cuts {
   Selected, has_no_repeats, just_one_selected, links_taken, one_more_selected, times_selected,
 }
@@ -26,7 +27,6 @@ import ./model {
   paths_stay_inside, reachable_is_closed, reachable_is_inside, same_sources, size_is_number_of,
 }
 import ./referrers { Referrers }
-import ./spare { trim_list }
 import ./suspects { Suspects, is_change_of_one, keep_suspects, mark_suspects }
 
 // This takes 32 bytes, so that one cache miss brings in an object's count and its links.

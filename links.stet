@@ -12,9 +12,9 @@ part repacking
 part proofs/links
 
 import ./arena { Slot }
+import ./capacities { trim_list, trim_maps }
 import ./pile { Pile }
 import ./runs { fit_in, runs_of, spell_out }
-import ./spare { trim_list, trim_maps }
 
 // With five, a Links takes 24 bytes.
 pub const inline_capacity = 5

@@ -4,22 +4,22 @@
 // would have twice as much to bring into the cache.
 
 import ./arena { Slot }
+import ./capacities { trim_list, trim_map }
 import ./links { Links, Overflow, count_link, counts_leave_room, repack }
 import ./runs { Run, fit_in, spell_out, times_in }
 import ./shelf { Shelf }
-import ./spare { trim_list, trim_map }
-import ./tally { Spares, Tally }
+import ./tally { Tally, VacantBuckets }
 
 pub type Referrers {
   incoming: List<Links> = [],  // Each target's links, whose peers are their sources.
   overflow: Overflow = Overflow.new(),
 
   // The rest of the sources, for each target that has more than fit in a block.
-  crowds: Map<Slot, Tally> = Map(),
-  spares: Spares = Spares.new(),
+  tallies: Map<Slot, Tally> = Map(),
+  vacant_buckets: VacantBuckets = VacantBuckets.new(),
 }
   claim are_kept_in(@incoming, @overflow)
-  claim every target, _ in @crowds { target < @incoming.size }
+  claim every target, _ in @tallies { target < @incoming.size }
 
 pub fn Referrers.new() -> Referrers {
   claim result.is_valid() and result.slot_count() == 0
@@ -49,19 +49,20 @@ pub inline fn Referrers.add(edit self, source: Slot, target: Slot) {
   claim @has_changed_by(old self, 1, source, target)
 
   if @incoming[target].needs_table() {
-    @add_to_crowd(source, target)
+    @add_to_tally(source, target)
   } else {
     @incoming[target].add(edit @overflow, source)
     proof others_are_kept(@incoming, @overflow, old @incoming, old @overflow, target)
   }
 }
 
-fn Referrers.add_to_crowd(edit self, source: Slot, target: Slot) {
+fn Referrers.add_to_tally(edit self, source: Slot, target: Slot) {
   proved require @is_valid() and target < @slot_count()
   proved require @links_between(source, target) < 0xffff_ffff
   claim @has_changed_by(old self, 1, source, target)
 
-  @crowds.get_or_insert_by(target, () => Tally.new(edit @spares)).add(edit @spares, source)
+  edit tally = @tallies.get_or_insert_by(target, () => Tally.new(edit @vacant_buckets))
+  tally.add(edit @vacant_buckets, source)
 }
 
 // The link has to be there. Callers can't prove that the referrers are still exact unless it is.
@@ -79,9 +80,9 @@ pub fn Referrers.remove(edit self, source: Slot, target: Slot) {
     return
   }
 
-  if edit @crowds.get(target) is some(crowd) {
-    crowd.remove(edit @spares, source)
-    if crowd.is_empty() { @drop_crowd(target) }
+  if edit @tallies.get(target) is some(tally) {
+    tally.remove(edit @vacant_buckets, source)
+    if tally.is_empty() { @drop_tally(target) }
   }
 }
 
@@ -98,11 +99,11 @@ pub inline fn Referrers.clear(edit self, target: Slot) {
 
   @incoming[target].clear(edit @overflow, target)
   proof others_are_kept(@incoming, @overflow, old @incoming, old @overflow, target)
-  @drop_crowd(target)
+  @drop_tally(target)
 }
 
-inline fn Referrers.drop_crowd(edit self, target: Slot) {
-  if @crowds.swap_remove(target) is some(crowd) { crowd.give_back(edit @spares) }
+inline fn Referrers.drop_tally(edit self, target: Slot) {
+  if @tallies.swap_remove(target) is some(tally) { tally.give_back(edit @vacant_buckets) }
 }
 
 // Returns the source of each link to the target. Leaving out a source takes no longer if it has
@@ -115,12 +116,12 @@ pub fn Referrers.list(self, target: Slot, except: Set<Slot> = Set()) -> List<Slo
   }
 
   var sources = List<Slot>()
-  if @crowds.get(target) is some(crowd) { sources = spell_out(crowd.runs(), except) }
-  spec (in_crowd, others) = (sources, @sources(target))
+  if @tallies.get(target) is some(tally) { sources = spell_out(tally.runs(), except) }
+  spec (in_tally, others) = (sources, @sources(target))
   @incoming[target].each(@overflow, (_done, source) => {
     invariant 0 <= _done <= others.size and every slot: Slot {
       sources.count_of(slot)
-        == in_crowd.count_of(slot)
+        == in_tally.count_of(slot)
           + if except.has(slot) { 0 } else { others[.._done].count_of(slot) }
     }
 
@@ -145,7 +146,7 @@ pub fn Referrers.trim(edit self, slot_count: Size) {
 
   @incoming.truncate(slot_count)
   trim_list(edit @incoming)
-  @crowds.retain((target, _) => target < slot_count)
+  @tallies.retain((target, _) => target < slot_count)
   prove every source: Slot {
     every target: Slot {
       @links_between(source, target)
@@ -153,35 +154,35 @@ pub fn Referrers.trim(edit self, slot_count: Size) {
     }
   }
 
-  @trim_crowds()
+  @trim_tallies()
   repack(edit @incoming, edit @overflow)
 }
 
-// Builds each crowd again. Its sources go in the target's block instead if they now fit there.
-fn Referrers.trim_crowds(edit self) {
+// Builds each tally again. Its sources go in the target's block instead if they now fit there.
+fn Referrers.trim_tallies(edit self) {
   proved require @is_valid()
   claim never panics
   claim @has_same_links(old self)
 
-  targets = @crowds.keys()
+  targets = @tallies.keys()
   var shelf = Shelf<Run>.new()
   for done, target in targets {
     invariant shelf.lists.size == done and every at in 0..done {
       every source: Slot {
-        times_in(shelf.lists[at], source) == @crowds[targets[at]].times(source)
+        times_in(shelf.lists[at], source) == @tallies[targets[at]].times(source)
       }
     }
 
-    shelf.put(@crowds[target].runs())
+    shelf.put(@tallies[target].runs())
   }
 
-  @crowds = Map()
-  @spares = Spares.new()
+  @tallies = Map()
+  @vacant_buckets = VacantBuckets.new()
   for done, next in targets {
     invariant @is_valid() and @slot_count() == (old self).slot_count() and every target: Slot {
       is_shelved = targets[done..].has(target)
-      (if is_shelved { not @crowds.has(target) }) and every source: Slot {
-        shelved = if is_shelved { (old @crowds).get(target)?.times(source) else 0 } else { 0 }
+      (if is_shelved { not @tallies.has(target) }) and every source: Slot {
+        shelved = if is_shelved { (old @tallies).get(target)?.times(source) else 0 } else { 0 }
         @links_between(source, target) == (old self).links_between(source, target) - shelved
       }
     }
@@ -189,15 +190,15 @@ fn Referrers.trim_crowds(edit self) {
     @put_back(shelf.get(done), next)
   }
 
-  trim_map(edit @crowds)
+  trim_map(edit @tallies)
 }
 
 fn Referrers.put_back(edit self, runs: [Run], target: Slot) {
-  proved require @is_valid() and target < @slot_count() and not @crowds.has(target)
+  proved require @is_valid() and target < @slot_count() and not @tallies.has(target)
   proved require every source: Slot { times_in(runs, source) <= 0xffff_ffff }
   claim never panics
   claim every other: Slot {
-    other == target or @crowds.has(other) == (old @crowds).has(other)
+    other == target or @tallies.has(other) == (old @tallies).has(other)
   }
 
   claim @is_valid() and @slot_count() == (old self).slot_count() and every from: Slot {
@@ -212,7 +213,7 @@ fn Referrers.put_back(edit self, runs: [Run], target: Slot) {
     @incoming[target].add_all(edit @overflow, spell_out(runs))
     proof others_are_kept(@incoming, @overflow, old @incoming, old @overflow, target)
   } else {
-    @crowds[target] = Tally.of(runs)
+    @tallies[target] = Tally.of(runs)
   }
 }
 
@@ -222,14 +223,14 @@ pub spec fn Referrers.is_valid(self) -> Bool {
   opaque
 
   every target: Slot {
-    if @crowds.get(target) is some(crowd) { crowd.is_valid() }
+    if @tallies.get(target) is some(tally) { tally.is_valid() }
   }
 }
 
 pub spec fn Referrers.links_between(self, source: Slot, target: Slot) -> Int {
   opaque
 
-  @sources(target).count_of(source) + (@crowds.get(target)?.times(source) else 0)
+  @sources(target).count_of(source) + (@tallies.get(target)?.times(source) else 0)
 }
 
 spec fn Referrers.sources(self, target: Slot) -> [Slot] { sources_of(@incoming, @overflow, target) }

@@ -41,22 +41,22 @@ fn Referrers.remove_from_both(edit self, edit model: List<Slot>, source: Slot, t
   model.remove(model.find(source) else panic("there's no such link"))
 }
 
-test "a crowd is dropped with its last source" {
+test "a tally is dropped with its last source" {
   var referrers = Referrers.new()
   referrers.add_slot(0)
   for source in 0..500 { referrers.add(Slot(source), 0) }
-  expect referrers.crowds.size == 1
+  expect referrers.tallies.size == 1
   for source in 0..500 { referrers.remove(Slot(source), 0) }
-  expect referrers.crowds.is_empty() and referrers.list(0).is_empty()
+  expect referrers.tallies.is_empty() and referrers.list(0).is_empty()
 }
 
-test "a trim drops a crowd just if its sources fit in the block" {
+test "a trim drops a tally just if its sources fit in the block" {
   left = each(1, 64, 65)
   var referrers = Referrers.new()
   referrers.add_slot(0)
   for source in 0..200 { referrers.add(Slot(source), 0) }
   for source in 0..200 - left { referrers.remove(Slot(source), 0) }
   referrers.trim(1)
-  expect referrers.crowds.size == Int(left > 64)
+  expect referrers.tallies.size == Int(left > 64)
   expect referrers.list(0).sorted() == List.filled_by(left, n => Slot(200 - left + n))
 }

@@ -1,8 +1,8 @@
 // The buffer of suspects.
 
 import ./arena { Slot, are_below }
+import ./capacities { trim_list }
 import ./marks { Mark, Meaning, mark_of, only_suspects_differ }
-import ./spare { trim_list }
 
 // An object's mark says whether it's a suspect. Nothing says where it is in the list, so a suspect
 // that's freed leaves its entry behind, and a slot that's reused may be there twice. Those entries

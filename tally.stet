@@ -31,42 +31,42 @@ pub type Tally {
 
 // The buckets that tallies have finished with. If they were freed, the runtime would now and then
 // stall a collection to give their pages back to the system.
-pub type Spares { buckets: Pile<Bucket> = Pile.new() }
+pub type VacantBuckets { buckets: Pile<Bucket> = Pile.new() }
   claim every bucket in @buckets.items { bucket.is_blank() }
 
-pub fn Spares.new() -> Spares { Spares {} }
+pub fn VacantBuckets.new() -> VacantBuckets { VacantBuckets {} }
 
-fn Spares.take(edit self) -> Bucket {
+fn VacantBuckets.take(edit self) -> Bucket {
   claim result.is_blank()
 
   @buckets.pop() else Bucket.new()
 }
 
-fn Spares.keep(edit self, take bucket: Bucket) {
+fn VacantBuckets.keep(edit self, take bucket: Bucket) {
   bucket.clear()
   @buckets.push(bucket)
 }
 
-pub fn Tally.new(edit spares: Spares) -> Tally {
+pub fn Tally.new(edit vacant: VacantBuckets) -> Tally {
   claim result.is_valid() and every slot: Slot { result.times(slot) == 0 }
 
-  Tally { buckets: [spares.take()] }
+  Tally { buckets: [vacant.take()] }
 }
 
-// Makes a tally that has no room to spare.
+// Makes a tally that has no unused capacity.
 pub fn Tally.of(runs: [Run]) -> Tally {
   proved require every slot: Slot { times_in(runs, slot) <= 0xffff_ffff }
   claim never panics
   claim result.is_valid() and every slot: Slot { result.times(slot) == times_in(runs, slot) }
 
-  var tally = Tally { buckets: buckets_for(runs) }, spares = Spares.new()
+  var tally = Tally { buckets: buckets_for(runs) }, vacant = VacantBuckets.new()
   for done, run in runs {
     invariant tally.is_valid()
       and every slot: Slot { tally.times(slot) == times_in(runs[..done], slot) }
 
     proof one_more_run(runs, done)
     if run.times == 1 {
-      tally.add_to_bucket(edit spares, run.slot)
+      tally.add_to_bucket(edit vacant, run.slot)
     } else if run.times > 1 {
       tally.add_to_surplus(run)
     }
@@ -75,7 +75,7 @@ pub fn Tally.of(runs: [Run]) -> Tally {
   tally
 }
 
-// Returns empty buckets, with just the room for the runs of one.
+// Returns empty buckets, with just the capacity for the runs of one.
 fn buckets_for(runs: [Run]) -> List<Bucket> {
   claim never panics
   claim result.size > 0 and every bucket in result { bucket.is_blank() }
@@ -89,8 +89,8 @@ fn buckets_for(runs: [Run]) -> List<Bucket> {
   sizes.map(size => Bucket.new(size))
 }
 
-pub fn Tally.give_back(take self, edit spares: Spares) {
-  for bucket in take @buckets { spares.keep(bucket) }
+pub fn Tally.give_back(take self, edit vacant: VacantBuckets) {
+  for bucket in take @buckets { vacant.keep(bucket) }
 }
 
 pub fn Tally.is_empty(self) -> Bool {
@@ -101,7 +101,7 @@ pub fn Tally.is_empty(self) -> Bool {
   @stored == 0 and @surplus.is_empty()
 }
 
-pub fn Tally.add(edit self, edit spares: Spares, slot: Slot) {
+pub fn Tally.add(edit self, edit vacant: VacantBuckets, slot: Slot) {
   proved require @is_valid() and @times(slot) < 0xffff_ffff
   claim never panics
   claim @has_changed_by(old self, 1, slot)
@@ -112,7 +112,7 @@ pub fn Tally.add(edit self, edit spares: Spares, slot: Slot) {
       or (is_time_to_look and slots.count(other => other == slot) >= many_copies) {
     @add_to_surplus(Run { slot, times: 1 })
   } else {
-    @add_to_bucket(edit spares, slot)
+    @add_to_bucket(edit vacant, slot)
   }
 }
 
@@ -124,17 +124,17 @@ fn Tally.add_to_surplus(edit self, run: Run) {
   @surplus.get_or_insert(run.slot, 0) += run.times
 }
 
-inline fn Tally.add_to_bucket(edit self, edit spares: Spares, slot: Slot) {
+inline fn Tally.add_to_bucket(edit self, edit vacant: VacantBuckets, slot: Slot) {
   proved require @is_valid() and @times(slot) < 0xffff_ffff
   claim never panics
   claim @has_changed_by(old self, 1, slot)
 
   @buckets[bucket_of(slot, @buckets.size)].add(slot)
   @stored += 1
-  if @stored > max_load * @buckets.size { @stored -= split(edit @buckets, edit spares) }
+  if @stored > max_load * @buckets.size { @stored -= split(edit @buckets, edit vacant) }
 }
 
-pub fn Tally.remove(edit self, edit spares: Spares, slot: Slot) {
+pub fn Tally.remove(edit self, edit vacant: VacantBuckets, slot: Slot) {
   claim never panics
   claim if (old self).is_valid() and (old self).times(slot) > 0 {
     @has_changed_by(old self, -1, slot)
@@ -150,7 +150,7 @@ pub fn Tally.remove(edit self, edit spares: Spares, slot: Slot) {
   @stored -= bucket.slots.size
   bucket.remove(slot)
   @stored += bucket.slots.size
-  if @stored < min_load * (@buckets.size - 1) { @stored -= merge(edit @buckets, edit spares) }
+  if @stored < min_load * (@buckets.size - 1) { @stored -= merge(edit @buckets, edit vacant) }
 }
 
 pub fn Tally.runs(self) -> List<Run> {
@@ -183,7 +183,7 @@ fn push_each(edit runs: List<Run>, slots: [Slot]) {
 
 // Adds a bucket, which takes about half of its parent's slots. That makes the parent's waiting
 // removals, so it returns how much the lists have shrunk.
-fn split(edit buckets: List<Bucket>, edit spares: Spares) -> Size {
+fn split(edit buckets: List<Bucket>, edit vacant: VacantBuckets) -> Size {
   proved require are_in_their_buckets(buckets)
   claim never panics
   claim buckets.size == old buckets.size + 1 and has_same_slots(buckets, old buckets)
@@ -195,7 +195,7 @@ fn split(edit buckets: List<Bucket>, edit spares: Spares) -> Size {
   slots = parent.list()
   dropped = parent.slots.size - slots.size
   parent.clear()
-  var child = spares.take()
+  var child = vacant.take()
   for done, next in slots {
     invariant parent.slots.size + child.slots.size == done and every slot: Slot {
       times = slots[..done].count_of(slot)
@@ -211,7 +211,7 @@ fn split(edit buckets: List<Bucket>, edit spares: Spares) -> Size {
 }
 
 // Gives the last bucket's slots back to its parent, and returns how much the lists have shrunk.
-fn merge(edit buckets: List<Bucket>, edit spares: Spares) -> Size {
+fn merge(edit buckets: List<Bucket>, edit vacant: VacantBuckets) -> Size {
   proved require buckets.size > 1
   claim never panics
   claim buckets.size == old buckets.size - 1
@@ -223,7 +223,7 @@ fn merge(edit buckets: List<Bucket>, edit spares: Spares) -> Size {
   child = buckets.remove(last)
   slots = child.list()
   dropped = child.slots.size - slots.size
-  spares.keep(child)
+  vacant.keep(child)
   edit parent = buckets[parent_of(last)]
   spec was = parent
   for done, next in slots {

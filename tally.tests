@@ -5,24 +5,24 @@ fn Tally.sorted(self) -> List<Slot> { spell_out(@runs()).sorted() }
 
 fn Tally.largest_bucket(self) -> Size { @buckets.map(bucket => bucket.slots.size).max() else 0 }
 
-fn tally_of(slots: [Slot], edit spares: Spares) -> Tally {
-  var tally = Tally.new(edit spares)
-  for slot in slots { tally.add(edit spares, slot) }
+fn tally_of(slots: [Slot], edit vacant: VacantBuckets) -> Tally {
+  var tally = Tally.new(edit vacant)
+  for slot in slots { tally.add(edit vacant, slot) }
   tally
 }
 
 // It grows, hovers, and then shrinks to nothing.
 fn grow_and_shrink(kinds: Int, steps: Int, check: fn(Int, Tally, [Slot])) {
-  var spares = Spares.new(), bag = List<Slot>(), rng = random.new(kinds)
-  var tally = Tally.new(edit spares)
+  var vacant = VacantBuckets.new(), bag = List<Slot>(), rng = random.new(kinds)
+  var tally = Tally.new(edit vacant)
   for odds_of_adding in [0.9, 0.5, 0.2, 0.0] {
     for step in 0..steps {
       if rng.chance(odds_of_adding) {
         slot = Slot(rng.below(kinds))
         bag.push(slot)
-        tally.add(edit spares, slot)
+        tally.add(edit vacant, slot)
       } else if not bag.is_empty() {
-        tally.remove(edit spares, bag.swap_remove(rng.below(bag.size)))
+        tally.remove(edit vacant, bag.swap_remove(rng.below(bag.size)))
       }
 
       expect tally.is_empty() == bag.is_empty()
@@ -50,31 +50,31 @@ test "a tally counts right as its buckets split and merge, and once it's built a
 test "no bucket gets large, however the slots are spaced or repeated" {
   (spacing, repeats) = each((1, 1), (5, 1), (8, 1), (4096, 1), (65_536, 1), (1, 100), (1, 30_000))
   kinds = 30_000 / repeats
-  var spares = Spares.new()
-  tally = tally_of(List.filled_by(30_000, n => Slot(n % kinds * spacing)), edit spares)
+  var vacant = VacantBuckets.new()
+  tally = tally_of(List.filled_by(30_000, n => Slot(n % kinds * spacing)), edit vacant)
   expect tally.largest_bucket() < 3 * max_load
 }
 
 test "buckets that a tally has finished with are used again" {
   slots = List.filled_by(4 * max_load, n => Slot(n))
-  var spares = Spares.new()
+  var vacant = VacantBuckets.new()
   for is_emptied in [false, true, false] {
-    var tally = tally_of(slots, edit spares)
-    expect tally.sorted() == slots and spares.buckets.pop() is none
+    var tally = tally_of(slots, edit vacant)
+    expect tally.sorted() == slots and vacant.buckets.pop() is none
     if is_emptied {
-      for slot in slots { tally.remove(edit spares, slot) }
+      for slot in slots { tally.remove(edit vacant, slot) }
     }
 
-    tally.give_back(edit spares)
+    tally.give_back(edit vacant)
   }
 
-  for _ in 0..4 { expect spares.buckets.pop() is not none }
+  for _ in 0..4 { expect vacant.buckets.pop() is not none }
 }
 
 test "building a tally again forgets the slots that came and went" {
-  var spares = Spares.new()
-  var tally = tally_of(List.filled_by(1000, slot => Slot(slot)), edit spares)
-  for slot in 900..1000 { tally.remove(edit spares, Slot(slot)) }
+  var vacant = VacantBuckets.new()
+  var tally = tally_of(List.filled_by(1000, slot => Slot(slot)), edit vacant)
+  for slot in 900..1000 { tally.remove(edit vacant, Slot(slot)) }
   expect tally.stored > 900 and tally.buckets.size == 2
   tally = Tally.of(tally.runs())
   expect tally.stored == 900 and tally.buckets.size == 1

@@ -1,10 +1,10 @@
-// Gives back a container's spare capacity, but for a little room to grow. With no room at all, the
+// Gives back a container's unused capacity, but for a little room to grow. With no room at all, the
 // first edit after each trim would have to copy a whole drawing.
 
 import ./shelf { Shelf }
 
 // The most room to grow is one item in this many.
-const items_per_spare = 512
+const items_per_extra = 512
 
 // Below this many items, the room that a trim adds comes to less than a megabyte.
 const few_items = 16_384
@@ -14,22 +14,24 @@ const very_few_items = 64
 
 // Returns the capacity to leave a container with. `total` counts its items and those of any others
 // that are trimmed with it.
-//
-// Rounding up can't go past a power of two, or past what an earlier trim left. But it leaves no
-// room if the size is round already. One more item could then double a hash table or take the
-// allocator's next size, so that's only added where the total is small.
-pub fn room_for(size: Size, total: Size) -> Int {
+pub fn capacity_for(size: Size, total: Size) -> Int {
   claim never panics
 
-  step = 1 << (size / (2 * items_per_spare)).bit_width()
-  (size + Int(very_few_items <= total < few_items)).round_up(step)
+  // Rounding up leaves no room if the size is round already, so a small total gets one more item.
+  // In a large one, that item could double a hash table or take the allocator's next size.
+  gets_one_more = very_few_items <= total < few_items
+  wanted = if gets_one_more { size + 1 } else { size }
+
+  // Rounding to a power of two can't go past a larger one, or past what an earlier trim left.
+  step = 1 << (size / (2 * items_per_extra)).bit_width()
+  wanted.round_up(step)
 }
 
 pub fn trim_list<T: Owned>(edit items: List<T>) {
   claim identical(items, old items)
 
   var trimmed = List<T>()
-  trimmed.reserve_exact(room_for(items.size, items.size))
+  trimmed.reserve_exact(capacity_for(items.size, items.size))
   trimmed.append(items.take())
   items = trimmed
 }
@@ -65,7 +67,7 @@ fn map_of<K: Key + Copy, V: Owned + Copy>(take pairs: List<(K, V)>, total: Size)
   claim if (old pairs).all_distinct(pair => pair.0) { has_pairs(result, old pairs) }
 
   var map = Map<K, V>()
-  map.reserve(room_for(pairs.size, total))
+  map.reserve(capacity_for(pairs.size, total))
   for (key, value) in take pairs { map[key] = value }
 
   map

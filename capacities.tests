@@ -5,11 +5,12 @@ test "the room to grow is small, and is no more than growing or an earlier trim 
   shift: u8,
 ) {
   count = size >> (shift % 40)
-  room = room_for(count, few_items)
-  expect count <= room <= count + count / items_per_spare
-  expect room_for(room, few_items) == room and room <= room_for(count + 1, few_items)
+  capacity = capacity_for(count, few_items)
+  expect count <= capacity <= count + count / items_per_extra
+  expect capacity_for(capacity, few_items) == capacity
+    and capacity <= capacity_for(count + 1, few_items)
   for bits in 0..=40 {
-    if count <= 1 << bits { expect room <= 1 << bits }
+    if count <= 1 << bits { expect capacity <= 1 << bits }
   }
 }
 
