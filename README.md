@@ -186,7 +186,7 @@ The claims are in cycles.stet and proved.stet. They speak of a plain list of hol
 - That `each` stops when a visit fails. tests/ compares the store with a separate, plain model on generated calls, long random sessions and every graph of three objects.
 - That no chain overflows the stack, and that a small group is cheap to collect in a large drawing. test/scale.stet frees, surveys, restores and collects chains of five million, compares a small group's time among a thousand and a million objects, and checks a random million-object graph against a full trace. test/session.stet checks that the editing session's answers add up to those of the first, plain version of the store.
 - That a restore near the limit doesn't panic, and is refused just when a count would end up above it (cycles.tests). That a restore leaves for `collect` a dead cycle that its own links complete.
-- That the cost of a small cut doesn't grow with the drawing or the open cuts (test/undo.stet), and that an ended cut leaves nothing behind (cuts.tests).
+- That the cost of a small cut doesn't grow with the drawing or the open cuts (test/undo.stet), and that an ended cut leaves nothing behind (open_cuts.tests).
 - That no single small collection stalls. test/stalls.stet times each step among one and four million objects, and tests/costs.tests limits what each allocates in random drawings.
 - How much memory a trim gives back or adds, and how long it takes. test/trim_imports.stet and test/trim_growth.stet have fixed cases, and test/trim_random.stet has random drawings and imports.
 - That a value's cleanup runs in the call that frees it, and that blocks and tables are used again.

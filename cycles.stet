@@ -4,17 +4,19 @@
 pub module
 
 import ./arena { Arena, Slot }
-import ./cuts { Cuts, count_cut, each_is_selected, links_taken, order_is_ignored, times_selected }
 import ./graph { Graph, no_suspects_mean_no_garbage, suspects_are_counted }
 import ./links
 import ./model { Model, every_slot, the_rest_has_all_reachable }
+import ./open_cuts {
+  Cuts, count_cut, each_is_selected, links_taken, order_is_ignored, times_selected,
+}
 
 // Names an object, but doesn't keep it alive. It belongs to the number of the store that gave it
 // out, and is foreign to a store with any other.
 pub type Handle<T> = arena.Handle<T>
 
 // Names a cut, for restoring or discarding it. Like a handle, it belongs to its store's number.
-pub type Cut<T> = cuts.Cut<T>
+pub type Cut<T> = open_cuts.Cut<T>
 
 // What a collection did: how many objects it `examined`, and how many it `freed`.
 pub type Collection = graph.Collection

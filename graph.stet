@@ -3,20 +3,17 @@
 
 part survey
 part trial
-part cutting
+part cut_and_restore
 part rehearsal
 part trimming
 part rules
-part proofs/cutting
+part proofs/cut_and_restore
 part proofs/graph
 part proofs/survey
 part proofs/trial
 
 import ./arena { Arena, Handle, Slot, are_below }
 import ./capacities { trim_list }
-import ./cuts {
-  Selected, has_no_repeats, just_one_selected, links_taken, one_more_selected, times_selected,
-}
 import ./links {
   HasLinks, Links, Overflow, count_link, inline_capacity, repack, unused_cells_are_the_object,
 }
@@ -25,6 +22,9 @@ import ./model {
   Model, as_many_is_all, cycles_stay, cycles_still_stay, every_slot, examined_is_closed,
   examined_is_inside, fewer_is_shorter, links_left_over, one_more_source, paths_extend,
   paths_stay_inside, reachable_is_closed, reachable_is_inside, same_sources, size_is_number_of,
+}
+import ./open_cuts {
+  Selected, has_no_repeats, just_one_selected, links_taken, one_more_selected, times_selected,
 }
 import ./referrers { Referrers }
 import ./suspects { Suspects, is_change_of_one, keep_suspects, mark_suspects }

@@ -1,4 +1,4 @@
-// What the claims in cutting.stet mean, and the lemmas that their proofs use.
+// What the claims in cut_and_restore.stet mean, and the lemmas that their proofs use.
 
 part of graph
 
