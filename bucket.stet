@@ -3,6 +3,8 @@
 // A removal is only written down, and a few are then made together, so that the slots are brought
 // into the cache once for them all.
 
+part proofs/bucket
+
 import ./arena { Slot }
 
 // This is fixed, so that no call has to make up for more than a few others.
@@ -71,28 +73,5 @@ fn remove_each(edit slots: List<Slot>, removed: [Slot]) {
     invariant has_removed(slots, old slots, removed[..done])
 
     if slots.find(slot) is some(at) { slots.swap_remove(at) }
-  }
-}
-
-pub spec fn Bucket.times(self, slot: Slot) -> Int {
-  opaque
-
-  claim result <= @slots.size
-
-  @slots.count_of(slot) - @removed.count_of(slot)
-}
-
-// Whether only slots that were in the bag have been removed.
-pub spec fn Bucket.is_valid(self) -> Bool {
-  every slot: Slot { @times(slot) >= 0 }
-}
-
-pub spec fn Bucket.is_blank(self) -> Bool {
-  @slots.is_empty() and every slot: Slot { @times(slot) == 0 }
-}
-
-spec fn has_removed(slots: [Slot], earlier: [Slot], removed: [Slot]) -> Bool {
-  slots.size <= earlier.size and every slot: Slot {
-    slots.count_of(slot) == max(earlier.count_of(slot) - removed.count_of(slot), 0)
   }
 }

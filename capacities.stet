@@ -1,6 +1,8 @@
 // Gives back a container's unused capacity, but for a little room to grow. With no room at all, the
 // first edit after each trim would have to copy a whole drawing.
 
+part proofs/capacities
+
 import ./shelf { Shelf }
 
 // The most room to grow is one item in this many.
@@ -71,10 +73,4 @@ fn map_of<K: Key + Copy, V: Owned + Copy>(take pairs: List<(K, V)>, total: Size)
   for (key, value) in take pairs { map[key] = value }
 
   map
-}
-
-// Whether these are a map's keys and values, in its order.
-spec fn has_pairs<K: Key + Copy, V: Owned + Copy>(map: Map<K, V>, pairs: [(K, V)]) -> Bool {
-  pairs.size == map.size
-    and every at, entry in map.entry_list() { identical(pairs[at], (entry.key, entry.value)) }
 }

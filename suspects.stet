@@ -1,5 +1,7 @@
 // The buffer of suspects.
 
+part proofs/suspects
+
 import ./arena { Slot, are_below }
 import ./capacities { trim_list }
 import ./marks { Mark, Meaning, mark_of, only_suspects_differ }
@@ -15,14 +17,6 @@ pub type Suspects {
   claim @size == @members.size
 
 pub fn Suspects.new() -> Suspects { Suspects { entries: [], size: 0, members: proof_only([]) } }
-
-// Whether the members are the objects that are marked as suspects, and each has an entry.
-pub spec fn Suspects.agrees_with(self, marks: [Mark]) -> Bool {
-  @size <= @entries.size <= 2 * @size and are_below(@entries, marks.size) and every slot: Slot {
-    @members.count_of(slot) == Int(mark_of(marks, slot).is_suspect)
-      and @members.count_of(slot) <= @entries.count_of(slot)
-  }
-}
 
 pub fn Suspects.add(edit self, edit marks: [Mark], slot: Slot) {
   claim if (old self).agrees_with(old marks) { @agrees_with(marks) }
@@ -62,13 +56,6 @@ pub fn Suspects.trim(edit self, edit marks: [Mark]) {
   sweep(edit @entries, edit marks)
   prove is_permutation(@entries, @members)
   trim_list(edit @entries)
-}
-
-pub spec fn is_change_of_one(marks: [Mark], earlier: [Mark], slot: Slot, is_suspect: Bool) -> Bool {
-  marks.size == earlier.size and every other: Slot {
-    was = mark_of(earlier, other)
-    mark_of(marks, other) == if other == slot { Meaning { ..was, is_suspect } } else { was }
-  }
 }
 
 fn sweep(edit entries: List<Slot>, edit marks: [Mark]) {
@@ -123,21 +110,6 @@ pub inline fn keep_suspects(edit slots: List<Slot>, edit marks: [Mark]) {
   slots.truncate(kept)
 }
 
-// Whether the suspects among these slots are no longer marked, and `acquitted` has each once.
-pub spec fn has_acquitted(
-  marks: [Mark],
-  earlier: [Mark],
-  slots: [Slot],
-  acquitted: [Slot],
-) -> Bool {
-  every slot: Slot {
-    was_suspect = mark_of(earlier, slot).is_suspect
-    is_listed = slots.count_of(slot) > 0
-    acquitted.count_of(slot) == Int(was_suspect and is_listed)
-      and mark_of(marks, slot).is_suspect == (was_suspect and not is_listed)
-  }
-}
-
 // Empties the buffer, and marks each suspect as reached. Those that weren't already are added to
 // `reached`.
 pub fn Suspects.drain(edit self, edit marks: [Mark], edit reached: List<Slot>) {
@@ -156,21 +128,4 @@ pub fn Suspects.drain(edit self, edit marks: [Mark], edit reached: List<Slot>) {
   @entries.clear()
   @size = 0
   @members = proof_only([])
-}
-
-pub spec fn has_drained(
-  marks: [Mark],
-  earlier: [Mark],
-  reached: [Slot],
-  was_reached: [Slot],
-  slots: [Slot],
-) -> Bool {
-  marks.size == earlier.size and every slot: Slot {
-    was = mark_of(earlier, slot)
-    is_drained = was.is_suspect and slots.count_of(slot) > 0
-    mark_of(marks, slot)
-        == (if is_drained { Meaning { ..was, is_suspect: false, is_reached: true } } else { was })
-      and reached.count_of(slot)
-        == was_reached.count_of(slot) + Int(is_drained and not was.is_reached)
-  }
 }
