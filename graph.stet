@@ -6,9 +6,9 @@ part trial
 part cut_and_restore
 part rehearsal
 part trimming
-part rules
 part proofs/cut_and_restore
 part proofs/graph
+part proofs/rehearsal
 part proofs/survey
 part proofs/trial
 

@@ -48,12 +48,6 @@ fn Rehearsal.drop_link_to(edit self, nodes: [Node], target: Slot) {
   @set_count(target, (@counts.get(target) else real_count) - 1)
 }
 
-spec fn Rehearsal.is_within(self, slot_count: Int) -> Bool {
-  every slot: Slot {
-    if @doomed.has(slot) { slot < slot_count }
-  }
-}
-
 fn Graph.rehearse<T: Owned>(self, arena: Arena<T>, selection: [Selected<T>]) -> Set<Slot>? {
   proved require @is_sound() and every object in selection { object.slot < @slot_count() }
   claim terminates

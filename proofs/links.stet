@@ -1,4 +1,4 @@
-// What the claims in links.stet mean, and the lemmas that their proofs use.
+// What the claims in links.stet and its parts mean, and the lemmas that their proofs use.
 
 part of links
 
