@@ -180,7 +180,7 @@ Handles and refusals:
 - They don't rule out a panic in a restore that takes a count near its limit of 2^32 - 1. That's only tested.
 - Nor do they rule one out when one object has 2^63 links or one cut has 2^56, or after 2^63 cuts.
 
-The claims are in cycles.stet and proved.stet. They speak of a plain list of holds and links (model.stet), which is proved to be what the store really has. rules.stet says what's true between calls, and proofs/ has the lemmas.
+The claims are in cycles.stet and proved.stet. They speak of a plain list of holds and links (proofs/model.stet), which is proved to be what the store really has. proofs/ has their terms and lemmas.
 
 **Only tested:**
 - That `each` stops when a visit fails. tests/ compares the store with a separate, plain model on generated calls, long random sessions and every graph of three objects.

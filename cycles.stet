@@ -11,10 +11,10 @@ part proofs/cycles
 import ./arena { Arena, Slot }
 import ./graph { Graph, no_suspects_mean_no_garbage, suspects_are_counted }
 import ./links
-import ./model { Model, every_slot, the_rest_has_all_reachable }
 import ./open_cuts {
   Cuts, count_cut, each_is_selected, links_taken, order_is_ignored, times_selected,
 }
+import ./proofs/model { Model, every_slot, the_rest_has_all_reachable }
 
 // Names an object, but doesn't keep it alive. It belongs to the number of the store that gave it
 // out, and is foreign to a store with any other.

@@ -18,13 +18,13 @@ import ./links {
   HasLinks, Links, Overflow, count_link, inline_capacity, repack, unused_cells_are_the_object,
 }
 import ./marks { Mark, Meaning, blank, mark_of, only_suspects_differ }
-import ./model {
+import ./open_cuts {
+  Selected, has_no_repeats, just_one_selected, links_taken, one_more_selected, times_selected,
+}
+import ./proofs/model {
   Model, as_many_is_all, cycles_stay, cycles_still_stay, every_slot, examined_is_closed,
   examined_is_inside, fewer_is_shorter, links_left_over, one_more_source, paths_extend,
   paths_stay_inside, reachable_is_closed, reachable_is_inside, same_sources, size_is_number_of,
-}
-import ./open_cuts {
-  Selected, has_no_repeats, just_one_selected, links_taken, one_more_selected, times_selected,
 }
 import ./referrers { Referrers }
 import ./suspects { Suspects, is_change_of_one, keep_suspects, mark_suspects }
