@@ -1,7 +1,7 @@
 // The references in a store, as the claims see them: a list of holds and a list of links, with no
 // counts. It ends with lemmas about paths and counts, which hold for any Model.
 
-import /arena { Slot }
+import ../arena { Slot }
 
 pub spec data Link { source: Slot, target: Slot }
 
