@@ -35,11 +35,18 @@ The two rules on memory are measured once the runtime is idle, and each allows 2
 ## Other rules
 - A survivor that loses references to a collection's garbage doesn't become a suspect, since that
   collection has just found it alive.
+- Garbage that hasn't been collected is still there, so `referrers`, `each` and `size` include it.
+- `get` and `count` give none for a foreign handle, and `has` gives false. Handles from stores with
+  different numbers are never equal.
 - Objects that are freed by the same call are dropped in no promised order.
+- A cut also takes a step for each pair of selected objects that are linked.
 - A restore counts each link whose source is there when it's called, even if it then frees that
   source.
 - A restore is judged by the counts that it would leave once it has freed what it frees. If that
   refuses it, it still costs what it would have restored and freed.
+- A trim keeps every slot below the last one in use, and has new objects take the lowest first. It
+  also keeps 4 bytes for each slot that it drops, 12 for each handle in the record and each link that
+  an open cut could still restore, and room to grow by up to one object in 512.
 - A slot is retired after 2^32 - 1 uses, so that its old handles stay refused. Trimming doesn't
   reset or add to a slot's uses, and treats a retired slot like an object that's still there.
 - A store can be copied, since a web page's state can't hold a `unique type`.
