@@ -76,8 +76,8 @@ fn Links.leave_table(edit self, edit overflow: Overflow, object: Slot) {
   table = overflow.tables[@position()]
   if table.size > max_block { return }
 
-  // A table takes the room of at least 6 cells for each of its peers, and 12 more. So it's smaller
-  // than a block if it has many links to a few peers.
+  // A table takes the room of at least 6 cells for each of its peers, and 12 more. So it can be
+  // smaller than a block if it has many links to a few peers.
   runs = runs_of(table)
   if not fit_in(runs, u8(min(max_block, 6 * table.size + 12))) { return }
   proof listed_counts(table)

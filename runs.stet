@@ -12,17 +12,7 @@ pub fn runs_of(table: Map<Slot, u32>) -> List<Run> {
   claim never panics
   claim every slot: Slot { times_in(result, slot) == (table.get(slot) else 0) }
 
-  var runs = List<Run>()
-  runs.reserve(table.size)
-  for next, times in table {
-    invariant every slot: Slot {
-      times_in(runs, slot) == if _rest.has(slot) { 0 } else { table.get(slot) else 0 }
-    }
-
-    runs.push(Run { slot: next, times })
-  }
-
-  runs
+  table.map((slot, times) => Run { slot, times })
 }
 
 // Returns each slot as many times as the runs have it.
