@@ -48,7 +48,13 @@ pub fn Links.new(object: Slot) -> Links {
 }
 
 // Whether one more link would be kept in a hash table.
-pub fn Links.needs_table(self) -> Bool { @place is :table or @used_cells == max_block }
+pub fn Links.needs_table(self) -> Bool {
+  match @place {
+    :cells => false
+    :block => @used_cells == max_block
+    :table => true
+  }
+}
 
 // How many more links would fit without one.
 pub fn Links.room(self) -> u8 {
